@@ -1,0 +1,88 @@
+// Which services run on which dates, from GTFS's calendar.txt and calendar_dates.txt.
+import time { Date }
+import ./sheet { Sheet }
+
+const weekday_names: [Str; 7] = [
+  "monday", "tuesday", "wednesday", "thursday", "friday", "saturday", "sunday",
+]
+
+pub data DateRange { first: Date, last: Date }
+
+pub fn DateRange.has(self, date: Date) -> Bool { @first <= date <= @last }
+
+// `weekdays` starts with Monday.
+data Weekly { dates: DateRange, weekdays: [Bool; 7] }
+
+// An exception is true for a date that's added, and false for one that's removed.
+data Service { weekly: Weekly? = none, exceptions: Map<Date, Bool> = Map() }
+
+fn Service.runs_on(self, date: Date) -> Bool {
+  if @exceptions.get(date) is some(is_added) { return is_added }
+  @weekly is some(weekly) and weekly.dates.has(date) and weekly.weekdays[date.weekday() - 1]
+}
+
+pub type Calendar { services: Map<Text, Service> }
+
+// Takes the text of calendar.txt and calendar_dates.txt, either of which may be empty.
+pub fn Calendar.parse(weekly: Str, exceptions: Str) -> Calendar {
+  var calendar = Calendar { services: Map() }
+  calendar.read_weekly(weekly)
+  calendar.read_exceptions(exceptions)
+  calendar
+}
+
+fn Calendar.read_weekly(edit self, text: Str) {
+  var rows = Sheet("calendar.txt", text)
+  id = rows.column("service_id")
+  start = rows.column("start_date")
+  end = rows.column("end_date")
+  weekday_columns = weekday_names.map(name => rows.column(name))
+
+  while rows.next_row() {
+    dates = DateRange { first: rows.date(start), last: rows.date(end) }
+    if dates.last < dates.first { fail rows.bad_cell(end, "is before start_date") }
+
+    var weekdays = [false; 7]
+    for at, column in weekday_columns { weekdays[at] = rows.number(column, 0, 1) == 1 }
+
+    if @services.has(rows.filled_cell(id)) { fail rows.bad_cell(id, "is listed twice") }
+    @services[rows.cell(id)] = Service { weekly: Weekly { dates, weekdays } }
+  }
+}
+
+fn Calendar.read_exceptions(edit self, text: Str) {
+  var rows = Sheet("calendar_dates.txt", text)
+  id = rows.column("service_id")
+  date_column = rows.column("date")
+  kind = rows.column("exception_type")
+
+  while rows.next_row() {
+    date = rows.date(date_column)
+    is_added = rows.number(kind, 1, 2) == 1
+    edit service = @services.get_or_insert(rows.filled_cell(id), Service {})
+    if service.exceptions.get(date) == not is_added {
+      fail rows.bad_cell(date_column, "is both added and removed")
+    }
+
+    service.exceptions[date] = is_added
+  }
+}
+
+pub fn Calendar.has_service(self, id: Str) -> Bool { @services.has(id) }
+
+pub fn Calendar.runs_on(self, id: Str, date: Date) -> Bool {
+  @services.get(id) is some(service) and service.runs_on(date)
+}
+
+// From the first date that any service is listed for to the last, or none if there's no such date.
+pub fn Calendar.coverage(self) -> DateRange? {
+  var dates = List<Date>()
+  for _, service in @services {
+    if service.weekly is some(weekly) { dates.extend([weekly.dates.first, weekly.dates.last]) }
+    for date, is_added in service.exceptions {
+      if is_added { dates.push(date) }
+    }
+  }
+
+  DateRange { first: try dates.min(), last: try dates.max() }
+}

@@ -1,0 +1,65 @@
+import ./sheet { Problem }
+
+const weekly_header =
+  "service_id,monday,tuesday,wednesday,thursday,friday,saturday,sunday,start_date,end_date\n"
+
+const exceptions_header = "service_id,date,exception_type\n"
+
+// The 4th is a Monday.
+fn january(day: Int) -> Date { Date.of(2027, 1, day) else panic("January has that day") }
+
+fn calendar_of(weekly: Str, exceptions: Str) -> Calendar {
+  Calendar.parse("{weekly_header}{weekly}", "{exceptions_header}{exceptions}")
+}
+
+fn days_run(calendar: Calendar, id: Str) -> List<Int> {
+  january(1).through(january(31)).filter(date => calendar.runs_on(id, date)).map(date => date.day)
+}
+
+test "a service runs on its weekdays, from its first date to its last" {
+  calendar = calendar_of("a,1,0,0,0,0,0,1,20270104,20270117", "")
+  expect days_run(calendar, "a") == [4, 10, 11, 17]
+  expect calendar.coverage() == DateRange { first: january(4), last: january(17) }
+}
+
+test "an exception overrides the week" {
+  calendar = calendar_of(
+    "a,1,0,0,0,0,0,0,20270104,20270117",
+    "a,20270111,2\na,20270120,1\na,20270125,2\nb,20270102,1",
+  )
+  expect days_run(calendar, "a") == [4, 20] and days_run(calendar, "b") == [2]
+  expect calendar.coverage() == DateRange { first: january(2), last: january(20) }
+}
+
+test "a calendar that only removes dates covers none" {
+  expect calendar_of("", each("", "a,20270111,2")).coverage() is none
+}
+
+test "service dates are verified" {
+  expect calendar_of("a,1,1,1,1,1,1,1,20270101,20270229", "") fails Problem {
+    file: "calendar.txt",
+    line: 2,
+    message: `end_date "20270229" isn't a date that exists`,
+  }
+
+  expect calendar_of("a,1,1,1,1,1,1,1,20270102,20270101", "") fails Problem {
+    message: `end_date "20270101" is before start_date`,
+    ..,
+  }
+
+  expect calendar_of("", "a,20270431,1") fails Problem { file: "calendar_dates.txt", line: 2, .. }
+}
+
+test "a calendar that contradicts itself is refused" {
+  expect calendar_of("a,1,1,1,1,1,1,1,20270101,20270102\n".repeat(2), "") fails Problem {
+    line: 3,
+    message: `service_id "a" is listed twice`,
+    ..,
+  }
+
+  expect calendar_of("", "a,20270111,1\na,20270111,1\na,20270111,2") fails Problem {
+    line: 4,
+    message: `date "20270111" is both added and removed`,
+    ..,
+  }
+}
