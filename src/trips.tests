@@ -1,0 +1,47 @@
+// Makes a row for each time, with line, sequence and stop all numbered from 0.
+fn rows_at(times: [Time?]) -> List<StopTime> {
+  List.filled_by(times.size, at => StopTime {
+    line: at,
+    sequence: at,
+    stop: at,
+    dwell: times[at].map(moment => Dwell { arrives: moment, departs: moment }),
+  })
+}
+
+test "nobody gets off at the first stop, or on at the last, in whatever order the rows come" {
+  var rows = rows_at([100, 200, 300])
+  rows[1].dwell = Dwell { arrives: 190, departs: 210 }
+  expect run_of(rows.reversed()).calls == [
+    Call { stop: 0, arrival: none, departure: 100 },
+    Call { stop: 1, arrival: 190, departure: 210 },
+    Call { stop: 2, arrival: 300, departure: none },
+  ]
+}
+
+test "a bus that doesn't take riders on, or let them off, is no use to them" {
+  var rows = rows_at([100, 200, 300, 400])
+  rows[1].picks_up = false
+  rows[2].drops_off = false
+  calls = run_of(rows).calls
+  expect calls[1] == Call { stop: 1, arrival: 200, departure: none }
+  expect calls[2] == Call { stop: 2, arrival: none, departure: 300 }
+}
+
+test "stops without a time are spaced evenly" {
+  calls = run_of(rows_at([100, none, none, 400, none, 501])).calls
+  expect calls.filter_map(call => call.arrival) == [200, 300, 400, 450, 501]
+}
+
+test "a trip that makes no sense is refused at the row that shows it" {
+  expect run_of(rows_at([none, 200])) fails Problem { line: 0, .. }
+  expect run_of(rows_at([100, none])) fails Problem { line: 1, .. }
+  expect run_of(rows_at([86_100, none, 300])) fails Problem { line: 2, .. }
+  expect run_of(rows_at([100, 200]) + rows_at([100])) fails Problem {
+    message: "the trip has this stop_sequence twice",
+    ..,
+  }
+
+  var rows = rows_at([100, 200, 300])
+  rows[1].dwell = Dwell { arrives: 210, departs: 190 }
+  expect run_of(rows) fails Problem { line: 1, .. }
+}
