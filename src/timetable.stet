@@ -1,0 +1,154 @@
+// One version of the timetable, read from the files of a GTFS feed.
+import ./calendar { Calendar }
+import ./clock { Time }
+import ./sheet { Column, Sheet }
+import ./trips { Call, Dwell, StopTime }
+
+// The text of each file. One that the feed leaves out is empty.
+pub data Files {
+  stops: Text,
+  routes: Text,
+  trips: Text,
+  stop_times: Text,
+  calendar: Text = "",
+  calendar_dates: Text = "",
+}
+
+pub data Stop { id: Text, name: Text }
+
+// A route, by the name that riders see, in one of its two directions if the timetable says which.
+pub data Line { route: Text, direction: Int? }
+
+// A trip's id isn't kept, so nothing that's compared can depend on how trips are numbered.
+pub data Trip { line: Line, service: Text, calls: List<Call> }
+
+pub type Timetable {
+  pub readonly calendar: Calendar,
+  pub readonly stops: List<Stop>,
+  pub readonly trips: List<Trip>,
+}
+
+// A trip while its files are being read.
+data Draft { line: Line, service: Text, stop_times: List<StopTime> = [] }
+
+pub fn Timetable.parse(files: Files) -> Timetable {
+  services = Calendar.parse(files.calendar, files.calendar_dates)
+  stops = read_stops(files.stops)
+  var drafts = read_trips(files.trips, read_route_names(files.routes), services)
+  var times = TimeCache {}
+  read_stop_times(files.stop_times, stops, edit drafts, edit times)
+
+  var all_trips = List<Trip>()
+  for _, edit draft in drafts {
+    if draft.stop_times.is_empty() { continue }
+    run = trips.run_of(replace(edit draft.stop_times, []))
+    all_trips.push(Trip { line: draft.line, service: draft.service, calls: run.calls })
+  }
+
+  Timetable { calendar: services, stops, trips: all_trips }
+}
+
+fn read_stops(text: Str) -> List<Stop> {
+  var rows = Sheet("stops.txt", text), stops = List<Stop>(), ids = Set<Text>()
+  id = rows.column("stop_id")
+  name = rows.optional_column("stop_name")
+
+  while rows.next_row() {
+    if not ids.add(rows.filled_cell(id)) { fail rows.bad_cell(id, "is listed twice") }
+    stops.push(Stop { id: rows.cell(id), name: rows.cell(name) })
+  }
+
+  stops
+}
+
+// Returns the name of each route_id: its short name, or else its long name, or else the id.
+fn read_route_names(text: Str) -> Map<Text, Text> {
+  var rows = Sheet("routes.txt", text), names = Map<Text, Text>()
+  id = rows.column("route_id")
+  name_columns = [rows.optional_column("route_short_name"), rows.optional_column("route_long_name")]
+
+  while rows.next_row() {
+    if names.has(rows.filled_cell(id)) { fail rows.bad_cell(id, "is listed twice") }
+    name = name_columns.first_where(column => not rows.cell(column).is_empty()) else id
+    names[rows.cell(id)] = rows.cell(name)
+  }
+
+  names
+}
+
+fn read_trips(text: Str, route_names: Map<Text, Text>, services: Calendar) -> Map<Text, Draft> {
+  var rows = Sheet("trips.txt", text), drafts = Map<Text, Draft>()
+  id = rows.column("trip_id")
+  route_id = rows.column("route_id")
+  service = rows.column("service_id")
+  direction = rows.optional_column("direction_id")
+
+  while rows.next_row() {
+    if drafts.has(rows.filled_cell(id)) { fail rows.bad_cell(id, "is listed twice") }
+    route =
+      route_names.get(rows.cell(route_id)) else fail rows.bad_cell(route_id, "isn't in routes.txt")
+    if not services.has_service(rows.cell(service)) {
+      fail rows.bad_cell(service, "isn't in calendar.txt or calendar_dates.txt")
+    }
+
+    line = Line { route, direction: rows.number_or_blank(direction, 0, 1) }
+    drafts[rows.cell(id)] = Draft { line, service: rows.cell(service) }
+  }
+
+  drafts
+}
+
+fn read_stop_times(text: Str, stops: [Stop], edit drafts: Map<Text, Draft>, edit times: TimeCache) {
+  var rows = Sheet("stop_times.txt", text), stop_positions = Map<Text, Size>()
+  for at, stop in stops { stop_positions[stop.id] = at }
+
+  trip_id = rows.column("trip_id")
+  stop_id = rows.column("stop_id")
+  sequence = rows.column("stop_sequence")
+  arrival = rows.column("arrival_time")
+  departure = rows.column("departure_time")
+  pickup = rows.optional_column("pickup_type")
+  drop_off = rows.optional_column("drop_off_type")
+  on_demand_window = rows.optional_column("start_pickup_drop_off_window")
+
+  while rows.next_row() {
+    edit draft =
+      drafts.get(rows.cell(trip_id)) else fail rows.bad_cell(trip_id, "isn't in trips.txt")
+    if not rows.cell(on_demand_window).is_empty() { continue }
+
+    stop =
+      stop_positions.get(rows.cell(stop_id)) else fail rows.bad_cell(stop_id, "isn't in stops.txt")
+    draft.stop_times.push(StopTime {
+      line: rows.line(),
+      sequence: rows.number(sequence, 0, Int.max_value()),
+      stop,
+      dwell: dwell_of(times.read_or_blank(rows, arrival), times.read_or_blank(rows, departure)),
+      picks_up: rows.number_or_blank(pickup, 0, 3) != not_available,
+      drops_off: rows.number_or_blank(drop_off, 0, 3) != not_available,
+    })
+  }
+}
+
+const not_available = 1  // GTFS's code in pickup_type and drop_off_type.
+
+// A row that gives only one of its times means it for both.
+fn dwell_of(arrives: Time?, departs: Time?) -> Dwell? {
+  Dwell { arrives: try (arrives else departs), departs: try (departs else arrives) }
+}
+
+// A large feed has millions of times but few different ones, and each call to C leaves the process.
+type TimeCache { known: Map<Text, Time> = Map() }
+
+fn TimeCache.read(edit self, rows: Sheet, column: Column) -> Time {
+  text = rows.cell(column)
+  if @known.get(text) is some(moment) { return moment }
+
+  moment = clock.parse_time(text)
+    else fail rows.bad_cell(column, "isn't a time such as 07:05:00 or 25:10:00")
+  @known[text] = moment
+  moment
+}
+
+fn TimeCache.read_or_blank(edit self, rows: Sheet, column: Column) -> Time? {
+  if rows.cell(column).is_empty() { none } else { @read(rows, column) }
+}
