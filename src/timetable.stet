@@ -2,7 +2,7 @@
 import ./calendar { Calendar }
 import ./clock { Time }
 import ./sheet { Column, Sheet }
-import ./trips { Call, Dwell, StopTime }
+import ./trips { Call, Dwell, Frequency, StopTime }
 
 // The text of each file. One that the feed leaves out is empty.
 pub data Files {
@@ -12,6 +12,7 @@ pub data Files {
   stop_times: Text,
   calendar: Text = "",
   calendar_dates: Text = "",
+  frequencies: Text = "",
 }
 
 pub data Stop { id: Text, name: Text }
@@ -28,8 +29,13 @@ pub type Timetable {
   pub readonly trips: List<Trip>,
 }
 
-// A trip while its files are being read.
-data Draft { line: Line, service: Text, stop_times: List<StopTime> = [] }
+// A trip while its files are being read. One with frequencies is only a pattern for other trips.
+data Draft {
+  line: Line,
+  service: Text,
+  stop_times: List<StopTime> = [],
+  frequencies: List<Frequency> = [],
+}
 
 pub fn Timetable.parse(files: Files) -> Timetable {
   services = Calendar.parse(files.calendar, files.calendar_dates)
@@ -37,12 +43,21 @@ pub fn Timetable.parse(files: Files) -> Timetable {
   var drafts = read_trips(files.trips, read_route_names(files.routes), services)
   var times = TimeCache {}
   read_stop_times(files.stop_times, stops, edit drafts, edit times)
+  read_frequencies(files.frequencies, edit drafts, edit times)
 
   var all_trips = List<Trip>()
   for _, edit draft in drafts {
     if draft.stop_times.is_empty() { continue }
     run = trips.run_of(replace(edit draft.stop_times, []))
-    all_trips.push(Trip { line: draft.line, service: draft.service, calls: run.calls })
+    runs = if draft.frequencies.is_empty() {
+      [run.calls]
+    } else {
+      draft.frequencies.flat_map(frequency => run.repeated(frequency))
+    }
+
+    for calls in take runs {
+      all_trips.push(Trip { line: draft.line, service: draft.service, calls })
+    }
   }
 
   Timetable { calendar: services, stops, trips: all_trips }
@@ -130,6 +145,27 @@ fn read_stop_times(text: Str, stops: [Stop], edit drafts: Map<Text, Draft>, edit
 }
 
 const not_available = 1  // GTFS's code in pickup_type and drop_off_type.
+
+fn read_frequencies(text: Str, edit drafts: Map<Text, Draft>, edit times: TimeCache) {
+  var rows = Sheet("frequencies.txt", text)
+  trip_id = rows.column("trip_id")
+  start_time = rows.column("start_time")
+  end_time = rows.column("end_time")
+  headway = rows.column("headway_secs")
+
+  while rows.next_row() {
+    edit draft =
+      drafts.get(rows.cell(trip_id)) else fail rows.bad_cell(trip_id, "isn't in trips.txt")
+    (start, end) = (times.read(rows, start_time), times.read(rows, end_time))
+    if end < start { fail rows.bad_cell(end_time, "is before start_time") }
+    draft.frequencies.push(Frequency {
+      line: rows.line(),
+      start,
+      end,
+      headway: rows.number(headway, 1, Int.max_value()),
+    })
+  }
+}
 
 // A row that gives only one of its times means it for both.
 fn dwell_of(arrives: Time?, departs: Time?) -> Dwell? {

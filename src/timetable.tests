@@ -54,6 +54,22 @@ test "a ride on demand isn't a timetabled trip" {
   expect Timetable.parse(files).trips.is_empty()
 }
 
+const frequencies_header = "trip_id,start_time,end_time,headway_secs\n"
+
+test "a trip with frequencies runs at those times, and not at its own" {
+  frequencies = "{frequencies_header}t,1:00:00,2:00:00,1800\nt,2:00:00,3:00:00,3600\n"
+  timetable = Timetable.parse(Files { ..small_feed(), frequencies })
+  expect timetable.trips.filter_map(trip => trip.calls[0].departure) == [3600, 5400, 7200]
+}
+
+test "frequencies that make no sense are refused" {
+  row = each("t,2:00:00,1:00:00,60", "t,1:00:00,2:00:00,0", "t,,2:00:00,60", "u,1:00:00,2:00:00,60")
+  expect Timetable.parse(Files {
+    ..small_feed(),
+    frequencies: "{frequencies_header}{row}",
+  }) fails Problem { file: "frequencies.txt", line: 2, .. }
+}
+
 test "a row that names something unknown, or something twice, is refused" {
   feed = small_feed()
   expect refusal(Files { ..feed, stops: feed.stops + "a,Alder\n" })

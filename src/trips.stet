@@ -77,3 +77,30 @@ fn dwells_of(rows: [StopTime]) -> List<Dwell> {
 fn problem(row: StopTime, message: Str) -> Problem {
   Problem { file: "stop_times.txt", line: row.line, message }
 }
+
+// A row of frequencies.txt. A bus starts every `headway` seconds, but not at `end` itself.
+pub data Frequency { line: Int, start: Time, end: Time, headway: Int } where headway > 0
+
+// Returns the calls of each bus that follows this run's pattern.
+pub fn Run.repeated(self, frequency: Frequency) -> List<List<Call>> {
+  var buses = List<List<Call>>()
+  for start in frequency.start..frequency.end by frequency.headway {
+    buses.push(@calls.map(call => Call {
+      stop: call.stop,
+      arrival: shifted(call.arrival, start - @start, frequency),
+      departure: shifted(call.departure, start - @start, frequency),
+    }))
+  }
+
+  buses
+}
+
+fn shifted(moment: Time?, seconds: Int, frequency: Frequency) -> Time? {
+  later = Time.of((try moment) + seconds) else fail Problem {
+    file: "frequencies.txt",
+    line: frequency.line,
+    message: "a trip runs past 999:59:59",
+  }
+
+  later
+}

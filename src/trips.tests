@@ -45,3 +45,23 @@ test "a trip that makes no sense is refused at the row that shows it" {
   rows[1].dwell = Dwell { arrives: 210, departs: 190 }
   expect run_of(rows) fails Problem { line: 1, .. }
 }
+
+test "a repeated run keeps its running times, and no bus starts at the end time" {
+  buses =
+    run_of(rows_at([100, 160])).repeated(Frequency { line: 2, start: 0, end: 1200, headway: 600 })
+  expect buses.map(calls => (calls[0].departure, calls[1].arrival)) == [(0, 60), (600, 660)]
+}
+
+test "the longest headway gives one bus" {
+  frequency = Frequency { line: 2, start: 100, end: 200, headway: Int.max_value() }
+  expect run_of(rows_at([100, 160])).repeated(frequency).size == 1
+}
+
+test "a run can't be repeated past the last time that can be written" {
+  frequency = Frequency { line: 2, start: 3_599_990, end: 3_599_999, headway: 600 }
+  expect run_of(rows_at([100, 160])).repeated(frequency) fails Problem {
+    file: "frequencies.txt",
+    line: 2,
+    ..,
+  }
+}
