@@ -1,0 +1,93 @@
+// The times at which buses leave a stop, or reach it, on one service day.
+import ./clock { Time }
+
+// Two buses at the same moment are one chance to travel, so each time is here once.
+pub type Times { pub readonly all: List<Time> }
+  claim every i in 0..@all.size {
+    every j in i + 1..@all.size { @all[i] < @all[j] }
+  }
+
+pub fn Times.of(moments: [Time]) -> Times {
+  claim every moment in moments { result.all.has(moment) }
+  claim every moment in result.all { moments.has(moment) }
+
+  var all = moments.sorted()
+  all.dedup()
+  Times { all }
+}
+
+pub fn Times.first(self) -> Time? {
+  claim (result is none) == @all.is_empty()
+  claim if result is some(first) {
+    @all.has(first) and every moment in @all { first <= moment }
+  }
+
+  @all.first()
+}
+
+pub fn Times.last(self) -> Time? {
+  claim (result is none) == @all.is_empty()
+  claim if result is some(last) {
+    @all.has(last) and every moment in @all { moment <= last }
+  }
+
+  @all.last()
+}
+
+fn Times.count_before(self, moment: Int) -> Size {
+  claim result <= @all.size
+  claim every at in 0..@all.size { (@all[at] < moment) == (at < result) }
+
+  @all.partition_point(each_time => each_time < moment)
+}
+
+// The first time that isn't before `ready`.
+pub fn Times.next(self, ready: Int) -> Time? {
+  claim if result is some(next) { next >= ready and @all.has(next) }
+  claim every moment in @all {
+    if moment >= ready { result is some(next) and next <= moment }
+  }
+
+  @all.get(@count_before(ready))
+}
+
+// The times from `start` to `end`, and the nearest one outside at each end that has none exactly.
+pub fn Times.covering(self, start: Time, end: Time) -> [Time] {
+  require start <= end
+
+  @all[max(@count_before(start + 1) - 1, 0)..min(@count_before(end) + 1, @all.size)]
+}
+
+// The longest time between two buses, among the gaps that overlap `start` to `end`.
+pub fn Times.longest_gap(self, start: Time, end: Time) -> Int {
+  require start <= end
+
+  buses = @covering(start, end)
+  var longest = 0
+  for at in 1..buses.size { longest = max(longest, buses[at] - buses[at - 1]) }
+  longest
+}
+
+// The seconds that riders wait in all, if one turns up in the middle of each second from `start` to
+// `end`. It's doubled to keep it whole, and leaves out riders before the first bus or after the
+// last.
+pub fn Times.doubled_waiting(self, start: Time, end: Time) -> Int {
+  require start <= end
+
+  buses = @covering(start, end)
+  var total = 0
+  for at in 1..buses.size {
+    longest = buses[at] - max(buses[at - 1], start)
+    shortest = buses[at] - min(buses[at], end)
+    total += longest * longest - shortest * shortest
+  }
+
+  total
+}
+
+// The mean wait of a rider who turns up at random from `start` to `end`, to the nearest second.
+pub fn Times.average_wait(self, start: Time, end: Time) -> Int {
+  require start < end
+
+  (@doubled_waiting(start, end) + end - start) / (2 * (end - start))
+}

@@ -1,0 +1,35 @@
+expect Times.of([30, 10, 30, 20]).all == [10, 20, 30]
+
+test "a rider who is ready as the bus leaves catches it" {
+  times = Times.of([10, 20])
+  expect times.next(10) == 10 and times.next(11) == 20 and times.next(21) is none
+}
+
+test "a stretch is covered by the buses in it and just around it" {
+  times = Times.of([10, 20, 30, 40])
+  expect times.covering(20, 30) == [20, 30] and times.covering(19, 31) == [10, 20, 30, 40]
+  expect times.covering(0, 5) == [10] and times.covering(50, 60) == [40]
+  expect times.covering(20, 20) == [20] and Times.of([]).covering(0, 5).is_empty()
+}
+
+test "a gap that only touches a stretch isn't in it" {
+  times = Times.of([0, 100, 110, 130, 300])
+  expect times.longest_gap(100, 130) == 20 and times.longest_gap(99, 130) == 100
+}
+
+test "bunched buses make riders wait longer than the same number evenly spaced" {
+  expect Times.of([0, 600, 1200]).average_wait(0, 1200) == 300
+  expect Times.of([0, 60, 1200]).average_wait(0, 1200) == 543
+}
+
+test "waiting matches a count of each rider's" (middle: List<u8>, one_end: u8, other_end: u8) {
+  buses: List<Time> = middle.map(moment => Time(moment)) + [0, 256]
+  (start, end) = (min(one_end, other_end), max(one_end, other_end))
+  var doubled = 0
+  for second in Int(start)..Int(end) {
+    next = buses.filter(bus => bus > second).min() else panic("a bus leaves at 256")
+    doubled += 2 * (next - second) - 1
+  }
+
+  expect Times.of(buses).doubled_waiting(start, end) == doubled
+}
