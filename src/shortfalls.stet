@@ -1,0 +1,132 @@
+// The ways in which one list of departures serves riders worse than another. A loss is a shortfall
+// of the new timetable, and a gain is one of the old, so both come from the same rules.
+import ./clock { Time }
+import ./times { Times }
+
+pub type Kind = no_buses | last_bus | first_bus | gap | average_wait
+
+// `better` and `worse` are counts of departures for :no_buses, times for :last_bus and :first_bus,
+// and otherwise seconds of waiting. The departures from `start` to `end` show the difference.
+pub data Shortfall { kind: Kind, better: Int, worse: Int, start: Time, end: Time }
+
+pub fn Shortfall.size(self) -> Int { (@better - @worse).abs() }
+
+// Returns at most one shortfall of each kind.
+pub fn shortfalls(better: Times, worse: Times) -> List<Shortfall> {
+  // A stop that has kept every bus has lost nothing, whatever was added.
+  claim if every bus in better.all { worse.all.has(bus) } { result.is_empty() }
+
+  // Nobody is left without a bus unannounced, however late or early they used to travel.
+  claim every bus in better.all {
+    if worse.all.is_empty() {
+      any found in result { found.kind == :no_buses }
+    } else if every other in worse.all { other < bus } {
+      any found in result {
+        found.kind == :last_bus and found.worse < bus <= found.better
+      }
+    } else if every other in worse.all { other > bus } {
+      any found in result {
+        found.kind == :first_bus and found.better <= bus < found.worse
+      }
+    }
+  }
+
+  better_hours = hours_of(better) else return []
+  worse_hours = hours_of(worse) else return [
+    Shortfall {
+      kind: :no_buses,
+      better: better.all.size,
+      worse: 0,
+      start: better_hours.first,
+      end: better_hours.last,
+    },
+  ]
+
+  var found = longer_waits(better, worse, better_hours.within(worse_hours))
+  if worse_hours.last < better_hours.last {
+    found.push(Shortfall {
+      kind: :last_bus,
+      better: better_hours.last,
+      worse: worse_hours.last,
+      start: worse_hours.last,
+      end: better_hours.last,
+    })
+  }
+
+  if worse_hours.first > better_hours.first {
+    found.push(Shortfall {
+      kind: :first_bus,
+      better: better_hours.first,
+      worse: worse_hours.first,
+      start: better_hours.first,
+      end: worse_hours.first,
+    })
+  }
+
+  found
+}
+
+data Span { first: Time, last: Time }
+
+fn hours_of(buses: Times) -> Span? { Span { first: try buses.first(), last: try buses.last() } }
+
+// Waits are compared only in the hours that both have buses. Otherwise cutting a thin evening
+// service would look like a shorter wait.
+fn longer_waits(better: Times, worse: Times, common: Span) -> List<Shortfall> {
+  claim if every bus in better.all { worse.all.has(bus) } { result.is_empty() }
+
+  holes = holes_in(worse, better)
+  if holes.is_empty() or common.first >= common.last { return [] }
+
+  widest = holes.filter_map(hole => longer_gap(better, hole, common)).max_by(gap => gap.size())
+  [widest, longer_average(better, worse, holes, common)].filter_map(found => found)
+}
+
+// The gaps between two of `worse`'s buses in which `better` has one.
+fn holes_in(worse: Times, better: Times) -> List<Span> {
+  claim if every bus in better.all { worse.all.has(bus) } { result.is_empty() }
+
+  var holes = List<Span>()
+  for at in 1..worse.all.size {
+    gap = Span { first: worse.all[at - 1], last: worse.all[at] }
+    if better.next(gap.first + 1) is some(bus) and bus < gap.last { holes.push(gap) }
+  }
+
+  holes
+}
+
+fn Span.within(self, other: Span) -> Span {
+  Span { first: max(@first, other.first), last: min(@last, other.last) }
+}
+
+// A hole is measured against the longest gap that it overlaps, and not the day's longest. So a
+// quiet night can't hide a hole in the rush hour, and moving every bus by a minute makes no hole.
+fn longer_gap(better: Times, hole: Span, common: Span) -> Shortfall? {
+  compared = hole.within(common)
+  longest = better.longest_gap(compared.first, compared.last)
+  if compared.last - compared.first <= longest { return none }
+
+  // A rider who turns up in the compared hours waits for the next bus, even if it's after them.
+  wait = hole.last - compared.first
+  Shortfall { kind: :gap, better: longest, worse: wait, start: compared.first, end: hole.last }
+}
+
+// The hole that adds the most waiting is the one that's shown.
+fn longer_average(better: Times, worse: Times, holes: [Span], common: Span) -> Shortfall? {
+  better_wait = better.average_wait(common.first, common.last)
+  worse_wait = worse.average_wait(common.first, common.last)
+  if worse_wait <= better_wait { return none }
+
+  worst = try holes.max_by(hole => {
+    Span { first, last } = hole.within(common)
+    worse.doubled_waiting(first, last) - better.doubled_waiting(first, last)
+  })
+
+  Shortfall {
+    kind: :average_wait,
+    better: better_wait,
+    worse: worse_wait,
+    start: worst.first,
+    end: worst.last,
+  }
+}
