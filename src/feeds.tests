@@ -1,0 +1,40 @@
+// Builds small GTFS feeds for other tests.
+import time { Date }
+import ./service_day { ServiceDay }
+import ./timetable { Files, Timetable }
+
+// The 11th is a Monday.
+pub fn january(day: Int) -> Date { Date.of(2027, 1, day) else panic("January has that day") }
+
+// Each trip is written as "5 mon a=7:00 b=7:10", or with a direction as "5/1 mon …". The services
+// mon and tue run on those days in January 2027. The stops are a, b and c, and the routes 5 and 9.
+pub fn feed(trips: [Text], first_trip_id: Int = 0) -> Files {
+  var files = Files {
+    stops: "stop_id,stop_name\na,Ash\nb,Birch\nc,Cedar\n",
+    routes: "route_id,route_short_name\nr5,5\nr9,9\n",
+    trips: "trip_id,route_id,direction_id,service_id\n",
+    stop_times: "trip_id,stop_sequence,stop_id,arrival_time,departure_time\n",
+    calendar: """
+      service_id,monday,tuesday,wednesday,thursday,friday,saturday,sunday,start_date,end_date
+      mon,1,0,0,0,0,0,0,20270101,20270131
+      tue,0,1,0,0,0,0,0,20270101,20270131
+      """,
+  }
+
+  for at, trip in trips {
+    id = first_trip_id + at
+    words = trip.words().list()
+    (route, direction) = words[0].cut('/')
+    files.trips.add("{id},r{route},{direction else ""},{words[1]}\n")
+    for sequence, call in words[2..] {
+      (stop, some(moment)) = call.cut('=') else panic("a call is written as a=7:00")
+      files.stop_times.add("{id},{sequence},{stop},{moment}:00,{moment}:00\n")
+    }
+  }
+
+  files
+}
+
+pub fn monday(trips: [Text]) -> ServiceDay {
+  ServiceDay.of(Timetable.parse(feed(trips)), january(11))
+}
