@@ -1,0 +1,48 @@
+import ./feeds { monday }
+
+fn losses(old_trips: [Text], new_trips: [Text]) -> List<Text> {
+  find(monday(old_trips), monday(new_trips)).map(change => {
+    "{change.stop.name}, {change.buses}: {change.shortfall.kind.name} {change.shortfall.size()}"
+  })
+}
+
+test "a trip that's cut short is a loss at the stops that it no longer leaves" {
+  early = "5 mon a=7:00 b=7:10 c=7:20"
+  expect losses([early, "5 mon a=8:00 b=8:10 c=8:20"], [early, "5 mon a=8:00 b=8:10"])
+    == ["Birch, route 5: last_bus 3600"]
+}
+
+test "another route doesn't hide a cut" {
+  others: List<Text> = ["9 mon a=6:00 b=6:10", "5 mon a=7:00 c=7:10", "9 mon a=7:20 b=7:30"]
+  expect losses(others + ["5 mon a=7:20 c=7:30"], others) == ["Ash, route 5: last_bus 1200"]
+}
+
+test "the other direction doesn't hide a cut" {
+  others: List<Text> = ["5/0 mon b=7:00 c=7:10", "5/1 mon b=9:00 a=9:10"]
+  expect losses(others + ["5/0 mon b=8:00 c=8:10"], others)
+    == ["Birch, route 5 in direction 0: last_bus 3600"]
+}
+
+test "renumbering or dropping directions is no change" {
+  expect losses(["5/0 mon a=7:00 b=7:10"], ["{each("5/1", "5")} mon a=7:00 b=7:10"]) == []
+  expect losses(
+    ["5/0 mon b=7:00 c=7:10", "5/1 mon b=9:00 a=9:10"],
+    ["5 mon b=7:00 c=7:10", "5 mon b=9:00 a=9:10"],
+  ) == []
+}
+
+test "two routes that used to take turns and now leave together make waits longer" {
+  fives = ["7:00", "8:00", "9:00"].map(moment => "5 mon a={moment} b=10:00")
+  nines = ["7:30", "8:30"].map(moment => "9 mon a={moment} b=10:00")
+  moved = ["7:00", "8:00"].map(moment => "9 mon a={moment} b=10:00")
+  expect losses(fives + nines, fives + moved) == [
+    "Ash, route 9: last_bus 1800",
+    "Ash, routes 5, 9 together: gap 1800",
+    "Ash, routes 5, 9 together: average_wait 900",
+  ]
+}
+
+test "a loss that one route accounts for is reported once" {
+  others: List<Text> = ["9 mon a=6:00 b=6:10", "5 mon a=7:00 c=7:10"]
+  expect losses(others + ["5 mon a=8:00 c=8:10"], others) == ["Ash, route 5: last_bus 3600"]
+}
