@@ -6,6 +6,10 @@ import ./clock
 // A mistake in an input file.
 pub data Problem { file: Text, line: Int, message: Text }
 
+Problem is Shown {
+  fn text(self) -> Text { "{@file}:{@line}: {@message}" }
+}
+
 // A column that the file doesn't have has no index, and its cells read as blank.
 pub type Column { name: Text, index: Size? }
 

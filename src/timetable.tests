@@ -15,7 +15,7 @@ fn small_feed() -> Files {
 
 // Returns the mistake that the feed is refused for.
 fn refusal(files: Files) -> Text {
-  _ = Timetable.parse(files) catch e { return "{e.file}:{e.line}: {e.message}" }
+  _ = Timetable.parse(files) catch e { return "{e}" }
   "accepted"
 }
 
