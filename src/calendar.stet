@@ -32,7 +32,7 @@ pub fn Calendar.parse(weekly: Str, exceptions: Str) -> Calendar {
 }
 
 fn Calendar.read_weekly(edit self, text: Str) {
-  var rows = Sheet("calendar.txt", text)
+  var rows = Sheet.optional("calendar.txt", text)
   id = rows.column("service_id")
   start = rows.column("start_date")
   end = rows.column("end_date")
@@ -51,7 +51,7 @@ fn Calendar.read_weekly(edit self, text: Str) {
 }
 
 fn Calendar.read_exceptions(edit self, text: Str) {
-  var rows = Sheet("calendar_dates.txt", text)
+  var rows = Sheet.optional("calendar_dates.txt", text)
   id = rows.column("service_id")
   date_column = rows.column("date")
   kind = rows.column("exception_type")

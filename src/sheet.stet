@@ -15,8 +15,14 @@ pub type Column { name: Text, index: Size? }
 
 pub type Sheet { file: Text, reader: csv.Reader }
 
-// Empty text is a sheet with no rows, which is how a missing optional file is read.
 pub fn Sheet.new(file: Str, text: Str) -> Sheet {
+  sheet = Sheet.optional(file, text)
+  if sheet.reader.names.is_empty() { fail Problem { file, line: 1, message: "the file is empty" } }
+  sheet
+}
+
+// Here empty text is a sheet with no rows, which is how a missing optional file is read.
+pub fn Sheet.optional(file: Str, text: Str) -> Sheet {
   var reader = csv.named_reader(text, ',') catch e { fail malformed(file, e) }
   reader.rename_columns(name => name.trim()) catch e { fail malformed(file, e) }
   Sheet { file, reader }

@@ -7,8 +7,8 @@ test "columns are found by name, despite a byte-order mark, spaces and quotes" {
   expect not sheet.next_row()
 }
 
-test "an empty file has no rows, and lacks no column" {
-  var sheet = Sheet("frequencies.txt", "")
+test "an empty optional file has no rows, and lacks no column" {
+  var sheet = Sheet.optional("frequencies.txt", "")
   _ = sheet.column("trip_id")
   expect not sheet.next_row()
 }

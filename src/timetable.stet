@@ -147,7 +147,7 @@ fn read_stop_times(text: Str, stops: [Stop], edit drafts: Map<Text, Draft>, edit
 const not_available = 1  // GTFS's code in pickup_type and drop_off_type.
 
 fn read_frequencies(text: Str, edit drafts: Map<Text, Draft>, edit times: TimeCache) {
-  var rows = Sheet("frequencies.txt", text)
+  var rows = Sheet.optional("frequencies.txt", text)
   trip_id = rows.column("trip_id")
   start_time = rows.column("start_time")
   end_time = rows.column("end_time")

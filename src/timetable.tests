@@ -88,6 +88,11 @@ test "a row that names something unknown, or something twice, is refused" {
     == `stop_times.txt:4: stop_id "c" isn't in stops.txt`
 }
 
+test "a required file that's empty is refused, and isn't read as a cut of every bus" {
+  expect refusal(Files { ..small_feed(), stop_times: each("", "\n", "\u{feff}") })
+    == "stop_times.txt:1: the file is empty"
+}
+
 test "a time that doesn't exist is refused" {
   feed = small_feed()
   expect refusal(Files { ..feed, stop_times: feed.stop_times + "t,23:60:00,,a,4\n" })
