@@ -51,6 +51,21 @@ pub fn Times.next(self, ready: Int) -> Time? {
   @all.get(@count_before(ready))
 }
 
+// The last time that's before `moment`.
+pub fn Times.previous(self, moment: Int) -> Time? { @all.get(@count_before(moment) - 1) }
+
+// The time that's nearest to `moment`, if it's at most `reach` away. In a tie it's the earlier one.
+pub fn Times.nearest(self, moment: Time, reach: Time) -> Time? {
+  claim if @all.has(moment) { result == moment }
+
+  nearest = match (@previous(moment), @next(moment)) {
+    (some(before), some(after)) => if moment - before <= after - moment { before } else { after }
+    (before, after) => try (before else after)
+  }
+
+  if (nearest - moment).abs() <= reach { nearest } else { none }
+}
+
 // The times from `start` to `end`, and the nearest one outside at each end that has none exactly.
 pub fn Times.covering(self, start: Time, end: Time) -> [Time] {
   require start <= end

@@ -5,6 +5,12 @@ test "a rider who is ready as the bus leaves catches it" {
   expect times.next(10) == 10 and times.next(11) == 20 and times.next(21) is none
 }
 
+test "the nearest time is the earlier in a tie, and has to be in reach" {
+  times = Times.of([10, 20])
+  expect times.nearest(15, 5) == 10 and times.nearest(16, 5) == 20 and times.nearest(15, 4) is none
+  expect times.nearest(5, 5) == 10 and times.nearest(25, 5) == 20 and times.nearest(26, 5) is none
+}
+
 test "a stretch is covered by the buses in it and just around it" {
   times = Times.of([10, 20, 30, 40])
   expect times.covering(20, 30) == [20, 30] and times.covering(19, 31) == [10, 20, 30, 40]
