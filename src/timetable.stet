@@ -63,6 +63,18 @@ pub fn Timetable.parse(files: Files) -> Timetable {
   Timetable { calendar: services, stops, trips: all_trips }
 }
 
+// The directions in which a route calls at a stop, on any date.
+pub fn Timetable.lines_at(self, stop_id: Str, route: Str) -> Set<Line> {
+  var lines = Set<Line>()
+  for trip in @trips {
+    if trip.line.route == route and trip.calls.any(call => @stops[call.stop].id == stop_id) {
+      lines.add(trip.line)
+    }
+  }
+
+  lines
+}
+
 fn read_stops(text: Str) -> List<Stop> {
   var rows = Sheet("stops.txt", text), stops = List<Stop>(), ids = Set<Text>()
   id = rows.column("stop_id")

@@ -1,0 +1,96 @@
+// The transfers that the user names, in a CSV file of their own.
+import ./connections { Offer, Terms }
+import ./service_day { Buses, ServiceDay }
+import ./sheet { Column, Sheet }
+import ./timetable { Line, Timetable }
+
+const default_max_wait_minutes = 15
+const most_minutes = 1000 * 60 - 1  // As long as the longest service day.
+
+pub data Leg { stop_id: Text, buses: Buses }
+
+pub data Transfer { name: Text, first: Leg, second: Leg, terms: Terms }
+
+pub fn Transfer.offer(self, day: ServiceDay) -> Offer {
+  Offer {
+    arrivals: day.arrivals(@first.stop_id, @first.buses),
+    departures: day.departures(@second.stop_id, @second.buses),
+  }
+}
+
+pub fn parse(
+  file: Str,
+  text: Str,
+  old_timetable: Timetable,
+  new_timetable: Timetable,
+) -> List<Transfer> {
+  var rows = Sheet(file, text), transfers = List<Transfer>()
+  name = rows.column("name")
+  first_columns = leg_columns(rows, "from")
+  second_columns = leg_columns(rows, "to")
+  walk = rows.column("walk_minutes")
+  max_wait = rows.optional_column("max_wait_minutes")
+
+  while rows.next_row() {
+    if transfers.any(other => other.name == rows.cell(name)) {
+      fail rows.bad_cell(name, "is listed twice")
+    }
+
+    transfers.push(Transfer {
+      name: rows.filled_cell(name),
+      first: read_leg(rows, first_columns, old_timetable, new_timetable),
+      second: read_leg(rows, second_columns, old_timetable, new_timetable),
+      terms: Terms {
+        walk: rows.number(walk, 0, most_minutes) * 60,
+        max_wait: (rows.number_or_blank(max_wait, 0, most_minutes) else default_max_wait_minutes)
+          * 60,
+      },
+    })
+  }
+
+  transfers
+}
+
+data LegColumns { stop: Column, route: Column, direction: Column }
+
+fn leg_columns(rows: Sheet, prefix: Str) -> LegColumns {
+  LegColumns {
+    stop: rows.column("{prefix}_stop"),
+    route: rows.column("{prefix}_route"),
+    direction: rows.optional_column("{prefix}_direction"),
+  }
+}
+
+// A leg that matches no bus in either version is a typing mistake, and would pass for "no changes".
+fn read_leg(
+  rows: Sheet,
+  columns: LegColumns,
+  old_timetable: Timetable,
+  new_timetable: Timetable,
+) -> Leg {
+  stop_id = rows.filled_cell(columns.stop)
+  route = rows.filled_cell(columns.route)
+  direction = rows.number_or_blank(columns.direction, 0, 1)
+  buses = Buses { route, direction }
+
+  lines = old_timetable.lines_at(stop_id, route).union(new_timetable.lines_at(stop_id, route))
+  if lines.is_empty() {
+    fail rows.problem("route {route} doesn't call at stop {stop_id} in either timetable")
+  }
+
+  if direction is not none and lines.has(Line { route, direction: none }) {
+    fail rows.bad_cell(
+      columns.direction,
+      "can't be used, since some of route {route}'s trips have no direction_id",
+    )
+  }
+
+  if not lines.any(line => buses.include(line)) {
+    fail rows.bad_cell(
+      columns.direction,
+      "isn't a direction in which route {route} calls at stop {stop_id}",
+    )
+  }
+
+  Leg { stop_id, buses }
+}

@@ -1,0 +1,52 @@
+import ./feeds { feed, january }
+import ./sheet { Problem }
+
+const header = "name,from_stop,from_route,from_direction,to_stop,to_route,to_direction,walk_minutes,max_wait_minutes\n"
+
+// Route 9 is only in the old timetable.
+fn parsed(rows: Str) -> List<Transfer> {
+  old_timetable = Timetable.parse(feed(["5/0 mon a=7:00 b=7:10", "9 mon c=7:15 a=7:30"]))
+  parse("t.csv", "{header}{rows}", old_timetable, Timetable.parse(feed(["5/0 mon a=7:00 b=7:10"])))
+}
+
+fn refusal(rows: Str) -> Text {
+  _ = parsed(rows) catch e { return "{e}" }
+  "accepted"
+}
+
+test "a transfer is read, even if one version has lost its route" {
+  expect parsed("Clinic,b,5,0,c,9,,4,") == [
+    Transfer {
+      name: "Clinic",
+      first: Leg { stop_id: "b", buses: Buses { route: "5", direction: 0 } },
+      second: Leg { stop_id: "c", buses: Buses { route: "9" } },
+      terms: Terms { walk: 240, max_wait: 900 },
+    },
+  ]
+  expect parsed("Clinic,b,5,,c,9,,0,59999")[0].terms == Terms { walk: 0, max_wait: 3_599_940 }
+}
+
+test "a transfer goes from one route's arrivals to the other's departures" {
+  source = Timetable.parse(feed([
+    "5/0 mon a=7:00 b=7:10",
+    "5/0 mon b=7:20 c=7:30",
+    "9 mon a=6:50 b=7:00 c=7:15 a=7:30",
+    "9 mon a=7:50 c=8:15",
+  ]))
+  offer = parsed("Clinic,b,5,,c,9,,4,")[0].offer(ServiceDay.of(source, january(11)))
+  expect offer.arrivals.all == [25_800] and offer.departures.all == [26_100]
+}
+
+test "a transfer that could match no bus is refused" {
+  expect refusal("Clinic,c,5,,c,9,,4,")
+    == "t.csv:2: route 5 doesn't call at stop c in either timetable"
+  expect refusal("Clinic,b,5,1,c,9,,4,")
+    == `t.csv:2: from_direction "1" isn't a direction in which route 5 calls at stop b`
+  expect refusal("Clinic,b,5,,c,9,0,4,")
+    == `t.csv:2: to_direction "0" can't be used, since some of route 9's trips have no direction_id`
+}
+
+test "a transfer needs a name of its own and a walking time" {
+  expect refusal("Clinic,b,5,,c,9,,4,\n".repeat(2)) == `t.csv:3: name "Clinic" is listed twice`
+  expect parsed("Clinic,b,5,,c,9,,{each("", "-1", "2.5", "60000")},") fails Problem { line: 2, .. }
+}
