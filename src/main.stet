@@ -10,14 +10,16 @@ import ./report
 import ./service_day { NotCovered, ServiceDay }
 import ./sheet { Problem }
 import ./timetable { Files, Timetable }
+import ./transfers { Transfer }
 
 // Compares two bus timetables stop by stop. OLD and NEW are folders with unzipped GTFS feeds.
 data Options {
   old_feed: cli.File,
   new_feed: cli.File,
-  days: Days,           // a date such as 2027-01-11, or OLD_DATE:NEW_DATE
-  top: report.Top = 5,  // how many entries to show under each heading
-  each_stop: Bool,      // give each stop its own entry, and don't group a route's stops
+  days: Days,            // a date such as 2027-01-11, or OLD_DATE:NEW_DATE
+  transfers: cli.File?,  // a CSV file that names the transfers to check
+  top: report.Top = 5,   // how many entries to show under each heading
+  each_stop: Bool,       // give each stop its own entry, and don't group a route's stops
 }
 
 type Days = List<Text> where it.size > 0, "is needed at least once"
@@ -66,6 +68,18 @@ fn read_timetable(folder: cli.File) -> Timetable {
   }
 }
 
+fn read_transfers(
+  file: cli.File?,
+  old_timetable: Timetable,
+  new_timetable: Timetable,
+) -> List<Transfer> {
+  named = file else return []
+  text = io.read_text(named.path()) catch e { fail BadInput { message: e.unquoted() } }
+  transfers.parse(named.text(), text, old_timetable, new_timetable) catch e {
+    fail BadInput { message: "{e}" }
+  }
+}
+
 fn day_of(source: Timetable, date: Date, folder: cli.File) -> ServiceDay {
   ServiceDay.of(source, date) catch NotCovered { coverage, .. } {
     covered = if coverage is some(dates) { "{dates.first} to {dates.last}" } else { "no dates" }
@@ -77,12 +91,13 @@ fn day_of(source: Timetable, date: Date, folder: cli.File) -> ServiceDay {
 fn compare(options: Options, days: [DayPair]) -> Text {
   old_timetable = read_timetable(options.old_feed)
   new_timetable = read_timetable(options.new_feed)
+  named = read_transfers(options.transfers, old_timetable, new_timetable)
   layout = report.Layout { top: options.top, each_stop: options.each_stop }
 
   reports = days.map(day => {
     old_day = day_of(old_timetable, day.old_date, options.old_feed)
     new_day = day_of(new_timetable, day.new_date, options.new_feed)
-    report.write(old_day, new_day, layout)
+    report.write(old_day, new_day, named, layout)
   })
 
   reports.join("\n{"=".repeat(40)}\n\n")

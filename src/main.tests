@@ -74,6 +74,32 @@ test "a feed that can't be used is refused, with the place of its mistake" with 
   })
 }
 
+const transfers_header = "name,from_stop,from_route,to_stop,to_route,walk_minutes\n"
+
+test "a transfer counts only when it leaves the full walking time" with scenarios {
+  onward: List<Text> = ["9 mon c=24:15 a=24:30"]
+  with_feeds(
+    feed(onward + ["5 mon a=23:00 b=24:11"]),
+    feed(onward + ["5 mon a=23:00 b=24:12"]),
+    () => {
+      write_file("t.csv", "{transfers_header}Clinic,b,5,c,9,4\n")
+      result = run_command("old new --day 2027-01-11 --transfers t.csv")
+      expect result.stdout.contains("1 of 1 arrivals connected, now 0 of 1")
+      expect result.stdout.contains("Broken connections\n  Clinic: 1 connection\n")
+    },
+  )
+}
+
+test "a file of transfers that can't be used is refused" with scenarios {
+  with_one_trip(() => {
+    command = "old new --day 2027-01-11 --transfers t.csv"
+    expect run_command(command) == refused(1, "t.csv: no such file or folder")
+    write_file("t.csv", "{transfers_header}Clinic,b,5,c,9,4\n")
+    expect run_command(command)
+      == refused(1, "t.csv:2: route 9 doesn't call at stop c in either timetable")
+  })
+}
+
 test "a reader that goes away ends the tool with 141" with scenarios {
   with_one_trip(() => {
     process = start_command("old new --day 2027-01-11")

@@ -1,11 +1,14 @@
+import ./connections { Terms }
 import ./feeds { monday }
+import ./service_day { Buses }
+import ./transfers { Leg }
 
 const folded = Layout { top: 5, each_stop: false }
 
 test "a last bus that's moved to the morning is a loss and a gain" {
   old_day = monday(["5 mon a=7:00 b=7:10 c=7:20", "5 mon a=24:30 b=24:40 c=24:50"])
   new_day = monday(["5 mon a=7:00 b=7:10 c=7:20", "5 mon a=6:45 b=6:55 c=7:05"])
-  expect write(old_day, new_day, folded) == """
+  expect write(old_day, new_day, [], folded) == """
     Old: Monday 2027-01-11, 2 trips
     New: Monday 2027-01-11, 2 trips
 
@@ -30,7 +33,7 @@ test "a last bus that's moved to the morning is a loss and a gain" {
 
 test "the biggest come first, and those left out are counted" {
   old_day = monday(["5 mon a=7:00 b=7:10 c=7:20", "5 mon b=8:00 c=8:10"])
-  expect write(old_day, monday([]), Layout { top: 1, each_stop: true }) == """
+  expect write(old_day, monday([]), [], Layout { top: 1, each_stop: true }) == """
     Old: Monday 2027-01-11, 2 trips
     New: Monday 2027-01-11, 0 trips
 
@@ -50,9 +53,72 @@ test "the biggest come first, and those left out are counted" {
 test "a wait is longer one way round, and shorter the other" {
   even = monday(["7:00", "7:30", "8:00"].map(moment => "5 mon a={moment} b=9:00"))
   bunched = monday(["7:00", "7:10", "8:00"].map(moment => "5 mon a={moment} b=9:00"))
-  expect write(even, bunched, folded).contains("20 min longer, was 30 min, now 50 min")
-  expect write(bunched, even, folded).contains("20 min shorter, was 50 min, now 30 min")
+  expect write(even, bunched, [], folded).contains("20 min longer, was 30 min, now 50 min")
+  expect write(bunched, even, [], folded).contains("20 min shorter, was 50 min, now 30 min")
 }
 
 expect times_text(List.filled_by(13, hour => Time(hour * 3600)))
   == "00:00 01:00 02:00 03:00 04:00 (3 more) 08:00 09:00 10:00 11:00 12:00"
+
+fn five_to_nine(name: Str, walk: Time) -> Transfer {
+  Transfer {
+    name,
+    first: Leg { stop_id: "b", buses: Buses { route: "5" } },
+    second: Leg { stop_id: "c", buses: Buses { route: "9" } },
+    terms: Terms { walk, max_wait: 900 },
+  }
+}
+
+// Route 5 reaches b at `arrivals`, and route 9 leaves c at 7:15, 8:15 and 24:15.
+fn feeder_day(arrivals: [Str]) -> ServiceDay {
+  onward = ["7:15", "8:15", "24:15"].map(moment => "9 mon c={moment} a=25:00")
+  monday(onward + arrivals.map(moment => "5 mon a=6:00 b={moment}"))
+}
+
+test "transfers are shown with the buses that make or break them" {
+  old_day = feeder_day(["7:10", "8:10", "24:10"])
+  new_day = feeder_day(["7:12", "8:05", "24:12", "24:40"])
+  expect write(old_day, new_day, [five_to_nine("Clinic", 240)], folded) == """
+    Old: Monday 2027-01-11, 6 trips
+    New: Monday 2027-01-11, 7 trips
+    Transfer: Clinic (walk 4 min, wait up to 15 min): 3 of 3 arrivals connected, now 1 of 4
+
+    LOSSES
+
+    Broken connections
+      Clinic: 2 connections
+        old: arrive 07:10, leave 07:15 after waiting 1 min
+        new: arrive 07:12, too late for 07:15, leave 08:15 after waiting 59 min
+        old: arrive 24:10, leave 24:15 after waiting 1 min
+        new: arrive 24:12, too late for 24:15, no onward bus
+
+    Longer transfer waits
+      Clinic: 1 connection
+        old: arrive 08:10, leave 08:15 after waiting 1 min
+        new: arrive 08:05, leave 08:15 after waiting 6 min
+
+    GAINS: none
+
+    """
+}
+
+test "the transfer with the most new connections comes first" {
+  named = [five_to_nine("Slow", 360), five_to_nine("Quick", 60)]
+  new_day = feeder_day(["7:05", "8:10"])
+  expect write(feeder_day(["24:10"]), new_day, named, Layout { top: 1, each_stop: false })
+    .ends_with("""
+      New connections
+        Quick: 2 connections
+          old: no bus arrives within 15 min of 07:05
+          new: arrive 07:05, leave 07:15 after waiting 9 min
+          ... and 1 more, which --top can show
+        ... and 1 more, which --top can show
+
+      """)
+}
+
+test "a name can't forge a line of the report" {
+  day = feeder_day(["7:10"])
+  expect write(day, day, [five_to_nine("x\nLOSSES\u{1b}", 0)], folded)
+    .contains("x\u{fffd}LOSSES\u{fffd} (")
+}
