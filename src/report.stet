@@ -97,15 +97,15 @@ fn stop_entry(side: Side, group: [StopChange]) -> List<Text> {
   kind = change.shortfall.kind
   (was, now) = side.old_and_new(change.shortfall.better, change.shortfall.worse)
   measure = match kind {
-    :no_buses => "was {was.with_noun("departure")}, now {now}"
+    :no_buses => "was {was.with_noun("bus", "buses")}, now {now}"
     :last_bus | :first_bus => time_change(was, now)
     :gap | :average_wait => wait_change(was, now)
   }
 
-  (old_times, new_times) =
-    side.old_and_new(change.better_departures[..], change.worse_departures[..])
+  (old_times, new_times) = side.old_and_new(change.better_times[..], change.worse_times[..])
+  remark = if change.is_drop_off { " (drop-off only)" } else { "" }
   var lines: List<Text> = [
-    "  {stop_text(change.stop)}, {change.buses}: {measure}",
+    "  {stop_text(change.stop)}, {change.buses}{remark}: {measure}",
     "    old: {times_text(old_times)}",
     "    new: {times_text(new_times)}",
   ]

@@ -18,7 +18,7 @@ test "a last bus that's moved to the morning is a loss and a gain" {
       Ash [a], route 5: 17 h 30 min earlier, was 24:30, now 07:00
         old: 07:00 24:30
         new: 07:00
-        also, by as much or less, at 1 other stop: Birch [b]
+        also, by as much or less, at 2 other stops: Birch [b], Cedar [c]
 
     GAINS
 
@@ -26,7 +26,7 @@ test "a last bus that's moved to the morning is a loss and a gain" {
       Ash [a], route 5: 15 min earlier, was 07:00, now 06:45
         old: 07:00
         new: 06:45 07:00
-        also, by as much or less, at 1 other stop: Birch [b]
+        also, by as much or less, at 2 other stops: Birch [b], Cedar [c]
 
     """
 }
@@ -40,10 +40,10 @@ test "the biggest come first, and those left out are counted" {
     LOSSES
 
     No buses left
-      Birch [b], route 5: was 2 departures, now 0
+      Birch [b], route 5: was 2 buses, now 0
         old: 07:10 08:00
         new: none
-      ... and 1 more, which --top can show
+      ... and 2 more, which --top can show
 
     GAINS: none
 
@@ -97,7 +97,17 @@ test "transfers are shown with the buses that make or break them" {
         old: arrive 08:10, leave 08:15 after waiting 1 min
         new: arrive 08:05, leave 08:15 after waiting 6 min
 
-    GAINS: none
+    Later first buses
+      Birch [b], route 5 (drop-off only): 2 min later, was 07:10, now 07:12
+        old: 07:10 08:10
+        new: 07:12
+
+    GAINS
+
+    Later last buses
+      Birch [b], route 5 (drop-off only): 30 min later, was 24:10, now 24:40
+        old: 24:10
+        new: 08:05 24:12 24:40
 
     """
 }
@@ -113,6 +123,11 @@ test "the transfer with the most new connections comes first" {
           new: arrive 07:05, leave 07:15 after waiting 9 min
           ... and 1 more, which --top can show
         ... and 1 more, which --top can show
+
+      Earlier first buses
+        Birch [b], route 5 (drop-off only): 17 h 5 min earlier, was 24:10, now 07:05
+          old: 24:10
+          new: 07:05 08:10
 
       """)
 }

@@ -59,6 +59,11 @@ pub fn ServiceDay.lines_leaving(self, stop_id: Str) -> List<Line> {
   board.departures.keys()
 }
 
+pub fn ServiceDay.lines_arriving(self, stop_id: Str) -> List<Line> {
+  board = @boards.get(stop_id) else return []
+  board.arrivals.keys()
+}
+
 pub fn ServiceDay.departures(self, stop_id: Str, buses: Buses) -> Times {
   board = @boards.get(stop_id) else return Times.of([])
   times_of(board.departures, buses)

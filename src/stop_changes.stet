@@ -4,13 +4,15 @@ import ./service_day { Buses, ServiceDay }
 import ./shortfalls { Shortfall }
 import ./timetable { Line, Stop }
 
-// `buses` says which were compared, as in "route 5". The departures are those that show the change.
+// `buses` says which were compared, as in "route 5". The times are those that show the change. They
+// are departures, or arrivals if the buses only drop off there.
 pub data StopChange {
   stop: Stop,
   buses: Text,
+  is_drop_off: Bool,
   shortfall: Shortfall,
-  better_departures: List<Time>,
-  worse_departures: List<Time>,
+  better_times: List<Time>,
+  worse_times: List<Time>,
 }
 
 // Returns each way in which `worse` falls short of `better`, biggest first. Each route is compared
@@ -23,16 +25,18 @@ pub fn find(better: ServiceDay, worse: ServiceDay) -> List<StopChange> {
       name: better.stop_name(id) else worse.stop_name(id) else panic("one has the stop"),
     }
 
-    changes.append(changes_at(stop, better, worse))
+    changes.append(departure_changes(stop, better, worse) + drop_off_changes(stop, better, worse))
   }
 
-  changes.sort_by(change => (-change.shortfall.size(), change.buses[..], change.stop.id[..]))
+  changes.sort_by(
+    change => (-change.shortfall.size(), change.is_drop_off, change.buses[..], change.stop.id[..])
+  )
   changes
 }
 
-fn changes_at(stop: Stop, better: ServiceDay, worse: ServiceDay) -> List<StopChange> {
+fn departure_changes(stop: Stop, better: ServiceDay, worse: ServiceDay) -> List<StopChange> {
   lines = (better.lines_leaving(stop.id), worse.lines_leaving(stop.id))
-  routes = Set.of((lines.0 + lines.1).map(line => line.route)).keys().sorted()
+  routes = route_names(lines.0 + lines.1)
 
   var changes = List<StopChange>()
   for route in routes {
@@ -70,20 +74,41 @@ fn says_the_same(a: StopChange, b: StopChange) -> Bool {
     == (b.shortfall.kind, b.shortfall.better, b.shortfall.worse)
 }
 
+// Nobody waits for a bus that only drops off, as at the end of its route, but it can still be cut.
+fn drop_off_changes(stop: Stop, better: ServiceDay, worse: ServiceDay) -> List<StopChange> {
+  leaving = route_names(better.lines_leaving(stop.id))
+  route_names(better.lines_arriving(stop.id))
+    .filter(route => not leaving.has(route))
+    .flat_map(
+      route => compare(stop, Buses { route }, "route {route}", better, worse, is_drop_off: true)
+    )
+    .filter(change => change.shortfall.kind is :no_buses | :first_bus | :last_bus)
+}
+
+fn route_names(lines: [Line]) -> List<Text> {
+  Set.of(lines.map(line => line.route)).keys().sorted()
+}
+
 fn compare(
   stop: Stop,
   buses: Buses,
   label: Str,
   better: ServiceDay,
   worse: ServiceDay,
+  is_drop_off: Bool = false,
 ) -> List<StopChange> {
-  better_times = better.departures(stop.id, buses)
-  worse_times = worse.departures(stop.id, buses)
+  (better_times, worse_times) = if is_drop_off {
+    (better.arrivals(stop.id, buses), worse.arrivals(stop.id, buses))
+  } else {
+    (better.departures(stop.id, buses), worse.departures(stop.id, buses))
+  }
+
   shortfalls.shortfalls(better_times, worse_times).map(shortfall => StopChange {
     stop,
     buses: label,
+    is_drop_off,
     shortfall,
-    better_departures: better_times.covering(shortfall.start, shortfall.end),
-    worse_departures: worse_times.covering(shortfall.start, shortfall.end),
+    better_times: better_times.covering(shortfall.start, shortfall.end),
+    worse_times: worse_times.covering(shortfall.start, shortfall.end),
   })
 }

@@ -1,7 +1,8 @@
 import ./feeds { monday }
 
-fn losses(old_trips: [Text], new_trips: [Text]) -> List<Text> {
-  find(monday(old_trips), monday(new_trips)).map(change => {
+fn losses(old_trips: [Text], new_trips: [Text], is_drop_off: Bool = false) -> List<Text> {
+  changes = find(monday(old_trips), monday(new_trips))
+  changes.filter(change => change.is_drop_off == is_drop_off).map(change => {
     "{change.stop.name}, {change.buses}: {change.shortfall.kind.name} {change.shortfall.size()}"
   })
 }
@@ -45,4 +46,11 @@ test "two routes that used to take turns and now leave together make waits longe
 test "a loss that one route accounts for is reported once" {
   others: List<Text> = ["9 mon a=6:00 b=6:10", "5 mon a=7:00 c=7:10"]
   expect losses(others + ["5 mon a=8:00 c=8:10"], others) == ["Ash, route 5: last_bus 3600"]
+}
+
+test "a stop where buses only drop off can lose them, but has no waits" {
+  trips = ["7:10", "8:10", "9:10"].map(moment => "5 mon a=7:00 b={moment}")
+  expect losses(trips, ["5 mon a=7:00 c=7:10"], is_drop_off: true) == ["Birch, route 5: no_buses 3"]
+  expect losses(trips, trips[..2], is_drop_off: true) == ["Birch, route 5: last_bus 3600"]
+  expect losses(trips, [trips[0], trips[2]], is_drop_off: true) == []
 }
