@@ -1,0 +1,61 @@
+#!/usr/bin/env python3
+"""Runs $PROGRAM on a large city's timetables, with one cut hidden among their trips.
+
+Each version has ROUTES routes (250 by default) of 200 trips and 40 stops: 2 million stop times.
+"""
+import os
+import subprocess
+
+ROUTES = int(os.environ.get("ROUTES", 250))
+STOPS = ROUTES * 20  # So that two routes call at each stop.
+
+
+def clock(seconds):
+    return f"{seconds // 3600:02}:{seconds // 60 % 60:02}:{seconds % 60:02}"
+
+
+def write_feed(folder, starts_of):
+    def write(name, header, rows):
+        with open(f"{folder}/{name}", "w") as file:
+            file.write(header + "\n")
+            file.writelines(row + "\n" for row in rows)
+
+    os.mkdir(folder)
+    clocks = [clock(seconds) for seconds in range(30 * 3600)]
+    trips = [(route, start) for route in range(ROUTES) for start in starts_of(route)]
+    write("stops.txt", "stop_id,stop_name", (f"{stop},Street {stop}" for stop in range(STOPS)))
+    write("routes.txt", "route_id", map(str, range(ROUTES)))
+    write("calendar_dates.txt", "service_id,date,exception_type", ["all,20270111,1"])
+    write("trips.txt", "trip_id,route_id,service_id",
+          (f"{folder}{id},{route},all" for id, (route, _) in enumerate(trips)))
+    write("stop_times.txt", "trip_id,stop_sequence,stop_id,arrival_time,departure_time",
+          (f"{folder}{id},{at},{(route * 20 + at) % STOPS},{time},{time}"
+           for id, (route, start) in enumerate(trips)
+           for at in range(40)
+           for time in [clocks[start + at * 71]]))
+
+
+def usual(route):
+    return [5 * 3600 + route % 60 + trip * 360 for trip in range(200)]
+
+
+def with_hidden_cut(route):
+    """Route 60's last ten trips move to the morning, a minute behind its first ten."""
+    starts = usual(route)
+    return [start + 60 for start in starts[:10]] + starts[:-10] if route == 60 else starts
+
+
+def compare(old, new):
+    command = [os.environ["PROGRAM"], old, new, "--day", "2027-01-11"]
+    return subprocess.run(command, check=True, capture_output=True, text=True).stdout
+
+
+write_feed("old", usual)
+write_feed("new", with_hidden_cut)
+report = compare("old", "new")
+assert report.count(f"{ROUTES * 200:,} trips") == 2, report
+assert """Earlier last buses
+  Street 1200 [1200], route 60: 1 h earlier, was 24:54, now 23:54
+""" in report, report
+assert "at 39 other stops" in report, report
+assert "Later first buses" not in report and "No buses left" not in report, report
