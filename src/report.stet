@@ -165,7 +165,8 @@ fn transfer_sections(
   var broken = List<TransferEntry>(), slower = List<TransferEntry>()
   for transfer in named {
     all = connections.setbacks(transfer.offer(better), transfer.offer(worse), transfer.terms)
-    lost = all.filter(setback => setback.harm == :broken)
+    lost =
+      all.filter(setback => setback.harm == :broken).sorted_by(setback => not is_stranded(setback))
     if not lost.is_empty() {
       broken.push(TransferEntry { name: transfer.name, weight: lost.size, setbacks: lost })
     }
@@ -183,6 +184,10 @@ fn transfer_sections(
 
   section(side.broken_heading, transfer_entries(side, broken, top), top)
     + section(side.slower_heading, transfer_entries(side, slower, top), top)
+}
+
+fn is_stranded(setback: Setback) -> Bool {
+  setback.worse is some(attempt) and attempt.leaves is none
 }
 
 fn extra_wait(setback: Setback) -> Int {

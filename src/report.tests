@@ -87,10 +87,10 @@ test "transfers are shown with the buses that make or break them" {
 
     Broken connections
       Clinic: 2 connections
-        old: arrive 07:10, leave 07:15 after waiting 1 min
-        new: arrive 07:12, too late for 07:15, leave 08:15 after waiting 59 min
         old: arrive 24:10, leave 24:15 after waiting 1 min
         new: arrive 24:12, too late for 24:15, no onward bus
+        old: arrive 07:10, leave 07:15 after waiting 1 min
+        new: arrive 07:12, too late for 07:15, leave 08:15 after waiting 59 min
 
     Longer transfer waits
       Clinic: 1 connection
