@@ -33,6 +33,7 @@ pub fn attempt(arrives: Time, departures: Times, terms: Terms) -> Attempt {
 }
 
 pub fn Attempt.wait(self) -> Int? {
+  claim (result is none) == (@leaves is none)
   claim if result is some(wait) { wait >= 0 }
 
   (try @leaves) - @arrives - @terms.walk
@@ -46,6 +47,18 @@ pub fn Offer.connection_count(self, terms: Terms) -> Int {
   })
 
   @arrivals.all.count(arrives => attempt(arrives, @departures, terms).connects())
+}
+
+spec fn can_connect(arrives: Int, departures: Times, terms: Terms) -> Bool {
+  any bus in departures.all { terms.walk <= bus - arrives <= terms.walk + terms.max_wait }
+}
+
+spec fn is_cut_off(arrives: Int, offer: Offer, terms: Terms) -> Bool {
+  every other in offer.arrivals.all {
+    if -terms.max_wait <= other - arrives <= terms.max_wait {
+      not can_connect(other, offer.departures, terms)
+    }
+  }
 }
 
 pub type Harm = broken | slower(extra_wait: Int)
@@ -62,6 +75,13 @@ pub fn setbacks(better: Offer, worse: Offer, terms: Terms) -> List<Setback> {
     result.is_empty()
   }
 
+  // A rider who could connect, and now can't from any bus that's near theirs, is reported.
+  claim every arrives in better.arrivals.all {
+    if can_connect(arrives, better.departures, terms) and is_cut_off(arrives, worse, terms) {
+      any found in result { found.better.arrives == arrives and found.harm == :broken }
+    }
+  }
+
   better.arrivals.all.filter_map(arrives => setback(arrives, better.departures, worse, terms))
 }
 
@@ -70,6 +90,17 @@ fn setback(arrives: Time, departures: Times, worse: Offer, terms: Terms) -> Setb
   claim if worse.arrivals.all.has(arrives)
       and every bus in departures.all { worse.departures.all.has(bus) } {
     result is none
+  }
+
+  // A rider whose bus still arrives as it did, but who now has none to walk to, is reported.
+  claim if worse.arrivals.all.has(arrives)
+      and departures.all.any(bus => bus - arrives >= terms.walk)
+      and every bus in worse.departures.all { bus - arrives < terms.walk } {
+    result is some(found) and found.harm == :broken
+  }
+
+  claim if can_connect(arrives, departures, terms) and is_cut_off(arrives, worse, terms) {
+    result is some(found) and found.better.arrives == arrives and found.harm == :broken
   }
 
   before = attempt(arrives, departures, terms)

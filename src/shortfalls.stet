@@ -66,6 +66,15 @@ pub fn shortfalls(better: Times, worse: Times) -> List<Shortfall> {
   found
 }
 
+// The order in which buses are listed makes no difference, and nor does listing one twice.
+pub proof fn same_buses_show_no_change(one: [Time], other: [Time]) {
+  require every bus in one { other.has(bus) }
+  require every bus in other { one.has(bus) }
+
+  claim shortfalls(Times.of(one), Times.of(other)).is_empty()
+  claim shortfalls(Times.of(other), Times.of(one)).is_empty()
+}
+
 data Span { first: Time, last: Time }
 
 fn hours_of(buses: Times) -> Span? { Span { first: try buses.first(), last: try buses.last() } }

@@ -57,6 +57,7 @@ pub fn Times.previous(self, moment: Int) -> Time? { @all.get(@count_before(momen
 // The time that's nearest to `moment`, if it's at most `reach` away. In a tie it's the earlier one.
 pub fn Times.nearest(self, moment: Time, reach: Time) -> Time? {
   claim if @all.has(moment) { result == moment }
+  claim if result is some(found) { @all.has(found) and -reach <= found - moment <= reach }
 
   nearest = match (@previous(moment), @next(moment)) {
     (some(before), some(after)) => if moment - before <= after - moment { before } else { after }
