@@ -12,3 +12,18 @@
 4. An earlier last bus or a later first bus is never missed, whatever the count of trips.
 5. Adding buses never shows as a loss at a stop, and taking buses away never shows as a gain there.
 6. A date that doesn't exist, or that a timetable doesn't cover, is refused, and never read as a day without buses.
+
+## Other rules
+- A timetable covers every date from the first that any service is listed for to the last. A covered date with no trips is a day without buses. feed_info.txt isn't read.
+- The two dates of a `--day` may be different weekdays, as for a holiday. The report names both.
+- A route's name is its short name, or else its long name, or else its id. Routes of every mode are compared, so a transfer may be to a train.
+- A route is split by `direction_id` only at a stop that it leaves both ways, and only if all its departures there have one in both versions.
+- A change for all of a stop's routes together isn't repeated if one route alone shows the same.
+- Nobody gets on at a trip's last stop or off at its first, or where `pickup_type` or `drop_off_type` is 1. Rides on demand (GTFS-Flex) are left out.
+- Where a route only drops off, its first and last arrivals are compared, and no waits.
+- Stops without a time are spaced evenly between those that have one. Trips in frequencies.txt are taken to run exactly on their headway.
+- Two buses at the same second count as one. A trip with no stop times isn't counted.
+- Times run up to 999:59:59. A trip whose times go backward is refused, as are a repeated or unknown id and an empty required file.
+- A transfer uses only buses of the same service day, and its minutes are whole numbers. It's refused if one of its routes calls at that stop in neither version.
+- If two arrivals are equally near a rider's old one, they take the earlier.
+- A change of any size is reported, down to a second. Stops are ranked by its size, or by the number of buses if all are gone. Broken connections are ranked by their number, and those that strand a rider are listed first.
