@@ -50,16 +50,16 @@ test "whoever could connect, and can't from any bus near theirs, is reported" (
 ) {
   terms = Terms { walk: 4, max_wait: 15 }
   found = setbacks(offer_of(old_offer), offer_of(new_offer), terms)
-  for arrives in old_offer.0 {
-    could = old_offer.1.any(bus => 4 <= Int(bus) - arrives <= 19)
-    can = new_offer.0.any(other => {
-      (Int(other) - arrives).abs() <= 15 and new_offer.1.any(bus => 4 <= Int(bus) - other <= 19)
-    })
-
-    if could and not can {
+  still_connecting = connecting_arrivals(new_offer)
+  for arrives in connecting_arrivals(old_offer) {
+    if not still_connecting.any(other => (Int(other) - arrives).abs() <= 15) {
       expect found.any(one => one.better.arrives == arrives and one.harm == :broken)
     }
   }
+}
+
+fn connecting_arrivals(times: (List<u8>, List<u8>)) -> List<u8> {
+  Set.of(times.0).keys().filter(arrives => times.1.any(bus => 4 <= Int(bus) - arrives <= 19))
 }
 
 fn offer_of(times: (List<u8>, List<u8>)) -> Offer {
