@@ -1,5 +1,7 @@
 // The C side of glibc.stet.
+#ifndef _GNU_SOURCE
 #define _GNU_SOURCE  // For strptime and timegm.
+#endif
 #include <string.h>
 #include <time.h>
 #include "stet.h"
