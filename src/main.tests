@@ -1,5 +1,6 @@
 // These tests run the real main on a simulated machine.
 import server/scenarios { CommandResult, run_command, start_command, write_file }
+import ./clock
 import ./feeds { feed, january }
 
 fn with_feeds(old_files: Files, new_files: Files, scene: fn()) {
@@ -106,6 +107,257 @@ test "a reader that goes away ends the tool with 141" with scenarios {
     process.close_output()
     expect process.wait_for_exit(1m) == 141
   })
+}
+
+// Route 5 leaves Ash at each of `departures`, as in "6:00 7:00", and reaches Birch in 10 minutes.
+fn route_five(departures: Str) -> Files {
+  feed(departures.words().map(leaves => {
+    seconds = clock.parse_time("{leaves}:00") else panic("a departure is written as 6:00")
+    "5 mon a={leaves} b={hours_and_minutes(seconds / 60 + 10)}"
+  }))
+}
+
+fn expect_report(old_departures: Str, new_departures: Str, stdout: Str) {
+  with_feeds(route_five(old_departures), route_five(new_departures), () => {
+    expect run_command("old new --day 2027-01-11") == CommandResult { stdout }
+  })
+}
+
+test "a token first bus doesn't hide the gap after it" with scenarios {
+  expect_report(
+    "6:00 7:00 8:00 9:00",
+    "3:30 7:00 8:00 9:00",
+    """
+      Old: Monday 2027-01-11, 4 trips
+      New: Monday 2027-01-11, 4 trips
+
+      LOSSES
+
+      Longer gaps between buses
+        Ash [a], route 5: 2 h 30 min longer, was 1 h, now 3 h 30 min
+          old: 06:00 07:00
+          new: 03:30 07:00
+
+      GAINS
+
+      Earlier first buses
+        Ash [a], route 5: 2 h 30 min earlier, was 06:00, now 03:30
+          old: 06:00
+          new: 03:30 07:00
+          also, by as much or less, at 1 other stop: Birch [b]
+
+      """,
+  )
+}
+
+test "a token last bus doesn't hide the gap before it" with scenarios {
+  expect_report(
+    "19:00 20:00 21:00 22:00",
+    "19:00 20:00 21:00 24:30",
+    """
+      Old: Monday 2027-01-11, 4 trips
+      New: Monday 2027-01-11, 4 trips
+
+      LOSSES
+
+      Longer gaps between buses
+        Ash [a], route 5: 2 h 30 min longer, was 1 h, now 3 h 30 min
+          old: 21:00 22:00
+          new: 21:00 24:30
+
+      Longer average waits
+        Ash [a], route 5: 50 min longer, was 30 min, now 1 h 20 min
+          old: 21:00 22:00
+          new: 21:00 24:30
+
+      GAINS
+
+      Later last buses
+        Ash [a], route 5: 2 h 30 min later, was 22:00, now 24:30
+          old: 22:00
+          new: 21:00 24:30
+          also, by as much or less, at 1 other stop: Birch [b]
+
+      """,
+  )
+}
+
+test "a gap after two token buses is given at its full length" with scenarios {
+  expect_report(
+    "6:00 7:00 8:00 9:00",
+    "3:30 3:45 8:00 9:00",
+    """
+      Old: Monday 2027-01-11, 4 trips
+      New: Monday 2027-01-11, 4 trips
+
+      LOSSES
+
+      Longer gaps between buses
+        Ash [a], route 5: 3 h 15 min longer, was 1 h, now 4 h 15 min
+          old: 06:00 07:00 08:00
+          new: 03:45 08:00
+
+      Longer average waits
+        Ash [a], route 5: 20 min longer, was 30 min, now 50 min
+          old: 06:00 07:00 08:00
+          new: 03:45 08:00
+
+      GAINS
+
+      Earlier first buses
+        Ash [a], route 5: 2 h 30 min earlier, was 06:00, now 03:30
+          old: 06:00
+          new: 03:30 03:45 08:00
+          also, by as much or less, at 1 other stop: Birch [b]
+
+      """,
+  )
+}
+
+test "a first bus that's only a little earlier makes a longer gap too" with scenarios {
+  expect_report(
+    "6:00 7:00 8:00 9:00",
+    "5:30 7:00 8:00 9:00",
+    """
+      Old: Monday 2027-01-11, 4 trips
+      New: Monday 2027-01-11, 4 trips
+
+      LOSSES
+
+      Longer gaps between buses
+        Ash [a], route 5: 30 min longer, was 1 h, now 1 h 30 min
+          old: 06:00 07:00
+          new: 05:30 07:00
+
+      GAINS
+
+      Earlier first buses
+        Ash [a], route 5: 30 min earlier, was 06:00, now 05:30
+          old: 06:00
+          new: 05:30 07:00
+          also, by as much or less, at 1 other stop: Birch [b]
+
+      """,
+  )
+}
+
+test "a token bus that becomes a useful one is a shorter gap" with scenarios {
+  expect_report(
+    "3:30 7:00 8:00 9:00",
+    "6:00 7:00 8:00 9:00",
+    """
+      Old: Monday 2027-01-11, 4 trips
+      New: Monday 2027-01-11, 4 trips
+
+      LOSSES
+
+      Later first buses
+        Ash [a], route 5: 2 h 30 min later, was 03:30, now 06:00
+          old: 03:30 07:00
+          new: 06:00
+          also, by as much or less, at 1 other stop: Birch [b]
+
+      GAINS
+
+      Shorter gaps between buses
+        Ash [a], route 5: 2 h 30 min shorter, was 3 h 30 min, now 1 h
+          old: 03:30 07:00
+          new: 06:00 07:00
+
+      """,
+  )
+}
+
+test "a first bus that's later by half of its gap has only moved" with scenarios {
+  expect_report(
+    "6:00 7:00 8:00 9:00",
+    "3:30 6:30 7:00 8:00 9:00",
+    """
+      Old: Monday 2027-01-11, 4 trips
+      New: Monday 2027-01-11, 5 trips
+
+      LOSSES: none
+
+      GAINS
+
+      Earlier first buses
+        Ash [a], route 5: 2 h 30 min earlier, was 06:00, now 03:30
+          old: 06:00
+          new: 03:30 06:30
+          also, by as much or less, at 1 other stop: Birch [b]
+
+      Shorter average waits
+        Ash [a], route 5: 5 min shorter, was 30 min, now 25 min
+          old: 06:00 07:00
+          new: 03:30 06:30 07:00
+
+      """,
+  )
+}
+
+test "a first bus that's later by more than half of its gap has been swallowed" with scenarios {
+  expect_report(
+    "6:00 7:00 8:00 9:00",
+    "3:30 6:31 7:00 8:00 9:00",
+    """
+      Old: Monday 2027-01-11, 4 trips
+      New: Monday 2027-01-11, 5 trips
+
+      LOSSES
+
+      Longer gaps between buses
+        Ash [a], route 5: 2 h 1 min longer, was 1 h, now 3 h 1 min
+          old: 06:00 07:00
+          new: 03:30 06:31
+
+      GAINS
+
+      Earlier first buses
+        Ash [a], route 5: 2 h 30 min earlier, was 06:00, now 03:30
+          old: 06:00
+          new: 03:30 06:31
+          also, by as much or less, at 1 other stop: Birch [b]
+
+      Shorter average waits
+        Ash [a], route 5: 5 min shorter, was 30 min, now 25 min
+          old: 06:00 07:00
+          new: 03:30 06:31 07:00
+
+      """,
+  )
+}
+
+test "moving every bus a minute earlier makes no longer gap" with scenarios {
+  expect_report(
+    "6:00 7:00 8:00 9:00",
+    "5:59 6:59 7:59 8:59",
+    """
+      Old: Monday 2027-01-11, 4 trips
+      New: Monday 2027-01-11, 4 trips
+
+      LOSSES
+
+      Earlier last buses
+        Ash [a], route 5: 1 min earlier, was 09:00, now 08:59
+          old: 08:00 09:00
+          new: 08:59
+          also, by as much or less, at 1 other stop: Birch [b]
+
+      GAINS
+
+      Earlier first buses
+        Ash [a], route 5: 1 min earlier, was 06:00, now 05:59
+          old: 06:00
+          new: 05:59 06:59
+          also, by as much or less, at 1 other stop: Birch [b]
+
+      Shorter average waits
+        Ash [a], route 5: 20 s shorter, was 30 min 10 s, now 29 min 50 s
+          old: 08:00 09:00
+          new: 07:59 08:59
+
+      """,
+  )
 }
 
 // Generated timetables use few lines and times, so that trips often share them.
