@@ -31,6 +31,19 @@ pub fn shortfalls(better: Times, worse: Times) -> List<Shortfall> {
     }
   }
 
+  // Nor does a bus vanish unannounced from between two others, however far off they are.
+  claim every bus in better.all {
+    if is_far_from_all(bus, better.all, worse.all) { not result.is_empty() }
+  }
+
+  // A gap is given whole, from one bus to the next, beside the longest that it overlaps.
+  claim every found in result {
+    if found.kind == :gap { is_whole_gap(found, better, worse) }
+  }
+
+  // If any gap has grown, one is given, and no other has grown by more.
+  claim has_biggest_growth(result, better, worse)
+
   better_hours = hours_of(better) else return []
   worse_hours = hours_of(worse) else return [
     Shortfall {
@@ -64,6 +77,51 @@ pub fn shortfalls(better: Times, worse: Times) -> List<Shortfall> {
   }
 
   found
+}
+
+// No bus of `worse` is within half of any of `better`'s gaps of `bus`.
+spec fn is_far_from_all(bus: Int, better: [Time], worse: [Time]) -> Bool {
+  better.size >= 2 and every other in worse {
+    every at in 1..better.size { 2 * (other - bus).abs() > better[at] - better[at - 1] }
+  }
+}
+
+// Whether the gap from `start` to `end` lies within the hours of `buses`, or has swallowed the
+// first or the last of them.
+spec fn is_compared(buses: [Time], start: Int, end: Int) -> Bool {
+  if buses.size < 2 { return false }
+  (first, last) = (buses[0], buses[buses.size - 1])
+  (first <= start and end <= last)
+    or (start < first and 2 * (end - first) > buses[1] - first)
+    or (end > last and 2 * (last - start) > last - buses[buses.size - 2])
+}
+
+spec fn growth(better: Times, start: Time, end: Time) -> Int {
+  if start < end and is_compared(better.all, start, end) {
+    end - start - better.longest_gap(start, end)
+  } else {
+    0
+  }
+}
+
+spec fn is_gap_of(buses: [Time], start: Int, end: Int) -> Bool {
+  any at in 1..buses.size { buses[at - 1] == start and buses[at] == end }
+}
+
+spec fn is_whole_gap(found: Shortfall, better: Times, worse: Times) -> Bool {
+  is_gap_of(worse.all, found.start, found.end)
+    and found.worse == found.end - found.start
+    and found.worse - found.better == growth(better, found.start, found.end)
+    and found.worse > found.better
+}
+
+spec fn has_biggest_growth(all: [Shortfall], better: Times, worse: Times) -> Bool {
+  every at in 1..worse.all.size {
+    grown = growth(better, worse.all[at - 1], worse.all[at])
+    if grown > 0 {
+      any found in all { found.kind == :gap and found.worse - found.better >= grown }
+    }
+  }
 }
 
 // The order in which buses are listed makes no difference, and nor does listing one twice.

@@ -57,6 +57,15 @@ fn rider_at(minute: Int, buses: [Int]) -> Rider? {
   Rider { minute, previous, next: try buses.filter(bus => bus > minute).min() }
 }
 
+fn has_swallowed_an_end(start: Int, end: Int, buses: [Int]) -> Bool {
+  first = buses.min() else return false
+  last = buses.max() else return false
+  second = buses.filter(bus => bus > first).min() else return false
+  second_last = buses.filter(bus => bus < last).max() else return false
+  (start < first and F64(end - first) > F64(second - first) / 2.0)
+    or (end > last and F64(last - start) > F64(last - second_last) / 2.0)
+}
+
 test "waits match a plain version" (better: List<Minute>, worse: List<Minute>) {
   var riders = List<(Rider, Rider)>()
   for minute in 0..40 {
@@ -79,13 +88,18 @@ test "waits match a plain version" (better: List<Minute>, worse: List<Minute>) {
 
   expect measured(:average_wait, better, worse) == averages
 
-  var growths = List<Int>()
+  var gaps = List<(Int, Int)>()
   for next, waiting in riders.group_by(((_, b)) => b.next) {
     longest = waiting.map(((a, _)) => a.next - a.previous).max() else panic("a group has a rider")
-    if waiting.size > longest { growths.push((next - waiting[0].1.minute - longest) * 60) }
+    previous = waiting[0].1.previous
+    if has_swallowed_an_end(previous, next, better) {
+      if next - previous > longest { gaps.push((longest * 60, (next - previous) * 60)) }
+    } else if waiting.size > longest {
+      gaps.push((longest * 60, (next - waiting[0].1.minute) * 60))
+    }
   }
 
-  expect measured(:gap, better, worse).map(waits => waits.1 - waits.0) == growths.max()
+  expect measured(:gap, better, worse) == gaps.max_by(((was, now)) => now - was)
 }
 
 test "removing any bus shows as a loss" (buses: List<Minute>, removed: Minute) {

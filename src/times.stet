@@ -78,6 +78,14 @@ pub fn Times.covering(self, start: Time, end: Time) -> [Time] {
 pub fn Times.longest_gap(self, start: Time, end: Time) -> Int {
   require start <= end
 
+  claim every at in 1..@all.size {
+    if @all[at - 1] < end and start < @all[at] { @all[at] - @all[at - 1] <= result }
+  }
+
+  claim result == 0 or any at in 1..@all.size {
+    @all[at - 1] < end and start < @all[at] and @all[at] - @all[at - 1] == result
+  }
+
   buses = @covering(start, end)
   var longest = 0
   for at in 1..buses.size { longest = max(longest, buses[at] - buses[at - 1]) }
