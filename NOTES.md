@@ -12,6 +12,7 @@
 4. An earlier last bus or a later first bus is never missed, whatever the count of trips.
 5. Adding buses never shows as a loss at a stop, and taking buses away never shows as a gain there.
 6. A date that doesn't exist, or that a timetable doesn't cover, is refused, and never read as a day without buses.
+7. A gap that has swallowed the old first or last bus is reported at its full length, if it's a stop's biggest growth in a gap for those buses.
 
 ## Other rules
 - A timetable covers every date from the first that any service is listed for to the last. A covered date with no trips is a day without buses. feed_info.txt isn't read.
@@ -20,6 +21,7 @@
 - A route is split by `direction_id` only at a stop that it leaves both ways, and only if all its departures there have one in both versions.
 - A change for all of a stop's routes together isn't repeated if one route alone shows the same.
 - Nobody gets on at a trip's last stop or off at its first, or where `pickup_type` or `drop_off_type` is 1. Rides on demand (GTFS-Flex) are left out.
+- Only the gap that has grown most is shown for the same buses at a stop, and in a tie it's the earliest. With only one old bus there's no gap to compare.
 - Where a route only drops off, its first and last arrivals are compared, and no waits.
 - Stops without a time are spaced evenly between those that have one. Trips in frequencies.txt are taken to run exactly on their headway.
 - Two buses at the same second count as one. A trip with no stop times isn't counted.

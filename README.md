@@ -28,7 +28,7 @@ It exits with 0 when it has printed a report, 1 for an input that it can't use, 
 ## What it compares
 At each stop it compares each route alone, and then all routes together. A gain is a loss with the two versions swapped.
 - **First and last buses,** and stops that a route no longer serves. 25:10 is ten past one on the next morning.
-- **Gaps.** A stretch that now has no bus is compared with the longest gap that the same stretch had before.
+- **Gaps.** A stretch that now has no bus is compared with the longest gap that the same stretch had before. One that has swallowed the old first or last bus is measured whole, from bus to bus, so a token 03:30 can't hide the loss of the 06:00. It has swallowed that bus if it reaches past it by more than half of the old first or last gap. Otherwise the bus has only moved.
 - **Average waits,** for a rider who turns up at random, during the hours in which both versions have buses.
 - **Transfers.** The rider of each old arrival takes the new bus that arrives nearest to it, walks, and catches the first onward bus. The connection is broken if that leaves them with no onward bus. One that was within the longest accepted wait is also broken if it's now over it, or if no bus arrives within that much of the old one. Otherwise any longer wait is reported as such.
 

@@ -108,6 +108,10 @@ spec fn is_gap_of(buses: [Time], start: Int, end: Int) -> Bool {
   any at in 1..buses.size { buses[at - 1] == start and buses[at] == end }
 }
 
+spec fn has_bus_between(buses: [Time], start: Int, end: Int) -> Bool {
+  any bus in buses { start < bus < end }
+}
+
 spec fn is_whole_gap(found: Shortfall, better: Times, worse: Times) -> Bool {
   is_gap_of(worse.all, found.start, found.end)
     and found.worse == found.end - found.start
@@ -137,21 +141,43 @@ data Span { first: Time, last: Time }
 
 fn hours_of(buses: Times) -> Span? { Span { first: try buses.first(), last: try buses.last() } }
 
-// Waits are compared only in the hours that both have buses. Otherwise cutting a thin evening
-// service would look like a shorter wait.
+// Waits are compared only where they reach into the hours that both have buses. Otherwise cutting a
+// thin evening service would look like a shorter wait.
 fn longer_waits(better: Times, worse: Times, common: Span) -> List<Shortfall> {
   claim if every bus in better.all { worse.all.has(bus) } { result.is_empty() }
+  claim every found in result {
+    if found.kind == :gap { is_whole_gap(found, better, worse) }
+  }
+
+  claim if common.first < common.last { has_biggest_growth(result, better, worse) }
 
   holes = holes_in(worse, better)
   if holes.is_empty() or common.first >= common.last { return [] }
 
-  widest = holes.filter_map(hole => longer_gap(better, hole, common)).max_by(gap => gap.size())
+  widest = widest_gap(better, holes)
+  prove every at in 1..worse.all.size {
+    grown = growth(better, worse.all[at - 1], worse.all[at])
+    if grown > 0 {
+      has_bus_between(better.all, worse.all[at - 1], worse.all[at])
+    }
+  }
+
   [widest, longer_average(better, worse, holes, common)].filter_map(found => found)
 }
 
 // The gaps between two of `worse`'s buses in which `better` has one.
 fn holes_in(worse: Times, better: Times) -> List<Span> {
   claim if every bus in better.all { worse.all.has(bus) } { result.is_empty() }
+  claim every hole in result {
+    is_gap_of(worse.all, hole.first, hole.last)
+      and has_bus_between(better.all, hole.first, hole.last)
+  }
+
+  claim every at in 1..worse.all.size {
+    if has_bus_between(better.all, worse.all[at - 1], worse.all[at]) {
+      result.has(Span { first: worse.all[at - 1], last: worse.all[at] })
+    }
+  }
 
   var holes = List<Span>()
   for at in 1..worse.all.size {
@@ -166,16 +192,73 @@ fn Span.within(self, other: Span) -> Span {
   Span { first: max(@first, other.first), last: min(@last, other.last) }
 }
 
+// The hole that has grown the most, or in a tie the earliest.
+fn widest_gap(better: Times, holes: [Span]) -> Shortfall? {
+  proved require every hole in holes { has_bus_between(better.all, hole.first, hole.last) }
+
+  claim if result is some(found) {
+    any hole in holes { longer_gap(better, hole) == found }
+  }
+
+  claim every hole in holes {
+    grown = growth(better, hole.first, hole.last)
+    if grown > 0 {
+      result is some(found) and found.worse - found.better >= grown
+    }
+  }
+
+  gaps = holes.filter_map(hole => longer_gap(better, hole))
+  prove every hole in holes {
+    if longer_gap(better, hole) is some(gap) { gaps.has(gap) }
+  }
+
+  prove every hole in holes {
+    grown = growth(better, hole.first, hole.last)
+    if grown > 0 {
+      any gap in gaps { gap.worse - gap.better == grown }
+    }
+  } by {
+    prove (longer_gap(better, hole) is none) == (growth(better, hole.first, hole.last) <= 0)
+  }
+
+  prove every gap in gaps { 0 <= gap.better < gap.worse }
+  widest = gaps.max_by(gap => gap.size())
+  prove every gap in gaps {
+    widest is some(found) and found.worse - found.better >= gap.worse - gap.better
+  }
+
+  widest
+}
+
 // A hole is measured against the longest gap that it overlaps, and not the day's longest. So a
 // quiet night can't hide a hole in the rush hour, and moving every bus by a minute makes no hole.
-fn longer_gap(better: Times, hole: Span, common: Span) -> Shortfall? {
-  compared = hole.within(common)
-  longest = better.longest_gap(compared.first, compared.last)
-  if compared.last - compared.first <= longest { return none }
+// It's measured whole, so a token bus outside `better`'s hours can't hide any of it.
+fn longer_gap(better: Times, hole: Span) -> Shortfall? {
+  proved require has_bus_between(better.all, hole.first, hole.last)
 
-  // A rider who turns up in the compared hours waits for the next bus, even if it's after them.
-  wait = hole.last - compared.first
-  Shortfall { kind: :gap, better: longest, worse: wait, start: compared.first, end: hole.last }
+  claim (result is none) == (growth(better, hole.first, hole.last) <= 0)
+  claim if result is some(found) {
+    found.kind == :gap
+      and found.start == hole.first
+      and found.end == hole.last
+      and found.worse == hole.last - hole.first
+      and found.worse - found.better == growth(better, hole.first, hole.last)
+  }
+
+  if is_end_only_moved(better.all, hole) { return none }
+
+  (longest, length) = (better.longest_gap(hole.first, hole.last), hole.last - hole.first)
+  if length <= longest { return none }
+  Shortfall { kind: :gap, better: longest, worse: length, start: hole.first, end: hole.last }
+}
+
+// Whether the hole ends by the middle of the first gap of `buses`, or begins from the middle of
+// the last. Then the bus at that end has only moved, and the rest of the hole is added service.
+fn is_end_only_moved(buses: [Time], hole: Span) -> Bool {
+  require buses.size >= 2
+
+  2 * hole.last <= buses[0] + buses[1]
+    or 2 * hole.first >= buses[buses.size - 2] + buses[buses.size - 1]
 }
 
 // The hole that adds the most waiting is the one that's shown.

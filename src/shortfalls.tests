@@ -31,6 +31,28 @@ test "a gap isn't hidden by ending just after the old last bus" {
   expect measured(:gap, [0, 10, 20, 30], [0, 31]) == (600, 1860)
 }
 
+test "a last bus that's earlier by half of its gap has only moved, and by more is swallowed" {
+  expect measured(:gap, [0, 10, 70], [0, 10, 40, 200]) is none
+  expect measured(:gap, [0, 10, 70], [0, 10, 39, 200]) == (3600, 9660)
+}
+
+test "half of an odd gap isn't rounded" {
+  expect shortfalls(Times.of([100, 105]), Times.of([0, 102, 105])).is_empty()
+  expect shortfalls(Times.of([100, 105]), Times.of([0, 103, 105]))
+    .has(Shortfall { kind: :gap, better: 5, worse: 103, start: 0, end: 103 })
+}
+
+test "a gap can swallow every old bus, but one bus has no gap to compare" {
+  expect measured(:gap, [100, 110, 130], [0, 200]) == (1200, 12000)
+  expect kinds([100], [0, 200]) == []
+}
+
+test "a swallowed bus is ranked with the other gaps by its whole gap, and a tie shows the earlier" {
+  expect measured(:gap, [100, 110, 120, 140, 160], [0, 110, 120, 160]) == (600, 6600)
+  expect measured(:gap, [100, 110, 120, 140, 160], [90, 110, 120, 160]) == (1200, 2400)
+  expect measured(:gap, [100, 110, 120, 140, 160], [80, 110, 120, 160]) == (600, 1800)
+}
+
 test "cutting a thin evening service is no gain, and adding one is no loss" {
   expect kinds([0, 10, 20, 200], [0, 10, 20]) == [:last_bus]
   expect kinds([0, 10, 20], [0, 10, 20, 200]) == []

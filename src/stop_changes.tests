@@ -43,6 +43,12 @@ test "two routes that used to take turns and now leave together make waits longe
   ]
 }
 
+test "another route's token bus leaves a long gap for the stop's routes together" {
+  others = ["7:00", "8:00"].map(moment => "5 mon a={moment} b=10:00")
+  expect losses(others + ["5 mon a=6:00 b=10:00"], others + ["9 mon a=3:30 b=10:00"])
+    == ["Ash, routes 5, 9 together: gap 9000", "Ash, route 5: first_bus 3600"]
+}
+
 test "a loss that one route accounts for is reported once" {
   others: List<Text> = ["9 mon a=6:00 b=6:10", "5 mon a=7:00 c=7:10"]
   expect losses(others + ["5 mon a=8:00 c=8:10"], others) == ["Ash, route 5: last_bus 3600"]
