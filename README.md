@@ -46,5 +46,7 @@ These hold for any lists of times that are compared:
 - The same times show no change at a stop, in whatever order they're listed, and the same arrivals and departures show none at a transfer.
 - A stop that keeps all of its times has no loss, whatever is added.
 - An earlier last bus, a later first bus or the loss of every bus is always found.
+- Of the gaps that lie within the old hours or have swallowed the old first or last bus, the one that grew most is always found, if any grew. It's given whole, from one bus to the next, beside the longest old gap that it overlaps.
+- Where there were two buses or more, and one now has none within half of the longest old gap on either side, a loss is always found.
 
-Reading the feeds, choosing each day's and each stop's times, the sizes of gaps and average waits, and ranking and printing what's found are only tested. That includes the rules that a bus after midnight stays with its service day and that trip numbers don't matter. Nothing is proved about the C code. Its dates are tested against a second calendar, and each time of day that it returns is checked to be under 24 hours.
+Reading the feeds, choosing each day's and each stop's times, the sizes of average waits, and ranking and printing what's found are only tested. That includes the rules that a bus after midnight stays with its service day and that trip numbers don't matter. Nothing is proved about the C code. Its dates are tested against a second calendar, and each time of day that it returns is checked to be under 24 hours.
