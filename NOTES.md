@@ -1,9 +1,7 @@
 # Notes
 
 ## Open questions
-- **What is a timetable?** The spec names no format. We read GTFS, unzipped into a folder, since that's what agencies publish and where times past 24:00 come from.
-- **What makes a stop or a route the same in both versions?** We match stops by `stop_id`, and routes by the name that riders see. One that's given a new id or name shows as a loss and a gain.
-- **When is a connection broken?** The spec gives only the walking time. We also call it broken when the wait after the walk grows past 15 minutes, which each transfer can change.
+None.
 
 ## Rules that must always hold
 1. A bus after midnight counts toward the service day it was listed under.
@@ -17,6 +15,7 @@
 ## Other rules
 - A timetable covers every date from the first that any service is listed for to the last. A covered date with no trips is a day without buses. feed_info.txt isn't read.
 - The two dates of a `--day` may be different weekdays, as for a holiday. The report names both.
+- Stops are matched by `stop_id`, and routes by the name that riders see. One that's given a new id or name shows as a loss and a gain.
 - A route's name is its short name, or else its long name, or else its id. Routes of every mode are compared, so a transfer may be to a train.
 - A route is split by `direction_id` only at a stop that it leaves both ways, and only if all its departures there have one in both versions.
 - A change for all of a stop's routes together isn't repeated if one route alone shows the same.
