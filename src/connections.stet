@@ -28,6 +28,12 @@ pub fn attempt(arrives: Time, departures: Times, terms: Terms) -> Attempt {
     if bus - arrives >= terms.walk { result.leaves is some(taken) and taken <= bus }
   }
 
+  // The bus that's said to be missed is the last one that didn't leave the walking time.
+  claim if result.missed is some(bus) { departures.all.has(bus) and bus - arrives < terms.walk }
+  claim every bus in departures.all {
+    if bus - arrives < terms.walk { result.missed is some(missed) and bus <= missed }
+  }
+
   ready = arrives + terms.walk
   Attempt { terms, arrives, leaves: departures.next(ready), missed: departures.previous(ready) }
 }
@@ -66,6 +72,48 @@ pub type Harm = broken | slower(extra_wait: Int)
 // `worse` is none if the rider's first bus is gone.
 pub data Setback { harm: Harm, better: Attempt, worse: Attempt? }
 
+// Whether the rider came on one of the offer's buses, and left on the first that they could walk
+// to.
+spec fn Attempt.is_made_on(self, offer: Offer, terms: Terms) -> Bool {
+  @terms == terms
+    and offer.arrivals.all.has(@arrives)
+    and (@leaves is none or any bus in offer.departures.all { @leaves == bus })
+    and every bus in offer.departures.all {
+      if bus - @arrives >= terms.walk { @leaves is some(taken) and taken <= bus }
+    }
+}
+
+// Whether both attempts are real, the second from the bus that's nearest to the first's, and the
+// harm is what README.md says of them.
+pub spec fn Setback.is_true_of(self, better: Offer, worse: Offer, terms: Terms) -> Bool {
+  left = @better.leaves else return false
+  arrived = @better.arrives
+  if not @better.is_made_on(better, terms) { return false }
+
+  could_connect = can_connect(arrived, better.departures, terms)
+  now = @worse
+    else return @harm == :broken
+      and could_connect
+      and every other in worse.arrivals.all { (other - arrived).abs() > terms.max_wait }
+
+  distance = (now.arrives - arrived).abs()
+  is_nearest = every other in worse.arrivals.all {
+    (other - arrived).abs() > distance
+      or ((other - arrived).abs() == distance and other >= now.arrives)
+  }
+
+  if not (now.is_made_on(worse, terms) and is_nearest and distance <= terms.max_wait) {
+    return false
+  }
+
+  leaves = now.leaves else return @harm == :broken
+  if could_connect and not can_connect(now.arrives, worse.departures, terms) {
+    return @harm == :broken
+  }
+
+  @harm is :slower(extra) and extra > 0 and extra == (leaves - now.arrives) - (left - arrived)
+}
+
 // Follows the rider of each of `better`'s arrivals into `worse`, since a count of connections could
 // hide a lost one behind a new one. Trips have no identity across timetables, so the rider takes
 // the bus that arrives nearest to their own, if it's within the longest wait that they accept.
@@ -80,6 +128,25 @@ pub fn setbacks(better: Offer, worse: Offer, terms: Terms) -> List<Setback> {
     if can_connect(arrives, better.departures, terms) and is_cut_off(arrives, worse, terms) {
       any found in result { found.better.arrives == arrives and found.harm == :broken }
     }
+  }
+
+  // A connection is called broken or slower only when it is.
+  claim every found in result { found.is_true_of(better, worse, terms) }
+
+  // And whenever it is.
+  claim every real: Setback {
+    if real.is_true_of(better, worse, terms) {
+      any found in result {
+        found.better.arrives == real.better.arrives and found.harm == real.harm
+      }
+    }
+  }
+
+  // Whatever else has changed, a rider whose own two buses still run isn't told of a setback.
+  claim every found in result {
+    not (worse.arrivals.all.has(found.better.arrives)
+      and found.better.leaves is some(bus)
+      and worse.departures.all.has(bus))
   }
 
   better.arrivals.all.filter_map(arrives => setback(arrives, better.departures, worse, terms))

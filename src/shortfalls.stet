@@ -36,10 +36,8 @@ pub fn shortfalls(better: Times, worse: Times) -> List<Shortfall> {
     if is_far_from_all(bus, better.all, worse.all) { not result.is_empty() }
   }
 
-  // A gap is given whole, from one bus to the next, beside the longest that it overlaps.
-  claim every found in result {
-    if found.kind == :gap { is_whole_gap(found, better, worse) }
-  }
+  // Nothing is reported that didn't happen.
+  claim every found in result { found.is_true_of(better, worse) }
 
   // If any gap has grown, one is given, and no other has grown by more.
   claim has_biggest_growth(result, better, worse)
@@ -77,6 +75,27 @@ pub fn shortfalls(better: Times, worse: Times) -> List<Shortfall> {
   }
 
   found
+}
+
+// A first or last bus has really moved, and is given with both of its times. A gap is given whole,
+// from one bus to the next, beside the longest that it overlaps. Of an average wait, this only says
+// that it's given as longer, and that a bus is gone.
+pub spec fn Shortfall.is_true_of(self, better: Times, worse: Times) -> Bool {
+  match @kind {
+    :no_buses => worse.all.is_empty() and @worse == 0 and @better == better.all.size and @better > 0
+    :last_bus => is_last(@better, better.all) and is_last(@worse, worse.all) and @worse < @better
+    :first_bus => is_first(@better, better.all) and is_first(@worse, worse.all) and @worse > @better
+    :gap => is_whole_gap(self, better, worse)
+    :average_wait => @worse > @better and any bus in better.all { not worse.all.has(bus) }
+  }
+}
+
+spec fn is_first(moment: Int, buses: [Time]) -> Bool {
+  (any bus in buses { bus == moment }) and every bus in buses { moment <= bus }
+}
+
+spec fn is_last(moment: Int, buses: [Time]) -> Bool {
+  (any bus in buses { bus == moment }) and every bus in buses { bus <= moment }
 }
 
 // No bus of `worse` is within half of any of `better`'s gaps of `bus`.
@@ -145,10 +164,7 @@ fn hours_of(buses: Times) -> Span? { Span { first: try buses.first(), last: try 
 // thin evening service would look like a shorter wait.
 fn longer_waits(better: Times, worse: Times, common: Span) -> List<Shortfall> {
   claim if every bus in better.all { worse.all.has(bus) } { result.is_empty() }
-  claim every found in result {
-    if found.kind == :gap { is_whole_gap(found, better, worse) }
-  }
-
+  claim every found in result { found.is_true_of(better, worse) }
   claim if common.first < common.last { has_biggest_growth(result, better, worse) }
 
   holes = holes_in(worse, better)

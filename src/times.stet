@@ -52,12 +52,27 @@ pub fn Times.next(self, ready: Int) -> Time? {
 }
 
 // The last time that's before `moment`.
-pub fn Times.previous(self, moment: Int) -> Time? { @all.get(@count_before(moment) - 1) }
+pub fn Times.previous(self, moment: Int) -> Time? {
+  claim if result is some(previous) { previous < moment and @all.has(previous) }
+  claim every other in @all {
+    if other < moment { result is some(previous) and other <= previous }
+  }
+
+  @all.get(@count_before(moment) - 1)
+}
 
 // The time that's nearest to `moment`, if it's at most `reach` away. In a tie it's the earlier one.
 pub fn Times.nearest(self, moment: Time, reach: Time) -> Time? {
   claim if @all.has(moment) { result == moment }
   claim if result is some(found) { @all.has(found) and -reach <= found - moment <= reach }
+  claim every other in @all {
+    distance = (other - moment).abs()
+    if distance <= reach {
+      result is some(found)
+        and ((found - moment).abs() < distance
+          or ((found - moment).abs() == distance and found <= other))
+    }
+  }
 
   nearest = match (@previous(moment), @next(moment)) {
     (some(before), some(after)) => if moment - before <= after - moment { before } else { after }
