@@ -68,21 +68,65 @@ fn Calendar.read_exceptions(edit self, text: Str) {
   }
 }
 
+// Whether the date is added to the service, or is one of its weekly dates and isn't removed.
+pub spec fn Calendar.lists(self, id: Str, date: Date) -> Bool {
+  service = @services.get(id) else return false
+  is_weekly = service.weekly is some(weekly)
+    and weekly.dates.first <= date <= weekly.dates.last
+    and weekly.weekdays.get(date.weekday() - 1) == true
+  service.exceptions.get(date) == true or (is_weekly and service.exceptions.get(date) != false)
+}
+
+// Whether the date is added to the service, or is the first or last of its weekly dates.
+spec fn Service.names(self, date: Date) -> Bool {
+  @exceptions.get(date) == true
+    or (@weekly is some(weekly) and (date == weekly.dates.first or date == weekly.dates.last))
+}
+
+pub spec fn Calendar.names(self, date: Date) -> Bool {
+  any _, service in @services { service.names(date) }
+}
+
+pub spec fn Calendar.covers(self, date: Date) -> Bool {
+  (any first: Date { first <= date and @names(first) })
+    and any last: Date { date <= last and @names(last) }
+}
+
 pub fn Calendar.has_service(self, id: Str) -> Bool { @services.has(id) }
 
 pub fn Calendar.runs_on(self, id: Str, date: Date) -> Bool {
+  claim result == @lists(id, date)
+
   @services.get(id) is some(service) and service.runs_on(date)
 }
 
 // From the first date that any service is listed for to the last, or none if there's no such date.
 pub fn Calendar.coverage(self) -> DateRange? {
-  var dates = List<Date>()
-  for _, service in @services {
-    if service.weekly is some(weekly) { dates.extend([weekly.dates.first, weekly.dates.last]) }
-    for date, is_added in service.exceptions {
-      if is_added { dates.push(date) }
+  claim if result is some(range) { @names(range.first) and @names(range.last) }
+  claim every date: Date {
+    if @names(date) { result is some(range) and range.first <= date <= range.last }
+  }
+
+  // No date on which a bus runs is left out.
+  claim every id: Text {
+    every date: Date {
+      if @lists(id, date) { result is some(range) and range.first <= date <= range.last }
     }
   }
 
+  dates = @services.values().flat_map(service => service.named_dates())
+  prove every date: Date { dates.has(date) == @names(date) }
   DateRange { first: try dates.min(), last: try dates.max() }
+}
+
+fn Service.named_dates(self) -> List<Date> {
+  claim every date: Date { result.has(date) == @names(date) }
+
+  var dates = List<Date>()
+  if @weekly is some(weekly) { dates.extend([weekly.dates.first, weekly.dates.last]) }
+  for date, is_added in @exceptions {
+    if is_added { dates.push(date) }
+  }
+
+  dates
 }

@@ -60,6 +60,16 @@ test "a day that doesn't exist, or isn't covered, is refused" with scenarios {
   })
 }
 
+test "a timetable that only removes dates covers none, and isn't a cut of every bus"
+    with scenarios {
+  with_one_trip(() => {
+    write_file("new/calendar.txt", "")
+    write_file("new/calendar_dates.txt", "service_id,date,exception_type\ntue,20270111,2\n")
+    expect run_command("old new --day 2027-01-11")
+      == refused(1, "new doesn't cover 2027-01-11: it has no dates")
+  })
+}
+
 test "a feed that can't be used is refused, with the place of its mistake" with scenarios {
   with_one_trip(() => {
     expect run_command("old gone --day 2027-01-11")

@@ -27,6 +27,9 @@ pub data NotCovered { date: Date, coverage: DateRange? }
 
 // A trip belongs to the dates that its service is listed for, however far past 24:00 it runs.
 pub fn ServiceDay.of(source: Timetable, date: Date) -> ServiceDay {
+  // A date is refused if and only if the timetable doesn't cover it.
+  claim succeeds == source.calendar.covers(date)
+
   coverage = source.calendar.coverage()
   if not (coverage is some(dates) and dates.has(date)) { fail NotCovered { date, coverage } }
 
