@@ -3,23 +3,66 @@ import time { Date }
 import ./calendar { DateRange }
 import ./clock { Time }
 import ./times { Times }
-import ./timetable { Line, Timetable }
+import ./timetable { Direction, Event, Line, Stop, Timetable, Trip, Visit }
+import ./trips { Call }
 
 // A choice of buses. A field that's none allows any.
-pub data Buses { route: Text? = none, direction: Int? = none }
+pub data Buses { route: Text? = none, direction: Direction? = none }
 
 pub fn Buses.include(self, line: Line) -> Bool {
+  // The claims about stops and transfers rest on this.
+  claim result
+    != ((@route is some(route) and line.route != route)
+      or (@direction is some(direction) and line.direction != direction))
+
   (@route is none or @route == line.route) and (@direction is none or @direction == line.direction)
 }
 
 type TimesByLine = Map<Line, List<Time>>
 
-data Board { name: Text, departures: TimesByLine = Map(), arrivals: TimesByLine = Map() }
+type Board { name: Text, departures: TimesByLine = Map(), arrivals: TimesByLine = Map() }
+  claim every _, listed in @departures { not listed.is_empty() }
+  claim every _, listed in @arrivals { not listed.is_empty() }
 
 pub type ServiceDay {
   pub readonly date: Date,
   pub readonly trip_count: Size,
   boards: Map<Text, Board>,
+}
+
+spec fn is_among(by_line: TimesByLine, line: Line, moment: Time) -> Bool {
+  by_line.get(line) is some(listed) and listed.has(moment)
+}
+
+spec fn Board.has(self, visit: Visit) -> Bool {
+  match visit.event {
+    :departure => is_among(@departures, visit.line, visit.moment)
+    :arrival => is_among(@arrivals, visit.line, visit.moment)
+  }
+}
+
+pub spec fn ServiceDay.has(self, visit: Visit) -> Bool {
+  @boards.get(visit.stop_id) is some(board) and board.has(visit)
+}
+
+// Whether `times` has each moment at which one of `buses` leaves the stop, or arrives, and no
+// other.
+pub spec fn ServiceDay.has_just(
+  self,
+  times: Times,
+  event: Event,
+  stop_id: Text,
+  buses: Buses,
+) -> Bool {
+  every moment: Time {
+    times.all.has(moment) == any line: Line {
+      buses.include(line) and @has(Visit { event, stop_id, line, moment })
+    }
+  }
+}
+
+pub spec fn ServiceDay.has_line(self, event: Event, stop_id: Text, line: Line) -> Bool {
+  any moment: Time { @has(Visit { event, stop_id, line, moment }) }
 }
 
 // The timetable says nothing about the date, which isn't the same as having no buses on it.
@@ -30,56 +73,155 @@ pub fn ServiceDay.of(source: Timetable, date: Date) -> ServiceDay {
   // A date is refused if and only if the timetable doesn't cover it.
   claim succeeds == source.calendar.covers(date)
 
+  // The day has every bus that's listed for its date, at the time that's listed, and no other.
+  claim if succeeds {
+    every visit: Visit { result.has(visit) == source.lists(date, visit) }
+  }
+
+  claim if succeeds {
+    result.date == date
+      and result.trip_count == source.trips.count(trip => source.calendar.lists(trip.service, date))
+  }
+
   coverage = source.calendar.coverage()
   if not (coverage is some(dates) and dates.has(date)) { fail NotCovered { date, coverage } }
 
   var boards = source.stops.map(stop => Board { name: stop.name }), trip_count = 0
-  for trip in source.trips {
+  for done, trip in source.trips {
+    invariant boards.size == source.stops.size
+    invariant trip_count
+      == source.trips[..done].count(other => source.calendar.lists(other.service, date))
+    invariant every at in 0..boards.size {
+      every visit: Visit {
+        boards[at].has(visit) == any other in source.trips[..done] {
+          source.calendar.lists(other.service, date) and calls_at(other, at, visit)
+        }
+      }
+    }
+
     if not source.calendar.runs_on(trip.service, date) { continue }
     trip_count += 1
-    for call in trip.calls {
-      edit board = boards[call.stop]
-      if call.departure is some(moment) {
-        board.departures.get_or_insert(trip.line, []).push(moment)
-      }
+    post(trip, edit boards)
+  }
 
-      if call.arrival is some(moment) { board.arrivals.get_or_insert(trip.line, []).push(moment) }
+  ServiceDay { date, trip_count, boards: by_stop_id(boards, source.stops) }
+}
+
+spec fn calls_at(trip: Trip, stop: Int, visit: Visit) -> Bool {
+  trip.line == visit.line
+    and any call in trip.calls { call.stop == stop and visit.is_made_by(call) }
+}
+
+// Adds the trip's times to the boards, which are in the order of the timetable's stops.
+fn post(trip: Trip, edit boards: List<Board>) {
+  claim boards.size == (old boards).size
+  claim every at in 0..boards.size {
+    every visit: Visit {
+      boards[at].has(visit) == ((old boards)[at].has(visit) or calls_at(trip, at, visit))
     }
   }
 
-  var by_id = Map<Text, Board>()
-  for at, board in take boards { by_id[source.stops[at].id] = board }
-  ServiceDay { date, trip_count, boards: by_id }
+  for done, call in trip.calls {
+    invariant boards.size == (old boards).size
+    invariant every at in 0..boards.size {
+      every visit: Visit {
+        boards[at].has(visit)
+          == ((old boards)[at].has(visit)
+            or (trip.line == visit.line
+              and any other in trip.calls[..done] { other.stop == at and visit.is_made_by(other) }))
+      }
+    }
+
+    boards[call.stop].add(trip.line, call)
+  }
 }
 
-pub fn ServiceDay.stop_ids(self) -> List<Text> { @boards.keys() }
+fn Board.add(edit self, line: Line, call: Call) {
+  claim every visit: Visit {
+    @has(visit) == ((old self).has(visit) or (visit.line == line and visit.is_made_by(call)))
+  }
+
+  if call.departure is some(moment) { @departures.get_or_insert(line, []).push(moment) }
+  if call.arrival is some(moment) { @arrivals.get_or_insert(line, []).push(moment) }
+}
+
+fn by_stop_id(take boards: List<Board>, stops: [Stop]) -> Map<Text, Board> {
+  proved require boards.size == stops.size and stops.all_distinct(stop => stop.id)
+
+  claim every at, stop in stops {
+    result.get(stop.id) is some(board) and identical(board, (old boards)[at])
+  }
+
+  claim every id, _ in result {
+    any stop in stops { stop.id == id }
+  }
+
+  var by_id = Map<Text, Board>()
+  for at, board in take boards { by_id[stops[at].id] = board }
+  by_id
+}
+
+pub fn ServiceDay.stop_ids(self) -> List<Text> {
+  claim every visit: Visit {
+    if @has(visit) { result.has(visit.stop_id) }
+  }
+
+  @boards.keys()
+}
 
 pub fn ServiceDay.stop_name(self, stop_id: Str) -> Text? { @boards.get(stop_id)?.name }
 
 // A stop that this version of the timetable doesn't have is one with no buses, here and below.
 pub fn ServiceDay.lines_leaving(self, stop_id: Str) -> List<Line> {
+  claim every line: Line { result.has(line) == @has_line(:departure, stop_id, line) }
+
   board = @boards.get(stop_id) else return []
+  prove every line, listed in board.departures {
+    @has(Visit { event: :departure, stop_id, line, moment: listed[0] })
+  }
+
   board.departures.keys()
 }
 
 pub fn ServiceDay.lines_arriving(self, stop_id: Str) -> List<Line> {
+  claim every line: Line { result.has(line) == @has_line(:arrival, stop_id, line) }
+
   board = @boards.get(stop_id) else return []
+  prove every line, listed in board.arrivals {
+    @has(Visit { event: :arrival, stop_id, line, moment: listed[0] })
+  }
+
   board.arrivals.keys()
 }
 
 pub fn ServiceDay.departures(self, stop_id: Str, buses: Buses) -> Times {
+  claim @has_just(result, :departure, stop_id, buses)
+
   board = @boards.get(stop_id) else return Times.of([])
   times_of(board.departures, buses)
 }
 
 pub fn ServiceDay.arrivals(self, stop_id: Str, buses: Buses) -> Times {
+  claim @has_just(result, :arrival, stop_id, buses)
+
   board = @boards.get(stop_id) else return Times.of([])
   times_of(board.arrivals, buses)
 }
 
 fn times_of(by_line: TimesByLine, buses: Buses) -> Times {
+  claim every moment: Time {
+    result.all.has(moment)
+      == any line: Line { buses.include(line) and is_among(by_line, line, moment) }
+  }
+
   var moments = List<Time>()
   for line, listed in by_line {
+    invariant every moment: Time {
+      moments.has(moment) == any other: Line {
+        not _rest.has(other) and buses.include(other) and is_among(by_line, other, moment)
+      }
+    }
+
     if buses.include(line) { moments.extend(listed) }
   }
 

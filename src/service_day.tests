@@ -24,6 +24,8 @@ test "buses are chosen by route and direction" {
   expect written(day.departures("a", Buses { route: "5", direction: 1 })) == "08:00"
   expect written(day.arrivals("b", Buses { route: "9" })) == "06:10"
   expect written(day.departures(each("b", "unknown"), Buses {})) == ""
+  expect written(day.arrivals(each("a", "unknown"), Buses {})) == ""
+  expect day.lines_leaving("unknown").is_empty() and day.lines_arriving("unknown").is_empty()
 }
 
 test "a date outside the timetable is refused, and one inside it may have no buses" {

@@ -1,4 +1,5 @@
 // One version of the timetable, read from the files of a GTFS feed.
+import time { Date }
 import ./calendar { Calendar }
 import ./clock { Time }
 import ./sheet { Column, Sheet }
@@ -18,7 +19,9 @@ pub data Files {
 pub data Stop { id: Text, name: Text }
 
 // A route, by the name that riders see, in one of its two directions if the timetable says which.
-pub data Line { route: Text, direction: Int? }
+pub data Line { route: Text, direction: Direction? }
+
+pub type Direction = Int where 0 <= it <= 1
 
 // A trip's id isn't kept, so nothing that's compared can depend on how trips are numbered.
 pub data Trip { line: Line, service: Text, calls: List<Call> }
@@ -27,6 +30,29 @@ pub type Timetable {
   pub readonly calendar: Calendar,
   pub readonly stops: List<Stop>,
   pub readonly trips: List<Trip>,
+}
+  claim @stops.all_distinct(stop => stop.id)
+
+pub type Event = departure | arrival
+
+// A chance to get on a bus of one line, or off it. The claims about whole timetables use these.
+pub data Visit { event: Event, stop_id: Text, line: Line, moment: Time }
+
+// Whether a trip that's listed for the date makes the visit, however far past 24:00 that is.
+pub spec fn Timetable.lists(self, date: Date, visit: Visit) -> Bool {
+  any trip in @trips {
+    @calendar.lists(trip.service, date) and trip.line == visit.line and any call in trip.calls {
+      call.stop < @stops.size and @stops[call.stop].id == visit.stop_id and visit.is_made_by(call)
+    }
+  }
+}
+
+// Whether the call has the visit's time, leaving aside its stop and line.
+pub spec fn Visit.is_made_by(self, call: Call) -> Bool {
+  match @event {
+    :departure => call.departure == @moment
+    :arrival => call.arrival == @moment
+  }
 }
 
 // A trip while its files are being read. One with frequencies is only a pattern for other trips.
@@ -76,11 +102,15 @@ pub fn Timetable.lines_at(self, stop_id: Str, route: Str) -> Set<Line> {
 }
 
 fn read_stops(text: Str) -> List<Stop> {
+  claim if succeeds { result.all_distinct(stop => stop.id) }
+
   var rows = Sheet("stops.txt", text), stops = List<Stop>(), ids = Set<Text>()
   id = rows.column("stop_id")
   name = rows.optional_column("stop_name")
 
   while rows.next_row() {
+    invariant stops.all_distinct(stop => stop.id) and every stop in stops { ids.has(stop.id) }
+
     if not ids.add(rows.filled_cell(id)) { fail rows.bad_cell(id, "is listed twice") }
     stops.push(Stop { id: rows.cell(id), name: rows.cell(name) })
   }
@@ -118,11 +148,15 @@ fn read_trips(text: Str, route_names: Map<Text, Text>, services: Calendar) -> Ma
       fail rows.bad_cell(service, "isn't in calendar.txt or calendar_dates.txt")
     }
 
-    line = Line { route, direction: rows.number_or_blank(direction, 0, 1) }
+    line = Line { route, direction: read_direction(rows, direction) }
     drafts[rows.cell(id)] = Draft { line, service: rows.cell(service) }
   }
 
   drafts
+}
+
+pub fn read_direction(rows: Sheet, column: Column) -> Direction? {
+  Direction(try rows.number_or_blank(column, 0, 1))
 }
 
 fn read_stop_times(text: Str, stops: [Stop], edit drafts: Map<Text, Draft>, edit times: TimeCache) {

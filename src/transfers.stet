@@ -12,6 +12,9 @@ pub data Leg { stop_id: Text, buses: Buses }
 pub data Transfer { name: Text, first: Leg, second: Leg, terms: Terms }
 
 pub fn Transfer.offer(self, day: ServiceDay) -> Offer {
+  claim day.has_just(result.arrivals, :arrival, @first.stop_id, @first.buses)
+  claim day.has_just(result.departures, :departure, @second.stop_id, @second.buses)
+
   Offer {
     arrivals: day.arrivals(@first.stop_id, @first.buses),
     departures: day.departures(@second.stop_id, @second.buses),
@@ -70,7 +73,7 @@ fn read_leg(
 ) -> Leg {
   stop_id = rows.filled_cell(columns.stop)
   route = rows.filled_cell(columns.route)
-  direction = rows.number_or_blank(columns.direction, 0, 1)
+  direction = timetable.read_direction(rows, columns.direction)
   buses = Buses { route, direction }
 
   lines = old_timetable.lines_at(stop_id, route).union(new_timetable.lines_at(stop_id, route))
