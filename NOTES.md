@@ -18,7 +18,7 @@ None.
 - Stops are matched by `stop_id`, and routes by the name that riders see. One that's given a new id or name shows as a loss and a gain.
 - A route's name is its short name, or else its long name, or else its id. Routes of every mode are compared, so a transfer may be to a train.
 - A route is split by `direction_id` only at a stop that it leaves both ways, and only if all its departures there have one in both versions.
-- A change for all of a stop's routes together isn't repeated if one route alone shows the same.
+- A change for all of a stop's routes together isn't repeated if one route alone shows the same. A gap is the same only if it's also at the same time of day.
 - Nobody gets on at a trip's last stop or off at its first, or where `pickup_type` or `drop_off_type` is 1. Rides on demand (GTFS-Flex) are left out.
 - Only the gap that has grown most is shown for the same buses at a stop, and in a tie it's the earliest. With only one old bus there's no gap to compare.
 - Where a route only drops off, its first and last arrivals are compared, and no waits.

@@ -53,7 +53,9 @@ fn departure_changes(stop: Stop, better: ServiceDay, worse: ServiceDay) -> List<
   if routes.size > 1 {
     together = compare(stop, Buses {}, "routes {routes.join(", ")} together", better, worse)
     changes.append(
-      together.filter(change => not changes.any(single => says_the_same(single, change)))
+      together.filter(
+        change => not changes.any(single => says_the_same(single.shortfall, change.shortfall))
+      )
     )
   }
 
@@ -69,9 +71,10 @@ fn is_split_by_direction(route: Str, one: [Line], other: [Line]) -> Bool {
     and (one.count(line => line.route == route) > 1 or other.count(line => line.route == route) > 1)
 }
 
-fn says_the_same(a: StopChange, b: StopChange) -> Bool {
-  (a.shortfall.kind, a.shortfall.better, a.shortfall.worse)
-    == (b.shortfall.kind, b.shortfall.better, b.shortfall.worse)
+// Gaps that are equally long are still two gaps, if they're at different times of day.
+fn says_the_same(a: Shortfall, b: Shortfall) -> Bool {
+  (a.kind, a.better, a.worse) == (b.kind, b.better, b.worse)
+    and (a.kind != :gap or a.start == b.start)
 }
 
 // Nobody waits for a bus that only drops off, as at the end of its route, but it can still be cut.

@@ -60,3 +60,23 @@ test "a stop where buses only drop off can lose them, but has no waits" {
   expect losses(trips, trips[..2], is_drop_off: true) == ["Birch, route 5: last_bus 3600"]
   expect losses(trips, [trips[0], trips[2]], is_drop_off: true) == []
 }
+
+fn leaving_ash(route: Str, moments: Str) -> List<Text> {
+  moments.words().map(moment => "{route} mon a={moment} b=23:00")
+}
+
+// Route 9's token 05:00 leaves the stop without its 06:00. Route 5's own gap is as long, but route
+// 9 fills that one.
+test "a gap for all routes together isn't hidden by one route's at another time of day" {
+  old_day = monday(leaving_ash("5", "6:00 7:00 8:00 9:00") + leaving_ash("9", "8:00"))
+  new_day = monday(leaving_ash("5", "7:00 9:00") + leaving_ash("9", "5:00 8:00"))
+  gaps = find(old_day, new_day).filter(change => change.shortfall.kind == :gap)
+  expect gaps.map(gap => (gap.buses, gap.worse_times))
+    == [("route 5", [7 * 3600, 9 * 3600]), ("routes 5, 9 together", [5 * 3600, 7 * 3600])]
+}
+
+test "a gap that one route accounts for is reported once" {
+  nine = leaving_ash("9", "8:00")
+  expect losses(leaving_ash("5", "6:00 7:00 8:00") + nine, leaving_ash("5", "6:00 8:00") + nine)
+    == ["Ash, route 5: gap 3600", "Ash, route 5: average_wait 1800"]
+}
