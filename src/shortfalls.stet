@@ -42,6 +42,13 @@ pub fn shortfalls(better: Times, worse: Times) -> List<Shortfall> {
   // If any gap has grown, one is given, and no other has grown by more.
   claim has_biggest_growth(result, better, worse)
 
+  // And nothing that's due is left out.
+  claim every real: Shortfall {
+    if real.is_due(better, worse) {
+      any found in result { found.is_same_as(real) }
+    }
+  }
+
   better_hours = hours_of(better) else return []
   worse_hours = hours_of(worse) else return [
     Shortfall {
@@ -88,6 +95,31 @@ pub spec fn Shortfall.is_true_of(self, better: Times, worse: Times) -> Bool {
     :gap => is_whole_gap(self, better, worse)
     :average_wait => @worse > @better and any bus in better.all { not worse.all.has(bus) }
   }
+}
+
+// Whether it has to be reported: the loss of every bus, a first or last bus that has moved, or the
+// gap that has grown most, which in a tie is the earliest.
+pub spec fn Shortfall.is_due(self, better: Times, worse: Times) -> Bool {
+  @kind != :average_wait
+    and @is_true_of(better, worse)
+    and (@kind != :gap or @is_widest(better, worse))
+}
+
+spec fn Shortfall.is_widest(self, better: Times, worse: Times) -> Bool {
+  every at in 1..worse.all.size {
+    @outranks(growth(better, worse.all[at - 1], worse.all[at]), worse.all[at - 1])
+  }
+}
+
+spec fn Shortfall.outranks(self, grown: Int, start: Int) -> Bool {
+  grown < @worse - @better or (grown == @worse - @better and @start <= start)
+}
+
+pub spec fn Shortfall.is_same_as(self, other: Shortfall) -> Bool {
+  @kind == other.kind
+    and @better == other.better
+    and @worse == other.worse
+    and (@kind != :gap or @start == other.start)
 }
 
 spec fn is_first(moment: Int, buses: [Time]) -> Bool {
@@ -166,6 +198,15 @@ fn longer_waits(better: Times, worse: Times, common: Span) -> List<Shortfall> {
   claim if every bus in better.all { worse.all.has(bus) } { result.is_empty() }
   claim every found in result { found.is_true_of(better, worse) }
   claim if common.first < common.last { has_biggest_growth(result, better, worse) }
+  claim every found in result {
+    if found.kind == :gap { found.is_widest(better, worse) }
+  }
+
+  claim every real: Shortfall {
+    if common.first < common.last and real.kind == :gap and real.is_due(better, worse) {
+      any found in result { found.is_same_as(real) }
+    }
+  }
 
   holes = holes_in(worse, better)
   if holes.is_empty() or common.first >= common.last { return [] }
@@ -195,13 +236,23 @@ fn holes_in(worse: Times, better: Times) -> List<Span> {
     }
   }
 
+  claim is_in_order(result)
+
   var holes = List<Span>()
   for at in 1..worse.all.size {
+    invariant is_in_order(holes) and every hole in holes { hole.first < worse.all[at - 1] }
+
     gap = Span { first: worse.all[at - 1], last: worse.all[at] }
     if better.next(gap.first + 1) is some(bus) and bus < gap.last { holes.push(gap) }
   }
 
   holes
+}
+
+spec fn is_in_order(spans: [Span]) -> Bool {
+  every i in 0..spans.size {
+    every j in i + 1..spans.size { spans[i].first < spans[j].first }
+  }
 }
 
 fn Span.within(self, other: Span) -> Span {
@@ -211,6 +262,7 @@ fn Span.within(self, other: Span) -> Span {
 // The hole that has grown the most, or in a tie the earliest.
 fn widest_gap(better: Times, holes: [Span]) -> Shortfall? {
   proved require every hole in holes { has_bus_between(better.all, hole.first, hole.last) }
+  proved require is_in_order(holes)
 
   claim if result is some(found) {
     any hole in holes { longer_gap(better, hole) == found }
@@ -218,29 +270,22 @@ fn widest_gap(better: Times, holes: [Span]) -> Shortfall? {
 
   claim every hole in holes {
     grown = growth(better, hole.first, hole.last)
-    if grown > 0 {
-      result is some(found) and found.worse - found.better >= grown
+    if grown > 0 { result is some(found) and found.outranks(grown, hole.first) }
+  }
+
+  var widest: Shortfall? = none
+  for done, hole in holes {
+    invariant if widest is some(found) {
+      any other in holes[..done] { longer_gap(better, other) == found }
     }
-  }
 
-  gaps = holes.filter_map(hole => longer_gap(better, hole))
-  prove every hole in holes {
-    if longer_gap(better, hole) is some(gap) { gaps.has(gap) }
-  }
-
-  prove every hole in holes {
-    grown = growth(better, hole.first, hole.last)
-    if grown > 0 {
-      any gap in gaps { gap.worse - gap.better == grown }
+    invariant every other in holes[..done] {
+      grown = growth(better, other.first, other.last)
+      if grown > 0 { widest is some(found) and found.outranks(grown, other.first) }
     }
-  } by {
-    prove (longer_gap(better, hole) is none) == (growth(better, hole.first, hole.last) <= 0)
-  }
 
-  prove every gap in gaps { 0 <= gap.better < gap.worse }
-  widest = gaps.max_by(gap => gap.size())
-  prove every gap in gaps {
-    widest is some(found) and found.worse - found.better >= gap.worse - gap.better
+    gap = longer_gap(better, hole) else continue
+    if widest is none or (widest is some(found) and gap.size() > found.size()) { widest = gap }
   }
 
   widest
