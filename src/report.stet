@@ -71,7 +71,7 @@ fn stop_sections(side: Side, better: ServiceDay, worse: ServiceDay, layout: Layo
   for kind in Kind.all {
     groups = changes
       .filter(change => change.shortfall.kind == kind)
-      .group_by(change => (change.buses, if layout.each_stop { change.stop.id } else { "" }))
+      .group_by(change => (change.label, if layout.each_stop { change.stop.id } else { "" }))
     entries = groups.map((_, group) => stop_entry(side, group))
     lines.append(section(heading(kind, side), entries, layout.top))
   }
@@ -105,7 +105,7 @@ fn stop_entry(side: Side, group: [StopChange]) -> List<Text> {
   (old_times, new_times) = side.old_and_new(change.better_times[..], change.worse_times[..])
   remark = if change.is_drop_off { " (drop-off only)" } else { "" }
   var lines: List<Text> = [
-    "  {stop_text(change.stop)}, {change.buses}{remark}: {measure}",
+    "  {stop_text(change.stop)}, {change.label}{remark}: {measure}",
     "    old: {times_text(old_times)}",
     "    new: {times_text(new_times)}",
   ]

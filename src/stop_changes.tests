@@ -3,7 +3,7 @@ import ./feeds { monday }
 fn losses(old_trips: [Text], new_trips: [Text], is_drop_off: Bool = false) -> List<Text> {
   changes = find(monday(old_trips), monday(new_trips))
   changes.filter(change => change.is_drop_off == is_drop_off).map(change => {
-    "{change.stop.name}, {change.buses}: {change.shortfall.kind.name} {change.shortfall.size()}"
+    "{change.stop.name}, {change.label}: {change.shortfall.kind.name} {change.shortfall.size()}"
   })
 }
 
@@ -71,7 +71,7 @@ test "a gap for all routes together isn't hidden by one route's at another time 
   old_day = monday(leaving_ash("5", "6:00 7:00 8:00 9:00") + leaving_ash("9", "8:00"))
   new_day = monday(leaving_ash("5", "7:00 9:00") + leaving_ash("9", "5:00 8:00"))
   gaps = find(old_day, new_day).filter(change => change.shortfall.kind == :gap)
-  expect gaps.map(gap => (gap.buses, gap.worse_times))
+  expect gaps.map(gap => (gap.label, gap.worse_times))
     == [("route 5", [7 * 3600, 9 * 3600]), ("routes 5, 9 together", [5 * 3600, 7 * 3600])]
 }
 
