@@ -1,4 +1,6 @@
-// Compares two service days stop by stop.
+// Compares two service days stop by stop. The terms that its claims use are in stop_rules.stet.
+part stop_rules
+
 import ./clock { Time }
 import ./service_day { Buses, ServiceDay }
 import ./shortfalls { Shortfall }
@@ -17,46 +19,28 @@ pub data StopChange {
   worse_times: List<Time>,
 }
 
-spec fn event_of(is_drop_off: Bool) -> Event {
-  if is_drop_off { :arrival } else { :departure }
-}
-
-// Whether its buses' times at its stop have really changed so, and it shows only times of theirs.
-pub spec fn StopChange.is_true_of(self, better: ServiceDay, worse: ServiceDay) -> Bool {
-  any before: Times {
-    any after: Times {
-      better.has_just(before, event_of(@is_drop_off), @stop.id, @buses)
-        and worse.has_just(after, event_of(@is_drop_off), @stop.id, @buses)
-        and @shortfall.is_true_of(before, after)
-        and (every moment in @better_times { before.all.has(moment) })
-        and every moment in @worse_times { after.all.has(moment) }
-    }
-  }
-}
-
-pub spec fn is_ranked(changes: [StopChange]) -> Bool {
-  every i in 0..changes.size {
-    every j in i + 1..changes.size { changes[i].size() >= changes[j].size() }
-  }
-}
-
-pub spec fn StopChange.size(self) -> Int { (@shortfall.better - @shortfall.worse).abs() }
-
-pub spec fn keeps_every_bus(better: ServiceDay, worse: ServiceDay) -> Bool {
-  every visit: Visit {
-    if better.has(visit) { worse.has(visit) }
-  }
-}
-
 // Returns each way in which `worse` falls short of `better`, biggest first. Each route is compared
 // alone, so that another can't hide its cuts, and then all of a stop's routes together.
 pub fn find(better: ServiceDay, worse: ServiceDay) -> List<StopChange> {
   claim if keeps_every_bus(better, worse) { result.is_empty() }
   claim every change in result { change.is_true_of(better, worse) }
+  claim every scope: Scope {
+    if scope.is_compared(better, worse) { scope.is_reported(result, better, worse) }
+  }
+
   claim is_ranked(result)
 
+  ids = Set.of(better.stop_ids() + worse.stop_ids())
   var changes = List<StopChange>()
-  for id in Set.of(better.stop_ids() + worse.stop_ids()) {
+  for id in ids {
+    invariant every scope: Scope {
+      if scope.is_compared(better, worse)
+          and ids.has(scope.stop_id)
+          and not _rest.has(scope.stop_id) {
+        scope.is_reported(changes, better, worse)
+      }
+    }
+
     stop = Stop {
       id,
       name: better.stop_name(id) else worse.stop_name(id) else panic("one has the stop"),
@@ -72,43 +56,110 @@ pub fn find(better: ServiceDay, worse: ServiceDay) -> List<StopChange> {
 }
 
 fn departure_changes(stop: Stop, better: ServiceDay, worse: ServiceDay) -> List<StopChange> {
-  claim if keeps_every_bus(better, worse) { result.is_empty() }
-  claim every change in result { change.is_true_of(better, worse) }
-
-  lines = (better.lines_leaving(stop.id), worse.lines_leaving(stop.id))
-  routes = route_names(lines.0 + lines.1)
-
-  var changes = List<StopChange>()
-  for route in routes {
-    if is_split_by_direction(route, lines.0, lines.1) {
-      for direction in 0..=1 {
-        label = "route {route} in direction {direction}"
-        changes.append(compare(stop, Buses { route, direction }, label, better, worse))
-      }
-    } else {
-      changes.append(compare(stop, Buses { route }, "route {route}", better, worse))
+  claim are_sound(result, better, worse)
+  claim every scope: Scope {
+    if scope.is_at(stop, :departure) and scope.is_compared(better, worse) {
+      scope.is_reported(result, better, worse)
     }
   }
 
-  if routes.size > 1 {
-    together = compare(stop, Buses {}, "routes {routes.join(", ")} together", better, worse)
-    changes.append(
-      together.filter(
-        change => not changes.any(single => says_the_same(single.shortfall, change.shortfall))
-      )
-    )
+  lines = (better.lines_leaving(stop.id), worse.lines_leaving(stop.id))
+  routes = route_names(lines.0 + lines.1)
+  prove every route: Text {
+    routes.has(route) == (leaves(better, stop.id, route) or leaves(worse, stop.id, route))
   }
 
-  changes
+  prove every route in routes {
+    is_split_by_direction(route, lines.0, lines.1) == is_split(route, stop.id, better, worse)
+  }
+
+  changes = routes.flat_map(route => {
+    route_changes(stop, route, is_split_by_direction(route, lines.0, lines.1), better, worse)
+  })
+
+  prove are_sound(changes, better, worse)
+  prove every change in changes { change.scope().is_at(stop, :departure) }
+  prove every scope: Scope {
+    if scope.is_at(stop, :departure)
+        and scope.is_compared(better, worse)
+        and scope.buses.route is not none {
+      scope.is_reported(changes, better, worse)
+    }
+  } by {
+    if scope.buses.route is some(route) {
+      prove routes.has(route)
+      own = route_changes(
+        stop,
+        route,
+        is_split_by_direction(route, lines.0, lines.1),
+        better,
+        worse,
+      )
+      stays_reported(scope, own, changes, better, worse)
+    }
+  }
+
+  prove if has_two_routes(stop.id, better, worse) { routes.size > 1 }
+  if routes.size <= 1 { return changes }
+  with_routes_together(changes, stop, "routes {routes.join(", ")} together", better, worse)
+}
+
+fn route_changes(
+  stop: Stop,
+  route: Text,
+  by_direction: Bool,
+  better: ServiceDay,
+  worse: ServiceDay,
+) -> List<StopChange> {
+  claim are_sound(result, better, worse)
+  claim every change in result { change.scope().is_at(stop, :departure) }
+  claim every scope: Scope {
+    if scope.is_at(stop, :departure)
+        and scope.buses.route == route
+        and (scope.buses.direction is not none) == by_direction {
+      scope.is_reported(result, better, worse)
+    }
+  }
+
+  if not by_direction {
+    return compare(stop, Buses { route }, "route {route}", better, worse)
+  }
+
+  compare(stop, Buses { route, direction: 0 }, "route {route} in direction 0", better, worse)
+    + compare(stop, Buses { route, direction: 1 }, "route {route} in direction 1", better, worse)
 }
 
 // Directions matter only where a route leaves one stop both ways. Elsewhere they're ignored, since
 // two versions needn't number them alike, or at all.
 fn is_split_by_direction(route: Str, one: [Line], other: [Line]) -> Bool {
   unnumbered = Line { route, direction: none }
+  (out, back) = (Line { route, direction: 0 }, Line { route, direction: 1 })
   not one.has(unnumbered)
     and not other.has(unnumbered)
-    and (one.count(line => line.route == route) > 1 or other.count(line => line.route == route) > 1)
+    and ((one.has(out) and one.has(back)) or (other.has(out) and other.has(back)))
+}
+
+// Adds each change for all of the stop's routes together, unless one route alone shows the same.
+fn with_routes_together(
+  singles: [StopChange],
+  stop: Stop,
+  label: Str,
+  better: ServiceDay,
+  worse: ServiceDay,
+) -> List<StopChange> {
+  proved require are_sound(singles, better, worse)
+  proved require every single in singles { single.scope().is_at(stop, :departure) }
+
+  claim are_sound(result, better, worse)
+  claim every single in singles { result.has(single) }
+  claim Scope { stop_id: stop.id, event: :departure, buses: Buses {} }.is_reported(
+    result, better, worse,
+  )
+
+  together = compare(stop, Buses {}, label, better, worse)
+  singles + together.filter(change => {
+    not singles.any(single => says_the_same(single.shortfall, change.shortfall))
+  })
 }
 
 // Gaps that are equally long are still two gaps, if they're at different times of day.
@@ -119,19 +170,54 @@ fn says_the_same(a: Shortfall, b: Shortfall) -> Bool {
 
 // Nobody waits for a bus that only drops off, as at the end of its route, but it can still be cut.
 fn drop_off_changes(stop: Stop, better: ServiceDay, worse: ServiceDay) -> List<StopChange> {
-  claim if keeps_every_bus(better, worse) { result.is_empty() }
-  claim every change in result { change.is_true_of(better, worse) }
+  claim are_sound(result, better, worse)
+  claim every scope: Scope {
+    if scope.is_at(stop, :arrival) and scope.is_compared(better, worse) {
+      scope.is_reported(result, better, worse)
+    }
+  }
 
   leaving = route_names(better.lines_leaving(stop.id))
-  route_names(better.lines_arriving(stop.id))
-    .filter(route => not leaving.has(route))
-    .flat_map(
-      route => compare(stop, Buses { route }, "route {route}", better, worse, is_drop_off: true)
-    )
+  arriving = route_names(better.lines_arriving(stop.id))
+  routes = arriving.filter(route => not leaving.has(route))
+  changes = routes.flat_map(route => drop_offs_of(stop, route, better, worse))
+  prove every scope: Scope {
+    if scope.is_at(stop, :arrival) and scope.is_compared(better, worse) {
+      scope.is_reported(changes, better, worse)
+    }
+  } by {
+    if scope.buses.route is some(route) {
+      prove arriving.has(route)
+      prove not leaving.has(route)
+      prove routes.has(route) and scope.buses == Buses { route }
+      own = drop_offs_of(stop, route, better, worse)
+      stays_reported(scope, own, changes, better, worse)
+    }
+  }
+
+  changes
+}
+
+fn drop_offs_of(
+  stop: Stop,
+  route: Text,
+  better: ServiceDay,
+  worse: ServiceDay,
+) -> List<StopChange> {
+  claim are_sound(result, better, worse)
+  claim Scope { stop_id: stop.id, event: :arrival, buses: Buses { route } }.is_reported(
+    result, better, worse,
+  )
+
+  compare(stop, Buses { route }, "route {route}", better, worse, is_drop_off: true)
     .filter(change => change.shortfall.kind is :no_buses | :first_bus | :last_bus)
 }
 
 fn route_names(lines: [Line]) -> List<Text> {
+  claim every route: Text {
+    result.has(route) == any line in lines { line.route == route }
+  }
+
   Set.of(lines.map(line => line.route)).keys().sorted()
 }
 
@@ -143,8 +229,10 @@ fn compare(
   worse: ServiceDay,
   is_drop_off: Bool = false,
 ) -> List<StopChange> {
-  claim if keeps_every_bus(better, worse) { result.is_empty() }
-  claim every change in result { change.is_true_of(better, worse) }
+  spec scope = Scope { stop_id: stop.id, event: event_of(is_drop_off), buses }
+  claim are_sound(result, better, worse)
+  claim every change in result { change.scope() == scope }
+  claim scope.is_reported(result, better, worse)
 
   (better_times, worse_times) = if is_drop_off {
     (better.arrivals(stop.id, buses), worse.arrivals(stop.id, buses))
@@ -152,8 +240,19 @@ fn compare(
     (better.departures(stop.id, buses), worse.departures(stop.id, buses))
   }
 
-  prove better.has_just(better_times, event_of(is_drop_off), stop.id, buses)
-  prove worse.has_just(worse_times, event_of(is_drop_off), stop.id, buses)
+  prove scope.has_times(better_times, better) and scope.has_times(worse_times, worse)
+  prove every other: Times {
+    if scope.has_times(other, better) { other == better_times }
+  } by {
+    times.same_members(other, better_times)
+  }
+
+  prove every other: Times {
+    if scope.has_times(other, worse) { other == worse_times }
+  } by {
+    times.same_members(other, worse_times)
+  }
+
   shortfalls.shortfalls(better_times, worse_times).map(shortfall => StopChange {
     stop,
     buses,

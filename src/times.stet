@@ -16,6 +16,14 @@ pub fn Times.of(moments: [Time]) -> Times {
   Times { all }
 }
 
+pub proof fn same_members(a: Times, b: Times) {
+  require every moment: Time { a.all.has(moment) == b.all.has(moment) }
+
+  claim a == b
+
+  same_members_sorted(a.all, b.all, (x, y) => x < y)
+}
+
 pub fn Times.first(self) -> Time? {
   claim (result is none) == @all.is_empty()
   claim if result is some(first) {

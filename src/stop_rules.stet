@@ -1,0 +1,143 @@
+// What has to be reported at a stop, and what may be. Only claims use these.
+part of stop_changes
+
+// The departures or the arrivals of some buses at one stop.
+pub data Scope { stop_id: Text, event: Event, buses: Buses }
+
+spec fn event_of(is_drop_off: Bool) -> Event {
+  if is_drop_off { :arrival } else { :departure }
+}
+
+pub spec fn StopChange.scope(self) -> Scope {
+  Scope { stop_id: @stop.id, event: event_of(@is_drop_off), buses: @buses }
+}
+
+spec fn Scope.is_at(self, stop: Stop, event: Event) -> Bool {
+  @stop_id == stop.id and @event == event
+}
+
+spec fn Scope.has_times(self, times: Times, day: ServiceDay) -> Bool {
+  day.has_just(times, @event, @stop_id, @buses)
+}
+
+// Whether its buses' times at its stop have really changed so, and it shows only times of theirs.
+pub spec fn StopChange.is_true_of(self, better: ServiceDay, worse: ServiceDay) -> Bool {
+  opaque
+  any before: Times {
+    any after: Times {
+      @scope().has_times(before, better)
+        and @scope().has_times(after, worse)
+        and @shortfall.is_true_of(before, after)
+        and (every moment in @better_times { before.all.has(moment) })
+        and every moment in @worse_times { after.all.has(moment) }
+    }
+  }
+}
+
+pub spec fn keeps_every_bus(better: ServiceDay, worse: ServiceDay) -> Bool {
+  every visit: Visit {
+    if better.has(visit) { worse.has(visit) }
+  }
+}
+
+spec fn are_sound(changes: [StopChange], better: ServiceDay, worse: ServiceDay) -> Bool {
+  (changes.is_empty() or not keeps_every_bus(better, worse))
+    and every change in changes { change.is_true_of(better, worse) }
+}
+
+// Each route that `better` has at a stop is compared: by its departures, or by its arrivals if it
+// has none. So are all of a stop's departures together, if there are two routes or more.
+pub spec fn Scope.is_compared(self, better: ServiceDay, worse: ServiceDay) -> Bool {
+  if not any line: Line {
+    @buses.include(line) and better.has_line(@event, @stop_id, line)
+  } {
+    return false
+  }
+
+  is_both_ways = @buses.direction is none
+  match (@event, @buses.route) {
+    (:departure, some(route)) => is_both_ways != is_split(route, @stop_id, better, worse)
+    (:departure, none) => is_both_ways and has_two_routes(@stop_id, better, worse)
+    (:arrival, some(route)) => is_both_ways and not leaves(better, @stop_id, route)
+    (:arrival, none) => false
+  }
+}
+
+spec fn leaves(day: ServiceDay, stop_id: Text, route: Text) -> Bool {
+  any line: Line {
+    line.route == route and day.has_line(:departure, stop_id, line)
+  }
+}
+
+spec fn has_two_routes(stop_id: Text, one: ServiceDay, other: ServiceDay) -> Bool {
+  any a: Text {
+    any b: Text {
+      a != b
+        and (leaves(one, stop_id, a) or leaves(other, stop_id, a))
+        and (leaves(one, stop_id, b) or leaves(other, stop_id, b))
+    }
+  }
+}
+
+spec fn is_split(route: Text, stop_id: Text, one: ServiceDay, other: ServiceDay) -> Bool {
+  not one.has_line(:departure, stop_id, Line { route, direction: none })
+    and not other.has_line(:departure, stop_id, Line { route, direction: none })
+    and (leaves_both_ways(one, stop_id, route) or leaves_both_ways(other, stop_id, route))
+}
+
+spec fn leaves_both_ways(day: ServiceDay, stop_id: Text, route: Text) -> Bool {
+  day.has_line(:departure, stop_id, Line { route, direction: 0 })
+    and day.has_line(:departure, stop_id, Line { route, direction: 1 })
+}
+
+// Whether `changes` has every shortfall that's due for these buses.
+pub spec fn Scope.is_reported(
+  self,
+  changes: [StopChange],
+  better: ServiceDay,
+  worse: ServiceDay,
+) -> Bool {
+  every real: Shortfall {
+    if @is_owed(real, better, worse) {
+      any change in changes { @is_shown_by(change, real) }
+    }
+  }
+}
+
+// Nobody waits for an arrival, so those have no gaps.
+pub spec fn Scope.is_owed(self, real: Shortfall, better: ServiceDay, worse: ServiceDay) -> Bool {
+  opaque
+  (@event == :departure or real.kind != :gap) and any before: Times {
+    any after: Times {
+      @has_times(before, better) and @has_times(after, worse) and real.is_due(before, after)
+    }
+  }
+}
+
+// A change for all of a stop's routes together may be shown as one route's.
+pub spec fn Scope.is_shown_by(self, change: StopChange, real: Shortfall) -> Bool {
+  @is_at(change.stop, event_of(change.is_drop_off))
+    and (change.buses == @buses or @buses.route is none)
+    and change.shortfall.is_same_as(real)
+}
+
+pub spec fn is_ranked(changes: [StopChange]) -> Bool {
+  every i in 0..changes.size {
+    every j in i + 1..changes.size { changes[i].size() >= changes[j].size() }
+  }
+}
+
+pub spec fn StopChange.size(self) -> Int { (@shortfall.better - @shortfall.worse).abs() }
+
+proof fn stays_reported(
+  scope: Scope,
+  some_changes: [StopChange],
+  all_changes: [StopChange],
+  better: ServiceDay,
+  worse: ServiceDay,
+) {
+  require scope.is_reported(some_changes, better, worse)
+  require every change in some_changes { all_changes.has(change) }
+
+  claim scope.is_reported(all_changes, better, worse)
+}
