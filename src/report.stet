@@ -1,10 +1,13 @@
-// Writes the comparison of two service days for people to read.
+// Writes the comparison of two service days for people to read. The terms that its claims use are
+// in report_rules.stet.
+part report_rules
+
 import printf
 import zone
 import ./clock { Time, duration_text, time_text }
 import ./connections { Attempt, Setback }
 import ./service_day { ServiceDay }
-import ./shortfalls { Kind }
+import ./shortfalls { Kind, Shortfall }
 import ./stop_changes { StopChange }
 import ./timetable { Stop }
 import ./transfers { Transfer }
@@ -44,9 +47,9 @@ pub fn write(old_day: ServiceDay, new_day: ServiceDay, named: [Transfer], layout
   for transfer in named { lines.push(transfer_summary(transfer, old_day, new_day)) }
 
   losses = transfer_sections(:loss, old_day, new_day, named, layout.top)
-    + stop_sections(:loss, old_day, new_day, layout)
+    + stop_sections(:loss, stop_changes.find(old_day, new_day), layout)
   gains = transfer_sections(:gain, new_day, old_day, named, layout.top)
-    + stop_sections(:gain, new_day, old_day, layout)
+    + stop_sections(:gain, stop_changes.find(new_day, old_day), layout)
   if losses.is_empty() and gains.is_empty() {
     lines.append(["", "No changes."])
   } else {
@@ -65,34 +68,129 @@ fn titled(side: Side, take lines: List<Text>) -> List<Text> {
   if lines.is_empty() { ["", "{side.title}: none"] } else { ["", "{side.title}"] + lines }
 }
 
-fn stop_sections(side: Side, better: ServiceDay, worse: ServiceDay, layout: Layout) -> List<Text> {
-  changes = stop_changes.find(better, worse)
+fn stop_sections(side: Side, changes: [StopChange], layout: Layout) -> List<Text> {
+  proved require stop_changes.is_ranked(changes)
+
+  claim result.is_empty() == changes.is_empty()
+  claim every change in changes { accounts_for(result, side, change, changes, layout) }
+
   var lines = List<Text>()
-  for kind in Kind.all {
-    groups = changes
-      .filter(change => change.shortfall.kind == kind)
-      .group_by(change => (change.label, if layout.each_stop { change.stop.id } else { "" }))
-    entries = groups.map((_, group) => stop_entry(side, group))
-    lines.append(section(heading(kind, side), entries, layout.top))
+  for done, kind in Kind.all {
+    invariant lines.is_empty() == every change in changes { Int(change.shortfall.kind) >= done }
+    invariant every change in changes {
+      if Int(change.shortfall.kind) < done { accounts_for(lines, side, change, changes, layout) }
+    }
+
+    spec before = lines
+    own = stop_section(side, kind, changes, layout)
+    lines.extend(own)
+    prove Int(kind) == done
+    prove every change in changes {
+      if Int(change.shortfall.kind) <= done { accounts_for(lines, side, change, changes, layout) }
+    } by {
+      stays_accounted_for(
+        if change.shortfall.kind == kind { own } else { before },
+        lines,
+        side,
+        change,
+        changes,
+        layout,
+      )
+    }
   }
 
   lines
 }
 
+fn stop_section(side: Side, kind: Kind, changes: [StopChange], layout: Layout) -> List<Text> {
+  proved require stop_changes.is_ranked(changes)
+
+  claim result.is_empty() == every change in changes { change.shortfall.kind != kind }
+  claim every change in changes {
+    if change.shortfall.kind == kind { accounts_for(result, side, change, changes, layout) }
+  }
+
+  groups = grouped(changes, kind, layout.each_stop)
+  section(heading(kind, side), groups.map(group => stop_entry(side, group)), layout.top)
+}
+
+fn grouped(changes: [StopChange], kind: Kind, each_stop: Bool) -> List<List<StopChange>> {
+  proved require stop_changes.is_ranked(changes)
+
+  claim is_grouping(result, changes, kind, each_stop)
+
+  chosen = changes.filter(change => change.shortfall.kind == kind)
+  by_key = chosen.group_by(change => group_key(change, each_stop))
+  proof sum_by_groups(chosen, change => group_key(change, each_stop), by_key, _ => 1)
+  proof filter_keeps_rank(changes, change => change.shortfall.kind == kind)
+  prove every key, group in by_key { stop_changes.is_ranked(group) } by {
+    filter_keeps_rank(chosen, change => group_key(change, each_stop) == key)
+  }
+
+  groups = by_key.values()
+  prove groups.sum(group => group.size) == chosen.size
+  prove every change in chosen {
+    any group in groups { group.has(change) }
+  }
+
+  prove every group in groups {
+    not group.is_empty() and every change in group {
+      changes.has(change)
+        and change.shortfall.kind == kind
+        and change.label == group[0].label
+        and change.size() <= group[0].size()
+        and (not each_stop or change.stop.id == group[0].stop.id)
+    }
+  }
+
+  groups.sorted_by(group => -group[0].shortfall.size())
+}
+
+fn group_key(change: StopChange, each_stop: Bool) -> (Text, Text) {
+  (change.label, if each_stop { change.stop.id } else { "" })
+}
+
 fn section(title: Str, entries: [List<Text>], top: Top) -> List<Text> {
+  claim result.is_empty() == entries.is_empty()
+  claim every rank, entry in entries {
+    if rank < top {
+      has_all(result, entry)
+    } else {
+      result.has(entries_left_out(entries.size - top))
+    }
+  }
+
   if entries.is_empty() { return [] }
 
   var lines: List<Text> = ["", title]
   for entry in entries.first_items(top) { lines.extend(entry) }
-  if entries.size > top { lines.push("  {left_out(entries.size - top)}") }
+  if entries.size > top { lines.push(entries_left_out(entries.size - top)) }
 
   lines
 }
+
+fn entries_left_out(count: Int) -> Text { "  {left_out(count)}" }
 
 fn left_out(count: Int) -> Text { "... and {count} more, which --top can show" }
 
 // Shows the group's first change, which is its biggest.
 fn stop_entry(side: Side, group: [StopChange]) -> List<Text> {
+  // A first or last bus is printed with its old time first, whether it's a loss or a gain.
+  claim if group[0].shortfall is Shortfall { kind: :first_bus | :last_bus, better, worse, .. } {
+    result[0].ends_with(
+      if side == :loss {
+        was_and_now(Time(better), Time(worse))
+      } else {
+        was_and_now(Time(worse), Time(better))
+      }
+    )
+  }
+
+  // The group's other changes are counted.
+  claim if group.size > 1 {
+    any line in result { line.starts_with(also_at(group.size - 1)) }
+  }
+
   change = group[0]
   kind = change.shortfall.kind
   (was, now) = side.old_and_new(change.shortfall.better, change.shortfall.worse)
@@ -109,14 +207,16 @@ fn stop_entry(side: Side, group: [StopChange]) -> List<Text> {
     "    old: {times_text(old_times)}",
     "    new: {times_text(new_times)}",
   ]
-  if group.size > 1 { lines.push("    {other_stops(group[1..])}") }
+  if group.size > 1 { lines.push(other_stops(group[1..])) }
   lines
 }
 
 fn time_change(was: Time, now: Time) -> Text {
   way = if now < was { "earlier" } else { "later" }
-  "{duration_text((now - was).abs())} {way}, was {time_text(was)}, now {time_text(now)}"
+  "{duration_text((now - was).abs())} {way}, {was_and_now(was, now)}"
 }
+
+fn was_and_now(was: Time, now: Time) -> Text { "was {time_text(was)}, now {time_text(now)}" }
 
 fn wait_change(was: Int, now: Int) -> Text {
   way = if now < was { "shorter" } else { "longer" }
@@ -126,7 +226,11 @@ fn wait_change(was: Int, now: Int) -> Text {
 fn other_stops(changes: [StopChange]) -> Text {
   names = changes.first_items(3).map(change => stop_text(change.stop)).join(", ")
   rest = if changes.size > 3 { ", ..." } else { "" }
-  "also, by as much or less, at {changes.size.with_noun("other stop")}: {names}{rest}"
+  "{also_at(changes.size)}{names}{rest}"
+}
+
+fn also_at(count: Int) -> Text {
+  "    also, by as much or less, at {count.with_noun("other stop")}: "
 }
 
 fn stop_text(stop: Stop) -> Text {

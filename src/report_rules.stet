@@ -1,0 +1,77 @@
+// What it means for a finding to be printed, or counted among those left out. Only claims use
+// these.
+part of report
+
+// Whether the change is in one of its heading's entries, which is printed or counted as left out.
+spec fn accounts_for(
+  lines: [Text],
+  side: Side,
+  change: StopChange,
+  changes: [StopChange],
+  layout: Layout,
+) -> Bool {
+  opaque
+  any groups: List<List<StopChange>> {
+    is_grouping(groups, changes, change.shortfall.kind, layout.each_stop)
+      and any rank, group in groups {
+        group.has(change)
+          and if rank < layout.top {
+            stop_entry(side, group) returns _ and has_all(lines, stop_entry(side, group))
+          } else {
+            lines.has(entries_left_out(groups.size - layout.top))
+          }
+      }
+  }
+}
+
+spec fn has_all(lines: [Text], wanted: [Text]) -> Bool {
+  every line in wanted { lines.has(line) }
+}
+
+// Each change of this kind is in just one group, with others for the same buses. The biggest comes
+// first, both in a group and among the groups.
+spec fn is_grouping(
+  groups: [List<StopChange>],
+  changes: [StopChange],
+  kind: Kind,
+  each_stop: Bool,
+) -> Bool {
+  opaque
+  groups.sum(group => group.size) == changes.count(change => change.shortfall.kind == kind)
+    and (every change in changes {
+      change.shortfall.kind != kind or any group in groups { group.has(change) }
+    })
+    and (every group in groups {
+      not group.is_empty() and every change in group {
+        changes.has(change)
+          and change.shortfall.kind == kind
+          and change.label == group[0].label
+          and change.size() <= group[0].size()
+          and (not each_stop or change.stop.id == group[0].stop.id)
+      }
+    })
+    and every i in 0..groups.size {
+      every j in i + 1..groups.size { groups[i][0].size() >= groups[j][0].size() }
+    }
+}
+
+proof fn stays_accounted_for(
+  some_lines: [Text],
+  lines: [Text],
+  side: Side,
+  change: StopChange,
+  changes: [StopChange],
+  layout: Layout,
+) {
+  require accounts_for(some_lines, side, change, changes, layout), has_all(lines, some_lines)
+
+  claim accounts_for(lines, side, change, changes, layout)
+}
+
+proof fn filter_keeps_rank(changes: [StopChange], keep: fn(StopChange) -> Bool) {
+  require stop_changes.is_ranked(changes)
+
+  claim stop_changes.is_ranked(changes.filter(keep))
+
+  if not changes.is_empty() { filter_keeps_rank(changes[..changes.size - 1], keep) }
+}
