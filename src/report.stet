@@ -46,10 +46,8 @@ pub fn write(old_day: ServiceDay, new_day: ServiceDay, named: [Transfer], layout
   var lines: List<Text> = ["Old: {day_summary(old_day)}", "New: {day_summary(new_day)}"]
   for transfer in named { lines.push(transfer_summary(transfer, old_day, new_day)) }
 
-  losses = transfer_sections(:loss, old_day, new_day, named, layout.top)
-    + stop_sections(:loss, stop_changes.find(old_day, new_day), layout)
-  gains = transfer_sections(:gain, new_day, old_day, named, layout.top)
-    + stop_sections(:gain, stop_changes.find(new_day, old_day), layout)
+  losses = findings(:loss, old_day, new_day, named, layout)
+  gains = findings(:gain, new_day, old_day, named, layout)
   if losses.is_empty() and gains.is_empty() {
     lines.append(["", "No changes."])
   } else {
@@ -66,6 +64,19 @@ fn day_summary(day: ServiceDay) -> Text {
 
 fn titled(side: Side, take lines: List<Text>) -> List<Text> {
   if lines.is_empty() { ["", "{side.title}: none"] } else { ["", "{side.title}"] + lines }
+}
+
+fn findings(
+  side: Side,
+  better: ServiceDay,
+  worse: ServiceDay,
+  named: [Transfer],
+  layout: Layout,
+) -> List<Text> {
+  found = setbacks_at(named, better, worse)
+  transfer_section(side, found, layout.top, is_broken: true)
+    + transfer_section(side, found, layout.top, is_broken: false)
+    + stop_sections(side, stop_changes.find(better, worse), layout)
 }
 
 fn stop_sections(side: Side, changes: [StopChange], layout: Layout) -> List<Text> {
@@ -256,38 +267,70 @@ fn share_connected(transfer: Transfer, day: ServiceDay) -> Text {
   "{offer.connection_count(transfer.terms)} of {offer.arrivals.all.size}"
 }
 
+data TransferSetbacks { name: Text, setbacks: List<Setback> }
+
+fn setbacks_at(named: [Transfer], better: ServiceDay, worse: ServiceDay) -> List<TransferSetbacks> {
+  claim result.size == named.size
+  claim every at, transfer in named {
+    result[at].name == transfer.name
+      and result[at].setbacks
+        == connections.setbacks(transfer.offer(better), transfer.offer(worse), transfer.terms)
+  }
+
+  named.map(transfer => TransferSetbacks {
+    name: transfer.name,
+    setbacks: connections.setbacks(transfer.offer(better), transfer.offer(worse), transfer.terms),
+  })
+}
+
 // One transfer's setbacks of one kind. Entries with a greater `weight` are shown first.
 data TransferEntry { name: Text, weight: Int, setbacks: List<Setback> }
 
-fn transfer_sections(
+// Lists the broken connections, or else the slower ones.
+fn transfer_section(
   side: Side,
-  better: ServiceDay,
-  worse: ServiceDay,
-  named: [Transfer],
+  found: [TransferSetbacks],
   top: Top,
+  is_broken: Bool,
 ) -> List<Text> {
-  var broken = List<TransferEntry>(), slower = List<TransferEntry>()
-  for transfer in named {
-    all = connections.setbacks(transfer.offer(better), transfer.offer(worse), transfer.terms)
-    lost =
-      all.filter(setback => setback.harm == :broken).sorted_by(setback => not is_stranded(setback))
-    if not lost.is_empty() {
-      broken.push(TransferEntry { name: transfer.name, weight: lost.size, setbacks: lost })
-    }
-
-    delayed =
-      all.filter(setback => setback.harm is :slower(_)).sorted_by(setback => -extra_wait(setback))
-    if delayed.first() is some(worst) {
-      slower.push(TransferEntry {
-        name: transfer.name,
-        weight: extra_wait(worst),
-        setbacks: delayed,
-      })
+  claim result.is_empty() == every transfer in found { transfer.count(is_broken) == 0 }
+  claim every transfer in found {
+    if transfer.count(is_broken) > 0 {
+      accounts_for_transfer(result, side, is_broken, transfer, found, top)
     }
   }
 
-  section(side.broken_heading, transfer_entries(side, broken, top), top)
-    + section(side.slower_heading, transfer_entries(side, slower, top), top)
+  entries = found
+    .filter(transfer => transfer.setbacks.any(setback => (setback.harm == :broken) == is_broken))
+    .map(transfer => if is_broken { broken_entry(transfer) } else { slower_entry(transfer) })
+    .sorted_by(entry => -entry.weight)
+  prove entries.size == found.count(transfer => transfer.count(is_broken) > 0)
+  prove every transfer in found {
+    if transfer.count(is_broken) > 0 {
+      any entry in entries { entry.is_for(transfer, is_broken) }
+    }
+  }
+
+  title = if is_broken { side.broken_heading } else { side.slower_heading }
+  section(title, entries.map(entry => transfer_entry(side, entry, top)), top)
+}
+
+fn broken_entry(transfer: TransferSetbacks) -> TransferEntry {
+  claim result.is_for(transfer, is_broken: true)
+
+  lost = transfer.setbacks
+    .filter(setback => setback.harm == :broken)
+    .sorted_by(setback => not is_stranded(setback))
+  TransferEntry { name: transfer.name, weight: lost.size, setbacks: lost }
+}
+
+fn slower_entry(transfer: TransferSetbacks) -> TransferEntry {
+  claim result.is_for(transfer, is_broken: false)
+
+  delayed = transfer.setbacks
+    .filter(setback => setback.harm is :slower(_))
+    .sorted_by(setback => -extra_wait(setback))
+  TransferEntry { name: transfer.name, weight: extra_wait(delayed[0]), setbacks: delayed }
 }
 
 fn is_stranded(setback: Setback) -> Bool {
@@ -299,17 +342,26 @@ fn extra_wait(setback: Setback) -> Int {
   seconds
 }
 
-fn transfer_entries(side: Side, entries: [TransferEntry], top: Top) -> List<List<Text>> {
-  entries.sorted_by(entry => -entry.weight).map(entry => {
-    var lines: List<Text> = ["  {entry.name}: {entry.setbacks.size.with_noun("connection")}"]
-    for setback in entry.setbacks.first_items(top) {
-      (was, now) = side.old_and_new(attempt_text(setback.better), worse_attempt_text(setback))
-      lines.append(["    old: {was}", "    new: {now}"])
+fn transfer_entry(side: Side, entry: TransferEntry, top: Top) -> List<Text> {
+  claim every rank, setback in entry.setbacks {
+    if rank < top {
+      has_all(result, setback_lines(side, setback))
+    } else {
+      result.has(setbacks_left_out(entry.setbacks.size - top))
     }
+  }
 
-    if entry.setbacks.size > top { lines.push("    {left_out(entry.setbacks.size - top)}") }
-    lines
-  })
+  var lines: List<Text> = ["  {entry.name}: {entry.setbacks.size.with_noun("connection")}"]
+  lines.append(entry.setbacks.first_items(top).flat_map(setback => setback_lines(side, setback)))
+  if entry.setbacks.size > top { lines.push(setbacks_left_out(entry.setbacks.size - top)) }
+  lines
+}
+
+fn setbacks_left_out(count: Int) -> Text { "    {left_out(count)}" }
+
+fn setback_lines(side: Side, setback: Setback) -> List<Text> {
+  (was, now) = side.old_and_new(attempt_text(setback.better), worse_attempt_text(setback))
+  ["    old: {was}", "    new: {now}"]
 }
 
 fn attempt_text(attempt: Attempt, remark: Str = "") -> Text {

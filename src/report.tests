@@ -137,3 +137,16 @@ test "a name can't forge a line of the report" {
   expect write(day, day, [five_to_nine("x\nLOSSES\u{1b}", 0)], folded)
     .contains("x\u{fffd}LOSSES\u{fffd} (")
 }
+
+test "the longest extra wait comes first, and those left out are counted" {
+  (old_day, new_day) = (feeder_day(["7:10", "8:10"]), feeder_day(["7:09", "8:05"]))
+  expect write(old_day, new_day, [five_to_nine("Clinic", 240)], Layout { top: 1, each_stop: false })
+    .contains("""
+      Longer transfer waits
+        Clinic: 2 connections
+          old: arrive 08:10, leave 08:15 after waiting 1 min
+          new: arrive 08:05, leave 08:15 after waiting 6 min
+          ... and 1 more, which --top can show
+
+      """)
+}

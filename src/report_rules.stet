@@ -55,6 +55,43 @@ spec fn is_grouping(
     }
 }
 
+// Whether the transfer has an entry that's printed, or counted as left out.
+spec fn accounts_for_transfer(
+  lines: [Text],
+  side: Side,
+  is_broken: Bool,
+  transfer: TransferSetbacks,
+  found: [TransferSetbacks],
+  top: Top,
+) -> Bool {
+  any entries: List<TransferEntry> {
+    entries.size == found.count(other => other.count(is_broken) > 0)
+      and any rank, entry in entries {
+        entry.is_for(transfer, is_broken)
+          and if rank < top {
+            transfer_entry(side, entry, top) returns _
+              and has_all(lines, transfer_entry(side, entry, top))
+          } else {
+            lines.has(entries_left_out(entries.size - top))
+          }
+      }
+  }
+}
+
+// The number of its broken connections, or else of its slower ones.
+spec fn TransferSetbacks.count(self, is_broken: Bool) -> Int {
+  @setbacks.count(setback => (setback.harm == :broken) == is_broken)
+}
+
+// Whether it has all of the transfer's broken connections, or else all of its slower ones.
+spec fn TransferEntry.is_for(self, transfer: TransferSetbacks, is_broken: Bool) -> Bool {
+  @name == transfer.name
+    and @setbacks.size == transfer.count(is_broken)
+    and every setback in transfer.setbacks {
+      @setbacks.has(setback) == ((setback.harm == :broken) == is_broken)
+    }
+}
+
 proof fn stays_accounted_for(
   some_lines: [Text],
   lines: [Text],
