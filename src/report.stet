@@ -8,7 +8,7 @@ import ./clock { Time, duration_text, time_text }
 import ./connections { Attempt, Setback }
 import ./service_day { ServiceDay }
 import ./shortfalls { Kind, Shortfall }
-import ./stop_changes { StopChange }
+import ./stop_changes { StopChange, keeps_every_bus }
 import ./timetable { Stop }
 import ./transfers { Transfer }
 
@@ -43,26 +43,59 @@ table heading(kind: Kind, side: Side) -> Str {
 }
 
 pub fn write(old_day: ServiceDay, new_day: ServiceDay, named: [Transfer], layout: Layout) -> Text {
+  claim every line in findings(:loss, old_day, new_day, named, layout) {
+    result.contains(printed(line))
+  }
+
+  claim every line in findings(:gain, new_day, old_day, named, layout) {
+    result.contains(printed(line))
+  }
+
+  claim if keeps_every_bus(old_day, new_day) and keeps_every_bus(new_day, old_day) {
+    result.ends_with(printed(no_changes))
+  }
+
   var lines: List<Text> = ["Old: {day_summary(old_day)}", "New: {day_summary(new_day)}"]
   for transfer in named { lines.push(transfer_summary(transfer, old_day, new_day)) }
 
   losses = findings(:loss, old_day, new_day, named, layout)
   gains = findings(:gain, new_day, old_day, named, layout)
   if losses.is_empty() and gains.is_empty() {
-    lines.append(["", "No changes."])
+    lines.append(["", no_changes])
   } else {
     lines.append(titled(:loss, losses) + titled(:gain, gains))
   }
 
-  // Names come from someone else's files, and mustn't be able to forge a line or steer a terminal.
-  lines.map(line => "{printf.replace_control_chars(line)}\n").join("")
+  page_of(lines)
 }
+
+pub const no_changes = "No changes."
+
+fn page_of(lines: [Text]) -> Text {
+  claim every line in lines { result.contains(printed(line)) }
+  claim if lines.last() is some(line) { result.ends_with(printed(line)) }
+
+  var page = ""
+  for done, line in lines {
+    invariant every other in lines[..done] { page.contains(printed(other)) }
+    invariant done == 0 or page.ends_with(printed(lines[done - 1]))
+
+    page.add(printed(line))
+  }
+
+  page
+}
+
+// Names come from someone else's files, and mustn't be able to forge a line or steer a terminal.
+pub fn printed(line: Str) -> Text { "{printf.replace_control_chars(line)}\n" }
 
 fn day_summary(day: ServiceDay) -> Text {
   "{zone.format("%A %F", day.date.start_of_day())}, {day.trip_count.with_noun("trip")}"
 }
 
 fn titled(side: Side, take lines: List<Text>) -> List<Text> {
+  claim has_all(result, old lines)
+
   if lines.is_empty() { ["", "{side.title}: none"] } else { ["", "{side.title}"] + lines }
 }
 
@@ -73,6 +106,16 @@ fn findings(
   named: [Transfer],
   layout: Layout,
 ) -> List<Text> {
+  claim has_all(result, stop_sections(side, stop_changes.find(better, worse), layout))
+  claim every is_broken: Bool {
+    has_all(
+      result,
+      transfer_section(side, setbacks_at(named, better, worse), layout.top, is_broken),
+    )
+  }
+
+  claim if keeps_every_bus(better, worse) and keeps_every_bus(worse, better) { result.is_empty() }
+
   found = setbacks_at(named, better, worse)
   transfer_section(side, found, layout.top, is_broken: true)
     + transfer_section(side, found, layout.top, is_broken: false)
@@ -272,14 +315,16 @@ data TransferSetbacks { name: Text, setbacks: List<Setback> }
 fn setbacks_at(named: [Transfer], better: ServiceDay, worse: ServiceDay) -> List<TransferSetbacks> {
   claim result.size == named.size
   claim every at, transfer in named {
-    result[at].name == transfer.name
-      and result[at].setbacks
-        == connections.setbacks(transfer.offer(better), transfer.offer(worse), transfer.terms)
+    result[at].name == transfer.name and result[at].setbacks == transfer.setbacks(better, worse)
+  }
+
+  claim if keeps_every_bus(better, worse) and keeps_every_bus(worse, better) {
+    every transfer in result { transfer.setbacks.is_empty() }
   }
 
   named.map(transfer => TransferSetbacks {
     name: transfer.name,
-    setbacks: connections.setbacks(transfer.offer(better), transfer.offer(worse), transfer.terms),
+    setbacks: transfer.setbacks(better, worse),
   })
 }
 

@@ -1,8 +1,10 @@
 // The transfers that the user names, in a CSV file of their own.
-import ./connections { Offer, Terms }
+import ./clock { Time }
+import ./connections { Attempt, Offer, Setback, Terms }
 import ./service_day { Buses, ServiceDay }
 import ./sheet { Column, Sheet }
-import ./timetable { Line, Timetable }
+import ./times
+import ./timetable { Event, Line, Timetable, Visit }
 
 const default_max_wait_minutes = 15
 const most_minutes = 1000 * 60 - 1  // As long as the longest service day.
@@ -18,6 +20,40 @@ pub fn Transfer.offer(self, day: ServiceDay) -> Offer {
   Offer {
     arrivals: day.arrivals(@first.stop_id, @first.buses),
     departures: day.departures(@second.stop_id, @second.buses),
+  }
+}
+
+pub fn Transfer.setbacks(self, better: ServiceDay, worse: ServiceDay) -> List<Setback> {
+  claim result == connections.setbacks(@offer(better), @offer(worse), @terms)
+  claim if every visit: Visit { better.has(visit) == worse.has(visit) } { result.is_empty() }
+
+  // A rider is only ever said to take a bus of the named route that leaves the full walking time.
+  claim every found in result {
+    @is_walked(found.better, better)
+      and (found.worse is none or (found.worse is some(now) and @is_walked(now, worse)))
+  }
+
+  (before, after) = (@offer(better), @offer(worse))
+  prove if every visit: Visit { better.has(visit) == worse.has(visit) } { before == after } by {
+    times.same_members(before.arrivals, after.arrivals)
+    times.same_members(before.departures, after.departures)
+  }
+
+  connections.setbacks(before, after, @terms)
+}
+
+spec fn Transfer.is_walked(self, attempt: Attempt, day: ServiceDay) -> Bool {
+  @first.has(:arrival, attempt.arrives, day)
+    and if attempt.leaves is some(bus) {
+      @second.has(:departure, bus, day) and bus - attempt.arrives >= @terms.walk
+    } else {
+      true
+    }
+}
+
+spec fn Leg.has(self, event: Event, moment: Time, day: ServiceDay) -> Bool {
+  any line: Line {
+    @buses.include(line) and day.has(Visit { event, stop_id: @stop_id, line, moment })
   }
 }
 
