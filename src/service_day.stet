@@ -45,6 +45,10 @@ pub spec fn ServiceDay.has(self, visit: Visit) -> Bool {
   @boards.get(visit.stop_id) is some(board) and board.has(visit)
 }
 
+pub spec fn ServiceDay.is_day_of(self, source: Timetable, date: Date) -> Bool {
+  every visit: Visit { @has(visit) == source.lists(date, visit) }
+}
+
 // Whether `times` has each moment at which one of `buses` leaves the stop, or arrives, and no
 // other.
 pub spec fn ServiceDay.has_just(
@@ -74,10 +78,7 @@ pub fn ServiceDay.of(source: Timetable, date: Date) -> ServiceDay {
   claim succeeds == source.calendar.covers(date)
 
   // The day has every bus that's listed for its date, at the time that's listed, and no other.
-  claim if succeeds {
-    every visit: Visit { result.has(visit) == source.lists(date, visit) }
-  }
-
+  claim if succeeds { result.is_day_of(source, date) }
   claim if succeeds {
     result.date == date
       and result.trip_count == source.trips.count(trip => source.calendar.lists(trip.service, date))

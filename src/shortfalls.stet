@@ -122,6 +122,30 @@ pub spec fn Shortfall.is_same_as(self, other: Shortfall) -> Bool {
     and (@kind != :gap or @start == other.start)
 }
 
+// What's due when `worse` has no bus as late as `bus`, for :last_bus, or as early, for :first_bus.
+pub spec fn cut_at(end: Kind, bus: Time, better: Times, worse: Times) -> Shortfall {
+  require better.all.has(bus) and end is :last_bus | :first_bus
+  require every other in worse.all {
+    if end == :last_bus { other < bus } else { other > bus }
+  }
+
+  claim result.is_due(better, worse)
+  claim result.kind == :no_buses
+    or (result.kind == end
+      and if end == :last_bus {
+        result.worse < bus <= result.better
+      } else {
+        result.better <= bus < result.worse
+      })
+
+  if worse.all.is_empty() {
+    return Shortfall { kind: :no_buses, better: better.all.size, worse: 0, start: bus, end: bus }
+  }
+
+  (was, now) = if end == :last_bus { (better.all.size - 1, worse.all.size - 1) } else { (0, 0) }
+  Shortfall { kind: end, better: better.all[was], worse: worse.all[now], start: bus, end: bus }
+}
+
 spec fn is_first(moment: Int, buses: [Time]) -> Bool {
   (any bus in buses { bus == moment }) and every bus in buses { moment <= bus }
 }

@@ -3,7 +3,7 @@ part stop_rules
 
 import ./clock { Time }
 import ./service_day { Buses, ServiceDay }
-import ./shortfalls { Shortfall }
+import ./shortfalls { Kind, Shortfall }
 import ./times { Times }
 import ./timetable { Event, Line, Stop, Visit }
 
@@ -26,6 +26,14 @@ pub fn find(better: ServiceDay, worse: ServiceDay) -> List<StopChange> {
   claim every change in result { change.is_true_of(better, worse) }
   claim every scope: Scope {
     if scope.is_compared(better, worse) { scope.is_reported(result, better, worse) }
+  }
+
+  claim every ride: Visit {
+    every end: Kind {
+      if is_cut_off(ride, end, better, worse) {
+        any change in result { change.tells_of(ride, end) }
+      }
+    }
   }
 
   claim is_ranked(result)
@@ -52,6 +60,20 @@ pub fn find(better: ServiceDay, worse: ServiceDay) -> List<StopChange> {
   changes.sort_by(
     change => (-change.shortfall.size(), change.is_drop_off, change.label[..], change.stop.id[..])
   )
+  prove every scope: Scope {
+    if scope.is_compared(better, worse) { scope.is_reported(changes, better, worse) }
+  }
+
+  prove every ride: Visit {
+    every end: Kind {
+      if is_cut_off(ride, end, better, worse) {
+        any change in changes { change.tells_of(ride, end) }
+      }
+    }
+  } by {
+    cut_is_told(ride, end, changes, better, worse)
+  }
+
   changes
 }
 

@@ -97,11 +97,17 @@ pub spec fn Scope.is_reported(
   better: ServiceDay,
   worse: ServiceDay,
 ) -> Bool {
-  every real: Shortfall {
+  @is_listed(better) and @is_listed(worse) and every real: Shortfall {
     if @is_owed(real, better, worse) {
       any change in changes { @is_shown_by(change, real) }
     }
   }
+}
+
+// Without this, a scope with no list of times would be owed nothing.
+spec fn Scope.is_listed(self, day: ServiceDay) -> Bool {
+  opaque
+  any listed: Times { @has_times(listed, day) }
 }
 
 // Nobody waits for an arrival, so those have no gaps.
@@ -119,6 +125,35 @@ pub spec fn Scope.is_shown_by(self, change: StopChange, real: Shortfall) -> Bool
   @is_at(change.stop, event_of(change.is_drop_off))
     and (change.buses == @buses or @buses.route is none)
     and change.shortfall.is_same_as(real)
+}
+
+// Whether the ride's route now has no bus at its stop that's as late, for :last_bus, or as early,
+// for :first_bus. An arrival counts where the route had no departures.
+pub spec fn is_cut_off(ride: Visit, end: Kind, better: ServiceDay, worse: ServiceDay) -> Bool {
+  end is :last_bus | :first_bus
+    and better.has(ride)
+    and (ride.event == :departure or not leaves(better, ride.stop_id, ride.line.route))
+    and every other: Visit {
+      if worse.has(other) and other.shares_stop_and_route(ride) and other.event == ride.event {
+        if end == :last_bus { other.moment < ride.moment } else { other.moment > ride.moment }
+      }
+    }
+}
+
+// Whether it says that the ride's route has left its stop, or that this end of the day has moved
+// past the ride.
+pub spec fn StopChange.tells_of(self, ride: Visit, end: Kind) -> Bool {
+  Shortfall { kind, better, worse, .. } = @shortfall
+  is_past = if end == :last_bus {
+    worse < ride.moment <= better
+  } else {
+    better <= ride.moment < worse
+  }
+
+  @stop.id == ride.stop_id
+    and @buses.route == ride.line.route
+    and @buses.include(ride.line)
+    and (kind == :no_buses or (kind == end and is_past))
 }
 
 pub spec fn is_ranked(changes: [StopChange]) -> Bool {
@@ -140,4 +175,43 @@ proof fn stays_reported(
   require every change in some_changes { all_changes.has(change) }
 
   claim scope.is_reported(all_changes, better, worse)
+}
+
+proof fn cut_is_told(
+  ride: Visit,
+  end: Kind,
+  changes: [StopChange],
+  better: ServiceDay,
+  worse: ServiceDay,
+) {
+  require is_cut_off(ride, end, better, worse)
+  require every scope: Scope {
+    if scope.is_compared(better, worse) { scope.is_reported(changes, better, worse) }
+  }
+
+  claim any change in changes { change.tells_of(ride, end) }
+
+  route = ride.line.route
+  is_one_way = ride.event == :departure and is_split(route, ride.stop_id, better, worse)
+  buses = Buses { route, direction: if is_one_way { ride.line.direction } else { none } }
+  scope = Scope { stop_id: ride.stop_id, event: ride.event, buses }
+  prove better.has_line(ride.event, ride.stop_id, ride.line) and buses.include(ride.line)
+  prove scope.is_compared(better, worse)
+  prove scope.is_listed(better) and scope.is_listed(worse)
+  prove every before: Times {
+    every after: Times {
+      if scope.has_times(before, better) and scope.has_times(after, worse) {
+        any change in changes { change.tells_of(ride, end) }
+      }
+    }
+  } by {
+    prove before.all.has(ride.moment)
+    prove every moment in after.all {
+      if end == :last_bus { moment < ride.moment } else { moment > ride.moment }
+    }
+
+    real = shortfalls.cut_at(end, ride.moment, before, after)
+    prove scope.is_owed(real, better, worse)
+    prove any change in changes { scope.is_shown_by(change, real) }
+  }
 }

@@ -47,6 +47,10 @@ pub spec fn Timetable.lists(self, date: Date, visit: Visit) -> Bool {
   }
 }
 
+pub spec fn Visit.shares_stop_and_route(self, other: Visit) -> Bool {
+  @stop_id == other.stop_id and @line.route == other.line.route
+}
+
 // Whether the call has the visit's time, leaving aside its stop and line.
 pub spec fn Visit.is_made_by(self, call: Call) -> Bool {
   match @event {

@@ -1,0 +1,69 @@
+// The rules of NOTES.md that compare two whole timetables, each on a date of its own.
+import time { Date }
+import ./report { Layout }
+import ./service_day { ServiceDay }
+import ./shortfalls { Kind }
+import ./stop_changes
+import ./timetable { Timetable, Visit }
+import ./transfers { Transfer }
+
+// A timetable and a date, with a day of which `ServiceDay.of`'s claim is true.
+pub type Version { source: Timetable, date: Date, day: ServiceDay }
+  claim @day.is_day_of(@source, @date)
+
+spec fn Version.lists(self, visit: Visit) -> Bool { @source.lists(@date, visit) }
+
+// Rule 2. It's enough that both list the same buses, in whatever trips and order.
+pub proof fn identical_timetables_show_no_changes(
+  one: Version,
+  other: Version,
+  named: [Transfer],
+  layout: Layout,
+) {
+  require every visit: Visit { one.lists(visit) == other.lists(visit) }
+
+  claim if report.write(one.day, other.day, named, layout) returns page
+      and report.printed(report.no_changes) returns last_line {
+    page.ends_with(last_line)
+  }
+}
+
+// Rule 5. A gain is a loss with the two swapped, so this also says that removing buses is no gain.
+pub proof fn adding_buses_is_no_loss(fewer: Version, more: Version) {
+  require every visit: Visit {
+    if fewer.lists(visit) { more.lists(visit) }
+  }
+
+  claim stop_changes.find(fewer.day, more.day).is_empty()
+}
+
+// Rule 4, with `end` as :last_bus or :first_bus. If a rider's route now has no bus at their stop
+// that's as late as theirs, or as early, they're told.
+pub proof fn no_rider_is_cut_off_unannounced(
+  old_version: Version,
+  new_version: Version,
+  ride: Visit,
+  end: Kind,
+) {
+  require end is :last_bus | :first_bus
+  require old_version.lists(ride)
+
+  // An arrival counts where the route had no departures.
+  require ride.event == :departure or every other: Visit {
+    if old_version.lists(other) and other.shares_stop_and_route(ride) { other.event == :arrival }
+  }
+
+  require every other: Visit {
+    if new_version.lists(other)
+        and other.shares_stop_and_route(ride)
+        and other.event == ride.event {
+      if end == :last_bus { other.moment < ride.moment } else { other.moment > ride.moment }
+    }
+  }
+
+  claim if stop_changes.find(old_version.day, new_version.day) returns changes {
+    any change in changes { change.tells_of(ride, end) }
+  }
+
+  prove stop_changes.is_cut_off(ride, end, old_version.day, new_version.day)
+}
