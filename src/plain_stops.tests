@@ -1,0 +1,163 @@
+// A slow, plain version of the comparison at each stop, written from README.md and NOTES.md. It
+// shares no code with the program. Times are in minutes, and waits in seconds.
+import ./samples { Journey }
+
+pub data Choice { stop: Text, route: Text?, direction: Int? = none, is_arrival: Bool = false }
+
+pub fn minutes_of(journeys: [Journey], choice: Choice) -> List<Int> {
+  var minutes = Set<Int>()
+  for journey in journeys {
+    if not journey.service.runs { continue }
+    if choice.route is some(route) and journey.route != route { continue }
+    if choice.direction is not none and journey.direction != choice.direction { continue }
+    for at, halt in journey.halts {
+      if halt.stop != choice.stop { continue }
+      if choice.is_arrival {
+        if halt.drops_off and at != 0 { minutes.add(halt.arrives) }
+      } else if halt.picks_up and at != journey.halts.size - 1 {
+        minutes.add(halt.departs)
+      }
+    }
+  }
+
+  minutes.keys().sorted()
+}
+
+pub type Cut = no_buses | last_bus | first_bus | gap | average_wait
+
+// `better` and `worse` are in seconds, or count buses. The stretch from `start` to `end` shows it.
+pub data Measure { cut: Cut, better: Int, worse: Int, start: Int, end: Int }
+
+pub data Finding { choice: Choice, label: Text, measure: Measure }
+
+pub fn findings(better: [Journey], worse: [Journey]) -> List<Finding> {
+  samples.stops.flat_map(stop => findings_at(stop, better, worse))
+}
+
+fn findings_at(stop: Text, better: [Journey], worse: [Journey]) -> List<Finding> {
+  var found = List<Finding>(), leaving = List<Text>()
+  for route in samples.routes {
+    choice = Choice { stop, route }
+    if runs(better, choice) or runs(worse, choice) { leaving.push(route) }
+
+    if is_split(choice, better, worse) {
+      for direction in 0..=1 {
+        label = "route {route} in direction {direction}"
+        found.append(compared(Choice { ..choice, direction }, label, better, worse))
+      }
+    } else {
+      found.append(compared(choice, "route {route}", better, worse))
+    }
+
+    if not runs(better, choice) {
+      found.append(compared(Choice { ..choice, is_arrival: true }, "route {route}", better, worse))
+    }
+  }
+
+  if leaving.size < 2 { return found }
+  label = "routes {leaving.join(", ")} together"
+  fresh = compared(Choice { stop, route: none }, label, better, worse).filter(joint => {
+    not found.any(one => not one.choice.is_arrival and is_repeat(joint.measure, one.measure))
+  })
+
+  found + fresh
+}
+
+fn runs(journeys: [Journey], choice: Choice) -> Bool { not minutes_of(journeys, choice).is_empty() }
+
+fn is_split(choice: Choice, better: [Journey], worse: [Journey]) -> Bool {
+  unnumbered = (better + worse).filter(journey => journey.direction is none)
+  not runs(unnumbered, choice) and [better, worse].any(journeys => {
+    [0, 1].all(direction => runs(journeys, Choice { ..choice, direction }))
+  })
+}
+
+// An average is of the whole day, whichever stretch shows it.
+fn is_repeat(a: Measure, b: Measure) -> Bool {
+  a == b or (a.cut == :average_wait and a == Measure { ..b, start: a.start, end: a.end })
+}
+
+fn compared(choice: Choice, label: Text, better: [Journey], worse: [Journey]) -> List<Finding> {
+  measures(minutes_of(better, choice), minutes_of(worse, choice), choice.is_arrival)
+    .map(measure => Finding { choice, label, measure })
+}
+
+fn measures(was: [Int], now: [Int], is_arrival: Bool) -> List<Measure> {
+  if was.is_empty() { return [] }
+  (first, last) = (was[0], was[was.size - 1])
+  if now.is_empty() {
+    return [Measure { cut: :no_buses, better: was.size, worse: 0, start: first, end: last }]
+  }
+
+  (new_first, new_last) = (now[0], now[now.size - 1])
+  var found = List<Measure>()
+  if new_last < last { found.push(end_moved(:last_bus, last, new_last)) }
+  if new_first > first { found.push(end_moved(:first_bus, first, new_first)) }
+  if is_arrival { return found }
+
+  if biggest_growth(was, now) is some(gap) { found.push(gap) }
+  if longer_average(was, now, max(first, new_first), min(last, new_last)) is some(average) {
+    found.push(average)
+  }
+
+  found
+}
+
+fn end_moved(cut: Cut, was: Int, now: Int) -> Measure {
+  Measure { cut, better: was * 60, worse: now * 60, start: min(was, now), end: max(was, now) }
+}
+
+data Gap { start: Int, end: Int }
+
+fn Gap.seconds(self) -> Int { (@end - @start) * 60 }
+
+fn gaps_of(buses: [Int]) -> List<Gap> {
+  List.filled_by(buses.size - 1, at => Gap { start: buses[at], end: buses[at + 1] })
+}
+
+fn biggest_growth(was: [Int], now: [Int]) -> Measure? {
+  old_gaps = gaps_of(was)
+  (first, last) = (try old_gaps.first(), try old_gaps.last())
+  grown = gaps_of(now).filter_map(gap => {
+    is_within = first.start <= gap.start and gap.end <= last.end
+    has_swallowed = (gap.start < first.start and (gap.end - first.start) * 60 > first.seconds() / 2)
+      or (gap.end > last.end and (last.end - gap.start) * 60 > last.seconds() / 2)
+    overlapped = old_gaps.filter(other => other.start < gap.end and gap.start < other.end)
+    longest = try overlapped.map(other => other.seconds()).max()
+    if not (is_within or has_swallowed) or gap.seconds() <= longest { return none }
+    Measure { cut: :gap, better: longest, worse: gap.seconds(), start: gap.start, end: gap.end }
+  })
+
+  grown.sorted_by(gap => (gap.better - gap.worse, gap.start)).first()
+}
+
+// A rider turns up in the middle of each minute from `start` to `end`.
+fn total_wait(buses: [Int], start: Int, end: Int) -> Int {
+  var seconds = 0
+  for minute in start..end {
+    next = buses.first_where(bus => bus > minute) else panic("a bus leaves at `end` or later")
+    seconds += (next - minute) * 60 - 30
+  }
+
+  seconds
+}
+
+fn longer_average(was: [Int], now: [Int], start: Int, end: Int) -> Measure? {
+  riders = end - start
+  if riders <= 0 { return none }
+  [better, worse] = [was, now].map(
+    buses => (2 * total_wait(buses, start, end) + riders) / (2 * riders)
+  ) else {
+    panic("there are two")
+  }
+
+  if worse <= better { return none }
+
+  worst = gaps_of(now)
+    .sorted_by(gap => {
+      (from, to) = (max(gap.start, start), min(gap.end, end))
+      total_wait(was, from, to) - total_wait(now, from, to)
+    })[0]
+
+  Measure { cut: :average_wait, better, worse, start: worst.start, end: worst.end }
+}

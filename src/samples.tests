@@ -1,0 +1,136 @@
+// Draws pairs of small timetables that have much in common, and writes them as GTFS feeds.
+import random { Rng }
+import ./timetable { Files }
+
+// Times are in minutes.
+pub data Halt { stop: Text, arrives: Int, departs: Int, picks_up: Bool, drops_off: Bool }
+
+pub data Journey { route: Text, direction: Int?, service: Service, halts: List<Halt> }
+
+// The day that's compared is Monday 2027-01-11.
+pub table Service | runs: Bool {
+  weekly          | true
+  added           | true
+  removed         | false
+  sundays         | false
+  ended           | false
+}
+
+const calendar = """
+  service_id,monday,tuesday,wednesday,thursday,friday,saturday,sunday,start_date,end_date
+  weekly,1,0,0,0,0,0,0,20270111,20270131
+  removed,1,1,1,1,1,1,1,20270101,20270131
+  sundays,0,0,0,0,0,0,1,20270101,20270131
+  ended,1,1,1,1,1,1,1,20270101,20270110
+  """
+
+const calendar_dates = "service_id,date,exception_type\nadded,20270111,1\nremoved,20270111,2\n"
+
+pub const routes: List<Text> = ["5", "9", "Owl"]
+pub const stops: List<Text> = ["a", "b", "c", "d", "e", "f"]
+
+// Stop f has no name.
+pub fn stop_name(stop: Str) -> Text {
+  if stop == "f" { "" } else { stop.upper_ascii() }
+}
+
+pub data Pair { old_journeys: List<Journey>, new_journeys: List<Journey> }
+
+pub fn draw_pair(edit rng: Rng) -> Pair {
+  // A coarse grid makes ties common, and a fine one makes near misses.
+  grid = [1, 5, 30][rng.below(3)]
+  var pair = Pair { old_journeys: [], new_journeys: [] }
+  for _ in 0..=rng.below(5) {
+    pattern = draw_pattern(edit rng, grid)
+    is_withdrawn = rng.below(8) == 0
+    for _ in 0..=rng.below(7) {
+      // They start from 22:00 to 26:00.
+      var journey = moved(pattern, 22 * 60 + rng.below(240 / grid + 1) * grid)
+      if rng.below(4) == 0 { journey.service = Service.all[rng.below(5)] }
+      if rng.below(8) != 0 { pair.old_journeys.push(journey) }
+      if not is_withdrawn and rng.below(8) != 0 {
+        pair.new_journeys.push(revised(journey, edit rng, grid))
+      }
+    }
+  }
+
+  // A gain should be as likely as a loss.
+  if rng.below(2) == 0 { swap(edit pair.old_journeys, edit pair.new_journeys) }
+  rng.shuffle(edit pair.new_journeys)
+  pair
+}
+
+// It runs along the stops either way, or wanders among them and may call at one twice.
+fn draw_pattern(edit rng: Rng, grid: Int) -> Journey {
+  var halts = List<Halt>(), minute = 0
+  shape = rng.below(3)
+  for at in 0..2 + rng.below(5) {
+    departs = minute + rng.below(4) / 3 * grid
+    halts.push(Halt {
+      stop: stops[[at, 3 - at + 6, rng.below(6)][shape] % 6],
+      arrives: minute,
+      departs,
+      picks_up: rng.below(8) != 0,
+      drops_off: rng.below(8) != 0,
+    })
+
+    minute = departs + rng.below(3) * grid
+  }
+
+  route = routes[[0, 0, 0, 1, 1, 2][rng.below(6)]]
+  Journey { route, direction: draw_direction(edit rng), service: :weekly, halts }
+}
+
+fn draw_direction(edit rng: Rng) -> Int? {
+  if rng.below(6) == 0 { none } else { rng.below(2) }
+}
+
+fn moved(journey: Journey, minutes: Int) -> Journey {
+  halts = journey.halts.map(halt => Halt {
+    ..halt,
+    arrives: halt.arrives + minutes,
+    departs: halt.departs + minutes,
+  })
+
+  Journey { ..journey, halts }
+}
+
+fn revised(journey: Journey, edit rng: Rng, grid: Int) -> Journey {
+  match rng.below(16) {
+    0..=2 => moved(journey, (rng.below(7) - 3) * grid)
+    3 => moved(journey, (rng.below(13) - 6) * 30)
+    4 => Journey { ..journey, halts: journey.halts[..journey.halts.size - 1] }
+    5 => Journey { ..journey, direction: draw_direction(edit rng) }
+    else => journey
+  }
+}
+
+// A feed lists only the stops that it uses, so the two versions' stops can differ.
+pub fn files_of(journeys: [Journey]) -> Files {
+  var files = Files {
+    stops: "stop_id,stop_name\n",
+    routes: "route_id,route_short_name\nr5,5\nr9,9\nrOwl,Owl\n",
+    trips: "trip_id,route_id,direction_id,service_id\n",
+    stop_times: "trip_id,stop_sequence,stop_id,arrival_time,departure_time,pickup_type,drop_off_type\n",
+    calendar,
+    calendar_dates,
+  }
+
+  for stop in Set.of(journeys.flat_map(journey => journey.halts.map(halt => halt.stop))) {
+    files.stops.add("{stop},{stop_name(stop)}\n")
+  }
+
+  for id, journey in journeys {
+    direction = journey.direction.map(number => "{number}") else ""
+    files.trips.add("{id},r{journey.route},{direction},{journey.service.name}\n")
+    for at, halt in reverse journey.halts {
+      times = "{gtfs_time(halt.arrives)},{gtfs_time(halt.departs)}"
+      access = [halt.picks_up, halt.drops_off].map(allowed => if allowed { "0" } else { "1" })
+      files.stop_times.add("{id},{at * 5},{halt.stop},{times},{access.join(",")}\n")
+    }
+  }
+
+  files
+}
+
+fn gtfs_time(minute: Int) -> Text { "{minute / 60}:{(minute % 60).zero_pad(2)}:00" }
