@@ -1,7 +1,9 @@
 // Compares the program with a plain version, on generated timetables.
 import random
+import ./connections { Attempt }
 import ./feeds { january }
 import ./plain_stops
+import ./plain_transfers { Ride }
 import ./samples { Journey }
 
 fn day_of(journeys: [Journey]) -> ServiceDay {
@@ -44,4 +46,50 @@ test "every change at every stop matches a plain version" {
 
     expect seen.contains("drop-off true: {kind.name}") == (kind is not (:gap | :average_wait))
   }
+}
+
+fn ride_of(attempt: Attempt) -> Ride {
+  Ride {
+    arrives: attempt.arrives / 60,
+    leaves: attempt.leaves.map(seconds => seconds / 60),
+    missed: attempt.missed.map(seconds => seconds / 60),
+    wait: attempt.wait().map(seconds => seconds / 60),
+    connects: attempt.connects(),
+  }
+}
+
+test "a transfer's buses, and what becomes of its riders, match a plain version" {
+  set_time_limit(120s)
+  var seen = List<plain_transfers.Upset>()
+  for seed in 0..300 {
+    var rng = random.new(u64(seed))
+    pair = samples.draw_pair(edit rng)
+    journeys = pair.old_journeys + pair.new_journeys
+    if journeys.is_empty() { continue }
+
+    changes = ["T", "U", "V"].map(name => plain_transfers.draw(name, journeys, edit rng))
+    named = transfers.parse(
+      "t.csv",
+      plain_transfers.file_of(changes),
+      Timetable.parse(samples.files_of(pair.old_journeys)),
+      Timetable.parse(samples.files_of(pair.new_journeys)),
+    )
+
+    (old_day, new_day) = (day_of(pair.old_journeys), day_of(pair.new_journeys))
+    for at, change in changes {
+      found = named[at].setbacks(old_day, new_day).map(setback => plain_transfers.Upset {
+        was: ride_of(setback.better),
+        now: setback.worse.map(attempt => ride_of(attempt)),
+        extra_wait: if setback.harm is :slower(seconds) { seconds / 60 } else { none },
+      })
+
+      expect (seed, found) == (seed, change.upsets(pair.old_journeys, pair.new_journeys))
+      seen.extend(found)
+    }
+  }
+
+  // The samples have to reach each way in which a connection gets worse.
+  expect seen.any(upset => upset.now is none) and seen.any(upset => upset.extra_wait is not none)
+  expect seen.any(upset => upset.now is some(ride) and ride.leaves is none)
+  expect seen.any(upset => upset.now?.leaves is not none and upset.extra_wait is none)
 }
