@@ -1,7 +1,11 @@
 // These tests run the real main on a simulated machine.
+import random
 import server/scenarios { CommandResult, run_command, start_command, write_file }
 import ./clock
 import ./feeds { feed, january }
+import ./plain_report { Request }
+import ./plain_transfers
+import ./samples
 
 fn with_feeds(old_files: Files, new_files: Files, scene: fn()) {
   scenarios.run(main, autostart: false, () => {
@@ -17,6 +21,9 @@ fn write_feed(folder: Str, files: Files) {
   write_file("{folder}/trips.txt", files.trips)
   write_file("{folder}/stop_times.txt", files.stop_times)
   write_file("{folder}/calendar.txt", files.calendar)
+  if files.calendar_dates != "" {
+    write_file("{folder}/calendar_dates.txt", files.calendar_dates)
+  }
 }
 
 fn with_one_trip(scene: fn()) {
@@ -478,4 +485,30 @@ test "an earlier last bus is reported, whatever else runs" (
   } else {
     expect entry is none
   }
+}
+
+fn expect_plain_report(seed: u64) {
+  var rng = random.new(seed)
+  pair = samples.draw_pair(edit rng)
+  journeys = pair.old_journeys + pair.new_journeys
+  names = ["T", "U", "V", "W"].first_items(if journeys.is_empty() { 0 } else { rng.below(5) })
+  changes = names.map(name => plain_transfers.draw(name, journeys, edit rng))
+  (top, each_stop) = ([1, 2, 5, 1000][rng.below(4)], rng.below(2) == 0)
+
+  write_feed("old", samples.files_of(pair.old_journeys))
+  write_feed("new", samples.files_of(pair.new_journeys))
+  write_file("t.csv", plain_transfers.file_of(changes))
+  var command = "old new --day 2027-01-11 --transfers t.csv"
+  if top != 5 { command.add(" --top {top}") }
+  if each_stop { command.add(" --each-stop") }
+
+  stdout = Request { pair, changes, top, each_stop }.report()
+  expect (seed, run_command(command)) == (seed, CommandResult { stdout })
+}
+
+test "the whole report matches a plain version's" (first_seed: u32) with scenarios {
+  set_time_limit(120s)
+  scenarios.run(main, autostart: false, () => {
+    for seed in 0..5 { expect_plain_report(u64(first_seed) * 5 + u64(seed)) }
+  })
 }
