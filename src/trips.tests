@@ -65,3 +65,17 @@ test "a run can't be repeated past the last time that can be written" {
     ..,
   }
 }
+
+test "a stop without a time is spaced from when the bus left, and keeps its day past midnight" {
+  var rows = rows_at([86_000, none, 87_000])
+  rows[0].dwell = Dwell { arrives: 85_000, departs: 86_000 }
+  expect run_of(rows).calls[1] == Call { stop: 1, arrival: 86_500, departure: 86_500 }
+}
+
+test "a repeated run starts when it leaves its first stop, and keeps its day past midnight" {
+  var rows = rows_at([100, 160])
+  rows[0].dwell = Dwell { arrives: 40, departs: 100 }
+  buses = run_of(rows).repeated(Frequency { line: 2, start: 86_100, end: 86_701, headway: 600 })
+  expect buses.map(calls => (calls[0].departure, calls[1].arrival))
+    == [(86_100, 86_160), (86_700, 86_760)]
+}
