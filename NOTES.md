@@ -28,3 +28,4 @@ None.
 - A transfer uses only buses of the same service day, and its minutes are whole numbers. It's refused if one of its routes calls at that stop in neither version.
 - If two arrivals are equally near a rider's old one, they take the earlier.
 - A change of any size is reported, down to a second. Stops are ranked by its size, or by the number of buses if all are gone. Broken connections are ranked by their number, and those that strand a rider are listed first.
+- A stop that's renamed goes by its old name in a loss, and by its new name in a gain.

@@ -63,3 +63,13 @@ test "a calendar that contradicts itself is refused" {
     ..,
   }
 }
+
+test "each weekday's column gives that weekday" {
+  weekday = each(0..7)
+  flags = List.filled_by(7, at => if at == weekday { "1" } else { "0" }).join(",")
+  expect days_run(calendar_of("a,{flags},20270104,20270110", ""), "a") == [4 + weekday]
+}
+
+test "a service may run for a single date" {
+  expect days_run(calendar_of("a,1,1,1,1,1,1,1,20270111,20270111", ""), "a") == [11]
+}

@@ -92,6 +92,20 @@ test "a feed that can't be used is refused, with the place of its mistake" with 
   })
 }
 
+test "an optional file is read, and one that can't be isn't taken to be missing" with scenarios {
+  with_one_trip(() => {
+    command = "old new --day 2027-01-11:2027-01-12"
+    write_file(
+      "old/frequencies.txt",
+      "trip_id,start_time,end_time,headway_secs\n0,7:00:00,26:00:00,3600\n",
+    )
+    expect run_command(command).stdout.contains("route 5: 18 h earlier, was 25:00, now 07:00")
+
+    write_file("new/calendar_dates.txt/inner", "")
+    expect run_command(command) == refused(1, "new/calendar_dates.txt: it's a folder")
+  })
+}
+
 const transfers_header = "name,from_stop,from_route,to_stop,to_route,walk_minutes\n"
 
 test "a transfer counts only when it leaves the full walking time" with scenarios {

@@ -60,6 +60,8 @@ test "a wait is longer one way round, and shorter the other" {
 expect times_text(List.filled_by(13, hour => Time(hour * 3600)))
   == "00:00 01:00 02:00 03:00 04:00 (3 more) 08:00 09:00 10:00 11:00 12:00"
 
+expect times_text(List.filled_by(12, hour => Time(hour * 3600))).contains("04:00 05:00 06:00 07:00")
+
 fn five_to_nine(name: Str, walk: Time) -> Transfer {
   Transfer {
     name,

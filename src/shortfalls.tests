@@ -127,3 +127,7 @@ test "waits match a plain version" (better: List<Minute>, worse: List<Minute>) {
 test "removing any bus shows as a loss" (buses: List<Minute>, removed: Minute) {
   expect not kinds(buses + [removed], buses.filter(bus => bus != removed)).is_empty()
 }
+
+test "an average wait that's longer by one second is reported" {
+  expect measured(:average_wait, [0, 30, 60], [0, 29, 60]) == (900, 901)
+}

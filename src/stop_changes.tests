@@ -80,3 +80,10 @@ test "a gap that one route accounts for is reported once" {
   expect losses(leaving_ash("5", "6:00 7:00 8:00") + nine, leaving_ash("5", "6:00 8:00") + nine)
     == ["Ash, route 5: gap 3600", "Ash, route 5: average_wait 1800"]
 }
+
+test "a renamed stop goes by its name in the version that serves it better" {
+  var renamed = feeds.feed([])
+  renamed.stops = "stop_id,stop_name\na,Alder\n"
+  new_day = ServiceDay.of(timetable.Timetable.parse(renamed), feeds.january(11))
+  expect find(monday(leaving_ash("5", "7:00")), new_day)[0].stop.name == "Ash"
+}

@@ -115,3 +115,8 @@ test "a damaged feed is read or refused, and never panics" (file: u8, position: 
   text = bytes.utf8_lossy()
   _ = refusal(files)
 }
+
+test "frequencies that end as they start give no bus" {
+  frequencies = "{frequencies_header}t,1:00:00,1:00:00,600\n"
+  expect Timetable.parse(Files { ..small_feed(), frequencies }).trips.is_empty()
+}

@@ -21,4 +21,10 @@ TZ=America/New_York "$PROGRAM" old new --day 2027-03-14 > out
 grep -qF 'Old: Sunday 2027-03-14, 1 trip' out
 grep -qF 'Ash [a], route 5: 3 h earlier, was 26:30, now 23:30' out
 
+# A report that can't be written isn't a success.
+status=0
+"$PROGRAM" old new --day 2027-03-14 > /dev/full 2> errors || status=$?
+test "$status" = 3
+grep -qF 'cutfinder: output was lost' errors
+
 "$PROGRAM" --help | grep -q usage
