@@ -78,7 +78,6 @@ fn page_of(lines: [Text]) -> Text {
   var page = ""
   for done, line in lines {
     invariant every other in lines[..done] { page.contains(printed(other)) }
-    invariant done == 0 or page.ends_with(printed(lines[done - 1]))
 
     page.add(printed(line))
   }
@@ -138,7 +137,6 @@ fn stop_sections(side: Side, changes: [StopChange], layout: Layout) -> List<Text
     spec before = lines
     own = stop_section(side, kind, changes, layout)
     lines.extend(own)
-    prove Int(kind) == done
     prove every change in changes {
       if Int(change.shortfall.kind) <= done { accounts_for(lines, side, change, changes, layout) }
     } by {

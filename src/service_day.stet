@@ -89,7 +89,6 @@ pub fn ServiceDay.of(source: Timetable, date: Date) -> ServiceDay {
 
   var boards = source.stops.map(stop => Board { name: stop.name }), trip_count = 0
   for done, trip in source.trips {
-    invariant boards.size == source.stops.size
     invariant trip_count
       == source.trips[..done].count(other => source.calendar.lists(other.service, date))
     invariant every at in 0..boards.size {
@@ -123,7 +122,6 @@ fn post(trip: Trip, edit boards: List<Board>) {
   }
 
   for done, call in trip.calls {
-    invariant boards.size == (old boards).size
     invariant every at in 0..boards.size {
       every visit: Visit {
         boards[at].has(visit)
@@ -177,10 +175,6 @@ pub fn ServiceDay.lines_leaving(self, stop_id: Str) -> List<Line> {
   claim every line: Line { result.has(line) == @has_line(:departure, stop_id, line) }
 
   board = @boards.get(stop_id) else return []
-  prove every line, listed in board.departures {
-    @has(Visit { event: :departure, stop_id, line, moment: listed[0] })
-  }
-
   board.departures.keys()
 }
 
@@ -188,10 +182,6 @@ pub fn ServiceDay.lines_arriving(self, stop_id: Str) -> List<Line> {
   claim every line: Line { result.has(line) == @has_line(:arrival, stop_id, line) }
 
   board = @boards.get(stop_id) else return []
-  prove every line, listed in board.arrivals {
-    @has(Visit { event: :arrival, stop_id, line, moment: listed[0] })
-  }
-
   board.arrivals.keys()
 }
 

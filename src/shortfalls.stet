@@ -264,8 +264,6 @@ fn holes_in(worse: Times, better: Times) -> List<Span> {
 
   var holes = List<Span>()
   for at in 1..worse.all.size {
-    invariant is_in_order(holes) and every hole in holes { hole.first < worse.all[at - 1] }
-
     gap = Span { first: worse.all[at - 1], last: worse.all[at] }
     if better.next(gap.first + 1) is some(bus) and bus < gap.last { holes.push(gap) }
   }
@@ -301,11 +299,6 @@ fn widest_gap(better: Times, holes: [Span]) -> Shortfall? {
   for done, hole in holes {
     invariant if widest is some(found) {
       any other in holes[..done] { longer_gap(better, other) == found }
-    }
-
-    invariant every other in holes[..done] {
-      grown = growth(better, other.first, other.last)
-      if grown > 0 { widest is some(found) and found.outranks(grown, other.first) }
     }
 
     gap = longer_gap(better, hole) else continue

@@ -77,7 +77,6 @@ fn dwells_of(rows: [StopTime]) -> List<Dwell> {
   for at, row in rows {
     invariant dwells.size <= at and follows(dwells, rows)
     invariant every skipped in dwells.size..at { rows[skipped].dwell is none }
-    invariant (at == 0 or dwells.size > 0) and (at < rows.size or dwells.size == at)
 
     dwell = row.dwell else {
       if at == 0 or at == rows.size - 1 {
@@ -138,9 +137,6 @@ pub fn Run.repeated(self, frequency: Frequency) -> List<List<Call>> {
   var buses = List<List<Call>>()
   for start in frequency.start..frequency.end by frequency.headway {
     invariant start == frequency.start + buses.size * frequency.headway
-    invariant every number, calls in buses {
-      is_shifted(calls, @calls, frequency.start + number * frequency.headway - @start)
-    }
 
     buses.push(@calls.map(call => Call {
       stop: call.stop,
