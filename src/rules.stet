@@ -64,4 +64,7 @@ pub proof fn no_rider_is_cut_off_unannounced(
   claim if stop_changes.find(old_version.day, new_version.day) returns changes {
     any change in changes { change.tells_of(ride, end) }
   }
+
+  // What's required of the timetables holds of their days, which is where `find`'s claim begins.
+  prove stop_changes.is_cut_off(ride, end, old_version.day, new_version.day)
 }

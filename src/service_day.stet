@@ -21,6 +21,7 @@ pub fn Buses.include(self, line: Line) -> Bool {
 type TimesByLine = Map<Line, List<Time>>
 
 type Board { name: Text, departures: TimesByLine = Map(), arrivals: TimesByLine = Map() }
+  // A line is here only if it has a bus, so the keys are just the lines that call at the stop.
   claim every _, listed in @departures { not listed.is_empty() }
   claim every _, listed in @arrivals { not listed.is_empty() }
 

@@ -301,6 +301,12 @@ fn widest_gap(better: Times, holes: [Span]) -> Shortfall? {
       any other in holes[..done] { longer_gap(better, other) == found }
     }
 
+    // No hole so far beats `widest`. They come in order, so keeping it in a tie keeps the earliest.
+    invariant every other in holes[..done] {
+      grown = growth(better, other.first, other.last)
+      if grown > 0 { widest is some(found) and found.outranks(grown, other.first) }
+    }
+
     gap = longer_gap(better, hole) else continue
     if widest is none or (widest is some(found) and gap.size() > found.size()) { widest = gap }
   }

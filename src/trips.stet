@@ -78,6 +78,9 @@ fn dwells_of(rows: [StopTime]) -> List<Dwell> {
     invariant dwells.size <= at and follows(dwells, rows)
     invariant every skipped in dwells.size..at { rows[skipped].dwell is none }
 
+    // The first and last rows have times, so each skipped row is filled in by the end.
+    invariant (at == 0 or dwells.size > 0) and (at < rows.size or dwells.size == at)
+
     dwell = row.dwell else {
       if at == 0 or at == rows.size - 1 {
         fail problem(row, "a trip's first and last stops need a time")
@@ -137,6 +140,11 @@ pub fn Run.repeated(self, frequency: Frequency) -> List<List<Call>> {
   var buses = List<List<Call>>()
   for start in frequency.start..frequency.end by frequency.headway {
     invariant start == frequency.start + buses.size * frequency.headway
+
+    // Each bus so far is the pattern, one headway later than the bus before it.
+    invariant every number, calls in buses {
+      is_shifted(calls, @calls, frequency.start + number * frequency.headway - @start)
+    }
 
     buses.push(@calls.map(call => Call {
       stop: call.stop,
