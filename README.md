@@ -23,7 +23,9 @@ The two operands are folders that hold unzipped GTFS feeds, the old one first.
 | `--top N` | Shows N entries under each heading, and N connections for each transfer. The default is 5. |
 | `--each-stop` | Gives each stop its own entry. Otherwise a route's stops share one, which shows the biggest change. |
 
-It exits with 0 when it has printed a report, 1 for an input that it can't use, 2 for a wrong command line, and 3 if output was lost. Two feeds of 2 million stop times each take under 2 seconds and 300 MB, and ten times that takes 10 seconds and 3 GB.
+It exits with 0 when it has printed a report, 1 for an input that it can't use, 2 for a wrong command line, and 3 if output was lost.
+
+Two feeds of 2 million stop times each, as test/city.py writes them, need about 320 MB. Comparing one day has been timed at anything from 1.3 to 3.9 seconds. Where it took 1.3, feeds of ten times that size took about 10 seconds and 3.2 GB.
 
 ## What it compares
 At each stop it compares each route alone, and then all routes together. A gain is a loss with the two versions swapped.
