@@ -42,13 +42,43 @@ The file of transfers is CSV. Stops go by `stop_id`, and routes by the name that
 It may also have `max_wait_minutes`, the longest accepted wait after the walk, which is 15 if it's blank. Where a route uses one stop in both directions, add `from_direction` or `to_direction`, with its `direction_id`.
 
 ## What's proved
-These hold for any lists of times that are compared:
-- A transfer always leaves the full walking time, and takes the first bus that does. The count of arrivals that connect is exact.
-- If a rider could connect, and now can't from any bus that arrives near theirs, a broken connection is found.
-- The same times show no change at a stop, in whatever order they're listed, and the same arrivals and departures show none at a transfer.
-- A stop that keeps all of its times has no loss, whatever is added.
-- An earlier last bus, a later first bus or the loss of every bus is always found.
-- Of the gaps that lie within the old hours or have swallowed the old first or last bus, the one that grew most is always found, if any grew. It's given whole, from one bus to the next, beside the longest old gap that it overlaps.
-- Where there were two buses or more, and one now has none within half of the longest old gap on either side, a loss is always found.
+The proofs begin with timetables that have been read, and end with the text of one day's report. They're about runs that finish, and don't rule out a crash. What's said of a loss also holds of a gain, with the versions swapped.
 
-Reading the feeds, choosing each day's and each stop's times, the sizes of average waits, and ranking and printing what's found are only tested. That includes the rules that a bus after midnight stays with its service day and that trip numbers don't matter. Nothing is proved about the C code. Its dates are tested against a second calendar, and each time of day that it returns is checked to be under 24 hours.
+**Days**
+- A date is refused if and only if the timetable doesn't cover it.
+- A day has every bus that's listed for its date, at its listed time however far past 24:00, and no other bus.
+- A trip's rows become calls with the times that they list. Riders get off at any stop but the first and on at any but the last, where the row allows it. A trip in frequencies.txt is repeated a headway apart, with its running times kept.
+
+**Stops**
+- Two timetables that list the same buses show no changes, at a stop or at a transfer, in whatever trips and order they list them.
+- Adding buses never shows as a loss at a stop.
+- If a rider's route now has no bus at their stop that's as late as theirs, or as early, that's found.
+- An earlier last bus, a later first bus or the loss of every bus is always found: for each route, for each direction where it's split, for all of a stop's routes together, and where a route only drops off. One is found only when it has happened, and has its true old and new times, or count of buses.
+- Of the gaps between departures that lie within the old hours or have swallowed the old first or last bus, the one that grew most is always found, if any grew. In a tie it's the earliest. It's given whole, from one bus to the next, beside the longest old gap that it overlaps.
+- The times that are shown with a change are all times of those buses at that stop.
+- In any two lists of departures, if the old had two buses or more, and one now has none within half of the longest old gap on either side, a loss is found.
+
+A change for all routes together counts as found if one route alone shows the same.
+
+**Transfers**
+- A transfer uses just the buses of its named routes and directions, at its named stops, on that service day.
+- It always leaves the full walking time, and takes the first bus that does. The count of arrivals that connect is exact.
+- A connection is found to be broken or slower if and only if the rule above says so.
+- If a rider could connect, and now can't from any bus that arrives near theirs, a broken connection is found. If their own two buses still run, their connection is never called broken or slower.
+
+**The report**
+- Each change that's found at a stop is in one entry, which is printed or counted among those left out. An entry is written from its biggest change and counts the others, and `--top` keeps the biggest entries.
+- A first or last bus is printed with its old time first.
+- Each broken or slower connection is printed or counted among those left out, or else its whole transfer is counted as left out.
+
+## What's only tested
+- **Reading** the command line, the feeds and the file of transfers, and gathering each trip's rows. So it's only tested that 25:10:00 is read as 25:10, that trip ids make no difference to what's read, and that a date that doesn't exist is refused.
+- **The times** of stops that list none, and the moment from which a trip in frequencies.txt is repeated.
+- **Average waits:** their sizes, and that a longer one is always found.
+- **Which times** are chosen to show a change, and the ranking of transfers and their connections.
+- **The report's words:** the names of stops and routes, how times and counts are written, the lines at its top, the order of its lines and headings, and that it has nothing else in it.
+- **The command itself:** that it compares the dates that were asked for, prints each report and exits with the right code.
+
+Beside tests of examples, every change at every stop, every transfer and the command's whole output are compared with a slow, plain version on generated timetables. Those have buses past 24:00, split directions, shared and drop-off stops, and calendar exceptions. Their times are whole minutes, and they have no untimed stops or frequencies.txt, which only the examples cover.
+
+Nothing is proved about the C code. Its dates are tested against a second calendar. Each time of day that it returns is checked at run time to be under 24 hours, so a time can't slip into another day.
