@@ -46,6 +46,21 @@ test "a transfer that could match no bus is refused" {
     == `t.csv:2: to_direction "0" can't be used, since some of route 9's trips have no direction_id`
 }
 
+test "a transfer is refused from where its route only starts, or to where it only ends" {
+  expect refusal("Clinic,a,5,,c,9,,4,")
+    == "t.csv:2: nobody can get off route 5 at stop a in either timetable"
+  expect refusal("Clinic,b,5,,a,9,,4,")
+    == "t.csv:2: nobody can get on route 9 at stop a in either timetable"
+}
+
+test "at the end of a route, one direction only arrives and the other only leaves" {
+  source = Timetable.parse(feed(["5/0 mon a=7:00 b=7:10", "5/1 mon b=7:20 a=7:30"]))
+  expect parse("t.csv", "{header}Back,b,5,0,b,5,1,4,", source, source).size == 1
+
+  row = each("Back,b,5,1,b,5,1,4,", "Back,b,5,0,b,5,0,4,")
+  expect parse("t.csv", "{header}{row}", source, source) fails Problem { line: 2, .. }
+}
+
 test "a transfer needs a name of its own and a walking time" {
   expect refusal("Clinic,b,5,,c,9,,4,\n".repeat(2)) == `t.csv:3: name "Clinic" is listed twice`
   expect parsed("Clinic,b,5,,c,9,,{each("", "-1", "2.5", "60000")},") fails Problem { line: 2, .. }
