@@ -47,6 +47,16 @@ pub spec fn Timetable.lists(self, date: Date, visit: Visit) -> Bool {
   }
 }
 
+// Whether the trip lets riders on at the stop, or off, at any time.
+pub spec fn Timetable.offers(self, trip: Trip, event: Event, stop_id: Str) -> Bool {
+  any call in trip.calls {
+    call.stop < @stops.size and @stops[call.stop].id == stop_id and match event {
+      :departure => call.departure is not none
+      :arrival => call.arrival is not none
+    }
+  }
+}
+
 pub spec fn Visit.shares_stop_and_route(self, other: Visit) -> Bool {
   @stop_id == other.stop_id and @line.route == other.line.route
 }

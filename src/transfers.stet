@@ -57,12 +57,29 @@ spec fn Leg.has(self, event: Event, moment: Time, day: ServiceDay) -> Bool {
   }
 }
 
+// Whether riders can get on one of the leg's buses at its stop, or off one, on any date.
+spec fn Leg.is_offered(self, event: Event, source: Timetable) -> Bool {
+  any trip in source.trips {
+    @buses.include(trip.line) and source.offers(trip, event, @stop_id)
+  }
+}
+
+spec fn Transfer.has_buses(self, one: Timetable, other: Timetable) -> Bool {
+  (@first.is_offered(:arrival, one) or @first.is_offered(:arrival, other))
+    and (@second.is_offered(:departure, one) or @second.is_offered(:departure, other))
+}
+
 pub fn parse(
   file: Str,
   text: Str,
   old_timetable: Timetable,
   new_timetable: Timetable,
 ) -> List<Transfer> {
+  // Each transfer has a bus to get off and a bus to get on, or no cut could ever show there.
+  claim if succeeds {
+    every transfer in result { transfer.has_buses(old_timetable, new_timetable) }
+  }
+
   var rows = Sheet(file, text), transfers = List<Transfer>()
   name = rows.column("name")
   first_columns = leg_columns(rows, "from")
