@@ -25,7 +25,7 @@ None.
 - Stops without a time are spaced evenly between those that have one. Trips in frequencies.txt are taken to run exactly on their headway.
 - Two buses at the same second count as one. A trip with no stop times isn't counted.
 - Times run up to 999:59:59. A trip whose times go backward is refused, as are a repeated or unknown id and an empty required file.
-- A transfer uses only buses of the same service day, and its minutes are whole numbers. It's refused if one of its routes calls at that stop in neither version.
+- A transfer uses only buses of the same service day, and its minutes are whole numbers. It's refused unless one version or the other has a bus to get off at its first stop, and likewise a bus to get on at its second, on some date.
 - If two arrivals are equally near a rider's old one, they take the earlier.
 - A change of any size is reported, down to a second. Stops are ranked by its size, or by the number of buses if all are gone. Broken connections are ranked by their number, and those that strand a rider are listed first.
 - A stop that's renamed goes by its old name in a loss, and by its new name in a gain.

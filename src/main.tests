@@ -505,8 +505,8 @@ fn expect_plain_report(seed: u64) {
   var rng = random.new(seed)
   pair = samples.draw_pair(edit rng)
   journeys = pair.old_journeys + pair.new_journeys
-  names = ["T", "U", "V", "W"].first_items(if journeys.is_empty() { 0 } else { rng.below(5) })
-  changes = names.map(name => plain_transfers.draw(name, journeys, edit rng))
+  names = ["T", "U", "V", "W"].first_items(rng.below(5))
+  changes = names.filter_map(name => plain_transfers.draw(name, journeys, edit rng))
   (top, each_stop) = ([1, 2, 5, 1000][rng.below(4)], rng.below(2) == 0)
 
   write_feed("old", samples.files_of(pair.old_journeys))

@@ -6,10 +6,11 @@ import ./samples { Journey }
 
 pub data Change { name: Text, from: Choice, to: Choice, walk: Int, max_wait: Int }
 
-// Each leg is taken from one of the journeys, so that the program accepts it.
-pub fn draw(name: Text, journeys: [Journey], edit rng: Rng) -> Change {
-  from = Choice { ..draw_leg(journeys, edit rng), is_arrival: true }
-  to = draw_leg(journeys, edit rng)
+// Each leg is taken from one of the journeys, so that the program accepts it. Returns none if
+// nobody can get off any of them, or on.
+pub fn draw(name: Text, journeys: [Journey], edit rng: Rng) -> Change? {
+  from = try draw_leg(journeys, edit rng, is_arrival: true)
+  to = try draw_leg(journeys, edit rng, is_arrival: false)
   Change {
     name,
     from,
@@ -19,12 +20,31 @@ pub fn draw(name: Text, journeys: [Journey], edit rng: Rng) -> Change {
   }
 }
 
-fn draw_leg(journeys: [Journey], edit rng: Rng) -> Choice {
-  journey = journeys[rng.below(journeys.size)]
-  stop = journey.halts[rng.below(journey.halts.size)].stop
-  is_numbered = journeys.all(other => other.route != journey.route or other.direction is not none)
-  direction = if is_numbered and rng.below(2) == 0 { journey.direction } else { none }
-  Choice { stop, route: journey.route, direction }
+fn draw_leg(journeys: [Journey], edit rng: Rng, is_arrival: Bool) -> Choice? {
+  legs = legs_of(journeys, is_arrival).filter(leg => has_bus(leg, journeys))
+  if legs.is_empty() { none } else { legs[rng.below(legs.size)] }
+}
+
+// Each stop of each route, for both directions and for each that the file may name.
+pub fn legs_of(journeys: [Journey], is_arrival: Bool) -> List<Choice> {
+  var legs = List<Choice>()
+  for journey in journeys {
+    is_numbered = journeys.all(other => other.route != journey.route or other.direction is not none)
+    for halt in journey.halts {
+      leg = Choice { stop: halt.stop, route: journey.route, is_arrival }
+      legs.push_unique(leg)
+      if is_numbered {
+        legs.push_unique(Choice { ..leg, direction: journey.direction })
+      }
+    }
+  }
+
+  legs
+}
+
+// The bus may run on any date.
+pub fn has_bus(leg: Choice, journeys: [Journey]) -> Bool {
+  journeys.any(journey => not minutes_of([Journey { ..journey, service: :weekly }], leg).is_empty())
 }
 
 pub fn file_of(changes: [Change]) -> Text {

@@ -3,7 +3,7 @@ import random
 import ./connections { Attempt }
 import ./feeds { january }
 import ./plain_stops
-import ./plain_transfers { Ride }
+import ./plain_transfers { Change, Ride }
 import ./samples { Journey }
 
 fn day_of(journeys: [Journey]) -> ServiceDay {
@@ -65,9 +65,7 @@ test "a transfer's buses, and what becomes of its riders, match a plain version"
     var rng = random.new(u64(seed))
     pair = samples.draw_pair(edit rng)
     journeys = pair.old_journeys + pair.new_journeys
-    if journeys.is_empty() { continue }
-
-    changes = ["T", "U", "V"].map(name => plain_transfers.draw(name, journeys, edit rng))
+    changes = ["T", "U", "V"].filter_map(name => plain_transfers.draw(name, journeys, edit rng))
     named = transfers.parse(
       "t.csv",
       plain_transfers.file_of(changes),
@@ -92,4 +90,28 @@ test "a transfer's buses, and what becomes of its riders, match a plain version"
   expect seen.any(upset => upset.now is none) and seen.any(upset => upset.extra_wait is not none)
   expect seen.any(upset => upset.now is some(ride) and ride.leaves is none)
   expect seen.any(upset => upset.now?.leaves is not none and upset.extra_wait is none)
+}
+
+test "a transfer is accepted just when it has a bus to get off and a bus to get on" {
+  set_time_limit(120s)
+  var seen = Set<(Bool, Bool)>()
+  for seed in 0..100 {
+    var rng = random.new(u64(seed))
+    pair = samples.draw_pair(edit rng)
+    journeys = pair.old_journeys + pair.new_journeys
+    old_timetable = Timetable.parse(samples.files_of(pair.old_journeys))
+    new_timetable = Timetable.parse(samples.files_of(pair.new_journeys))
+    onward = plain_transfers.legs_of(journeys, is_arrival: false)
+
+    for from in plain_transfers.legs_of(journeys, is_arrival: true) {
+      to = onward[rng.below(onward.size)]
+      file = plain_transfers.file_of([Change { name: "T", from, to, walk: 0, max_wait: 15 }])
+      named = transfers.parse("t.csv", file, old_timetable, new_timetable) catch _ { [] }
+      has_buses = (plain_transfers.has_bus(from, journeys), plain_transfers.has_bus(to, journeys))
+      expect (seed, named.size == 1) == (seed, has_buses == (true, true))
+      seen.add(has_buses)
+    }
+  }
+
+  expect seen.size == 4
 }

@@ -103,12 +103,23 @@ pub fn Timetable.parse(files: Files) -> Timetable {
   Timetable { calendar: services, stops, trips: all_trips }
 }
 
-// The directions in which a route calls at a stop, on any date.
-pub fn Timetable.lines_at(self, stop_id: Str, route: Str) -> Set<Line> {
-  var lines = Set<Line>()
+// The directions in which riders can get on a route at a stop, and off it, on any date.
+pub fn Timetable.lines_at(self, stop_id: Str, route: Str) -> Set<(Event, Line)> {
+  claim every event: Event {
+    every line: Line {
+      if result.has((event, line)) {
+        any trip in @trips { trip.line == line and @offers(trip, event, stop_id) }
+      }
+    }
+  }
+
+  var lines = Set<(Event, Line)>()
   for trip in @trips {
-    if trip.line.route == route and trip.calls.any(call => @stops[call.stop].id == stop_id) {
-      lines.add(trip.line)
+    if trip.line.route != route { continue }
+    for call in trip.calls {
+      if @stops[call.stop].id != stop_id { continue }
+      if call.departure is not none { lines.add((:departure, trip.line)) }
+      if call.arrival is not none { lines.add((:arrival, trip.line)) }
     }
   }
 

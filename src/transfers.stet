@@ -94,8 +94,8 @@ pub fn parse(
 
     transfers.push(Transfer {
       name: rows.filled_cell(name),
-      first: read_leg(rows, first_columns, old_timetable, new_timetable),
-      second: read_leg(rows, second_columns, old_timetable, new_timetable),
+      first: read_leg(rows, first_columns, :arrival, old_timetable, new_timetable),
+      second: read_leg(rows, second_columns, :departure, old_timetable, new_timetable),
       terms: Terms {
         walk: rows.number(walk, 0, most_minutes) * 60,
         max_wait: (rows.number_or_blank(max_wait, 0, most_minutes) else default_max_wait_minutes)
@@ -121,15 +121,21 @@ fn leg_columns(rows: Sheet, prefix: Str) -> LegColumns {
 fn read_leg(
   rows: Sheet,
   columns: LegColumns,
+  event: Event,
   old_timetable: Timetable,
   new_timetable: Timetable,
 ) -> Leg {
+  claim if succeeds {
+    result.is_offered(event, old_timetable) or result.is_offered(event, new_timetable)
+  }
+
   stop_id = rows.filled_cell(columns.stop)
   route = rows.filled_cell(columns.route)
   direction = timetable.read_direction(rows, columns.direction)
   buses = Buses { route, direction }
 
-  lines = old_timetable.lines_at(stop_id, route).union(new_timetable.lines_at(stop_id, route))
+  offered = old_timetable.lines_at(stop_id, route).union(new_timetable.lines_at(stop_id, route))
+  lines = offered.map(((_, line)) => line)
   if lines.is_empty() {
     fail rows.problem("route {route} doesn't call at stop {stop_id} in either timetable")
   }
@@ -145,6 +151,14 @@ fn read_leg(
     fail rows.bad_cell(
       columns.direction,
       "isn't a direction in which route {route} calls at stop {stop_id}",
+    )
+  }
+
+  if not offered.any(((kind, line)) => kind == event and buses.include(line)) {
+    action = if event == :arrival { "get off" } else { "get on" }
+    way = if direction is some(number) { " in direction {number}" } else { "" }
+    fail rows.problem(
+      "nobody can {action} route {route}{way} at stop {stop_id} in either timetable"
     )
   }
 
