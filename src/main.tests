@@ -122,6 +122,25 @@ test "a transfer counts only when it leaves the full walking time" with scenario
   )
 }
 
+// Route 5 leaves Birch both ways: outward in the morning, and back in the evening.
+fn there_and_back(out: Int, back: Int) -> List<Text> {
+  ["5/{out} mon a=7:00 b=7:10 c=7:20", "5/{back} mon c=17:00 b=17:10 a=17:20"]
+}
+
+test "numbering a route's directions the other way round is no change" with scenarios {
+  with_feeds(feed(there_and_back(0, 1)), feed(there_and_back(1, 0)), () => {
+    expect run_command("old new --day 2027-01-11").stdout.ends_with("\nNo changes.\n")
+  })
+}
+
+test "a cut has its true size when the directions are numbered the other way round" with scenarios {
+  retimed: List<Text> = ["5/1 mon a=7:01 b=7:11 c=7:21", "5/0 mon c=16:00 b=16:10 a=16:20"]
+  with_feeds(feed(there_and_back(0, 1)), feed(retimed), () => {
+    expect run_command("old new --day 2027-01-11 --each-stop").stdout
+      .contains("Birch [b], route 5 in direction 1: 1 h earlier, was 17:10, now 16:10")
+  })
+}
+
 test "a file of transfers that can't be used is refused" with scenarios {
   with_one_trip(() => {
     command = "old new --day 2027-01-11 --transfers t.csv"
