@@ -545,3 +545,36 @@ test "the whole report matches a plain version's" (first_seed: u32) with scenari
     for seed in 0..5 { expect_plain_report(u64(first_seed) * 5 + u64(seed)) }
   })
 }
+
+// The same journeys in another order, with the directions of some routes numbered the other way.
+fn with_new_numbers(journeys: [samples.Journey], edit rng: random.Rng) -> List<samples.Journey> {
+  var all = copy journeys
+  rng.shuffle(edit all)
+  for route in samples.routes {
+    if rng.below(3) == 0 { continue }
+    for edit journey in all {
+      if journey.route == route {
+        journey.direction = journey.direction.map(number => 1 - number)
+      }
+    }
+  }
+
+  all
+}
+
+test "identical timetables show no changes, however their directions are numbered" (first_seed: u32)
+    with scenarios {
+  set_time_limit(120s)
+  scenarios.run(main, autostart: false, () => {
+    for seed in 0..3 {
+      var rng = random.new(u64(first_seed) * 3 + u64(seed))
+      journeys = samples.draw_pair(edit rng).old_journeys
+      changes = ["T", "U"].filter_map(name => plain_transfers.draw(name, journeys, edit rng))
+      write_feed("old", samples.files_of(journeys))
+      write_feed("new", samples.files_of(with_new_numbers(journeys, edit rng)))
+      write_file("t.csv", plain_transfers.file_of(changes))
+      expect run_command("old new --day 2027-01-11 --transfers t.csv").stdout
+        .ends_with("\nNo changes.\n")
+    }
+  })
+}
