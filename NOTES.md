@@ -5,7 +5,7 @@ None.
 
 ## Rules that must always hold
 1. A bus after midnight counts toward the service day it was listed under.
-2. Identical timetables show no changes, however their trips are numbered or ordered.
+2. Identical timetables show no changes, however their trips are numbered or ordered, and whichever way is called direction 0.
 3. A transfer counts only when it leaves the full walking time.
 4. An earlier last bus or a later first bus is never missed, whatever the count of trips.
 5. Adding buses never shows as a loss at a stop, and taking buses away never shows as a gain there.
@@ -18,6 +18,7 @@ None.
 - Stops are matched by `stop_id`, and routes by the name that riders see. One that's given a new id or name shows as a loss and a gain.
 - A route's name is its short name, or else its long name, or else its id. Routes of every mode are compared, so a transfer may be to a train.
 - A route is split by `direction_id` only at a stop that it leaves both ways, and only if all its departures there have one in both versions.
+- Directions go by the old timetable's numbers. A route's 0 and 1 are swapped in the new one, for all its dates, if more of its hops from one stop to the next then have the same number in both. In a tie the hops' times decide, and if they don't, nothing is swapped.
 - A change for all of a stop's routes together isn't repeated if one route alone shows the same. A gap is the same only if it's also at the same time of day.
 - Nobody gets on at a trip's last stop or off at its first, or where `pickup_type` or `drop_off_type` is 1. Rides on demand (GTFS-Flex) are left out.
 - Only the gap that has grown most is shown for the same buses at a stop, and in a tie it's the earliest. With only one old bus there's no gap to compare.

@@ -28,7 +28,7 @@ It exits with 0 when it has printed a report, 1 for an input that it can't use, 
 Two feeds of 2 million stop times each, as test/city.py writes them, need about 320 MB. Comparing one day has been timed at anything from 1.3 to 3.9 seconds. Where it took 1.3, feeds of ten times that size took about 10 seconds and 3.2 GB.
 
 ## What it compares
-At each stop it compares each route alone, and then all routes together. A gain is a loss with the two versions swapped.
+At each stop it compares each route alone, and then all routes together. A gain is a loss with the two versions swapped. A route's two directions are matched by where their buses go, and keep the old timetable's numbers.
 - **First and last buses,** and stops that a route no longer serves. 25:10 is ten past one on the next morning.
 - **Gaps.** A stretch that now has no bus is compared with the longest gap that the same stretch had before. One that has swallowed the old first or last bus is measured whole, from bus to bus, so a token 03:30 can't hide the loss of the 06:00. It has swallowed that bus if it reaches past it by more than half of the old first or last gap. Otherwise the bus has only moved.
 - **Average waits,** for a rider who turns up at random, during the hours in which both versions have buses.
@@ -39,10 +39,10 @@ The file of transfers is CSV. Stops go by `stop_id`, and routes by the name that
     name,from_stop,from_route,to_stop,to_route,walk_minutes
     Harbor to Hospital,20,5,21,9,4
 
-It may also have `max_wait_minutes`, the longest accepted wait after the walk, which is 15 if it's blank. Where a route uses one stop in both directions, add `from_direction` or `to_direction`, with its `direction_id`.
+It may also have `max_wait_minutes`, the longest accepted wait after the walk, which is 15 if it's blank. Where a route uses one stop in both directions, add `from_direction` or `to_direction`, with its `direction_id` in the old timetable.
 
 ## What's proved
-The proofs begin with timetables that have been read, and end with the text of one day's report. They're about runs that finish, and don't rule out a crash. What's said of a loss also holds of a gain, with the versions swapped.
+The proofs begin with timetables that have been read and had their directions matched, and end with the text of one day's report. They're about runs that finish, and don't rule out a crash. What's said of a loss also holds of a gain, with the versions swapped.
 
 **Days**
 - A date is refused if and only if the timetable doesn't cover it.
@@ -73,6 +73,7 @@ A change for all routes together counts as found if one route alone shows the sa
 
 ## What's only tested
 - **Reading** the command line, the feeds and the file of transfers, and gathering each trip's rows. So it's only tested that 25:10:00 is read as 25:10, that trip ids make no difference to what's read, and that a date that doesn't exist is refused.
+- **Matching directions,** where the new timetable numbers a route's the other way round.
 - **The times** of stops that list none, and the moment from which a trip in frequencies.txt is repeated.
 - **Average waits:** their sizes, and that a longer one is always found.
 - **Which times** are chosen to show a change, and the ranking of transfers and their connections.

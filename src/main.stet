@@ -6,6 +6,7 @@ import io
 import system
 import time { Date }
 import ./clock
+import ./directions
 import ./report
 import ./service_day { NotCovered, ServiceDay }
 import ./sheet { Problem }
@@ -90,7 +91,8 @@ fn day_of(source: Timetable, date: Date, folder: cli.File) -> ServiceDay {
 // Nothing is printed until every day has been compared, so a failure leaves no partial report.
 fn compare(options: Options, days: [DayPair]) -> Text {
   old_timetable = read_timetable(options.old_feed)
-  new_timetable = read_timetable(options.new_feed)
+  var new_timetable = read_timetable(options.new_feed)
+  directions.match_to(old_timetable, edit new_timetable)
   named = read_transfers(options.transfers, old_timetable, new_timetable)
   layout = report.Layout { top: options.top, each_stop: options.each_stop }
 

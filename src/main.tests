@@ -3,6 +3,7 @@ import random
 import server/scenarios { CommandResult, run_command, start_command, write_file }
 import ./clock
 import ./feeds { feed, january }
+import ./plain_directions
 import ./plain_report { Request }
 import ./plain_transfers
 import ./samples
@@ -453,7 +454,9 @@ fn with_rows_reversed(text: Str) -> Text {
 }
 
 fn monday_report(old_files: Files, new_files: Files, transfer_rows: Str = "") -> Text {
-  (old_timetable, new_timetable) = (Timetable.parse(old_files), Timetable.parse(new_files))
+  old_timetable = Timetable.parse(old_files)
+  var new_timetable = Timetable.parse(new_files)
+  directions.match_to(old_timetable, edit new_timetable)
   report.write(
     ServiceDay.of(old_timetable, january(11)),
     ServiceDay.of(new_timetable, january(11)),
@@ -535,7 +538,7 @@ fn expect_plain_report(seed: u64) {
   if top != 5 { command.add(" --top {top}") }
   if each_stop { command.add(" --each-stop") }
 
-  stdout = Request { pair, changes, top, each_stop }.report()
+  stdout = Request { pair: plain_directions.matched(pair), changes, top, each_stop }.report()
   expect (seed, run_command(command)) == (seed, CommandResult { stdout })
 }
 
@@ -551,12 +554,7 @@ fn with_new_numbers(journeys: [samples.Journey], edit rng: random.Rng) -> List<s
   var all = copy journeys
   rng.shuffle(edit all)
   for route in samples.routes {
-    if rng.below(3) == 0 { continue }
-    for edit journey in all {
-      if journey.route == route {
-        journey.direction = journey.direction.map(number => 1 - number)
-      }
-    }
+    if rng.below(3) != 0 { all = samples.with_directions_swapped(all, route) }
   }
 
   all

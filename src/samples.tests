@@ -105,6 +105,13 @@ fn revised(journey: Journey, edit rng: Rng, grid: Int) -> Journey {
   }
 }
 
+pub fn with_directions_swapped(journeys: [Journey], route: Str) -> List<Journey> {
+  journeys.map(journey => {
+    if journey.route != route { return journey }
+    Journey { ..journey, direction: journey.direction.map(number => 1 - number) }
+  })
+}
+
 // A feed lists only the stops that it uses, so the two versions' stops can differ.
 pub fn files_of(journeys: [Journey]) -> Files {
   var files = Files {

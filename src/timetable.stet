@@ -126,6 +126,14 @@ pub fn Timetable.lines_at(self, stop_id: Str, route: Str) -> Set<(Event, Line)> 
   lines
 }
 
+pub fn Timetable.swap_directions(edit self, routes: Set<Text>) {
+  for edit trip in @trips {
+    if routes.has(trip.line.route) and trip.line.direction is some(number) {
+      trip.line.direction = 1 - number
+    }
+  }
+}
+
 fn read_stops(text: Str) -> List<Stop> {
   claim if succeeds { result.all_distinct(stop => stop.id) }
 
