@@ -120,3 +120,41 @@ test "frequencies that end as they start give no bus" {
   frequencies = "{frequencies_header}t,1:00:00,1:00:00,600\n"
   expect Timetable.parse(Files { ..small_feed(), frequencies }).trips.is_empty()
 }
+
+fn gtfs_time(seconds: Int) -> Text {
+  "{seconds / 3600}:{(seconds / 60 % 60).zero_pad(2)}:{(seconds % 60).zero_pad(2)}"
+}
+
+type Few = Int where 1 <= it <= 4
+
+// Each bus stands at its first stop for `layover` seconds, and then takes `ride` for all its hops.
+test "frequencies and untimed stops give the same buses as writing each time out" (
+  start: u16,
+  headway: u16,
+  buses: Few,
+  hops: Few,
+  layover: u8,
+  ride: u16,
+) {
+  (first, apart) = (2 * Int(start) + layover, Int(headway) + 1)
+  end = first + (buses - 1) * apart + each(1, apart)
+  var brief = Files { ..small_feed(), stop_times: "{stop_times_header}\n" }
+  var full = Files { ..brief, trips: "route_id,service_id,trip_id,direction_id\n" }
+
+  brief.frequencies = "{frequencies_header}t,{gtfs_time(first)},{gtfs_time(end)},{apart}\n"
+  brief.stop_times.add("t,0:00:00,{gtfs_time(layover)},a,0\n")
+  for hop in 1..hops { brief.stop_times.add("t,,,b,{hop}\n") }
+  brief.stop_times.add("t,{gtfs_time(Int(layover) + ride)},,b,{hops}\n")
+
+  for bus in 0..buses {
+    leaves = first + bus * apart
+    full.trips.add("r1,s,{bus},1\n")
+    full.stop_times.add("{bus},{gtfs_time(leaves - layover)},{gtfs_time(leaves)},a,0\n")
+    for hop in 1..=hops {
+      passes = gtfs_time(leaves + hop * ride / hops)
+      full.stop_times.add("{bus},{passes},{passes},b,{hop}\n")
+    }
+  }
+
+  expect Timetable.parse(brief).trips == Timetable.parse(full).trips
+}
