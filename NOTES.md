@@ -1,13 +1,20 @@
 # Notes
 
 ## Open questions
-None.
+Each of these has been tried. In the first four, a real cut shows no loss.
+- **Should a gap that barely touches a long old one be compared with it?** Old buses at 07:00 07:30 08:00 08:30 09:00 15:00 become 07:00 09:01 11:00 12:00 13:00 15:00. The rush hour is gone, but the new gap overlaps the old six-hour one by a minute, so it isn't longer. That's the rule as you gave it. We could count an old gap only if more than half of it is overlapped, as at the ends of the day.
+- **Should arrivals be compared where a route also leaves?** They aren't, even at a terminus with one `stop_id` for both ways. If the 22:20 arrival there is sent elsewhere, so that the last is at 07:20, or if a stop no longer lets riders off, only a named transfer would show it. Comparing first and last arrivals everywhere would, but most changes would then show twice.
+- **Should a missing `direction_id` be worked out from a trip's stops?** If any of a route's departures at a two-way stop has none, both ways are compared as one. A 21:00 homeward bus then hides the loss of the 21:00 outward one at that stop. We could also just warn.
+- **Should a stop's only bus be able to vanish?** A 12:00 that becomes a 03:00 and a 23:00 is two gains, since you ruled that one bus has no gap. We could report the new gap.
+- **Should a trip with no stop times be refused?** It's skipped, as feeds can have unused trips. So a stop_times.txt that's cut short at the end of a line, even to just its header, reads as cuts in service. We could refuse it, or count such trips at the top of the report.
+- **Should a date between two of a feed's periods be refused?** One stray date in December makes a March timetable cover January, which shows as 0 trips and the loss of every bus. Refusing it would also refuse a real day off in a feed that lists only its running dates. We could go by feed_info.txt where there is one.
+- **Should a transfer's rider take the nearest bus that connects?** They take the nearest of all. With a 4 minute walk to a 07:15, a 07:10 that becomes a 07:07 and a 07:12 is called broken, though the 07:07 connects.
 
 ## Rules that must always hold
 1. A bus after midnight counts toward the service day it was listed under.
 2. Identical timetables show no changes, however their trips are numbered or ordered, and whichever way is called direction 0.
 3. A transfer counts only when it leaves the full walking time.
-4. An earlier last bus or a later first bus is never missed, whatever the count of trips.
+4. An earlier last bus or a later first bus is never missed, whatever the count of trips. The open questions on arrivals and `direction_id` give two cases that this doesn't reach yet.
 5. Adding buses never shows as a loss at a stop, and taking buses away never shows as a gain there.
 6. A date that doesn't exist, or that a timetable doesn't cover, is refused, and never read as a day without buses.
 7. A gap that has swallowed the old first or last bus is reported at its full length, if it's a stop's biggest growth in a gap for those buses.

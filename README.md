@@ -30,9 +30,11 @@ Two feeds of 2 million stop times each, as test/city.py writes them, need about 
 ## What it compares
 At each stop it compares each route alone, and then all routes together. A gain is a loss with the two versions swapped. A route's two directions are matched by where their buses go, and keep the old timetable's numbers.
 - **First and last buses,** and stops that a route no longer serves. 25:10 is ten past one on the next morning.
-- **Gaps.** A stretch that now has no bus is compared with the longest gap that the same stretch had before. One that has swallowed the old first or last bus is measured whole, from bus to bus, so a token 03:30 can't hide the loss of the 06:00. It has swallowed that bus if it reaches past it by more than half of the old first or last gap. Otherwise the bus has only moved.
+- **Gaps.** A stretch that now has no bus is compared with the longest old gap that it overlaps, however slightly. One that has swallowed the old first or last bus is measured whole, from bus to bus, so a token 03:30 can't hide the loss of the 06:00. It has swallowed that bus if it reaches past it by more than half of the old first or last gap. Otherwise the bus has only moved.
 - **Average waits,** for a rider who turns up at random, during the hours in which both versions have buses.
 - **Transfers.** The rider of each old arrival takes the new bus that arrives nearest to it, walks, and catches the first onward bus. The connection is broken if that leaves them with no onward bus. One that was within the longest accepted wait is also broken if it's now over it, or if no bus arrives within that much of the old one. Otherwise any longer wait is reported as such.
+
+These rules can miss some cuts, so "LOSSES: none" doesn't mean that no rider is worse off. The open questions in [NOTES.md](NOTES.md) give the known cases.
 
 The file of transfers is CSV. Stops go by `stop_id`, and routes by the name that the report shows.
 
@@ -52,7 +54,7 @@ The proofs begin with timetables that have been read and had their directions ma
 **Stops**
 - Two timetables that list the same buses show no changes, at a stop or at a transfer, in whatever trips and order they list them.
 - Adding buses never shows as a loss at a stop.
-- If a rider's route now has no bus at their stop that's as late as theirs, or as early, that's found.
+- If a rider's route now has no bus leaving their stop that's as late as theirs, or as early, that's found. Arrivals count only at a stop that the route didn't leave.
 - An earlier last bus, a later first bus or the loss of every bus is always found: for each route, for each direction where it's split, for all of a stop's routes together, and where a route only drops off. One is found only when it has happened, and has its true old and new times, or count of buses.
 - Of the gaps between departures that lie within the old hours or have swallowed the old first or last bus, the one that grew most is always found, if any grew. In a tie it's the earliest. It's given whole, from one bus to the next, beside the longest old gap that it overlaps.
 - The times that are shown with a change are all times of those buses at that stop.
@@ -61,6 +63,7 @@ The proofs begin with timetables that have been read and had their directions ma
 A change for all routes together counts as found if one route alone shows the same.
 
 **Transfers**
+- A transfer is checked as it's read, and is accepted only if it has a bus to get off and a bus to get on, each in some version and on some date.
 - A transfer uses just the buses of its named routes and directions, at its named stops, on that service day.
 - It always leaves the full walking time, and takes the first bus that does. The count of arrivals that connect is exact.
 - A connection is found to be broken or slower if and only if the rule above says so.
@@ -80,6 +83,6 @@ A change for all routes together counts as found if one route alone shows the sa
 - **The report's words:** the names of stops and routes, how times and counts are written, the lines at its top, the order of its lines and headings, and that it has nothing else in it.
 - **The command itself:** that it compares the dates that were asked for, prints each report and exits with the right code.
 
-Beside tests of examples, every change at every stop, every transfer and the command's whole output are compared with a slow, plain version on generated timetables. Those have buses past 24:00, split directions, shared and drop-off stops, and calendar exceptions. Their times are whole minutes, and they have no untimed stops or frequencies.txt, which only the examples cover.
+Beside tests of examples, every change at every stop, every transfer and the command's whole output are compared with a slow, plain version on generated timetables. Those have buses past 24:00, split directions, shared and drop-off stops, and calendar exceptions. Their times are whole minutes, and they have no untimed stops or frequencies.txt. Another test draws those, to the second, and compares them with the same buses written out.
 
 Nothing is proved about the C code. Its dates are tested against a second calendar. Each time of day that it returns is checked at run time to be under 24 hours, so a time can't slip into another day.

@@ -315,7 +315,7 @@ fn widest_gap(better: Times, holes: [Span]) -> Shortfall? {
 }
 
 // A hole is measured against the longest gap that it overlaps, and not the day's longest. So a
-// quiet night can't hide a hole in the rush hour, and moving every bus by a minute makes no hole.
+// quiet night hides only a hole that reaches into it, and moving every bus a minute makes no hole.
 // It's measured whole, so a token bus outside `better`'s hours can't hide any of it.
 fn longer_gap(better: Times, hole: Span) -> Shortfall? {
   proved require has_bus_between(better.all, hole.first, hole.last)
