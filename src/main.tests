@@ -526,7 +526,8 @@ test "an earlier last bus is reported, whatever else runs" (
 fn expect_plain_report(seed: u64) {
   var rng = random.new(seed)
   pair = samples.draw_pair(edit rng)
-  journeys = pair.old_journeys + pair.new_journeys
+  matched = plain_directions.matched(pair)
+  journeys = matched.old_journeys + matched.new_journeys
   names = ["T", "U", "V", "W"].first_items(rng.below(5))
   changes = names.filter_map(name => plain_transfers.draw(name, journeys, edit rng))
   (top, each_stop) = ([1, 2, 5, 1000][rng.below(4)], rng.below(2) == 0)
@@ -538,7 +539,7 @@ fn expect_plain_report(seed: u64) {
   if top != 5 { command.add(" --top {top}") }
   if each_stop { command.add(" --each-stop") }
 
-  stdout = Request { pair: plain_directions.matched(pair), changes, top, each_stop }.report()
+  stdout = Request { pair: matched, changes, top, each_stop }.report()
   expect (seed, run_command(command)) == (seed, CommandResult { stdout })
 }
 
