@@ -411,6 +411,94 @@ test "moving every bus a minute earlier makes no longer gap" with scenarios {
   )
 }
 
+test "a long old gap doesn't hide a lost rush hour beside it" with scenarios {
+  expect_report(
+    "7:00 7:30 8:00 8:30 9:00 15:00",
+    "7:00 9:01 11:00 12:00 13:00 15:00",
+    """
+      Old: Monday 2027-01-11, 6 trips
+      New: Monday 2027-01-11, 6 trips
+
+      LOSSES
+
+      Longer gaps between buses
+        Ash [a], route 5: 1 h 31 min longer, was 30 min, now 2 h 1 min
+          old: 07:00 07:30 08:00 08:30 09:00 15:00
+          new: 07:00 09:01
+
+      GAINS
+
+      Shorter gaps between buses
+        Ash [a], route 5: 4 h shorter, was 6 h, now 2 h
+          old: 09:00 15:00
+          new: 07:00 09:01 11:00 12:00 13:00 15:00
+
+      Shorter average waits
+        Ash [a], route 5: 1 h 26 min 15 s shorter, was 2 h 18 min 45 s, now 52 min 30 s
+          old: 09:00 15:00
+          new: 07:00 09:01 11:00 12:00 13:00 15:00
+
+      """,
+  )
+}
+
+test "a new gap isn't compared with an old one of which it covers just half" with scenarios {
+  expect_report(
+    "7:00 8:00 12:00",
+    "7:00 10:00 12:00",
+    """
+      Old: Monday 2027-01-11, 3 trips
+      New: Monday 2027-01-11, 3 trips
+
+      LOSSES
+
+      Longer gaps between buses
+        Ash [a], route 5: 2 h longer, was 1 h, now 3 h
+          old: 07:00 08:00 12:00
+          new: 07:00 10:00
+
+      GAINS
+
+      Shorter gaps between buses
+        Ash [a], route 5: 1 h shorter, was 4 h, now 3 h
+          old: 08:00 12:00
+          new: 07:00 10:00 12:00
+
+      Shorter average waits
+        Ash [a], route 5: 24 min shorter, was 1 h 42 min, now 1 h 18 min
+          old: 08:00 12:00
+          new: 07:00 10:00 12:00
+
+      """,
+  )
+}
+
+test "a new gap that covers most of a longer old one isn't shown" with scenarios {
+  expect_report(
+    "7:00 8:00 12:00",
+    "7:00 10:01 12:00",
+    """
+      Old: Monday 2027-01-11, 3 trips
+      New: Monday 2027-01-11, 3 trips
+
+      LOSSES: none
+
+      GAINS
+
+      Shorter gaps between buses
+        Ash [a], route 5: 59 min shorter, was 4 h, now 3 h 1 min
+          old: 08:00 12:00
+          new: 07:00 10:01 12:00
+
+      Shorter average waits
+        Ash [a], route 5: 23 min 48 s shorter, was 1 h 42 min, now 1 h 18 min 12 s
+          old: 08:00 12:00
+          new: 07:00 10:01 12:00
+
+      """,
+  )
+}
+
 // Generated timetables use few lines and times, so that trips often share them.
 table Service | text: Str {
   five_out    | "5/0"
