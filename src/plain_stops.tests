@@ -115,16 +115,22 @@ fn gaps_of(buses: [Int]) -> List<Gap> {
   List.filled_by(buses.size - 1, at => Gap { start: buses[at], end: buses[at + 1] })
 }
 
+// Whether more than half of the other's minutes are in this gap.
+fn Gap.covers_most_of(self, other: Gap) -> Bool {
+  var lead = 0
+  for minute in other.start..other.end {
+    lead += if @start <= minute < @end { 1 } else { -1 }
+  }
+
+  lead > 0
+}
+
 fn biggest_growth(was: [Int], now: [Int]) -> Measure? {
   old_gaps = gaps_of(was)
-  (first, last) = (try old_gaps.first(), try old_gaps.last())
   grown = gaps_of(now).filter_map(gap => {
-    is_within = first.start <= gap.start and gap.end <= last.end
-    has_swallowed = (gap.start < first.start and (gap.end - first.start) * 60 > first.seconds() / 2)
-      or (gap.end > last.end and (last.end - gap.start) * 60 > last.seconds() / 2)
-    overlapped = old_gaps.filter(other => other.start < gap.end and gap.start < other.end)
-    longest = try overlapped.map(other => other.seconds()).max()
-    if not (is_within or has_swallowed) or gap.seconds() <= longest { return none }
+    covered = old_gaps.filter(other => gap.covers_most_of(other))
+    longest = try covered.map(other => other.seconds()).max()
+    if gap.seconds() <= longest { return none }
     Measure { cut: :gap, better: longest, worse: gap.seconds(), start: gap.start, end: gap.end }
   })
 

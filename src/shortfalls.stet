@@ -203,6 +203,29 @@ spec fn has_biggest_growth(all: [Shortfall], better: Times, worse: Times) -> Boo
   }
 }
 
+// A quiet time can't hide a cut beside it. Take the old buses that are nearest to the two ends of a
+// new gap. If no wait between those two was as long, a longer gap is found, whatever lies beyond.
+pub proof fn other_gaps_hide_nothing(
+  better: Times,
+  worse: Times,
+  start: Time,
+  end: Time,
+  from: Size,
+  to: Size,
+) {
+  require is_gap_of(worse.all, start, end) and from < to < better.all.size
+  require is_nearest(from, start, better.all) and is_nearest(to, end, better.all)
+  require every at in from + 1..=to { better.all[at] - better.all[at - 1] < end - start }
+
+  claim any found in shortfalls(better, worse) { found.kind == :gap }
+}
+
+spec fn is_nearest(position: Int, moment: Int, buses: [Time]) -> Bool {
+  0 <= position < buses.size and every at, bus in buses {
+    at == position or (buses[position] - moment).abs() < (bus - moment).abs()
+  }
+}
+
 // The order in which buses are listed makes no difference, and nor does listing one twice.
 pub proof fn same_buses_show_no_change(one: [Time], other: [Time]) {
   require every bus in one { other.has(bus) }

@@ -79,15 +79,6 @@ fn rider_at(minute: Int, buses: [Int]) -> Rider? {
   Rider { minute, previous, next: try buses.filter(bus => bus > minute).min() }
 }
 
-fn has_swallowed_an_end(start: Int, end: Int, buses: [Int]) -> Bool {
-  first = buses.min() else return false
-  last = buses.max() else return false
-  second = buses.filter(bus => bus > first).min() else return false
-  second_last = buses.filter(bus => bus < last).max() else return false
-  (start < first and F64(end - first) > F64(second - first) / 2.0)
-    or (end > last and F64(last - start) > F64(last - second_last) / 2.0)
-}
-
 test "waits match a plain version" (better: List<Minute>, worse: List<Minute>) {
   var riders = List<(Rider, Rider)>()
   for minute in 0..40 {
@@ -112,12 +103,14 @@ test "waits match a plain version" (better: List<Minute>, worse: List<Minute>) {
 
   var gaps = List<(Int, Int)>()
   for next, waiting in riders.group_by(((_, b)) => b.next) {
-    longest = waiting.map(((a, _)) => a.next - a.previous).max() else panic("a group has a rider")
-    previous = waiting[0].1.previous
-    if has_swallowed_an_end(previous, next, better) {
-      if next - previous > longest { gaps.push((longest * 60, (next - previous) * 60)) }
-    } else if waiting.size > longest {
-      gaps.push((longest * 60, (next - waiting[0].1.minute) * 60))
+    length = next - waiting[0].1.previous
+    old_gaps = waiting.map(((a, _)) => a).filter_map(rider => {
+      old_gap = rider.next - rider.previous
+      if 2 * waiting.count(((a, _)) => a.next == rider.next) > old_gap { old_gap } else { none }
+    })
+
+    if old_gaps.max() is some(longest) and length > longest {
+      gaps.push((longest * 60, length * 60))
     }
   }
 
