@@ -1,8 +1,7 @@
 # Notes
 
 ## Open questions
-Each of these has been tried. In the first four, a real cut shows no loss.
-- **Should a gap that barely touches a long old one be compared with it?** Old buses at 07:00 07:30 08:00 08:30 09:00 15:00 become 07:00 09:01 11:00 12:00 13:00 15:00. The rush hour is gone, but the new gap overlaps the old six-hour one by a minute, so it isn't longer. That's the rule as you gave it. We could count an old gap only if more than half of it is overlapped, as at the ends of the day.
+Each of these has been tried. In the first three, a real cut shows no loss.
 - **Should arrivals be compared where a route also leaves?** They aren't, even at a terminus with one `stop_id` for both ways. If the 22:20 arrival there is sent elsewhere, so that the last is at 07:20, or if a stop no longer lets riders off, only a named transfer would show it. Comparing first and last arrivals everywhere would, but most changes would then show twice.
 - **Should a missing `direction_id` be worked out from a trip's stops?** If any of a route's departures at a two-way stop has none, both ways are compared as one. A 21:00 homeward bus then hides the loss of the 21:00 outward one at that stop. We could also just warn.
 - **Should a stop's only bus be able to vanish?** A 12:00 that becomes a 03:00 and a 23:00 is two gains, since you ruled that one bus has no gap. We could report the new gap.
@@ -17,7 +16,7 @@ Each of these has been tried. In the first four, a real cut shows no loss.
 4. An earlier last bus or a later first bus is never missed, whatever the count of trips. The open questions on arrivals and `direction_id` give two cases that this doesn't reach yet.
 5. Adding buses never shows as a loss at a stop, and taking buses away never shows as a gain there.
 6. A date that doesn't exist, or that a timetable doesn't cover, is refused, and never read as a day without buses.
-7. A gap that has swallowed the old first or last bus is reported at its full length, if it's a stop's biggest growth in a gap for those buses.
+7. Of the gaps compared for the same buses at a stop, the one that grew most is always reported, at its full length.
 
 ## Other rules
 - A timetable covers every date from the first that any service is listed for to the last. A covered date with no trips is a day without buses. feed_info.txt isn't read.

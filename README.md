@@ -30,7 +30,7 @@ Two feeds of 2 million stop times each, as test/city.py writes them, need about 
 ## What it compares
 At each stop it compares each route alone, and then all routes together. A gain is a loss with the two versions swapped. A route's two directions are matched by where their buses go, and keep the old timetable's numbers.
 - **First and last buses,** and stops that a route no longer serves. 25:10 is ten past one on the next morning.
-- **Gaps.** A stretch that now has no bus is compared with the longest old gap that it overlaps, however slightly. One that has swallowed the old first or last bus is measured whole, from bus to bus, so a token 03:30 can't hide the loss of the 06:00. It has swallowed that bus if it reaches past it by more than half of the old first or last gap. Otherwise the bus has only moved.
+- **Gaps.** Each new gap is measured whole, from bus to bus, and compared with the longest old gap of which it covers more than half. If there's none, it isn't compared. So a quiet midday can't hide the loss of the rush hour before it, nor a token 03:30 the loss of the 06:00.
 - **Average waits,** for a rider who turns up at random, during the hours in which both versions have buses.
 - **Transfers.** The rider of each old arrival takes the new bus that arrives nearest to it, walks, and catches the first onward bus. The connection is broken if that leaves them with no onward bus. One that was within the longest accepted wait is also broken if it's now over it, or if no bus arrives within that much of the old one. Otherwise any longer wait is reported as such.
 
@@ -56,9 +56,10 @@ The proofs begin with timetables that have been read and had their directions ma
 - Adding buses never shows as a loss at a stop.
 - If a rider's route now has no bus leaving their stop that's as late as theirs, or as early, that's found. Arrivals count only at a stop that the route didn't leave.
 - An earlier last bus, a later first bus or the loss of every bus is always found: for each route, for each direction where it's split, for all of a stop's routes together, and where a route only drops off. One is found only when it has happened, and has its true old and new times, or count of buses.
-- Of the gaps between departures that lie within the old hours or have swallowed the old first or last bus, the one that grew most is always found, if any grew. In a tie it's the earliest. It's given whole, from one bus to the next, beside the longest old gap that it overlaps.
+- Of the gaps between departures that are compared, the one that grew most is always found, if any grew. In a tie it's the earliest. It's given whole, from one bus to the next, beside the longest old gap of which it covers more than half.
 - The times that are shown with a change are all times of those buses at that stop.
 - In any two lists of departures, if the old had two buses or more, and one now has none within half of the longest old gap on either side, a loss is found.
+- In any two lists of departures, take the old bus that's nearest to each end of a new gap. If those are two buses, each with no other as near, and no old gap between them was as long, a longer gap is found.
 
 A change for all routes together counts as found if one route alone shows the same.
 

@@ -337,6 +337,11 @@ test "a first bus that's later by half of its gap has only moved" with scenarios
           new: 03:30 06:30
           also, by as much or less, at 1 other stop: Birch [b]
 
+      Shorter gaps between buses
+        Ash [a], route 5: 30 min shorter, was 1 h, now 30 min
+          old: 06:00 07:00
+          new: 03:30 06:30 07:00
+
       Shorter average waits
         Ash [a], route 5: 5 min shorter, was 30 min, now 25 min
           old: 06:00 07:00
@@ -368,6 +373,11 @@ test "a first bus that's later by more than half of its gap has been swallowed" 
           old: 06:00
           new: 03:30 06:31
           also, by as much or less, at 1 other stop: Birch [b]
+
+      Shorter gaps between buses
+        Ash [a], route 5: 31 min shorter, was 1 h, now 29 min
+          old: 06:00 07:00
+          new: 03:30 06:31 07:00
 
       Shorter average waits
         Ash [a], route 5: 5 min shorter, was 30 min, now 25 min

@@ -85,8 +85,8 @@ pub fn shortfalls(better: Times, worse: Times) -> List<Shortfall> {
 }
 
 // A first or last bus has really moved, and is given with both of its times. A gap is given whole,
-// from one bus to the next, beside the longest that it overlaps. Of an average wait, this only says
-// that it's given as longer, and that a bus is gone.
+// from one bus to the next, beside the longest of which it covers more than half. Of an average
+// wait, this only says that it's given as longer, and that a bus is gone.
 pub spec fn Shortfall.is_true_of(self, better: Times, worse: Times) -> Bool {
   match @kind {
     :no_buses => worse.all.is_empty() and @worse == 0 and @better == better.all.size and @better > 0
@@ -161,19 +161,10 @@ spec fn is_far_from_all(bus: Int, better: [Time], worse: [Time]) -> Bool {
   }
 }
 
-// Whether the gap from `start` to `end` lies within the hours of `buses`, or has swallowed the
-// first or the last of them.
-spec fn is_compared(buses: [Time], start: Int, end: Int) -> Bool {
-  if buses.size < 2 { return false }
-  (first, last) = (buses[0], buses[buses.size - 1])
-  (first <= start and end <= last)
-    or (start < first and 2 * (end - first) > buses[1] - first)
-    or (end > last and 2 * (last - start) > last - buses[buses.size - 2])
-}
-
+// A gap that covers most of none of `better`'s isn't compared.
 spec fn growth(better: Times, start: Time, end: Time) -> Int {
-  if start < end and is_compared(better.all, start, end) {
-    end - start - better.longest_gap(start, end)
+  if start < end and better.longest_gap(start, end) is some(longest) {
+    end - start - longest
   } else {
     0
   }
@@ -337,9 +328,9 @@ fn widest_gap(better: Times, holes: [Span]) -> Shortfall? {
   widest
 }
 
-// A hole is measured against the longest gap that it overlaps, and not the day's longest. So a
-// quiet night hides only a hole that reaches into it, and moving every bus a minute makes no hole.
-// It's measured whole, so a token bus outside `better`'s hours can't hide any of it.
+// A hole is measured against the longest gap of which it covers more than half. So a quiet time
+// beside it can't hide it, and moving every bus a minute makes no hole. It's measured whole, so a
+// token bus outside `better`'s hours can't hide any of it.
 fn longer_gap(better: Times, hole: Span) -> Shortfall? {
   proved require has_bus_between(better.all, hole.first, hole.last)
 
@@ -352,20 +343,9 @@ fn longer_gap(better: Times, hole: Span) -> Shortfall? {
       and found.worse - found.better == growth(better, hole.first, hole.last)
   }
 
-  if is_end_only_moved(better.all, hole) { return none }
-
-  (longest, length) = (better.longest_gap(hole.first, hole.last), hole.last - hole.first)
+  (longest, length) = (try better.longest_gap(hole.first, hole.last), hole.last - hole.first)
   if length <= longest { return none }
   Shortfall { kind: :gap, better: longest, worse: length, start: hole.first, end: hole.last }
-}
-
-// Whether the hole ends by the middle of the first gap of `buses`, or begins from the middle of
-// the last. Then the bus at that end has only moved, and the rest of the hole is added service.
-fn is_end_only_moved(buses: [Time], hole: Span) -> Bool {
-  require buses.size >= 2
-
-  2 * hole.last <= buses[0] + buses[1]
-    or 2 * hole.first >= buses[buses.size - 2] + buses[buses.size - 1]
 }
 
 // The hole that adds the most waiting is the one that's shown.

@@ -97,22 +97,38 @@ pub fn Times.covering(self, start: Time, end: Time) -> [Time] {
   @all[max(@count_before(start + 1) - 1, 0)..min(@count_before(end) + 1, @all.size)]
 }
 
-// The longest time between two buses, among the gaps that overlap `start` to `end`.
-pub fn Times.longest_gap(self, start: Time, end: Time) -> Int {
+// The longest time between two buses, among the gaps of which `start` to `end` covers more than
+// half.
+pub fn Times.longest_gap(self, start: Time, end: Time) -> Int? {
   require start <= end
 
   claim every at in 1..@all.size {
-    if @all[at - 1] < end and start < @all[at] { @all[at] - @all[at - 1] <= result }
+    if covers_most(start, end, @all[at - 1], @all[at]) {
+      result is some(longest) and @all[at] - @all[at - 1] <= longest
+    }
   }
 
-  claim result == 0 or any at in 1..@all.size {
-    @all[at - 1] < end and start < @all[at] and @all[at] - @all[at - 1] == result
+  claim if result is some(longest) {
+    any at in 1..@all.size {
+      covers_most(start, end, @all[at - 1], @all[at]) and @all[at] - @all[at - 1] == longest
+    }
   }
 
   buses = @covering(start, end)
   var longest = 0
-  for at in 1..buses.size { longest = max(longest, buses[at] - buses[at - 1]) }
-  longest
+  for at in 1..buses.size {
+    length = buses[at] - buses[at - 1]
+    covered = min(buses[at], end) - max(buses[at - 1], start)
+    if 2 * covered > length { longest = max(longest, length) }
+  }
+
+  if longest > 0 { longest } else { none }
+}
+
+// Whether more of the gap from `from` to `to` is inside `start` to `end` than is outside.
+spec fn covers_most(start: Int, end: Int, from: Int, to: Int) -> Bool {
+  outside = max(start - from, 0) + max(to - end, 0)
+  to - from - outside > outside
 }
 
 // The seconds that riders wait in all, if one turns up in the middle of each second from `start` to

@@ -18,9 +18,11 @@ test "a stretch is covered by the buses in it and just around it" {
   expect times.covering(20, 20) == [20] and Times.of([]).covering(0, 5).is_empty()
 }
 
-test "a gap that only touches a stretch isn't in it" {
+test "a gap counts for a stretch that covers more than half of it" {
   times = Times.of([0, 100, 110, 130, 300])
-  expect times.longest_gap(100, 130) == 20 and times.longest_gap(99, 130) == 100
+  expect times.longest_gap(each(100, 99, 50), 130) == 20 and times.longest_gap(49, 130) == 100
+  expect times.longest_gap(100, 215) == 20 and times.longest_gap(100, 216) == 170
+  expect times.longest_gap(50, 105) is none and times.longest_gap(300, 400) is none
 }
 
 test "bunched buses make riders wait longer than the same number evenly spaced" {
