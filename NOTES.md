@@ -17,6 +17,7 @@ Each of these has been tried. In the first three, a real cut shows no loss.
 5. Adding buses never shows as a loss at a stop, and taking buses away never shows as a gain there.
 6. A date that doesn't exist, or that a timetable doesn't cover, is refused, and never read as a day without buses.
 7. Of the gaps compared for the same buses at a stop, the one that grew most is always reported, at its full length.
+8. A route's earlier last arrival or later first arrival at a stop is never missed: it's reported, or its departures there have lost at least as much.
 
 ## Other rules
 - A timetable covers every date from the first that any service is listed for to the last. A covered date with no trips is a day without buses. feed_info.txt isn't read.

@@ -76,7 +76,12 @@ fn Request.stop_entries(self, view: View, findings: [Finding], cut: Cut) -> List
   var entries = List<Text>()
   while not left.is_empty() {
     biggest = left.remove(0)
-    others = left.filter(other => not @each_stop and other.label == biggest.label)
+    others = left.filter(other => {
+      not @each_stop
+        and other.label == biggest.label
+        and (other.remark == " (arrivals)") == (biggest.remark == " (arrivals)")
+    })
+
     left.retain(other => not others.has(other))
     entries.push(stop_entry(view, biggest) + also(others))
   }
@@ -99,8 +104,7 @@ fn stop_entry(view: View, finding: Finding) -> Text {
       "{size} {view.pick("longer", "shorter")}, was {duration_text(was)}, now {duration_text(now)}"
   }
 
-  remark = if finding.choice.is_arrival { " (drop-off only)" } else { "" }
-  "  {place(finding)}, {finding.label}{remark}: {summary}\n"
+  "  {place(finding)}, {finding.label}{finding.remark}: {summary}\n"
     + view.old_and_new(evidence(view.better, finding), evidence(view.worse, finding))
 }
 

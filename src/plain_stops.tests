@@ -28,7 +28,7 @@ pub type Cut = no_buses | last_bus | first_bus | gap | average_wait
 // `better` and `worse` are in seconds, or count buses. The stretch from `start` to `end` shows it.
 pub data Measure { cut: Cut, better: Int, worse: Int, start: Int, end: Int }
 
-pub data Finding { choice: Choice, label: Text, measure: Measure }
+pub data Finding { choice: Choice, label: Text, remark: Text = "", measure: Measure }
 
 pub fn findings(better: [Journey], worse: [Journey]) -> List<Finding> {
   samples.stops.flat_map(stop => findings_at(stop, better, worse))
@@ -49,9 +49,7 @@ fn findings_at(stop: Text, better: [Journey], worse: [Journey]) -> List<Finding>
       found.append(compared(choice, "route {route}", better, worse))
     }
 
-    if not runs(better, choice) {
-      found.append(compared(Choice { ..choice, is_arrival: true }, "route {route}", better, worse))
-    }
+    found.append(lost_arrivals(choice, "route {route}", better, worse))
   }
 
   if leaving.size < 2 { return found }
@@ -61,6 +59,32 @@ fn findings_at(stop: Text, better: [Journey], worse: [Journey]) -> List<Finding>
   })
 
   found + fresh
+}
+
+fn lost_arrivals(
+  choice: Choice,
+  label: Text,
+  better: [Journey],
+  worse: [Journey],
+) -> List<Finding> {
+  lost = compared(Choice { ..choice, is_arrival: true }, label, better, worse)
+  (was, now) = (minutes_of(better, choice), minutes_of(worse, choice))
+  if was.is_empty() {
+    return lost.map(one => Finding { ..one, remark: " (drop-off only)" })
+  }
+
+  if now.is_empty() { return [] }
+
+  lost
+    .filter(one => {
+      minutes = one.measure.end - one.measure.start
+      match one.measure.cut {
+        :last_bus => was[was.size - 1] - now[now.size - 1] < minutes
+        :first_bus => now[0] - was[0] < minutes
+        else => true
+      }
+    })
+    .map(one => Finding { ..one, remark: " (arrivals)" })
 }
 
 fn runs(journeys: [Journey], choice: Choice) -> Bool { not minutes_of(journeys, choice).is_empty() }

@@ -37,8 +37,8 @@ pub proof fn adding_buses_is_no_loss(fewer: Version, more: Version) {
   claim stop_changes.find(fewer.day, more.day).is_empty()
 }
 
-// Rule 4, with `end` as :last_bus or :first_bus. If a rider's route now has no bus at their stop
-// that's as late as theirs, or as early, they're told.
+// Rules 4 and 8, with `end` as :last_bus or :first_bus. If a rider's route now has no bus at their
+// stop that's as late as theirs, or as early, they're told.
 pub proof fn no_rider_is_cut_off_unannounced(
   old_version: Version,
   new_version: Version,
@@ -48,10 +48,9 @@ pub proof fn no_rider_is_cut_off_unannounced(
   require end is :last_bus | :first_bus
   require old_version.lists(ride)
 
-  // An arrival counts where the route had no departures.
-  require ride.event == :departure or every other: Visit {
-    if old_version.lists(other) and other.shares_stop_and_route(ride) { other.event == :arrival }
-  }
+  // An arrival counts unless the route's departures there have lost at least as much.
+  require ride.event == :departure
+    or not stop_changes.departures_lose_as_much(ride, end, old_version.day, new_version.day)
 
   require every other: Visit {
     if new_version.lists(other)

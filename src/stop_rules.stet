@@ -128,16 +128,47 @@ pub spec fn Scope.is_shown_by(self, change: StopChange, real: Shortfall) -> Bool
 }
 
 // Whether the ride's route now has no bus at its stop that's as late, for :last_bus, or as early,
-// for :first_bus. An arrival counts where the route had no departures.
+// for :first_bus. An arrival counts unless the departures have lost as much.
 pub spec fn is_cut_off(ride: Visit, end: Kind, better: ServiceDay, worse: ServiceDay) -> Bool {
   end is :last_bus | :first_bus
     and better.has(ride)
-    and (ride.event == :departure or not leaves(better, ride.stop_id, ride.line.route))
+    and (ride.event == :departure or not departures_lose_as_much(ride, end, better, worse))
     and every other: Visit {
       if worse.has(other) and other.shares_stop_and_route(ride) and other.event == ride.event {
         if end == :last_bus { other.moment < ride.moment } else { other.moment > ride.moment }
       }
     }
+}
+
+// Whether the ride's route had a departure at its stop from which each that's left is at least as
+// far, toward the other end of the day, as an arrival that's left is from the ride.
+pub spec fn departures_lose_as_much(
+  ride: Visit,
+  end: Kind,
+  better: ServiceDay,
+  worse: ServiceDay,
+) -> Bool {
+  any lost: Visit {
+    is_beside(ride, :departure, lost, better) and every leaving: Visit {
+      if is_beside(ride, :departure, leaving, worse) {
+        any arriving: Visit {
+          is_beside(ride, :arrival, arriving, worse)
+            and beyond(end, lost.moment, leaving.moment)
+              >= beyond(end, ride.moment, arriving.moment)
+        }
+      }
+    }
+  }
+}
+
+// Whether `other` is one of the day's departures, or arrivals, of the ride's route at its stop.
+spec fn is_beside(ride: Visit, event: Event, other: Visit, day: ServiceDay) -> Bool {
+  day.has(other) and other.event == event and other.shares_stop_and_route(ride)
+}
+
+// How much nearer `moment` is than `other` to this end of the day.
+spec fn beyond(end: Kind, moment: Int, other: Int) -> Int {
+  if end == :last_bus { moment - other } else { other - moment }
 }
 
 // Whether it says that the ride's route has left its stop, or that this end of the day has moved
@@ -151,6 +182,7 @@ pub spec fn StopChange.tells_of(self, ride: Visit, end: Kind) -> Bool {
   }
 
   @stop.id == ride.stop_id
+    and @scope().event == ride.event
     and @buses.route == ride.line.route
     and @buses.include(ride.line)
     and (kind == :no_buses or (kind == end and is_past))
