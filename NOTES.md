@@ -1,8 +1,7 @@
 # Notes
 
 ## Open questions
-Each of these has been tried. In the first three, a real cut shows no loss.
-- **Should arrivals be compared where a route also leaves?** They aren't, even at a terminus with one `stop_id` for both ways. If the 22:20 arrival there is sent elsewhere, so that the last is at 07:20, or if a stop no longer lets riders off, only a named transfer would show it. Comparing first and last arrivals everywhere would, but most changes would then show twice.
+Each of these has been tried. In the first two, a real cut shows no loss.
 - **Should a missing `direction_id` be worked out from a trip's stops?** If any of a route's departures at a two-way stop has none, both ways are compared as one. A 21:00 homeward bus then hides the loss of the 21:00 outward one at that stop. We could also just warn.
 - **Should a stop's only bus be able to vanish?** A 12:00 that becomes a 03:00 and a 23:00 is two gains, since you ruled that one bus has no gap. We could report the new gap.
 - **Should a trip with no stop times be refused?** It's skipped, as feeds can have unused trips. So a stop_times.txt that's cut short at the end of a line, even to just its header, reads as cuts in service. We could refuse it, or count such trips at the top of the report.
@@ -13,7 +12,7 @@ Each of these has been tried. In the first three, a real cut shows no loss.
 1. A bus after midnight counts toward the service day it was listed under.
 2. Identical timetables show no changes, however their trips are numbered or ordered, and whichever way is called direction 0.
 3. A transfer counts only when it leaves the full walking time.
-4. An earlier last bus or a later first bus is never missed, whatever the count of trips. The open questions on arrivals and `direction_id` give two cases that this doesn't reach yet.
+4. An earlier last bus or a later first bus is never missed, whatever the count of trips. The open question on `direction_id` gives a case that this doesn't reach yet.
 5. Adding buses never shows as a loss at a stop, and taking buses away never shows as a gain there.
 6. A date that doesn't exist, or that a timetable doesn't cover, is refused, and never read as a day without buses.
 7. Of the gaps compared for the same buses at a stop, the one that grew most is always reported, at its full length.
@@ -29,7 +28,8 @@ Each of these has been tried. In the first three, a real cut shows no loss.
 - A change for all of a stop's routes together isn't repeated if one route alone shows the same. A gap is the same only if it's also at the same time of day.
 - Nobody gets on at a trip's last stop or off at its first, or where `pickup_type` or `drop_off_type` is 1. Rides on demand (GTFS-Flex) are left out.
 - Only the gap that has grown most is shown for the same buses at a stop, and in a tie it's the earliest. With only one old bus there's no gap to compare.
-- Where a route only drops off, its first and last arrivals are compared, and no waits.
+- Arrivals have no gaps or average waits. A route's "(arrivals)" changes are grouped only with each other, and its "(drop-off only)" ones with its departures.
+- Changes of the same size are listed with departures first, and then by route and `stop_id`, whichever mark an arrival has.
 - Stops without a time are spaced evenly between those that have one. Trips in frequencies.txt are taken to run exactly on their headway.
 - Two buses at the same second count as one. A trip with no stop times isn't counted.
 - Times run up to 999:59:59. A trip whose times go backward is refused, as are a repeated or unknown id and an empty required file.

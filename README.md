@@ -30,6 +30,7 @@ Two feeds of 2 million stop times each, as test/city.py writes them, need about 
 ## What it compares
 At each stop it compares each route alone, and then all routes together. A gain is a loss with the two versions swapped. A route's two directions are matched by where their buses go, and keep the old timetable's numbers.
 - **First and last buses,** and stops that a route no longer serves. 25:10 is ten past one on the next morning.
+- **Arrivals.** A route's first and last arrivals are compared too, both ways together, and so is the loss of them all. They're marked "(drop-off only)" at a stop that the route didn't leave, and otherwise "(arrivals)". So that one cut doesn't show twice, such a change is left out if the route's departures there, both ways together, are all gone, or if their first or last bus, whichever is in question, moved the same way by as much or more.
 - **Gaps.** Each new gap is measured whole, from bus to bus, and compared with the longest old gap of which it covers more than half. If there's none, it isn't compared. So a quiet midday can't hide the loss of the rush hour before it, nor a token 03:30 the loss of the 06:00.
 - **Average waits,** for a rider who turns up at random, during the hours in which both versions have buses.
 - **Transfers.** The rider of each old arrival takes the new bus that arrives nearest to it, walks, and catches the first onward bus. The connection is broken if that leaves them with no onward bus. One that was within the longest accepted wait is also broken if it's now over it, or if no bus arrives within that much of the old one. Otherwise any longer wait is reported as such.
@@ -54,8 +55,8 @@ The proofs begin with timetables that have been read and had their directions ma
 **Stops**
 - Two timetables that list the same buses show no changes, at a stop or at a transfer, in whatever trips and order they list them.
 - Adding buses never shows as a loss at a stop.
-- If a rider's route now has no bus leaving their stop that's as late as theirs, or as early, that's found. Arrivals count only at a stop that the route didn't leave.
-- An earlier last bus, a later first bus or the loss of every bus is always found: for each route, for each direction where it's split, for all of a stop's routes together, and where a route only drops off. One is found only when it has happened, and has its true old and new times, or count of buses.
+- If a rider's route now has no bus leaving their stop that's as late as theirs, or as early, that's found. So it is for a bus that reaches their stop, unless the route's departures there, both ways together, have lost at least as much.
+- An earlier last bus, a later first bus or the loss of every bus is always found: for each route, for each direction where it's split, for all of a stop's routes together, and, with that same exception, for each route's arrivals. One is found only when it has happened, and has its true old and new times, or count of buses.
 - Of the gaps between departures that are compared, the one that grew most is always found, if any grew. In a tie it's the earliest. It's given whole, from one bus to the next, beside the longest old gap of which it covers more than half.
 - The times that are shown with a change are all times of those buses at that stop.
 - In any two lists of departures, if the old had two buses or more, and one now has none within half of the longest old gap on either side, a loss is found.
@@ -71,7 +72,7 @@ A change for all routes together counts as found if one route alone shows the sa
 - If a rider could connect, and now can't from any bus that arrives near theirs, a broken connection is found. If their own two buses still run, their connection is never called broken or slower.
 
 **The report**
-- Each change that's found at a stop is in one entry, which is printed or counted among those left out. An entry is written from its biggest change and counts the others, and `--top` keeps the biggest entries.
+- Each change that's found at a stop is in one entry, which is printed or counted among those left out. An entry is written from its biggest change and counts the others, and `--top` keeps the biggest entries. "(arrivals)" changes share an entry only with each other.
 - A first or last bus is printed with its old time first.
 - Each broken or slower connection is printed or counted among those left out, or else its whole transfer is counted as left out.
 
@@ -79,6 +80,7 @@ A change for all routes together counts as found if one route alone shows the sa
 - **Reading** the command line, the feeds and the file of transfers, and gathering each trip's rows. So it's only tested that 25:10:00 is read as 25:10, that trip ids make no difference to what's read, and that a date that doesn't exist is refused.
 - **Matching directions,** where the new timetable numbers a route's the other way round.
 - **The times** of stops that list none, and the moment from which a trip in frequencies.txt is repeated.
+- **Arrivals:** that a change is left out when the departures share it, and which of the two marks it gets.
 - **Average waits:** their sizes, and that a longer one is always found.
 - **Which times** are chosen to show a change, and the ranking of transfers and their connections.
 - **The report's words:** the names of stops and routes, how times and counts are written, the lines at its top, the order of its lines and headings, and that it has nothing else in it.

@@ -8,7 +8,7 @@ import ./clock { Time, duration_text, time_text }
 import ./connections { Attempt, Setback }
 import ./service_day { ServiceDay }
 import ./shortfalls { Kind, Shortfall }
-import ./stop_changes { StopChange, keeps_every_bus }
+import ./stop_changes { Basis, StopChange, keeps_every_bus }
 import ./timetable { Stop }
 import ./transfers { Transfer }
 
@@ -40,6 +40,12 @@ table heading(kind: Kind, side: Side) -> Str {
   :gap          | :gain => "Shorter gaps between buses"
   :average_wait | :loss => "Longer average waits"
   :average_wait | :gain => "Shorter average waits"
+}
+
+table remark_on(basis: Basis) -> Str {
+  :departures => ""
+  :drop_offs  => " (drop-off only)"
+  :arrivals   => " (arrivals)"
 }
 
 pub fn write(old_day: ServiceDay, new_day: ServiceDay, named: [Transfer], layout: Layout) -> Text {
@@ -190,6 +196,7 @@ fn grouped(changes: [StopChange], kind: Kind, each_stop: Bool) -> List<List<Stop
       changes.has(change)
         and change.shortfall.kind == kind
         and change.label == group[0].label
+        and (change.basis == :arrivals) == (group[0].basis == :arrivals)
         and change.size() <= group[0].size()
         and (not each_stop or change.stop.id == group[0].stop.id)
     }
@@ -198,8 +205,8 @@ fn grouped(changes: [StopChange], kind: Kind, each_stop: Bool) -> List<List<Stop
   groups.sorted_by(group => -group[0].shortfall.size())
 }
 
-fn group_key(change: StopChange, each_stop: Bool) -> (Text, Text) {
-  (change.label, if each_stop { change.stop.id } else { "" })
+fn group_key(change: StopChange, each_stop: Bool) -> (Text, Bool, Text) {
+  (change.label, change.basis == :arrivals, if each_stop { change.stop.id } else { "" })
 }
 
 fn section(title: Str, entries: [List<Text>], top: Top) -> List<Text> {
@@ -253,9 +260,8 @@ fn stop_entry(side: Side, group: [StopChange]) -> List<Text> {
   }
 
   (old_times, new_times) = side.old_and_new(change.better_times[..], change.worse_times[..])
-  remark = if change.is_drop_off { " (drop-off only)" } else { "" }
   var lines: List<Text> = [
-    "  {stop_text(change.stop)}, {change.label}{remark}: {measure}",
+    "  {stop_text(change.stop)}, {change.label}{remark_on(change.basis)}: {measure}",
     "    old: {times_text(old_times)}",
     "    new: {times_text(new_times)}",
   ]

@@ -31,6 +31,22 @@ test "a last bus that's moved to the morning is a loss and a gain" {
     """
 }
 
+test "a route's arrivals are grouped only with each other, and come after departures in a tie" {
+  kept: List<Text> = ["5 mon c=7:00 b=7:10 a=7:20", "5 mon a=9:00 c=9:10", "5 mon b=9:00 c=9:10"]
+  old_day = monday(kept + ["5 mon c=8:00 b=8:10 a=8:20"])
+  expect write(old_day, monday(kept), [], folded).contains("""
+    Earlier last buses
+      Cedar [c], route 5: 1 h earlier, was 08:00, now 07:00
+        old: 07:00 08:00
+        new: 07:00
+      Ash [a], route 5 (arrivals): 1 h earlier, was 08:20, now 07:20
+        old: 07:20 08:20
+        new: 07:20
+        also, by as much or less, at 1 other stop: Birch [b]
+
+    """)
+}
+
 test "the biggest come first, and those left out are counted" {
   old_day = monday(["5 mon a=7:00 b=7:10 c=7:20", "5 mon b=8:00 c=8:10"])
   expect write(old_day, monday([]), [], Layout { top: 1, each_stop: true }) == """

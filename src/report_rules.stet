@@ -28,8 +28,8 @@ spec fn has_all(lines: [Text], wanted: [Text]) -> Bool {
   every line in wanted { lines.has(line) }
 }
 
-// Each change of this kind is in just one group, with others for the same buses. The biggest comes
-// first, both in a group and among the groups.
+// Each change of this kind is in just one group, with others for the same buses, and :arrivals only
+// with each other. The biggest comes first, both in a group and among the groups.
 spec fn is_grouping(
   groups: [List<StopChange>],
   changes: [StopChange],
@@ -46,6 +46,7 @@ spec fn is_grouping(
         changes.has(change)
           and change.shortfall.kind == kind
           and change.label == group[0].label
+          and (change.basis == :arrivals) == (group[0].basis == :arrivals)
           and change.size() <= group[0].size()
           and (not each_stop or change.stop.id == group[0].stop.id)
       }

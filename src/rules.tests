@@ -13,7 +13,7 @@ fn day_of(journeys: [Journey]) -> ServiceDay {
 fn changes_found(better: [Journey], worse: [Journey]) -> List<Text> {
   stop_changes.find(day_of(better), day_of(worse)).map(change => {
     found = change.shortfall
-    "{change.stop.id}, {change.label}, drop-off {change.is_drop_off}: {found.kind.name} "
+    "{change.stop.id}, {change.label}, {change.basis.name}: {found.kind.name} "
       + "{found.better} {found.worse} from {found.start / 60} to {found.end / 60}"
   })
 }
@@ -21,7 +21,13 @@ fn changes_found(better: [Journey], worse: [Journey]) -> List<Text> {
 fn changes_expected(better: [Journey], worse: [Journey]) -> List<Text> {
   plain_stops.findings(better, worse).map(finding => {
     found = finding.measure
-    "{finding.choice.stop}, {finding.label}, drop-off {finding.choice.is_arrival}: {found.cut.name} "
+    basis = match finding.remark {
+      "" => "departures"
+      " (arrivals)" => "arrivals"
+      else => "drop_offs"
+    }
+
+    "{finding.choice.stop}, {finding.label}, {basis}: {found.cut.name} "
       + "{found.better} {found.worse} from {found.start} to {found.end}"
   })
 }
@@ -41,10 +47,12 @@ test "every change at every stop matches a plain version" {
   // The samples have to reach every kind of change, for every choice of buses.
   for kind in Kind.all {
     for label in ["route 5", "direction 0", "direction 1", "together"] {
-      expect seen.contains("{label}, drop-off false: {kind.name}")
+      expect seen.contains("{label}, departures: {kind.name}")
     }
 
-    expect seen.contains("drop-off true: {kind.name}") == (kind is not (:gap | :average_wait))
+    for basis in ["drop_offs", "arrivals"] {
+      expect seen.contains("{basis}: {kind.name}") == (kind is not (:gap | :average_wait))
+    }
   }
 }
 

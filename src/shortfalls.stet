@@ -11,6 +11,29 @@ pub data Shortfall { kind: Kind, better: Int, worse: Int, start: Time, end: Time
 
 pub fn Shortfall.size(self) -> Int { (@better - @worse).abs() }
 
+// Whether these other buses have lost as much: they're all gone, or their first or last bus,
+// whichever this is about, has moved the same way by as much or more.
+pub fn Shortfall.is_shared_by(self, better: Times, worse: Times) -> Bool {
+  claim result == any lost in better.all {
+    every left in worse.all {
+      @kind is :last_bus | :first_bus and beyond(@kind, lost, left) >= (@better - @worse).abs()
+    }
+  }
+
+  was = hours_of(better) else return false
+  now = hours_of(worse) else return true
+  match @kind {
+    :last_bus => was.last - now.last >= @size()
+    :first_bus => now.first - was.first >= @size()
+    else => false
+  }
+}
+
+// How much nearer `moment` is than `other` to this end of the day.
+pub spec fn beyond(end: Kind, moment: Int, other: Int) -> Int {
+  if end == :last_bus { moment - other } else { other - moment }
+}
+
 // Returns at most one shortfall of each kind.
 pub fn shortfalls(better: Times, worse: Times) -> List<Shortfall> {
   // A stop that has kept every bus has lost nothing, whatever was added.

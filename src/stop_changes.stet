@@ -3,17 +3,20 @@ part stop_rules
 
 import ./clock { Time }
 import ./service_day { Buses, ServiceDay }
-import ./shortfalls { Kind, Shortfall }
+import ./shortfalls { Kind, Shortfall, beyond }
 import ./times { Times }
 import ./timetable { Event, Line, Stop, Visit }
 
+// A route's arrivals are :drop_offs at a stop that it doesn't leave in the better timetable.
+pub type Basis = departures | drop_offs | arrivals
+
 // `label` names the buses that were compared, as in "route 5". The times are those that show the
-// change. They are departures, or arrivals if the buses only drop off there.
+// change.
 pub data StopChange {
   stop: Stop,
   buses: Buses,
   label: Text,
-  is_drop_off: Bool,
+  basis: Basis,
   shortfall: Shortfall,
   better_times: List<Time>,
   worse_times: List<Time>,
@@ -54,12 +57,13 @@ pub fn find(better: ServiceDay, worse: ServiceDay) -> List<StopChange> {
       name: better.stop_name(id) else worse.stop_name(id) else panic("one has the stop"),
     }
 
-    changes.append(departure_changes(stop, better, worse) + drop_off_changes(stop, better, worse))
+    changes.append(departure_changes(stop, better, worse) + arrival_changes(stop, better, worse))
   }
 
-  changes.sort_by(
-    change => (-change.shortfall.size(), change.is_drop_off, change.label[..], change.stop.id[..])
-  )
+  changes.sort_by(change => {
+    (-change.shortfall.size(), change.basis != :departures, change.label[..], change.stop.id[..])
+  })
+
   prove every scope: Scope {
     if scope.is_compared(better, worse) { scope.is_reported(changes, better, worse) }
   }
@@ -190,8 +194,8 @@ fn says_the_same(a: Shortfall, b: Shortfall) -> Bool {
     and (a.kind != :gap or a.start == b.start)
 }
 
-// Nobody waits for a bus that only drops off, as at the end of its route, but it can still be cut.
-fn drop_off_changes(stop: Stop, better: ServiceDay, worse: ServiceDay) -> List<StopChange> {
+// Nobody waits for a bus to drop them off, but it can still be cut.
+fn arrival_changes(stop: Stop, better: ServiceDay, worse: ServiceDay) -> List<StopChange> {
   claim are_sound(result, better, worse)
   claim every scope: Scope {
     if scope.is_at(stop, :arrival) and scope.is_compared(better, worse) {
@@ -199,20 +203,18 @@ fn drop_off_changes(stop: Stop, better: ServiceDay, worse: ServiceDay) -> List<S
     }
   }
 
-  leaving = route_names(better.lines_leaving(stop.id))
-  arriving = route_names(better.lines_arriving(stop.id))
-  routes = arriving.filter(route => not leaving.has(route))
-  changes = routes.flat_map(route => drop_offs_of(stop, route, better, worse))
+  routes = route_names(better.lines_arriving(stop.id))
+  changes = routes.flat_map(route => arrivals_of(stop, route, better, worse))
   prove every scope: Scope {
     if scope.is_at(stop, :arrival) and scope.is_compared(better, worse) {
       scope.is_reported(changes, better, worse)
     }
   } by {
     if scope.buses.route is some(route) {
-      prove arriving.has(route)
-      prove not leaving.has(route)
       prove routes.has(route) and scope.buses == Buses { route }
-      own = drop_offs_of(stop, route, better, worse)
+      own = arrivals_of(stop, route, better, worse)
+      prove scope.is_reported(own, better, worse)
+      prove every change in own { changes.has(change) }
       stays_reported(scope, own, changes, better, worse)
     }
   }
@@ -220,19 +222,22 @@ fn drop_off_changes(stop: Stop, better: ServiceDay, worse: ServiceDay) -> List<S
   changes
 }
 
-fn drop_offs_of(
-  stop: Stop,
-  route: Text,
-  better: ServiceDay,
-  worse: ServiceDay,
-) -> List<StopChange> {
+// So that one cut doesn't show twice, this leaves out one that the route's departures share.
+fn arrivals_of(stop: Stop, route: Text, better: ServiceDay, worse: ServiceDay) -> List<StopChange> {
   claim are_sound(result, better, worse)
   claim Scope { stop_id: stop.id, event: :arrival, buses: Buses { route } }.is_reported(
     result, better, worse,
   )
 
-  compare(stop, Buses { route }, "route {route}", better, worse, is_drop_off: true)
+  buses = Buses { route }
+  also_leaves = better.lines_leaving(stop.id).any(line => line.route == route)
+  basis: Basis = if also_leaves { :arrivals } else { :drop_offs }
+  lost = compare(stop, buses, "route {route}", better, worse, basis)
     .filter(change => change.shortfall.kind is :no_buses | :first_bus | :last_bus)
+  if lost.is_empty() { return [] }
+
+  departures = (better.departures(stop.id, buses), worse.departures(stop.id, buses))
+  lost.filter(change => not change.shortfall.is_shared_by(departures.0, departures.1))
 }
 
 fn route_names(lines: [Line]) -> List<Text> {
@@ -249,14 +254,14 @@ fn compare(
   label: Str,
   better: ServiceDay,
   worse: ServiceDay,
-  is_drop_off: Bool = false,
+  basis: Basis = :departures,
 ) -> List<StopChange> {
-  spec scope = Scope { stop_id: stop.id, event: event_of(is_drop_off), buses }
+  spec scope = Scope { stop_id: stop.id, event: event_of(basis), buses }
   claim are_sound(result, better, worse)
   claim every change in result { change.scope() == scope }
   claim scope.is_reported(result, better, worse)
 
-  (better_times, worse_times) = if is_drop_off {
+  (better_times, worse_times) = if basis != :departures {
     (better.arrivals(stop.id, buses), worse.arrivals(stop.id, buses))
   } else {
     (better.departures(stop.id, buses), worse.departures(stop.id, buses))
@@ -279,7 +284,7 @@ fn compare(
     stop,
     buses,
     label,
-    is_drop_off,
+    basis,
     shortfall,
     better_times: better_times.covering(shortfall.start, shortfall.end),
     worse_times: worse_times.covering(shortfall.start, shortfall.end),

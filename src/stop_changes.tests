@@ -1,8 +1,8 @@
 import ./feeds { monday }
 
-fn losses(old_trips: [Text], new_trips: [Text], is_drop_off: Bool = false) -> List<Text> {
+fn losses(old_trips: [Text], new_trips: [Text], basis: Basis = :departures) -> List<Text> {
   changes = find(monday(old_trips), monday(new_trips))
-  changes.filter(change => change.is_drop_off == is_drop_off).map(change => {
+  changes.filter(change => change.basis == basis).map(change => {
     "{change.stop.name}, {change.label}: {change.shortfall.kind.name} {change.shortfall.size()}"
   })
 }
@@ -56,9 +56,45 @@ test "a loss that one route accounts for is reported once" {
 
 test "a stop where buses only drop off can lose them, but has no waits" {
   trips = ["7:10", "8:10", "9:10"].map(moment => "5 mon a=7:00 b={moment}")
-  expect losses(trips, ["5 mon a=7:00 c=7:10"], is_drop_off: true) == ["Birch, route 5: no_buses 3"]
-  expect losses(trips, trips[..2], is_drop_off: true) == ["Birch, route 5: last_bus 3600"]
-  expect losses(trips, [trips[0], trips[2]], is_drop_off: true) == []
+  expect losses(trips, ["5 mon a=7:00 c=7:10"], basis: :drop_offs) == ["Birch, route 5: no_buses 3"]
+  expect losses(trips, trips[..2], basis: :drop_offs) == ["Birch, route 5: last_bus 3600"]
+  expect losses(trips, [trips[0], trips[2]], basis: :drop_offs) == []
+}
+
+// Route 5 ends at Birch at each of `arrivals`, and starts from there at each of `departures`.
+fn turning_at_birch(arrivals: Str, departures: Str) -> List<Text> {
+  arrivals.words().map(moment => "5/0 mon a=5:00 b={moment}")
+    + departures.words().map(moment => "5/1 mon b={moment} c=23:00")
+}
+
+fn lost_arrivals(arrivals: Str, departures: Str) -> List<Text> {
+  old_trips = turning_at_birch("7:00 8:00 9:00", "7:30 8:30 9:30")
+  losses(old_trips, turning_at_birch(arrivals, departures), basis: :arrivals)
+}
+
+test "a lost arrival is left out only if the departures moved the same way by as much" {
+  expect lost_arrivals("7:00 8:00", each("7:30 8:30", "7:30 8:29", "")) == []
+  expect lost_arrivals("7:00 8:00", each("7:30 8:31", "9:30", "10:30"))
+    == ["Birch, route 5: last_bus 3600"]
+
+  expect lost_arrivals("8:00 9:00", each("8:30 9:30", "8:31 9:30", "")) == []
+  expect lost_arrivals("8:00 9:00", each("8:29 9:30", "7:30", "6:30"))
+    == ["Birch, route 5: first_bus 3600"]
+}
+
+test "the loss of every arrival is left out only if every departure is gone too" {
+  expect lost_arrivals("", "") == []
+  expect lost_arrivals("", "8:30") == ["Birch, route 5: no_buses 3"]
+}
+
+test "arrivals have no waits where the route also leaves" {
+  expect lost_arrivals("7:00 9:00", "7:30 8:30 9:30") == []
+}
+
+test "one direction's lost departures don't stand in for a lost arrival" {
+  others: List<Text> = ["5/0 mon a=7:00 b=7:10 c=7:20", "5/1 mon b=21:00 a=21:10"]
+  expect losses(others + ["5/0 mon a=8:00 b=8:10 c=8:20"], others, basis: :arrivals)
+    == ["Birch, route 5: last_bus 3600"]
 }
 
 fn leaving_ash(route: Str, moments: Str) -> List<Text> {

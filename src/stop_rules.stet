@@ -4,12 +4,12 @@ part of stop_changes
 // The departures or the arrivals of some buses at one stop.
 pub data Scope { stop_id: Text, event: Event, buses: Buses }
 
-spec fn event_of(is_drop_off: Bool) -> Event {
-  if is_drop_off { :arrival } else { :departure }
+spec fn event_of(basis: Basis) -> Event {
+  if basis == :departures { :departure } else { :arrival }
 }
 
 pub spec fn StopChange.scope(self) -> Scope {
-  Scope { stop_id: @stop.id, event: event_of(@is_drop_off), buses: @buses }
+  Scope { stop_id: @stop.id, event: event_of(@basis), buses: @buses }
 }
 
 spec fn Scope.is_at(self, stop: Stop, event: Event) -> Bool {
@@ -45,8 +45,8 @@ spec fn are_sound(changes: [StopChange], better: ServiceDay, worse: ServiceDay) 
     and every change in changes { change.is_true_of(better, worse) }
 }
 
-// Each route that `better` has at a stop is compared: by its departures, or by its arrivals if it
-// has none. So are all of a stop's departures together, if there are two routes or more.
+// Each route that `better` has at a stop is compared: by its departures, and by its arrivals.
+// So are all of a stop's departures together, if there are two routes or more.
 pub spec fn Scope.is_compared(self, better: ServiceDay, worse: ServiceDay) -> Bool {
   if not any line: Line {
     @buses.include(line) and better.has_line(@event, @stop_id, line)
@@ -58,7 +58,7 @@ pub spec fn Scope.is_compared(self, better: ServiceDay, worse: ServiceDay) -> Bo
   match (@event, @buses.route) {
     (:departure, some(route)) => is_both_ways != is_split(route, @stop_id, better, worse)
     (:departure, none) => is_both_ways and has_two_routes(@stop_id, better, worse)
-    (:arrival, some(route)) => is_both_ways and not leaves(better, @stop_id, route)
+    (:arrival, some(_)) => is_both_ways
     (:arrival, none) => false
   }
 }
@@ -110,19 +110,35 @@ spec fn Scope.is_listed(self, day: ServiceDay) -> Bool {
   any listed: Times { @has_times(listed, day) }
 }
 
-// Nobody waits for an arrival, so those have no gaps.
+// Nobody waits for an arrival, so those have no gaps. Nor do they repeat a cut in departures.
 pub spec fn Scope.is_owed(self, real: Shortfall, better: ServiceDay, worse: ServiceDay) -> Bool {
   opaque
-  (@event == :departure or real.kind != :gap) and any before: Times {
+  (@event == :departure or (real.kind != :gap and not @departures_share(real, better, worse)))
+    and any before: Times {
+      any after: Times {
+        @has_times(before, better) and @has_times(after, worse) and real.is_due(before, after)
+      }
+    }
+}
+
+spec fn Scope.departures_share(
+  self,
+  real: Shortfall,
+  better: ServiceDay,
+  worse: ServiceDay,
+) -> Bool {
+  any before: Times {
     any after: Times {
-      @has_times(before, better) and @has_times(after, worse) and real.is_due(before, after)
+      better.has_just(before, :departure, @stop_id, @buses)
+        and worse.has_just(after, :departure, @stop_id, @buses)
+        and real.is_shared_by(before, after)
     }
   }
 }
 
 // A change for all of a stop's routes together may be shown as one route's.
 pub spec fn Scope.is_shown_by(self, change: StopChange, real: Shortfall) -> Bool {
-  @is_at(change.stop, event_of(change.is_drop_off))
+  @is_at(change.stop, event_of(change.basis))
     and (change.buses == @buses or @buses.route is none)
     and change.shortfall.is_same_as(real)
 }
@@ -164,11 +180,6 @@ pub spec fn departures_lose_as_much(
 // Whether `other` is one of the day's departures, or arrivals, of the ride's route at its stop.
 spec fn is_beside(ride: Visit, event: Event, other: Visit, day: ServiceDay) -> Bool {
   day.has(other) and other.event == event and other.shares_stop_and_route(ride)
-}
-
-// How much nearer `moment` is than `other` to this end of the day.
-spec fn beyond(end: Kind, moment: Int, other: Int) -> Int {
-  if end == :last_bus { moment - other } else { other - moment }
 }
 
 // Whether it says that the ride's route has left its stop, or that this end of the day has moved
@@ -243,7 +254,33 @@ proof fn cut_is_told(
     }
 
     real = shortfalls.cut_at(end, ride.moment, before, after)
+    if ride.event == :arrival and scope.departures_share(real, better, worse) {
+      shared_cut_is_as_big(ride, end, real, after, better, worse)
+    }
+
     prove scope.is_owed(real, better, worse)
     prove any change in changes { scope.is_shown_by(change, real) }
   }
+}
+
+proof fn shared_cut_is_as_big(
+  ride: Visit,
+  end: Kind,
+  real: Shortfall,
+  arrivals: Times,
+  better: ServiceDay,
+  worse: ServiceDay,
+) {
+  spec buses = Buses { route: ride.line.route }
+
+  require worse.has_just(arrivals, :arrival, ride.stop_id, buses)
+  require Scope { stop_id: ride.stop_id, event: :arrival, buses }.departures_share(
+    real, better, worse,
+  )
+  require real.kind == :no_buses
+    or (real.kind == end and any moment in arrivals.all {
+      beyond(end, ride.moment, moment) <= (real.better - real.worse).abs()
+    })
+
+  claim departures_lose_as_much(ride, end, better, worse)
 }
