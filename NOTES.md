@@ -1,25 +1,20 @@
 # Notes
 
 ## Open questions
-Each of these has been tried. In the first two, a real cut shows no loss.
-- **Should a missing `direction_id` be worked out from a trip's stops?** If any of a route's departures at a two-way stop has none, both ways are compared as one. A 21:00 homeward bus then hides the loss of the 21:00 outward one at that stop. We could also just warn.
-- **Should a stop's only bus be able to vanish?** A 12:00 that becomes a 03:00 and a 23:00 is two gains, since you ruled that one bus has no gap. We could report the new gap.
-- **Should a trip with no stop times be refused?** It's skipped, as feeds can have unused trips. So a stop_times.txt that's cut short at the end of a line, even to just its header, reads as cuts in service. We could refuse it, or count such trips at the top of the report.
-- **Should a date between two of a feed's periods be refused?** One stray date in December makes a March timetable cover January, which shows as 0 trips and the loss of every bus. Refusing it would also refuse a real day off in a feed that lists only its running dates. We could go by feed_info.txt where there is one.
-- **Should a transfer's rider take the nearest bus that connects?** They take the nearest of all. With a 4 minute walk to a 07:15, a 07:10 that becomes a 07:07 and a 07:12 is called broken, though the 07:07 connects.
+None.
 
 ## Rules that must always hold
 1. A bus after midnight counts toward the service day it was listed under.
 2. Identical timetables show no changes, however their trips are numbered or ordered, and whichever way is called direction 0.
 3. A transfer counts only when it leaves the full walking time.
-4. An earlier last bus or a later first bus is never missed, whatever the count of trips. The open question on `direction_id` gives a case that this doesn't reach yet.
+4. An earlier last bus or a later first bus is never missed, whatever the count of trips. Where a missing `direction_id` lets one way's bus hide the other's, the report warns of that.
 5. Adding buses never shows as a loss at a stop, and taking buses away never shows as a gain there.
 6. A date that doesn't exist, or that a timetable doesn't cover, is refused, and never read as a day without buses.
 7. Of the gaps compared for the same buses at a stop, the one that grew most is always reported, at its full length.
 8. A route's earlier last arrival or later first arrival at a stop is never missed: it's reported, or its departures there have lost at least as much.
 
 ## Other rules
-- A timetable covers every date from the first that any service is listed for to the last. A covered date with no trips is a day without buses. feed_info.txt isn't read.
+- A timetable's first and last dates are those that any service is listed for. feed_info.txt isn't read.
 - The two dates of a `--day` may be different weekdays, as for a holiday. The report names both.
 - Stops are matched by `stop_id`, and routes by the name that riders see. One that's given a new id or name shows as a loss and a gain.
 - A route's name is its short name, or else its long name, or else its id. Routes of every mode are compared, so a transfer may be to a train.
@@ -27,11 +22,13 @@ Each of these has been tried. In the first two, a real cut shows no loss.
 - Directions go by the old timetable's numbers. A route's 0 and 1 are swapped in the new one, for all its dates, if more of its hops from one stop to the next then have the same number in both. In a tie the hops' times decide, and if they don't, nothing is swapped.
 - A change for all of a stop's routes together isn't repeated if one route alone shows the same. A gap is the same only if it's also at the same time of day.
 - Nobody gets on at a trip's last stop or off at its first, or where `pickup_type` or `drop_off_type` is 1. Rides on demand (GTFS-Flex) are left out.
-- Only the gap that has grown most is shown for the same buses at a stop, and in a tie it's the earliest. With only one old bus there's no gap to compare.
+- Only the gap that has grown most is shown for the same buses at a stop, and in a tie it's the earliest.
 - Arrivals have no gaps or average waits. A route's "(arrivals)" changes are grouped only with each other, and its "(drop-off only)" ones with its departures.
 - Changes of the same size are listed with departures first, and then by route and `stop_id`, whichever mark an arrival has.
 - Stops without a time are spaced evenly between those that have one. Trips in frequencies.txt are taken to run exactly on their headway.
-- Two buses at the same second count as one. A trip with no stop times isn't counted.
+- Two buses at the same second count as one.
+- A trip with no row in stop_times.txt isn't among a day's trips, and is counted in a warning, once, even if frequencies.txt repeats it. A ride on demand has rows, so it's in neither count.
+- For the warning about `direction_id`, a departure's next stop is the trip's next, whether or not riders can get off there. So a loop or a branch can set it off too.
 - Times run up to 999:59:59. A trip whose times go backward is refused, as are a repeated or unknown id and an empty required file.
 - A transfer uses only buses of the same service day, and its minutes are whole numbers. It's refused unless one version or the other has a bus to get off at its first stop, and likewise a bus to get on at its second, on some date.
 - If two arrivals are equally near a rider's old one, they take the earlier.

@@ -35,14 +35,20 @@ At each stop it compares each route alone, and then all routes together. A gain 
 - **Average waits,** for a rider who turns up at random, during the hours in which both versions have buses.
 - **Transfers.** The rider of each old arrival takes the new bus that arrives nearest to it, walks, and catches the first onward bus. The connection is broken if that leaves them with no onward bus. One that was within the longest accepted wait is also broken if it's now over it, or if no bus arrives within that much of the old one. Otherwise any longer wait is reported as such.
 
-These rules can miss some cuts, so "LOSSES: none" doesn't mean that no rider is worse off. The open questions in [NOTES.md](NOTES.md) give the known cases.
-
 The file of transfers is CSV. Stops go by `stop_id`, and routes by the name that the report shows.
 
     name,from_stop,from_route,to_stop,to_route,walk_minutes
     Harbor to Hospital,20,5,21,9,4
 
 It may also have `max_wait_minutes`, the longest accepted wait after the walk, which is 15 if it's blank. Where a route uses one stop in both directions, add `from_direction` or `to_direction`, with its `direction_id` in the old timetable.
+
+## Limits
+These rules can miss a cut, so "LOSSES: none" doesn't mean that no rider is worse off. They can also show one that isn't real.
+- **A new gap that covers most of a longer old one isn't shown.** 07:00 08:00 12:00 can become 07:00 10:01 12:00 with no loss.
+- **A stop's only bus has no gap.** A 12:00 that becomes a 03:00 and a 23:00 shows only gains.
+- **A feed covers every date from its first to its last.** One stray date in December makes a March timetable cover January, which then shows as 0 trips and the loss of every bus.
+- **A transfer's rider takes the nearest arrival,** even if another would connect. With a 4 minute walk to a 07:15, a 07:10 that becomes a 07:07 and a 07:12 is called broken.
+- **Directions aren't guessed.** If any of a route's departures at a stop has no `direction_id`, both ways are compared as one, so a homeward bus can hide a lost outward one.
 
 ## What's proved
 The proofs begin with timetables that have been read and had their directions matched, and end with the text of one day's report. They're about runs that finish, and don't rule out a crash. What's said of a loss also holds of a gain, with the versions swapped.
