@@ -42,6 +42,10 @@ The file of transfers is CSV. Stops go by `stop_id`, and routes by the name that
 
 It may also have `max_wait_minutes`, the longest accepted wait after the walk, which is 15 if it's blank. Where a route uses one stop in both directions, add `from_direction` or `to_direction`, with its `direction_id` in the old timetable.
 
+## Warnings
+These come after a day's "New:" line, and change neither the comparison nor the exit code.
+- **Trips with no stop times.** For each version, it counts the trips that run on that date and have no row in stop_times.txt. A file that's cut short would otherwise read as real cuts.
+
 ## Limits
 These rules can miss a cut, so "LOSSES: none" doesn't mean that no rider is worse off. They can also show one that isn't real.
 - **A new gap that covers most of a longer old one isn't shown.** 07:00 08:00 12:00 can become 07:00 10:01 12:00 with no loss.
@@ -89,6 +93,7 @@ A change for all routes together counts as found if one route alone shows the sa
 - **Arrivals:** that a change is left out when the departures share it, and which of the two marks it gets.
 - **Average waits:** their sizes, and that a longer one is always found.
 - **Which times** are chosen to show a change, and the ranking of transfers and their connections.
+- **The warnings:** when each is given, and what it counts or names.
 - **The report's words:** the names of stops and routes, how times and counts are written, the lines at its top, the order of its lines and headings, and that it has nothing else in it.
 - **The command itself:** that it compares the dates that were asked for, prints each report and exits with the right code.
 

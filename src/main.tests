@@ -592,6 +592,23 @@ test "arrivals are shown only where they lost more than the departures" with sce
   })
 }
 
+test "the day's trips with no stop times are counted in a warning" with scenarios {
+  timed: List<Text> = ["5/0 mon a=7:00 b=7:10", "5/0 mon a=8:00 b=8:10"]
+  with_feeds(feed(timed + ["5/0 mon"]), feed(timed + ["5/0 mon", "5/0 mon", "5/0 tue"]), () => {
+    expect run_command("old new --day 2027-01-11") == CommandResult {
+      stdout: """
+        Old: Monday 2027-01-11, 2 trips
+        New: Monday 2027-01-11, 2 trips
+        Warning: the old timetable has 1 trip with no stop times
+        Warning: the new timetable has 2 trips with no stop times
+
+        No changes.
+
+        """,
+    }
+  })
+}
+
 // Generated timetables use few lines and times, so that trips often share them.
 table Service | text: Str {
   five_out    | "5/0"

@@ -9,7 +9,14 @@ pub data Request { pair: Pair, changes: List<Change>, top: Int, each_stop: Bool 
 
 pub fn Request.report(self) -> Text {
   (was, now) = (@pair.old_journeys, @pair.new_journeys)
-  var text = "Old: Monday 2027-01-11, {trips(was)}\nNew: Monday 2027-01-11, {trips(now)}\n"
+  var text = "Old: Monday 2027-01-11, {timed(was)}\nNew: Monday 2027-01-11, {timed(now)}\n"
+  for (version, journeys) in [("old", was), ("new", now)] {
+    empty = journeys.count(journey => journey.service.runs and journey.halts.is_empty())
+    if empty > 0 {
+      text.add("Warning: the {version} timetable has {trips(empty)} with no stop times\n")
+    }
+  }
+
   for change in @changes {
     text.add("Transfer: {change.name} (walk {span(change.walk)}, ")
     text.add("wait up to {span(change.max_wait)}): {share(change, was)} arrivals connected, ")
@@ -165,8 +172,11 @@ fn ride_text(ride: Ride, remark: Str) -> Text {
   "{start}leave {at(leaves)} after waiting {span(wait)}"
 }
 
-fn trips(journeys: [Journey]) -> Text {
-  count = journeys.count(journey => journey.service.runs)
+fn timed(journeys: [Journey]) -> Text {
+  trips(journeys.count(journey => journey.service.runs and not journey.halts.is_empty()))
+}
+
+fn trips(count: Int) -> Text {
   if count == 1 { "1 trip" } else { "{count} trips" }
 }
 

@@ -11,6 +11,7 @@ import ./shortfalls { Kind, Shortfall }
 import ./stop_changes { Basis, StopChange, keeps_every_bus }
 import ./timetable { Stop }
 import ./transfers { Transfer }
+import ./warnings
 
 pub type Top = Int where it >= 1
 
@@ -62,6 +63,7 @@ pub fn write(old_day: ServiceDay, new_day: ServiceDay, named: [Transfer], layout
   }
 
   var lines: List<Text> = ["Old: {day_summary(old_day)}", "New: {day_summary(new_day)}"]
+  for warning in warnings.find(old_day, new_day) { lines.push("Warning: {warning}") }
   for transfer in named { lines.push(transfer_summary(transfer, old_day, new_day)) }
 
   losses = findings(:loss, old_day, new_day, named, layout)

@@ -101,6 +101,7 @@ fn revised(journey: Journey, edit rng: Rng, grid: Int) -> Journey {
     3 => moved(journey, (rng.below(13) - 6) * 30)
     4 => Journey { ..journey, halts: journey.halts[..journey.halts.size - 1] }
     5 => Journey { ..journey, direction: draw_direction(edit rng) }
+    6 => Journey { ..journey, halts: [] }
     else => journey
   }
 }

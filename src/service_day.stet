@@ -28,6 +28,7 @@ type Board { name: Text, departures: TimesByLine = Map(), arrivals: TimesByLine 
 pub type ServiceDay {
   pub readonly date: Date,
   pub readonly trip_count: Size,
+  pub readonly empty_trip_count: Size,  // those with no stop times, which aren't in `trip_count`
   boards: Map<Text, Board>,
 }
 
@@ -105,7 +106,8 @@ pub fn ServiceDay.of(source: Timetable, date: Date) -> ServiceDay {
     post(trip, edit boards)
   }
 
-  ServiceDay { date, trip_count, boards: by_stop_id(boards, source.stops) }
+  empty_trip_count = source.services_of_empty_trips.count(id => source.calendar.runs_on(id, date))
+  ServiceDay { date, trip_count, empty_trip_count, boards: by_stop_id(boards, source.stops) }
 }
 
 spec fn calls_at(trip: Trip, stop: Int, visit: Visit) -> Bool {

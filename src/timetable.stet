@@ -30,6 +30,8 @@ pub type Timetable {
   pub readonly calendar: Calendar,
   pub readonly stops: List<Stop>,
   pub readonly trips: List<Trip>,
+  // one for each trip with no row in stop_times.txt
+  pub readonly services_of_empty_trips: List<Text>,
 }
   claim @stops.all_distinct(stop => stop.id)
 
@@ -73,6 +75,7 @@ pub spec fn Visit.is_made_by(self, call: Call) -> Bool {
 data Draft {
   line: Line,
   service: Text,
+  has_rows: Bool = false,  // even if they're all rides on demand, which `stop_times` leaves out
   stop_times: List<StopTime> = [],
   frequencies: List<Frequency> = [],
 }
@@ -85,8 +88,9 @@ pub fn Timetable.parse(files: Files) -> Timetable {
   read_stop_times(files.stop_times, stops, edit drafts, edit times)
   read_frequencies(files.frequencies, edit drafts, edit times)
 
-  var all_trips = List<Trip>()
+  var all_trips = List<Trip>(), services_of_empty_trips = List<Text>()
   for _, edit draft in drafts {
+    if not draft.has_rows { services_of_empty_trips.push(draft.service) }
     if draft.stop_times.is_empty() { continue }
     run = trips.run_of(replace(edit draft.stop_times, []))
     runs = if draft.frequencies.is_empty() {
@@ -100,7 +104,7 @@ pub fn Timetable.parse(files: Files) -> Timetable {
     }
   }
 
-  Timetable { calendar: services, stops, trips: all_trips }
+  Timetable { calendar: services, stops, trips: all_trips, services_of_empty_trips }
 }
 
 // The directions in which riders can get on a route at a stop, and off it, on any date.
@@ -208,6 +212,7 @@ fn read_stop_times(text: Str, stops: [Stop], edit drafts: Map<Text, Draft>, edit
   while rows.next_row() {
     edit draft =
       drafts.get(rows.cell(trip_id)) else fail rows.bad_cell(trip_id, "isn't in trips.txt")
+    draft.has_rows = true
     if not rows.cell(on_demand_window).is_empty() { continue }
 
     stop =
