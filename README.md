@@ -45,6 +45,7 @@ It may also have `max_wait_minutes`, the longest accepted wait after the walk, w
 ## Warnings
 These come after a day's "New:" line, and change neither the comparison nor the exit code.
 - **Trips with no stop times.** For each version, it counts the trips that run on that date and have no row in stop_times.txt. A file that's cut short would otherwise read as real cuts.
+- **A missing `direction_id`.** A route is named if, at one stop on that day, its departures in one version go on to different next stops, and one of its departures there, in either version, has no `direction_id`.
 
 ## Limits
 These rules can miss a cut, so "LOSSES: none" doesn't mean that no rider is worse off. They can also show one that isn't real.
@@ -52,7 +53,7 @@ These rules can miss a cut, so "LOSSES: none" doesn't mean that no rider is wors
 - **A stop's only bus has no gap.** A 12:00 that becomes a 03:00 and a 23:00 shows only gains.
 - **A feed covers every date from its first to its last.** One stray date in December makes a March timetable cover January, which then shows as 0 trips and the loss of every bus.
 - **A transfer's rider takes the nearest arrival,** even if another would connect. With a 4 minute walk to a 07:15, a 07:10 that becomes a 07:07 and a 07:12 is called broken.
-- **Directions aren't guessed.** If any of a route's departures at a stop has no `direction_id`, both ways are compared as one, so a homeward bus can hide a lost outward one.
+- **Directions aren't guessed.** If any of a route's departures at a stop has no `direction_id`, both ways are compared as one, so a homeward bus can hide a lost outward one. The report warns of that.
 
 ## What's proved
 The proofs begin with timetables that have been read and had their directions matched, and end with the text of one day's report. They're about runs that finish, and don't rule out a crash. What's said of a loss also holds of a gain, with the versions swapped.
@@ -97,6 +98,6 @@ A change for all routes together counts as found if one route alone shows the sa
 - **The report's words:** the names of stops and routes, how times and counts are written, the lines at its top, the order of its lines and headings, and that it has nothing else in it.
 - **The command itself:** that it compares the dates that were asked for, prints each report and exits with the right code.
 
-Beside tests of examples, every change at every stop, every transfer and the command's whole output are compared with a slow, plain version on generated timetables. Those have buses past 24:00, split directions, shared and drop-off stops, and calendar exceptions. Their times are whole minutes, and they have no untimed stops or frequencies.txt. Another test draws those, to the second, and compares them with the same buses written out.
+Beside tests of examples, every change at every stop, every transfer and the command's whole output are compared with a slow, plain version on generated timetables. Those have buses past 24:00, split directions, shared and drop-off stops, trips with no stop times, and calendar exceptions. Their times are whole minutes, and they have no untimed stops or frequencies.txt. Another test draws those, to the second, and compares them with the same buses written out.
 
 Nothing is proved about the C code. Its dates are tested against a second calendar. Each time of day that it returns is checked at run time to be under 24 hours, so a time can't slip into another day.

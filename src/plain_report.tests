@@ -17,6 +17,12 @@ pub fn Request.report(self) -> Text {
     }
   }
 
+  unsure = samples.routes.filter(route => plain_stops.can_hide_cuts(route, was, now))
+  if not unsure.is_empty() {
+    noun = if unsure.size > 1 { "routes" } else { "route" }
+    text.add("Warning: a missing direction_id can hide cuts on {noun} {unsure.join(", ")}\n")
+  }
+
   for change in @changes {
     text.add("Transfer: {change.name} (walk {span(change.walk)}, ")
     text.add("wait up to {span(change.max_wait)}): {share(change, was)} arrivals connected, ")

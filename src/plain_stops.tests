@@ -96,6 +96,26 @@ fn is_split(choice: Choice, better: [Journey], worse: [Journey]) -> Bool {
   })
 }
 
+pub fn can_hide_cuts(route: Text, was: [Journey], now: [Journey]) -> Bool {
+  unnumbered = (was + now).filter(journey => journey.direction is none)
+  samples.stops.any(stop => {
+    choice = Choice { stop, route }
+    runs(unnumbered, choice) and [was, now].any(journeys => next_stops(journeys, choice).size > 1)
+  })
+}
+
+fn next_stops(journeys: [Journey], choice: Choice) -> Set<Text> {
+  var stops = Set<Text>()
+  for journey in journeys {
+    for at in 1..journey.halts.size {
+      hop = Journey { ..journey, halts: journey.halts[at - 1..at + 1] }
+      if runs([hop], choice) { stops.add(journey.halts[at].stop) }
+    }
+  }
+
+  stops
+}
+
 // An average is of the whole day, whichever stretch shows it.
 fn is_repeat(a: Measure, b: Measure) -> Bool {
   a == b or (a.cut == :average_wait and a == Measure { ..b, start: a.start, end: a.end })

@@ -25,10 +25,14 @@ type Board { name: Text, departures: TimesByLine = Map(), arrivals: TimesByLine 
   claim every _, listed in @departures { not listed.is_empty() }
   claim every _, listed in @arrivals { not listed.is_empty() }
 
+// A stop from which a route's departures go on to different next stops.
+pub data Fork { stop_id: Text, route: Text }
+
 pub type ServiceDay {
   pub readonly date: Date,
   pub readonly trip_count: Size,
   pub readonly empty_trip_count: Size,  // those with no stop times, which aren't in `trip_count`
+  pub readonly forks: List<Fork>,
   boards: Map<Text, Board>,
 }
 
@@ -107,7 +111,34 @@ pub fn ServiceDay.of(source: Timetable, date: Date) -> ServiceDay {
   }
 
   empty_trip_count = source.services_of_empty_trips.count(id => source.calendar.runs_on(id, date))
-  ServiceDay { date, trip_count, empty_trip_count, boards: by_stop_id(boards, source.stops) }
+  ServiceDay {
+    date,
+    trip_count,
+    empty_trip_count,
+    forks: forks_on(source, date),
+    boards: by_stop_id(boards, source.stops),
+  }
+}
+
+fn forks_on(source: Timetable, date: Date) -> List<Fork> {
+  var hops_by_route = Map<Text, Set<(Size, Size)>>()
+  for trip in source.trips {
+    if not source.calendar.runs_on(trip.service, date) { continue }
+    edit hops = hops_by_route.get_or_insert(trip.line.route, Set())
+    for at in 1..trip.calls.size {
+      from = trip.calls[at - 1]
+      if from.departure is not none { hops.add((from.stop, trip.calls[at].stop)) }
+    }
+  }
+
+  var forks = List<Fork>()
+  for route, hops in hops_by_route {
+    for stop, onward in hops.keys().group_by(((from, _)) => from) {
+      if onward.size > 1 { forks.push(Fork { stop_id: source.stops[stop].id, route }) }
+    }
+  }
+
+  forks
 }
 
 spec fn calls_at(trip: Trip, stop: Int, visit: Visit) -> Bool {
