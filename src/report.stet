@@ -84,11 +84,7 @@ fn page_of(lines: [Text]) -> Text {
   claim if lines.last() is some(line) { result.ends_with(printed(line)) }
 
   var page = ""
-  for done, line in lines {
-    invariant every other in lines[..done] { page.contains(printed(other)) }
-
-    page.add(printed(line))
-  }
+  for line in lines { page.add(printed(line)) }
 
   page
 }

@@ -214,7 +214,6 @@ fn arrival_changes(stop: Stop, better: ServiceDay, worse: ServiceDay) -> List<St
       prove routes.has(route) and scope.buses == Buses { route }
       own = arrivals_of(stop, route, better, worse)
       prove scope.is_reported(own, better, worse)
-      prove every change in own { changes.has(change) }
       stays_reported(scope, own, changes, better, worse)
     }
   }

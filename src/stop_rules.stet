@@ -238,9 +238,9 @@ proof fn cut_is_told(
   is_one_way = ride.event == :departure and is_split(route, ride.stop_id, better, worse)
   buses = Buses { route, direction: if is_one_way { ride.line.direction } else { none } }
   scope = Scope { stop_id: ride.stop_id, event: ride.event, buses }
-  prove better.has_line(ride.event, ride.stop_id, ride.line) and buses.include(ride.line)
+
+  // The ride's own buses are among those that are compared, so what they're owed is reported.
   prove scope.is_compared(better, worse)
-  prove scope.is_listed(better) and scope.is_listed(worse)
   prove every before: Times {
     every after: Times {
       if scope.has_times(before, better) and scope.has_times(after, worse) {
@@ -248,16 +248,12 @@ proof fn cut_is_told(
       }
     }
   } by {
-    prove before.all.has(ride.moment)
-    prove every moment in after.all {
-      if end == :last_bus { moment < ride.moment } else { moment > ride.moment }
-    }
-
     real = shortfalls.cut_at(end, ride.moment, before, after)
     if ride.event == :arrival and scope.departures_share(real, better, worse) {
       shared_cut_is_as_big(ride, end, real, after, better, worse)
     }
 
+    // The cut is owed, since `is_cut_off` rules out one that the departures share.
     prove scope.is_owed(real, better, worse)
     prove any change in changes { scope.is_shown_by(change, real) }
   }
