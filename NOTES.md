@@ -7,7 +7,7 @@ None.
 1. A bus after midnight counts toward the service day it was listed under.
 2. Identical timetables show no changes, however their trips are numbered or ordered, and whichever way is called direction 0.
 3. A transfer counts only when it leaves the full walking time.
-4. An earlier last bus or a later first bus is never missed, whatever the count of trips. Where a missing `direction_id` lets one way's bus hide the other's, the report warns of that.
+4. An earlier last bus or a later first bus is never missed, whatever the count of trips. This doesn't reach a stop where a route's two ways are compared as one (see README.md's limits).
 5. Adding buses never shows as a loss at a stop, and taking buses away never shows as a gain there.
 6. A date that doesn't exist, or that a timetable doesn't cover, is refused, and never read as a day without buses.
 7. Of the gaps compared for the same buses at a stop, the one that grew most is always reported, at its full length.

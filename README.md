@@ -44,7 +44,7 @@ It may also have `max_wait_minutes`, the longest accepted wait after the walk, w
 
 ## Warnings
 These come after a day's "New:" line, and change neither the comparison nor the exit code.
-- **Trips with no stop times.** For each version, it counts the trips that run on that date and have no row in stop_times.txt. A file that's cut short would otherwise read as real cuts.
+- **Trips with no stop times.** For each version, it counts the trips that run on that date and have no row in stop_times.txt. A file that's cut short would otherwise read as real cuts. A trip that has lost only some of its rows isn't counted.
 - **A missing `direction_id`.** A route is named if, at one stop on that day, its departures in one version go on to different next stops, and one of its departures there, in either version, has no `direction_id`.
 
 ## Limits
@@ -53,7 +53,7 @@ These rules can miss a cut, so "LOSSES: none" doesn't mean that no rider is wors
 - **A stop's only bus has no gap.** A 12:00 that becomes a 03:00 and a 23:00 shows only gains.
 - **A feed covers every date from its first to its last.** One stray date in December makes a March timetable cover January, which then shows as 0 trips and the loss of every bus.
 - **A transfer's rider takes the nearest arrival,** even if another would connect. With a 4 minute walk to a 07:15, a 07:10 that becomes a 07:07 and a 07:12 is called broken.
-- **Directions aren't guessed.** If any of a route's departures at a stop has no `direction_id`, both ways are compared as one, so a homeward bus can hide a lost outward one. The report warns of that.
+- **Directions aren't guessed.** If any of a route's departures at a stop has no `direction_id`, both ways are compared as one, so a homeward bus can hide a lost outward one. The report warns of that if either version has buses going both ways from that stop.
 
 ## What's proved
 The proofs begin with timetables that have been read and had their directions matched, and end with the text of one day's report. They're about runs that finish, and don't rule out a crash. What's said of a loss also holds of a gain, with the versions swapped.
