@@ -12,6 +12,9 @@ None.
 6. A date that doesn't exist, or that a timetable doesn't cover, is refused, and never read as a day without buses.
 7. Of the gaps compared for the same buses at a stop, the one that grew most is always reported, at its full length.
 8. A route's earlier last arrival or later first arrival at a stop is never missed: it's reported, or its departures there have lost at least as much.
+9. A part's edges never shorten a gap, invent a first or last bus, or break a connection. Of the compared gaps that overlap it, the one that grew most is always reported whole.
+10. Parts that meet end to end count each departure and each broken connection within them exactly once.
+11. In every part, identical timetables show no changes, and adding buses never shows as a loss at a stop.
 
 ## Other rules
 - A timetable's first and last dates are those that any service is listed for. feed_info.txt isn't read.
@@ -20,9 +23,10 @@ None.
 - A route's name is its short name, or else its long name, or else its id. Routes of every mode are compared, so a transfer may be to a train.
 - A route is split by `direction_id` only at a stop that it leaves both ways, and only if all its departures there have one in both versions.
 - Directions go by the old timetable's numbers. A route's 0 and 1 are swapped in the new one, for all its dates, if more of its hops from one stop to the next then have the same number in both. In a tie the hops' times decide, and if they don't, nothing is swapped.
-- A change for all of a stop's routes together isn't repeated if one route alone shows the same. A gap is the same only if it's also at the same time of day.
+- A change for all of a stop's routes together isn't repeated if one route alone shows the same. A gap is the same only if it's also at the same time of day. A part's "Fewer buses" for them together is left out if one route or direction there lost as many or more.
 - Nobody gets on at a trip's last stop or off at its first, or where `pickup_type` or `drop_off_type` is 1. Rides on demand (GTFS-Flex) are left out.
-- Only the gap that has grown most is shown for the same buses at a stop, and in a tie it's the earliest.
+- Only the gap that has grown most is shown for the same buses at a stop, in the day and in each part, and in a tie it's the earliest.
+- An average wait is shown by the gap that adds most waiting for the riders that it counts, and in a tie by the earliest.
 - Arrivals have no gaps or average waits. A route's "(arrivals)" changes are grouped only with each other, and its "(drop-off only)" ones with its departures.
 - Changes of the same size are listed with departures first, and then by route and `stop_id`, whichever mark an arrival has.
 - Stops without a time are spaced evenly between those that have one. Trips in frequencies.txt are taken to run exactly on their headway.
@@ -32,5 +36,9 @@ None.
 - Times run up to 999:59:59. A trip whose times go backward is refused, as are a repeated or unknown id and an empty required file.
 - A transfer uses only buses of the same service day, and its minutes are whole numbers. It's refused unless one version or the other has a bus to get off at its first stop, and likewise a bus to get on at its second, on some date.
 - If two arrivals are equally near a rider's old one, they take the earlier.
-- A change of any size is reported, down to a second. Stops are ranked by its size, or by the number of buses if all are gone. Broken connections are ranked by their number, and those that strand a rider are listed first.
+- A change of any size is reported, down to a second. Stops are ranked by its size, by the number of buses if all are gone, or in a part by how many fewer there are. Broken connections are ranked by their number, and those that strand a rider are listed first.
 - A stop that's renamed goes by its old name in a loss, and by its new name in a gain.
+- A part's name is taken as it's written, so spaces and capitals count, both in whether it's empty and in whether it's repeated. Its times have no seconds.
+- A part with an empty or repeated name, and an end that isn't after its start, is refused for its end.
+- The moments between an old last bus and a new one needn't be whole seconds. So a last bus that's now at 07:59:59, and was later, is repeated in 07:00-08:00.
+- A route that has left a stop for the whole day shows in a part only as "Fewer buses", and only if it had a departure in that part.
