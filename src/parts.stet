@@ -4,6 +4,20 @@ import ./clock { Time }
 // It includes `from` and excludes `to`.
 pub data Part { name: Text, from: Time, to: Time } where from < to
 
+// What one report is about.
+pub type Period = whole_day | part(Part)
+
+pub fn Period.holds(self, moment: Int) -> Bool {
+  :part(part) = self else return true
+  part.from <= moment < part.to
+}
+
+// Whether it shares more than an end point with the time from `start` to `end`.
+pub fn Period.overlaps(self, start: Int, end: Int) -> Bool {
+  :part(part) = self else return true
+  start < part.to and part.from < end
+}
+
 pub table Mistake | message: Str {
   malformed       | "expected NAME=FROM-TO, as in Peak=07:00-09:00, with times up to 999:59"
   end_too_early   | "its end has to be after its start, and 2 in the morning is written 26:00"

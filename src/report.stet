@@ -33,6 +33,8 @@ fn Side.old_and_new<T>(self, take better: T, take worse: T) -> (T, T) {
 table heading(kind: Kind, side: Side) -> Str {
   :no_buses     | :loss => "No buses left"
   :no_buses     | :gain => "Newly served"
+  :fewer_buses  | :loss => "Fewer buses"
+  :fewer_buses  | :gain => "More buses"
   :last_bus     | :loss => "Earlier last buses"
   :last_bus     | :gain => "Later last buses"
   :first_bus    | :loss => "Later first buses"
@@ -252,7 +254,8 @@ fn stop_entry(side: Side, group: [StopChange]) -> List<Text> {
   kind = change.shortfall.kind
   (was, now) = side.old_and_new(change.shortfall.better, change.shortfall.worse)
   measure = match kind {
-    :no_buses => "was {was.with_noun("bus", "buses")}, now {now}"
+    :no_buses => bus_counts(was, now)
+    :fewer_buses => count_change(was, now)
     :last_bus | :first_bus => time_change(was, now)
     :gap | :average_wait => wait_change(was, now)
   }
@@ -266,6 +269,13 @@ fn stop_entry(side: Side, group: [StopChange]) -> List<Text> {
   if group.size > 1 { lines.push(other_stops(group[1..])) }
   lines
 }
+
+fn count_change(was: Int, now: Int) -> Text {
+  way = if now < was { "fewer" } else { "more" }
+  "{(now - was).abs()} {way}, {bus_counts(was, now)}"
+}
+
+fn bus_counts(was: Int, now: Int) -> Text { "was {was.with_noun("bus", "buses")}, now {now}" }
 
 fn time_change(was: Time, now: Time) -> Text {
   way = if now < was { "earlier" } else { "later" }

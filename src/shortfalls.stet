@@ -1,12 +1,14 @@
 // The ways in which one list of departures serves riders worse than another. A loss is a shortfall
 // of the new timetable, and a gain is one of the old, so both come from the same rules.
 import ./clock { Time }
+import ./parts { Period }
 import ./times { Times }
 
-pub type Kind = no_buses | last_bus | first_bus | gap | average_wait
+pub type Kind = no_buses | fewer_buses | last_bus | first_bus | gap | average_wait
 
-// `better` and `worse` are counts of departures for :no_buses, times for :last_bus and :first_bus,
-// and otherwise seconds of waiting. The departures from `start` to `end` show the difference.
+// `better` and `worse` are counts of departures for :no_buses and :fewer_buses, times for :last_bus
+// and :first_bus, and otherwise seconds of waiting. The departures from `start` to `end` show the
+// difference.
 pub data Shortfall { kind: Kind, better: Int, worse: Int, start: Time, end: Time }
 
 pub fn Shortfall.size(self) -> Int { (@better - @worse).abs() }
@@ -34,15 +36,20 @@ pub spec fn beyond(end: Kind, moment: Int, other: Int) -> Int {
   if end == :last_bus { moment - other } else { other - moment }
 }
 
-// Returns at most one shortfall of each kind.
-pub fn shortfalls(better: Times, worse: Times) -> List<Shortfall> {
+// Returns at most one shortfall of each kind. Both lists have the whole day's buses, whatever the
+// period, so that a part's edges can't shorten a gap or make a first or last bus.
+pub fn shortfalls(better: Times, worse: Times, period: Period = :whole_day) -> List<Shortfall> {
   // A stop that has kept every bus has lost nothing, whatever was added.
   claim if every bus in better.all { worse.all.has(bus) } { result.is_empty() }
 
   // Nobody is left without a bus unannounced, however late or early they used to travel.
   claim every bus in better.all {
-    if worse.all.is_empty() {
-      any found in result { found.kind == :no_buses }
+    if not period.holds(bus) {
+      true
+    } else if worse.all.is_empty() {
+      any found in result {
+        found.kind == if period is :whole_day { Kind.no_buses } else { Kind.fewer_buses }
+      }
     } else if every other in worse.all { other < bus } {
       any found in result {
         found.kind == :last_bus and found.worse < bus <= found.better
@@ -56,51 +63,73 @@ pub fn shortfalls(better: Times, worse: Times) -> List<Shortfall> {
 
   // Nor does a bus vanish unannounced from between two others, however far off they are.
   claim every bus in better.all {
-    if is_far_from_all(bus, better.all, worse.all) { not result.is_empty() }
+    if period.holds(bus) and is_far_from_all(bus, better.all, worse.all) { not result.is_empty() }
   }
 
-  // Nothing is reported that didn't happen.
-  claim every found in result { found.is_true_of(better, worse) }
+  // Nothing is reported that didn't happen, or that's about another time of day.
+  claim every found in result { found.is_true_of(better, worse) and found.belongs_to(period) }
 
   // If any gap has grown, one is given, and no other has grown by more.
-  claim has_biggest_growth(result, better, worse)
+  claim has_biggest_growth(result, better, worse, period)
 
   // And nothing that's due is left out.
   claim every real: Shortfall {
-    if real.is_due(better, worse) {
+    if real.is_due(better, worse, period) {
       any found in result { found.is_same_as(real) }
     }
   }
 
   better_hours = hours_of(better) else return []
-  worse_hours = hours_of(worse) else return [
-    Shortfall {
-      kind: :no_buses,
-      better: better.all.size,
-      worse: 0,
-      start: better_hours.first,
-      end: better_hours.last,
-    },
-  ]
+  lost = [lost_buses(better, worse, period)].filter_map(found => found)
+  worse_hours = hours_of(worse) else return lost
 
-  var found = longer_waits(better, worse, better_hours.within(worse_hours))
-  if worse_hours.last < better_hours.last {
+  lost
+    + longer_waits(better, worse, better_hours.within(worse_hours), period)
+    + moved_ends(better_hours, worse_hours, period)
+}
+
+// A whole day's count is given only if every bus is gone.
+fn lost_buses(better: Times, worse: Times, period: Period) -> Shortfall? {
+  (was, now) = (better.during(period).all.size, worse.during(period).all.size)
+  if now >= was { return none }
+
+  match period {
+    :part(part) => Shortfall {
+      kind: :fewer_buses,
+      better: was,
+      worse: now,
+      start: part.from,
+      end: part.to,
+    }
+    :whole_day => {
+      if now > 0 { return none }
+      Span { first, last } = try hours_of(better)
+      Shortfall { kind: :no_buses, better: was, worse: 0, start: first, end: last }
+    }
+  }
+}
+
+fn moved_ends(better: Span, worse: Span, period: Period) -> List<Shortfall> {
+  var found = List<Shortfall>()
+  if worse.last < better.last
+      and (period.holds(better.last) or period.overlaps(worse.last, better.last)) {
     found.push(Shortfall {
       kind: :last_bus,
-      better: better_hours.last,
-      worse: worse_hours.last,
-      start: worse_hours.last,
-      end: better_hours.last,
+      better: better.last,
+      worse: worse.last,
+      start: worse.last,
+      end: better.last,
     })
   }
 
-  if worse_hours.first > better_hours.first {
+  // A period that holds the old first bus also holds the moments just after it.
+  if worse.first > better.first and period.overlaps(better.first, worse.first) {
     found.push(Shortfall {
       kind: :first_bus,
-      better: better_hours.first,
-      worse: worse_hours.first,
-      start: better_hours.first,
-      end: worse_hours.first,
+      better: better.first,
+      worse: worse.first,
+      start: better.first,
+      end: worse.first,
     })
   }
 
@@ -113,6 +142,9 @@ pub fn shortfalls(better: Times, worse: Times) -> List<Shortfall> {
 pub spec fn Shortfall.is_true_of(self, better: Times, worse: Times) -> Bool {
   match @kind {
     :no_buses => worse.all.is_empty() and @worse == 0 and @better == better.all.size and @better > 0
+    :fewer_buses => @better == count_between(better, @start, @end)
+      and @worse == count_between(worse, @start, @end)
+      and @worse < @better
     :last_bus => is_last(@better, better.all) and is_last(@worse, worse.all) and @worse < @better
     :first_bus => is_first(@better, better.all) and is_first(@worse, worse.all) and @worse > @better
     :gap => is_whole_gap(self, better, worse)
@@ -120,17 +152,43 @@ pub spec fn Shortfall.is_true_of(self, better: Times, worse: Times) -> Bool {
   }
 }
 
-// Whether it has to be reported: the loss of every bus, a first or last bus that has moved, or the
-// gap that has grown most, which in a tie is the earliest.
-pub spec fn Shortfall.is_due(self, better: Times, worse: Times) -> Bool {
-  @kind != :average_wait
-    and @is_true_of(better, worse)
-    and (@kind != :gap or @is_widest(better, worse))
+pub spec fn count_between(buses: Times, from: Int, to: Int) -> Int {
+  buses.all.count(bus => from <= bus < to)
 }
 
-spec fn Shortfall.is_widest(self, better: Times, worse: Times) -> Bool {
+// A part has its own count of buses. It has a first or last bus if it holds the old one, or a
+// moment strictly between that and the new one.
+pub spec fn Shortfall.belongs_to(self, period: Period) -> Bool {
+  :part(part) = period else return @kind != :fewer_buses
+  match @kind {
+    :no_buses => false
+    :fewer_buses => @start == part.from and @end == part.to
+    :last_bus | :first_bus =>
+      part.from <= @better < part.to or meets(period, min(@better, @worse), max(@better, @worse))
+    :gap | :average_wait => meets(period, @start, @end)
+  }
+}
+
+// Whether the period and the time from `start` to `end` have any length of time in common.
+spec fn meets(period: Period, start: Int, end: Int) -> Bool {
+  :part(part) = period else return true
+  max(start, part.from) < min(end, part.to)
+}
+
+// Whether it has to be reported: the loss of every bus, fewer buses in a part, a first or last bus
+// that has moved, or the period's gap that has grown most, which in a tie is the earliest.
+pub spec fn Shortfall.is_due(self, better: Times, worse: Times, period: Period) -> Bool {
+  @kind != :average_wait
+    and @is_true_of(better, worse)
+    and @belongs_to(period)
+    and (@kind != :gap or @is_widest(better, worse, period))
+}
+
+spec fn Shortfall.is_widest(self, better: Times, worse: Times, period: Period) -> Bool {
   every at in 1..worse.all.size {
-    @outranks(growth(better, worse.all[at - 1], worse.all[at]), worse.all[at - 1])
+    if meets(period, worse.all[at - 1], worse.all[at]) {
+      @outranks(growth(better, worse.all[at - 1], worse.all[at]), worse.all[at - 1])
+    }
   }
 }
 
@@ -152,7 +210,7 @@ pub spec fn cut_at(end: Kind, bus: Time, better: Times, worse: Times) -> Shortfa
     if end == :last_bus { other < bus } else { other > bus }
   }
 
-  claim result.is_due(better, worse)
+  claim result.is_due(better, worse, :whole_day)
   claim result.kind == :no_buses
     or (result.kind == end
       and if end == :last_bus {
@@ -208,10 +266,10 @@ spec fn is_whole_gap(found: Shortfall, better: Times, worse: Times) -> Bool {
     and found.worse > found.better
 }
 
-spec fn has_biggest_growth(all: [Shortfall], better: Times, worse: Times) -> Bool {
+spec fn has_biggest_growth(all: [Shortfall], better: Times, worse: Times, period: Period) -> Bool {
   every at in 1..worse.all.size {
     grown = growth(better, worse.all[at - 1], worse.all[at])
-    if grown > 0 {
+    if grown > 0 and meets(period, worse.all[at - 1], worse.all[at]) {
       any found in all { found.kind == :gap and found.worse - found.better >= grown }
     }
   }
@@ -241,12 +299,12 @@ spec fn is_nearest(position: Int, moment: Int, buses: [Time]) -> Bool {
 }
 
 // The order in which buses are listed makes no difference, and nor does listing one twice.
-pub proof fn same_buses_show_no_change(one: [Time], other: [Time]) {
+pub proof fn same_buses_show_no_change(one: [Time], other: [Time], period: Period) {
   require every bus in one { other.has(bus) }
   require every bus in other { one.has(bus) }
 
-  claim shortfalls(Times.of(one), Times.of(other)).is_empty()
-  claim shortfalls(Times.of(other), Times.of(one)).is_empty()
+  claim shortfalls(Times.of(one), Times.of(other), period).is_empty()
+  claim shortfalls(Times.of(other), Times.of(one), period).is_empty()
 }
 
 data Span { first: Time, last: Time }
@@ -255,21 +313,21 @@ fn hours_of(buses: Times) -> Span? { Span { first: try buses.first(), last: try 
 
 // Waits are compared only where they reach into the hours that both have buses. Otherwise cutting a
 // thin evening service would look like a shorter wait.
-fn longer_waits(better: Times, worse: Times, common: Span) -> List<Shortfall> {
+fn longer_waits(better: Times, worse: Times, common: Span, period: Period) -> List<Shortfall> {
   claim if every bus in better.all { worse.all.has(bus) } { result.is_empty() }
-  claim every found in result { found.is_true_of(better, worse) }
-  claim if common.first < common.last { has_biggest_growth(result, better, worse) }
+  claim every found in result { found.is_true_of(better, worse) and found.belongs_to(period) }
+  claim if common.first < common.last { has_biggest_growth(result, better, worse, period) }
   claim every found in result {
-    if found.kind == :gap { found.is_widest(better, worse) }
+    if found.kind == :gap { found.is_widest(better, worse, period) }
   }
 
   claim every real: Shortfall {
-    if common.first < common.last and real.kind == :gap and real.is_due(better, worse) {
+    if common.first < common.last and real.kind == :gap and real.is_due(better, worse, period) {
       any found in result { found.is_same_as(real) }
     }
   }
 
-  holes = holes_in(worse, better)
+  holes = holes_in(worse, better, period)
   if holes.is_empty() or common.first >= common.last { return [] }
 
   widest = widest_gap(better, holes)
@@ -280,19 +338,22 @@ fn longer_waits(better: Times, worse: Times, common: Span) -> List<Shortfall> {
     }
   }
 
-  [widest, longer_average(better, worse, holes, common)].filter_map(found => found)
+  [widest, longer_average(better, worse, holes, common.during(period))].filter_map(found => found)
 }
 
-// The gaps between two of `worse`'s buses in which `better` has one.
-fn holes_in(worse: Times, better: Times) -> List<Span> {
+// The gaps between two of `worse`'s buses in which `better` has one. Each overlaps the period, and
+// is given whole.
+fn holes_in(worse: Times, better: Times, period: Period) -> List<Span> {
   claim if every bus in better.all { worse.all.has(bus) } { result.is_empty() }
   claim every hole in result {
     is_gap_of(worse.all, hole.first, hole.last)
       and has_bus_between(better.all, hole.first, hole.last)
+      and meets(period, hole.first, hole.last)
   }
 
   claim every at in 1..worse.all.size {
-    if has_bus_between(better.all, worse.all[at - 1], worse.all[at]) {
+    if has_bus_between(better.all, worse.all[at - 1], worse.all[at])
+        and meets(period, worse.all[at - 1], worse.all[at]) {
       result.has(Span { first: worse.all[at - 1], last: worse.all[at] })
     }
   }
@@ -302,6 +363,7 @@ fn holes_in(worse: Times, better: Times) -> List<Span> {
   var holes = List<Span>()
   for at in 1..worse.all.size {
     gap = Span { first: worse.all[at - 1], last: worse.all[at] }
+    if not period.overlaps(gap.first, gap.last) { continue }
     if better.next(gap.first + 1) is some(bus) and bus < gap.last { holes.push(gap) }
   }
 
@@ -316,6 +378,11 @@ spec fn is_in_order(spans: [Span]) -> Bool {
 
 fn Span.within(self, other: Span) -> Span {
   Span { first: max(@first, other.first), last: min(@last, other.last) }
+}
+
+fn Span.during(self, period: Period) -> Span {
+  :part(part) = period else return self
+  @within(Span { first: part.from, last: part.to })
 }
 
 // The hole that has grown the most, or in a tie the earliest.
@@ -371,14 +438,17 @@ fn longer_gap(better: Times, hole: Span) -> Shortfall? {
   Shortfall { kind: :gap, better: longest, worse: length, start: hole.first, end: hole.last }
 }
 
-// The hole that adds the most waiting is the one that's shown.
-fn longer_average(better: Times, worse: Times, holes: [Span], common: Span) -> Shortfall? {
-  better_wait = better.average_wait(common.first, common.last)
-  worse_wait = worse.average_wait(common.first, common.last)
+// It's for riders who turn up in `hours`. The hole that adds most to their waiting is the one
+// that's shown, or in a tie the earliest.
+fn longer_average(better: Times, worse: Times, holes: [Span], hours: Span) -> Shortfall? {
+  if hours.first >= hours.last { return none }
+
+  better_wait = better.average_wait(hours.first, hours.last)
+  worse_wait = worse.average_wait(hours.first, hours.last)
   if worse_wait <= better_wait { return none }
 
   worst = try holes.max_by(hole => {
-    Span { first, last } = hole.within(common)
+    Span { first, last } = hole.within(hours)
     worse.doubled_waiting(first, last) - better.doubled_waiting(first, last)
   })
 

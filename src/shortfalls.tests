@@ -1,13 +1,18 @@
 fn at_minutes(minutes: [Int]) -> Times { Times.of(minutes.map(minute => Time(minute * 60))) }
 
+fn between(from: Int, to: Int) -> Period {
+  :part(parts.Part { name: "P", from: Time(from * 60), to: Time(to * 60) })
+}
+
 // Returns `better` and `worse` of the shortfall of this kind, in seconds.
-fn measured(kind: Kind, better: [Int], worse: [Int]) -> (Int, Int)? {
-  found = try shortfalls(at_minutes(better), at_minutes(worse)).first_where(one => one.kind == kind)
+fn measured(kind: Kind, better: [Int], worse: [Int], period: Period = :whole_day) -> (Int, Int)? {
+  all = shortfalls(at_minutes(better), at_minutes(worse), period)
+  found = try all.first_where(one => one.kind == kind)
   (found.better, found.worse)
 }
 
-fn kinds(better: [Int], worse: [Int]) -> List<Kind> {
-  shortfalls(at_minutes(better), at_minutes(worse)).map(found => found.kind)
+fn kinds(better: [Int], worse: [Int], period: Period = :whole_day) -> List<Kind> {
+  shortfalls(at_minutes(better), at_minutes(worse), period).map(found => found.kind)
 }
 
 test "the same number of buses in fewer hours loses the first and the last" {
@@ -123,4 +128,58 @@ test "removing any bus shows as a loss" (buses: List<Minute>, removed: Minute) {
 
 test "an average wait that's longer by one second is reported" {
   expect measured(:average_wait, [0, 30, 60], [0, 29, 60]) == (900, 901)
+}
+
+test "a part counts a bus at its start, and not one at its end" {
+  expect measured(:fewer_buses, [0, 10, 20, 30], [0, 20, 30], between(10, 30)) == (2, 1)
+  expect measured(:fewer_buses, [0, 10, 20, 30], [0, 20, 30], between(0, 10)) is none
+}
+
+test "a stop with no buses left has fewer in the parts that had any" {
+  expect kinds([10, 20], [], between(0, 15)) == [:fewer_buses]
+  expect kinds([10, 20], [], between(11, 20)) == []
+}
+
+test "a part's own first and last buses aren't the day's" {
+  expect kinds([0, 10, 20, 30, 40], [0, 11, 20, 29, 40], between(10, 31))
+    .all(kind => { kind is :gap | :average_wait })
+}
+
+test "a moved end is in each part that holds the old bus, or a moment strictly between" {
+  (was, now) = ([10, 30, 50], [20, 30, 40])
+  expect measured(:first_bus, was, now, each(between(0, 11), between(19, 20))) == (600, 1200)
+  expect measured(:first_bus, was, now, each(between(0, 10), between(20, 60))) is none
+  expect measured(:last_bus, was, now, each(between(50, 51), between(0, 41))) == (3000, 2400)
+  expect measured(:last_bus, was, now, each(between(51, 60), between(0, 40))) is none
+}
+
+test "a last bus that's a second before a part's end leaves moments in it with no bus" {
+  expect shortfalls(Times.of([0, 600]), Times.of([0, 59]), between(0, 1)).map(found => found.kind)
+    == [:last_bus]
+}
+
+test "a part has the gaps that overlap it by more than an end point, whole" {
+  (was, now) = ([0, 10, 20, 30, 40, 50, 60], [0, 20, 30, 60])
+  expect measured(:gap, was, now, each(between(19, 30), between(1, 2))) == (600, 1200)
+  expect measured(:gap, was, now, between(0, 31)) == (600, 1800)
+  expect kinds(was, now, each(between(20, 30), between(61, 70))) == []
+}
+
+test "a part outside the hours that both have buses can have a gap, but has no average wait" {
+  expect kinds([60, 70, 80], [0, 70, 80], between(0, 60)) == [:gap]
+}
+
+test "a rider who turns up in a part may wait for a bus that leaves after it" {
+  expect measured(:average_wait, [0, 30, 60], [0, 60], between(0, 10)) == (1500, 3300)
+}
+
+fn start_of_shown(kind: Kind, period: Period) -> Time? {
+  all = shortfalls(at_minutes([0, 10, 20, 30, 40]), at_minutes([0, 20, 40]), period)
+  all.first_where(one => one.kind == kind)?.start
+}
+
+test "a part shows the gap that adds most waiting within it, and in a tie the earliest" {
+  expect start_of_shown(:average_wait, between(1, 30)) == 1200
+  expect start_of_shown(:average_wait, between(5, 25)) == 0
+  expect start_of_shown(:gap, between(19, 40)) == 0
 }

@@ -116,7 +116,9 @@ pub spec fn Scope.is_owed(self, real: Shortfall, better: ServiceDay, worse: Serv
   (@event == :departure or (real.kind != :gap and not @departures_share(real, better, worse)))
     and any before: Times {
       any after: Times {
-        @has_times(before, better) and @has_times(after, worse) and real.is_due(before, after)
+        @has_times(before, better)
+          and @has_times(after, worse)
+          and real.is_due(before, after, :whole_day)
       }
     }
 }

@@ -1,5 +1,6 @@
 // The times at which buses leave a stop, or reach it, on one service day.
 import ./clock { Time }
+import ./parts { Period }
 
 // Two buses at the same moment are one chance to travel, so each time is here once.
 pub type Times { pub readonly all: List<Time> }
@@ -40,6 +41,16 @@ pub fn Times.last(self) -> Time? {
   }
 
   @all.last()
+}
+
+pub fn Times.during(self, period: Period) -> Times {
+  claim every moment: Time {
+    result.all.has(moment) == (@all.has(moment) and period.holds(moment))
+  }
+
+  claim result.all.size == @all.count(moment => period.holds(moment))
+
+  Times { all: @all.filter(moment => period.holds(moment)) }
 }
 
 fn Times.count_before(self, moment: Int) -> Size {
