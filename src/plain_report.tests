@@ -50,7 +50,7 @@ fn View.old_and_new(self, better: Text, worse: Text) -> Text {
 }
 
 fn Request.sections(self, view: View) -> Text {
-  findings = plain_stops.findings(view.better, view.worse)
+  findings = plain_stops.findings(view.better, view.worse, none)
   sections = [
     (view.pick("Broken connections", "New connections"), @transfer_entries(view, is_broken: true)),
     (
@@ -111,6 +111,8 @@ fn stop_entry(view: View, finding: Finding) -> Text {
   size = duration_text(size_of(finding))
   summary = match measure.cut {
     :no_buses => "was {was} {if was == 1 { "bus" } else { "buses" }}, now {now}"
+    :fewer_buses => "{size_of(finding)} {view.pick("fewer", "more")}, "
+      + "was {was} {if was == 1 { "bus" } else { "buses" }}, now {now}"
     :last_bus | :first_bus =>
       "{size} {if now > was { "later" } else { "earlier" }}, was {at(was / 60)}, now {at(now / 60)}"
     :gap | :average_wait =>

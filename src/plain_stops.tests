@@ -1,6 +1,6 @@
 // A slow, plain version of the comparison at each stop, written from README.md and NOTES.md. It
 // shares no code with the program. Times are in minutes, and waits in seconds.
-import ./samples { Journey }
+import ./samples { Journey, Stretch }
 
 pub data Choice { stop: Text, route: Text?, direction: Int? = none, is_arrival: Bool = false }
 
@@ -23,18 +23,19 @@ pub fn minutes_of(journeys: [Journey], choice: Choice) -> List<Int> {
   minutes.keys().sorted()
 }
 
-pub type Cut = no_buses | last_bus | first_bus | gap | average_wait
+pub type Cut = no_buses | fewer_buses | last_bus | first_bus | gap | average_wait
 
 // `better` and `worse` are in seconds, or count buses. The stretch from `start` to `end` shows it.
 pub data Measure { cut: Cut, better: Int, worse: Int, start: Int, end: Int }
 
 pub data Finding { choice: Choice, label: Text, remark: Text = "", measure: Measure }
 
-pub fn findings(better: [Journey], worse: [Journey]) -> List<Finding> {
-  samples.stops.flat_map(stop => findings_at(stop, better, worse))
+// With no part, they're the whole day's.
+pub fn findings(better: [Journey], worse: [Journey], part: Stretch?) -> List<Finding> {
+  samples.stops.flat_map(stop => findings_at(stop, better, worse, part))
 }
 
-fn findings_at(stop: Text, better: [Journey], worse: [Journey]) -> List<Finding> {
+fn findings_at(stop: Text, better: [Journey], worse: [Journey], part: Stretch?) -> List<Finding> {
   var found = List<Finding>(), leaving = List<Text>()
   for route in samples.routes {
     choice = Choice { stop, route }
@@ -43,18 +44,20 @@ fn findings_at(stop: Text, better: [Journey], worse: [Journey]) -> List<Finding>
     if is_split(choice, better, worse) {
       for direction in 0..=1 {
         label = "route {route} in direction {direction}"
-        found.append(compared(Choice { ..choice, direction }, label, better, worse))
+        found.append(compared(Choice { ..choice, direction }, label, better, worse, part))
       }
     } else {
-      found.append(compared(choice, "route {route}", better, worse))
+      found.append(compared(choice, "route {route}", better, worse, part))
     }
 
-    found.append(lost_arrivals(choice, "route {route}", better, worse))
+    if part is none {
+      found.append(lost_arrivals(choice, "route {route}", better, worse))
+    }
   }
 
   if leaving.size < 2 { return found }
   label = "routes {leaving.join(", ")} together"
-  fresh = compared(Choice { stop, route: none }, label, better, worse).filter(joint => {
+  fresh = compared(Choice { stop, route: none }, label, better, worse, part).filter(joint => {
     not found.any(one => not one.choice.is_arrival and is_repeat(joint.measure, one.measure))
   })
 
@@ -67,7 +70,7 @@ fn lost_arrivals(
   better: [Journey],
   worse: [Journey],
 ) -> List<Finding> {
-  lost = compared(Choice { ..choice, is_arrival: true }, label, better, worse)
+  lost = compared(Choice { ..choice, is_arrival: true }, label, better, worse, none)
   (was, now) = (minutes_of(better, choice), minutes_of(worse, choice))
   if was.is_empty() {
     return lost.map(one => Finding { ..one, remark: " (drop-off only)" })
@@ -116,14 +119,61 @@ fn next_stops(journeys: [Journey], choice: Choice) -> Set<Text> {
   stops
 }
 
-// An average is of the whole day, whichever stretch shows it.
-fn is_repeat(a: Measure, b: Measure) -> Bool {
-  a == b or (a.cut == :average_wait and a == Measure { ..b, start: a.start, end: a.end })
+// An average is of the whole day or part, whichever stretch shows it.
+fn is_repeat(joint: Measure, one: Measure) -> Bool {
+  match joint.cut {
+    :average_wait => joint == Measure { ..one, start: joint.start, end: joint.end }
+    :fewer_buses => one.cut == :fewer_buses and one.better - one.worse >= joint.better - joint.worse
+    else => joint == one
+  }
 }
 
-fn compared(choice: Choice, label: Text, better: [Journey], worse: [Journey]) -> List<Finding> {
-  measures(minutes_of(better, choice), minutes_of(worse, choice), choice.is_arrival)
-    .map(measure => Finding { choice, label, measure })
+fn compared(
+  choice: Choice,
+  label: Text,
+  better: [Journey],
+  worse: [Journey],
+  part: Stretch?,
+) -> List<Finding> {
+  (was, now) = (minutes_of(better, choice), minutes_of(worse, choice))
+  found = if part is some(stretch) {
+    measures_in(stretch, was, now)
+  } else {
+    measures(was, now, choice.is_arrival)
+  }
+
+  found.map(measure => Finding { choice, label, measure })
+}
+
+fn measures_in(part: Stretch, was: [Int], now: [Int]) -> List<Measure> {
+  var found = measures(was, now, is_arrival: false).filter(day => {
+    day.cut is :first_bus | :last_bus
+      and (part.has(day.better / 60) or has_moment_inside(part, day.start, day.end))
+  })
+
+  (better, worse) = (was.count(bus => part.has(bus)), now.count(bus => part.has(bus)))
+  if worse < better {
+    found.push(Measure { cut: :fewer_buses, better, worse, start: part.from, end: part.to })
+  }
+
+  if was.is_empty() or now.is_empty() { return found }
+  overlapping = gaps_of(now).filter(gap => has_moment_inside(part, gap.start, gap.end))
+  if biggest_growth(was, overlapping) is some(gap) { found.push(gap) }
+
+  start = max(part.from, max(was[0], now[0]))
+  end = min(part.to, min(was[was.size - 1], now[now.size - 1]))
+  if longer_average(was, now, start, end) is some(average) { found.push(average) }
+
+  found
+}
+
+// A part that has a minute has the middle of it, which is strictly between `start` and `end`.
+fn has_moment_inside(part: Stretch, start: Int, end: Int) -> Bool {
+  for minute in start..end {
+    if part.has(minute) { return true }
+  }
+
+  false
 }
 
 fn measures(was: [Int], now: [Int], is_arrival: Bool) -> List<Measure> {
@@ -139,7 +189,7 @@ fn measures(was: [Int], now: [Int], is_arrival: Bool) -> List<Measure> {
   if new_first > first { found.push(end_moved(:first_bus, first, new_first)) }
   if is_arrival { return found }
 
-  if biggest_growth(was, now) is some(gap) { found.push(gap) }
+  if biggest_growth(was, gaps_of(now)) is some(gap) { found.push(gap) }
   if longer_average(was, now, max(first, new_first), min(last, new_last)) is some(average) {
     found.push(average)
   }
@@ -169,9 +219,9 @@ fn Gap.covers_most_of(self, other: Gap) -> Bool {
   lead > 0
 }
 
-fn biggest_growth(was: [Int], now: [Int]) -> Measure? {
+fn biggest_growth(was: [Int], new_gaps: [Gap]) -> Measure? {
   old_gaps = gaps_of(was)
-  grown = gaps_of(now).filter_map(gap => {
+  grown = new_gaps.filter_map(gap => {
     covered = old_gaps.filter(other => gap.covers_most_of(other))
     longest = try covered.map(other => other.seconds()).max()
     if gap.seconds() <= longest { return none }

@@ -1,5 +1,6 @@
 // The rules of NOTES.md that compare two whole timetables, each on a date of its own.
 import time { Date }
+import ./parts { Period }
 import ./report { Layout }
 import ./service_day { ServiceDay }
 import ./shortfalls { Kind }
@@ -28,13 +29,14 @@ pub proof fn identical_timetables_show_no_changes(
   }
 }
 
-// Rule 5. A gain is a loss with the two swapped, so this also says that removing buses is no gain.
-pub proof fn adding_buses_is_no_loss(fewer: Version, more: Version) {
+// Rules 5 and 11. A gain is a loss with the two swapped, so this also says that removing buses is
+// no gain.
+pub proof fn adding_buses_is_no_loss(fewer: Version, more: Version, period: Period) {
   require every visit: Visit {
     if fewer.lists(visit) { more.lists(visit) }
   }
 
-  claim stop_changes.find(fewer.day, more.day).is_empty()
+  claim stop_changes.find(fewer.day, more.day, period).is_empty()
 }
 
 // Rules 4 and 8, with `end` as :last_bus or :first_bus. If a rider's route now has no bus at their

@@ -1,25 +1,30 @@
 // Compares the program with a plain version, on generated timetables.
 import random
+import ./clock { Time }
 import ./connections { Attempt }
 import ./feeds { january }
 import ./plain_stops
 import ./plain_transfers { Change, Ride }
-import ./samples { Journey }
+import ./samples { Journey, Stretch }
 
 fn day_of(journeys: [Journey]) -> ServiceDay {
   ServiceDay.of(Timetable.parse(samples.files_of(journeys)), january(11))
 }
 
-fn changes_found(better: [Journey], worse: [Journey]) -> List<Text> {
-  stop_changes.find(day_of(better), day_of(worse)).map(change => {
+fn period_of(stretch: Stretch) -> Period {
+  :part(parts.Part { name: "P", from: Time(stretch.from * 60), to: Time(stretch.to * 60) })
+}
+
+fn changes_found(better: [Journey], worse: [Journey], period: Period = :whole_day) -> List<Text> {
+  stop_changes.find(day_of(better), day_of(worse), period).map(change => {
     found = change.shortfall
     "{change.stop.id}, {change.label}, {change.basis.name}: {found.kind.name} "
       + "{found.better} {found.worse} from {found.start / 60} to {found.end / 60}"
   })
 }
 
-fn changes_expected(better: [Journey], worse: [Journey]) -> List<Text> {
-  plain_stops.findings(better, worse).map(finding => {
+fn changes_expected(better: [Journey], worse: [Journey], part: Stretch? = none) -> List<Text> {
+  plain_stops.findings(better, worse, part).map(finding => {
     found = finding.measure
     basis = match finding.remark {
       "" => "departures"
@@ -53,6 +58,28 @@ test "every change at every stop matches a plain version" {
 
     for basis in ["drop_offs", "arrivals"] {
       expect seen.contains("{basis}: {kind.name}") == (kind is not (:gap | :average_wait))
+    }
+  }
+}
+
+test "every change in a part of the day matches a plain version" {
+  set_time_limit(120s)
+  var seen = ""
+  for seed in 0..300 {
+    var rng = random.new(u64(seed))
+    pair = samples.draw_pair(edit rng)
+    for _ in 0..3 {
+      part = samples.draw_stretch(pair, edit rng)
+      found = changes_found(pair.old_journeys, pair.new_journeys, period_of(part))
+      expect (seed, found.sorted())
+        == (seed, changes_expected(pair.old_journeys, pair.new_journeys, part).sorted())
+      seen.add(found.join("\n"))
+    }
+  }
+
+  for kind in Kind.all {
+    for label in ["route 5", "direction 0", "direction 1", "together"] {
+      expect seen.contains("{label}, departures: {kind.name}") == (kind != :no_buses)
     }
   }
 }

@@ -106,6 +106,20 @@ fn revised(journey: Journey, edit rng: Rng, grid: Int) -> Journey {
   }
 }
 
+// A part of the day, in minutes.
+pub data Stretch { from: Int, to: Int }
+
+pub fn Stretch.has(self, minute: Int) -> Bool { @from <= minute < @to }
+
+// Its edges are often at one of the pair's buses, or a minute from one.
+pub fn draw_stretch(pair: Pair, edit rng: Rng) -> Stretch {
+  halts = (pair.old_journeys + pair.new_journeys).flat_map(journey => journey.halts)
+  minutes = halts.flat_map(halt => [halt.arrives, halt.departs]) + [1, 30 * 60]
+  one = minutes[rng.below(minutes.size)] + [0, 0, -1, 1][rng.below(4)]
+  other = minutes[rng.below(minutes.size)] + [0, 0, -1, 1][rng.below(4)]
+  Stretch { from: min(one, other), to: if one == other { one + 1 } else { max(one, other) } }
+}
+
 pub fn with_directions_swapped(journeys: [Journey], route: Str) -> List<Journey> {
   journeys.map(journey => {
     if journey.route != route { return journey }

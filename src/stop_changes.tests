@@ -123,3 +123,26 @@ test "a renamed stop goes by its name in the version that serves it better" {
   new_day = ServiceDay.of(timetable.Timetable.parse(renamed), feeds.january(11))
   expect find(monday(leaving_ash("5", "7:00")), new_day)[0].stop.name == "Ash"
 }
+
+// The counts of buses from 07:00 to 08:00 that have fallen.
+fn fewer_at_seven(old_trips: [Text], new_trips: [Text]) -> List<Text> {
+  seven = parts.Part { name: "Seven", from: 7 * 3600, to: 8 * 3600 }
+  find(monday(old_trips), monday(new_trips), :part(seven))
+    .filter(change => change.shortfall.kind == :fewer_buses)
+    .map(change => "{change.stop.name}, {change.label}: {change.shortfall.size()}")
+}
+
+test "fewer buses for all routes together are left out if one route lost as many or more" {
+  old_trips = leaving_ash("5", "7:00 7:20 7:40") + leaving_ash("9", "7:10 7:30")
+  five = leaving_ash("5", "7:00")
+  expect fewer_at_seven(old_trips, five + leaving_ash("9", each("7:10 7:30", "7:10 7:30 7:50")))
+    == ["Ash, route 5: 2"]
+  expect fewer_at_seven(old_trips, five + leaving_ash("9", "7:10"))
+    == ["Ash, routes 5, 9 together: 3", "Ash, route 5: 2", "Ash, route 9: 1"]
+}
+
+test "a part splits a route where the day does, even if only one way runs in it" {
+  back = "5/1 mon b=17:00 a=17:10"
+  expect fewer_at_seven(["5/0 mon b=7:00 c=7:10", back], [back])
+    == ["Birch, route 5 in direction 0: 1"]
+}

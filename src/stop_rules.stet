@@ -34,20 +34,30 @@ pub spec fn StopChange.is_true_of(self, better: ServiceDay, worse: ServiceDay) -
   }
 }
 
+pub spec fn StopChange.belongs_to(self, period: Period) -> Bool {
+  @shortfall.belongs_to(period) and (@basis == :departures or period is :whole_day)
+}
+
 pub spec fn keeps_every_bus(better: ServiceDay, worse: ServiceDay) -> Bool {
   every visit: Visit {
     if better.has(visit) { worse.has(visit) }
   }
 }
 
-spec fn are_sound(changes: [StopChange], better: ServiceDay, worse: ServiceDay) -> Bool {
-  (changes.is_empty() or not keeps_every_bus(better, worse))
-    and every change in changes { change.is_true_of(better, worse) }
+spec fn are_sound(
+  changes: [StopChange],
+  better: ServiceDay,
+  worse: ServiceDay,
+  period: Period,
+) -> Bool {
+  (changes.is_empty() or not keeps_every_bus(better, worse)) and every change in changes {
+    change.is_true_of(better, worse) and change.belongs_to(period)
+  }
 }
 
-// Each route that `better` has at a stop is compared: by its departures, and by its arrivals.
-// So are all of a stop's departures together, if there are two routes or more.
-pub spec fn Scope.is_compared(self, better: ServiceDay, worse: ServiceDay) -> Bool {
+// Each route that `better` has at a stop is compared: by its departures, and for the whole day by
+// its arrivals. So are all of a stop's departures together, if there are two routes or more.
+pub spec fn Scope.is_compared(self, better: ServiceDay, worse: ServiceDay, period: Period) -> Bool {
   if not any line: Line {
     @buses.include(line) and better.has_line(@event, @stop_id, line)
   } {
@@ -58,7 +68,7 @@ pub spec fn Scope.is_compared(self, better: ServiceDay, worse: ServiceDay) -> Bo
   match (@event, @buses.route) {
     (:departure, some(route)) => is_both_ways != is_split(route, @stop_id, better, worse)
     (:departure, none) => is_both_ways and has_two_routes(@stop_id, better, worse)
-    (:arrival, some(_)) => is_both_ways
+    (:arrival, some(_)) => is_both_ways and period is :whole_day
     (:arrival, none) => false
   }
 }
@@ -96,9 +106,10 @@ pub spec fn Scope.is_reported(
   changes: [StopChange],
   better: ServiceDay,
   worse: ServiceDay,
+  period: Period,
 ) -> Bool {
   @is_listed(better) and @is_listed(worse) and every real: Shortfall {
-    if @is_owed(real, better, worse) {
+    if @is_owed(real, better, worse, period) {
       any change in changes { @is_shown_by(change, real) }
     }
   }
@@ -111,14 +122,20 @@ spec fn Scope.is_listed(self, day: ServiceDay) -> Bool {
 }
 
 // Nobody waits for an arrival, so those have no gaps. Nor do they repeat a cut in departures.
-pub spec fn Scope.is_owed(self, real: Shortfall, better: ServiceDay, worse: ServiceDay) -> Bool {
+pub spec fn Scope.is_owed(
+  self,
+  real: Shortfall,
+  better: ServiceDay,
+  worse: ServiceDay,
+  period: Period,
+) -> Bool {
   opaque
   (@event == :departure or (real.kind != :gap and not @departures_share(real, better, worse)))
     and any before: Times {
       any after: Times {
         @has_times(before, better)
           and @has_times(after, worse)
-          and real.is_due(before, after, :whole_day)
+          and real.is_due(before, after, period)
       }
     }
 }
@@ -138,11 +155,16 @@ spec fn Scope.departures_share(
   }
 }
 
-// A change for all of a stop's routes together may be shown as one route's.
+// A change for all of a stop's routes together may be shown as one route's, and fewer buses as one
+// route's that lost as many or more.
 pub spec fn Scope.is_shown_by(self, change: StopChange, real: Shortfall) -> Bool {
   @is_at(change.stop, event_of(change.basis))
     and (change.buses == @buses or @buses.route is none)
-    and change.shortfall.is_same_as(real)
+    and if @buses.route is none and real.kind == :fewer_buses {
+      change.shortfall.kind == :fewer_buses and change.size() >= real.better - real.worse
+    } else {
+      change.shortfall.is_same_as(real)
+    }
 }
 
 // Whether the ride's route now has no bus at its stop that's as late, for :last_bus, or as early,
@@ -215,11 +237,12 @@ proof fn stays_reported(
   all_changes: [StopChange],
   better: ServiceDay,
   worse: ServiceDay,
+  period: Period,
 ) {
-  require scope.is_reported(some_changes, better, worse)
+  require scope.is_reported(some_changes, better, worse, period)
   require every change in some_changes { all_changes.has(change) }
 
-  claim scope.is_reported(all_changes, better, worse)
+  claim scope.is_reported(all_changes, better, worse, period)
 }
 
 proof fn cut_is_told(
@@ -231,7 +254,9 @@ proof fn cut_is_told(
 ) {
   require is_cut_off(ride, end, better, worse)
   require every scope: Scope {
-    if scope.is_compared(better, worse) { scope.is_reported(changes, better, worse) }
+    if scope.is_compared(better, worse, :whole_day) {
+      scope.is_reported(changes, better, worse, :whole_day)
+    }
   }
 
   claim any change in changes { change.tells_of(ride, end) }
@@ -242,7 +267,7 @@ proof fn cut_is_told(
   scope = Scope { stop_id: ride.stop_id, event: ride.event, buses }
 
   // The ride's own buses are among those that are compared, so what they're owed is reported.
-  prove scope.is_compared(better, worse)
+  prove scope.is_compared(better, worse, :whole_day)
   prove every before: Times {
     every after: Times {
       if scope.has_times(before, better) and scope.has_times(after, worse) {
@@ -256,7 +281,7 @@ proof fn cut_is_told(
     }
 
     // The cut is owed, since `is_cut_off` rules out one that the departures share.
-    prove scope.is_owed(real, better, worse)
+    prove scope.is_owed(real, better, worse, :whole_day)
     prove any change in changes { scope.is_shown_by(change, real) }
   }
 }
