@@ -1,5 +1,6 @@
 // The rules for changing from one bus to another.
 import ./clock { Time }
+import ./parts { Period }
 import ./times { Times }
 
 // Both are in seconds. The wait begins when the walk ends.
@@ -46,6 +47,11 @@ pub fn Attempt.wait(self) -> Int? {
 }
 
 pub fn Attempt.connects(self) -> Bool { @wait() is some(wait) and wait <= @terms.max_wait }
+
+// The riders who arrive in the period. Their onward bus may leave after it.
+pub fn Offer.arriving_during(self, period: Period) -> Offer {
+  Offer { arrivals: @arrivals.during(period), departures: @departures }
+}
 
 pub fn Offer.connection_count(self, terms: Terms) -> Int {
   claim result == @arrivals.all.count(arrives => {

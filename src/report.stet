@@ -6,6 +6,7 @@ import printf
 import zone
 import ./clock { Time, duration_text, time_text }
 import ./connections { Attempt, Setback }
+import ./parts { Part, Period }
 import ./service_day { ServiceDay }
 import ./shortfalls { Kind, Shortfall }
 import ./stop_changes { Basis, StopChange, keeps_every_bus }
@@ -51,12 +52,19 @@ table remark_on(basis: Basis) -> Str {
   :arrivals   => " (arrivals)"
 }
 
-pub fn write(old_day: ServiceDay, new_day: ServiceDay, named: [Transfer], layout: Layout) -> Text {
-  claim every line in findings(:loss, old_day, new_day, named, layout) {
+// A part's text follows the day's, or an earlier part's.
+pub fn write(
+  old_day: ServiceDay,
+  new_day: ServiceDay,
+  named: [Transfer],
+  layout: Layout,
+  period: Period = :whole_day,
+) -> Text {
+  claim every line in findings(:loss, old_day, new_day, named, layout, period) {
     result.contains(printed(line))
   }
 
-  claim every line in findings(:gain, new_day, old_day, named, layout) {
+  claim every line in findings(:gain, new_day, old_day, named, layout, period) {
     result.contains(printed(line))
   }
 
@@ -64,12 +72,17 @@ pub fn write(old_day: ServiceDay, new_day: ServiceDay, named: [Transfer], layout
     result.ends_with(printed(no_changes))
   }
 
-  var lines: List<Text> = ["Old: {day_summary(old_day)}", "New: {day_summary(new_day)}"]
-  for warning in warnings.find(old_day, new_day) { lines.push("Warning: {warning}") }
-  for transfer in named { lines.push(transfer_summary(transfer, old_day, new_day)) }
+  var lines = match period {
+    :whole_day => top_of_day(old_day, new_day)
+    :part(part) => top_of_part(part)
+  }
 
-  losses = findings(:loss, old_day, new_day, named, layout)
-  gains = findings(:gain, new_day, old_day, named, layout)
+  for transfer in named {
+    lines.push(transfer_summary(transfer, old_day, new_day, period))
+  }
+
+  losses = findings(:loss, old_day, new_day, named, layout, period)
+  gains = findings(:gain, new_day, old_day, named, layout, period)
   if losses.is_empty() and gains.is_empty() {
     lines.append(["", no_changes])
   } else {
@@ -77,6 +90,16 @@ pub fn write(old_day: ServiceDay, new_day: ServiceDay, named: [Transfer], layout
   }
 
   page_of(lines)
+}
+
+fn top_of_day(old_day: ServiceDay, new_day: ServiceDay) -> List<Text> {
+  var lines: List<Text> = ["Old: {day_summary(old_day)}", "New: {day_summary(new_day)}"]
+  for warning in warnings.find(old_day, new_day) { lines.push("Warning: {warning}") }
+  lines
+}
+
+fn top_of_part(part: Part) -> List<Text> {
+  ["", "-".repeat(40), "", "Part: {part.name}, {time_text(part.from)} to {time_text(part.to)}"]
 }
 
 pub const no_changes = "No changes."
@@ -110,21 +133,22 @@ fn findings(
   worse: ServiceDay,
   named: [Transfer],
   layout: Layout,
+  period: Period,
 ) -> List<Text> {
-  claim has_all(result, stop_sections(side, stop_changes.find(better, worse), layout))
+  claim has_all(result, stop_sections(side, stop_changes.find(better, worse, period), layout))
   claim every is_broken: Bool {
     has_all(
       result,
-      transfer_section(side, setbacks_at(named, better, worse), layout.top, is_broken),
+      transfer_section(side, setbacks_at(named, better, worse, period), layout.top, is_broken),
     )
   }
 
   claim if keeps_every_bus(better, worse) and keeps_every_bus(worse, better) { result.is_empty() }
 
-  found = setbacks_at(named, better, worse)
+  found = setbacks_at(named, better, worse, period)
   transfer_section(side, found, layout.top, is_broken: true)
     + transfer_section(side, found, layout.top, is_broken: false)
-    + stop_sections(side, stop_changes.find(better, worse), layout)
+    + stop_sections(side, stop_changes.find(better, worse, period), layout)
 }
 
 fn stop_sections(side: Side, changes: [StopChange], layout: Layout) -> List<Text> {
@@ -310,24 +334,36 @@ fn times_text(moments: [Time]) -> Text {
   "{written.first_items(5).join(" ")} ({written.size - 10} more) {written.last_items(5).join(" ")}"
 }
 
-fn transfer_summary(transfer: Transfer, old_day: ServiceDay, new_day: ServiceDay) -> Text {
+fn transfer_summary(
+  transfer: Transfer,
+  old_day: ServiceDay,
+  new_day: ServiceDay,
+  period: Period,
+) -> Text {
   terms = transfer.terms
-  (was, now) = (share_connected(transfer, old_day), share_connected(transfer, new_day))
+  was = share_connected(transfer, old_day, period)
+  now = share_connected(transfer, new_day, period)
   limits = "walk {duration_text(terms.walk)}, wait up to {duration_text(terms.max_wait)}"
   "Transfer: {transfer.name} ({limits}): {was} arrivals connected, now {now}"
 }
 
-fn share_connected(transfer: Transfer, day: ServiceDay) -> Text {
-  offer = transfer.offer(day)
+fn share_connected(transfer: Transfer, day: ServiceDay, period: Period) -> Text {
+  offer = transfer.offer(day).arriving_during(period)
   "{offer.connection_count(transfer.terms)} of {offer.arrivals.all.size}"
 }
 
 data TransferSetbacks { name: Text, setbacks: List<Setback> }
 
-fn setbacks_at(named: [Transfer], better: ServiceDay, worse: ServiceDay) -> List<TransferSetbacks> {
+fn setbacks_at(
+  named: [Transfer],
+  better: ServiceDay,
+  worse: ServiceDay,
+  period: Period,
+) -> List<TransferSetbacks> {
   claim result.size == named.size
   claim every at, transfer in named {
-    result[at].name == transfer.name and result[at].setbacks == transfer.setbacks(better, worse)
+    result[at].name == transfer.name
+      and result[at].setbacks == transfer.setbacks_during(period, better, worse)
   }
 
   claim if keeps_every_bus(better, worse) and keeps_every_bus(worse, better) {
@@ -336,7 +372,7 @@ fn setbacks_at(named: [Transfer], better: ServiceDay, worse: ServiceDay) -> List
 
   named.map(transfer => TransferSetbacks {
     name: transfer.name,
-    setbacks: transfer.setbacks(better, worse),
+    setbacks: transfer.setbacks_during(period, better, worse),
   })
 }
 

@@ -168,3 +168,52 @@ test "the longest extra wait comes first, and those left out are counted" {
 
       """)
 }
+
+fn from_to(from_hour: Int, to_hour: Int) -> Period {
+  :part(Part { name: "Peak", from: Time(from_hour * 3600), to: Time(to_hour * 3600) })
+}
+
+test "a part counts its own buses, and shows just those" {
+  old_day = monday(["6:00", "7:00", "8:00"].map(moment => "5 mon a={moment} b=9:00"))
+  expect write(old_day, monday([]), [], folded, from_to(7, 8)) == """
+
+    ----------------------------------------
+
+    Part: Peak, 07:00 to 08:00
+
+    LOSSES
+
+    Fewer buses
+      Ash [a], route 5: 1 fewer, was 1 bus, now 0
+        old: 07:00
+        new: none
+
+    GAINS: none
+
+    """
+
+  expect write(monday([]), old_day, [], folded, from_to(7, 9))
+    .contains("More buses\n  Ash [a], route 5: 2 more, was 0 buses, now 2\n")
+}
+
+test "a part's edge doesn't break a connection whose buses lie outside it" {
+  named = [five_to_nine("Clinic", 600)]
+  (old_day, new_day) = (feeder_day(["7:10", "7:58"]), feeder_day(["7:10", "8:01"]))
+  expect write(old_day, new_day, named, folded, from_to(7, 8))
+    .ends_with("1 of 2 arrivals connected, now 0 of 1\n\nNo changes.\n")
+}
+
+test "a lost connection is in the part of its old arrival, and a gained one in that of its new" {
+  named = [five_to_nine("Clinic", 960)]
+  (early, late) = (feeder_day(["7:59"]), feeder_day(["8:00"]))
+  expect write(early, late, named, folded, from_to(7, 8)).contains("Broken connections")
+  expect write(late, early, named, folded, from_to(7, 8)).contains("New connections")
+  expect write(early, late, named, folded, from_to(8, 9)).ends_with("No changes.\n")
+  expect write(late, early, named, folded, from_to(8, 9)).ends_with("No changes.\n")
+}
+
+test "a part's name can't forge a line of the report" {
+  day = feeder_day(["7:10"])
+  expect write(day, day, [], folded, :part(Part { name: "x\nLOSSES", from: 0, to: 60 }))
+    .contains("Part: x\u{fffd}LOSSES, 00:00 to 00:01\n")
+}

@@ -14,16 +14,17 @@ pub type Version { source: Timetable, date: Date, day: ServiceDay }
 
 spec fn Version.lists(self, visit: Visit) -> Bool { @source.lists(@date, visit) }
 
-// Rule 2. It's enough that both list the same buses, in whatever trips and order.
+// Rules 2 and 11. It's enough that both list the same buses, in whatever trips and order.
 pub proof fn identical_timetables_show_no_changes(
   one: Version,
   other: Version,
   named: [Transfer],
   layout: Layout,
+  period: Period,
 ) {
   require every visit: Visit { one.lists(visit) == other.lists(visit) }
 
-  claim if report.write(one.day, other.day, named, layout) returns page
+  claim if report.write(one.day, other.day, named, layout, period) returns page
       and report.printed(report.no_changes) returns last_line {
     page.ends_with(last_line)
   }

@@ -1,6 +1,7 @@
 // The transfers that the user names, in a CSV file of their own.
 import ./clock { Time }
 import ./connections { Attempt, Offer, Setback, Terms }
+import ./parts { Period }
 import ./service_day { Buses, ServiceDay }
 import ./sheet { Column, Sheet }
 import ./times
@@ -40,6 +41,23 @@ pub fn Transfer.setbacks(self, better: ServiceDay, worse: ServiceDay) -> List<Se
   }
 
   connections.setbacks(before, after, @terms)
+}
+
+// They're chosen from the whole day's, so that a part's edges can't break a connection.
+pub fn Transfer.setbacks_during(
+  self,
+  period: Period,
+  better: ServiceDay,
+  worse: ServiceDay,
+) -> List<Setback> {
+  claim every setback: Setback {
+    result.has(setback)
+      == (@setbacks(better, worse).has(setback) and period.holds(setback.better.arrives))
+  }
+
+  claim if period is :whole_day { result == @setbacks(better, worse) }
+
+  @setbacks(better, worse).filter(setback => period.holds(setback.better.arrives))
 }
 
 spec fn Transfer.is_walked(self, attempt: Attempt, day: ServiceDay) -> Bool {
