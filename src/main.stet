@@ -7,6 +7,7 @@ import system
 import time { Date }
 import ./clock
 import ./directions
+import ./parts { Part }
 import ./report
 import ./service_day { NotCovered, ServiceDay }
 import ./sheet { Problem }
@@ -18,6 +19,7 @@ data Options {
   old_feed: cli.File,
   new_feed: cli.File,
   days: Days,            // a date such as 2027-01-11, or OLD_DATE:NEW_DATE
+  parts: List<Text>,     // a part of the day to compare too, such as Peak=07:00-09:00
   transfers: cli.File?,  // a CSV file that names the transfers to check
   top: report.Top = 5,   // how many entries to show under each heading
   each_stop: Bool,       // give each stop its own entry, and don't group a route's stops
@@ -25,7 +27,9 @@ data Options {
 
 type Days = List<Text> where it.size > 0, "is needed at least once"
 
-Options is cli.Cli { old_feed as "OLD", new_feed as "NEW", days as "--day DATE" }
+Options is cli.Cli {
+  old_feed as "OLD", new_feed as "NEW", days as "--day DATE", parts as "--part NAME=FROM-TO"
+}
 
 data DayPair { old_date: Date, new_date: Date }
 
@@ -89,7 +93,7 @@ fn day_of(source: Timetable, date: Date, folder: cli.File) -> ServiceDay {
 }
 
 // Nothing is printed until every day has been compared, so a failure leaves no partial report.
-fn compare(options: Options, days: [DayPair]) -> Text {
+fn compare(options: Options, days: [DayPair], day_parts: [Part]) -> Text {
   old_timetable = read_timetable(options.old_feed)
   var new_timetable = read_timetable(options.new_feed)
   directions.match_to(old_timetable, edit new_timetable)
@@ -100,6 +104,7 @@ fn compare(options: Options, days: [DayPair]) -> Text {
     old_day = day_of(old_timetable, day.old_date, options.old_feed)
     new_day = day_of(new_timetable, day.new_date, options.new_feed)
     report.write(old_day, new_day, named, layout)
+      + day_parts.map(part => report.write(old_day, new_day, named, layout, :part(part))).join("")
   })
 
   reports.join("\n{"=".repeat(40)}\n\n")
@@ -121,7 +126,11 @@ fn main() -> u8 {
     )
   }
 
-  output = compare(options, days) catch e { return report_error(1, e.message) }
+  day_parts = parts.parse(options.parts) catch e {
+    return report_error(2, "--part \"{e.text}\": {e.mistake.message}")
+  }
+
+  output = compare(options, days, day_parts) catch e { return report_error(1, e.message) }
   io.with_stdout(print => print(output)) catch e { return report_error(3, "output was lost: {e}") }
   0
 }

@@ -639,6 +639,60 @@ test "a route whose homeward bus could hide a cut is named in a warning" with sc
   })
 }
 
+test "each day's report is followed by its parts, with no warning repeated" with scenarios {
+  with_feeds(feed(["5 mon a=7:00 b=7:10", "5 mon"]), feed(["5 mon a=7:00 b=7:10"]), () => {
+    expect run_command("old new --day 2027-01-11 --part 'Früh=7:00-26:00' --day 2027-01-12")
+      == CommandResult {
+        stdout: """
+          Old: Monday 2027-01-11, 1 trip
+          New: Monday 2027-01-11, 1 trip
+          Warning: the old timetable has 1 trip with no stop times
+
+          No changes.
+
+          ----------------------------------------
+
+          Part: Früh, 07:00 to 26:00
+
+          No changes.
+
+          ========================================
+
+          Old: Tuesday 2027-01-12, 0 trips
+          New: Tuesday 2027-01-12, 0 trips
+
+          No changes.
+
+          ----------------------------------------
+
+          Part: Früh, 07:00 to 26:00
+
+          No changes.
+
+          """,
+      }
+  })
+}
+
+test "a part that can't be used is a wrong command line, and is quoted" with scenarios {
+  with_one_trip(() => {
+    command = "old new --day 2027-01-11 --part"
+    expect run_command("{command} Night=22:00-02:00") == refused(
+      2,
+      `--part "Night=22:00-02:00": its end has to be after its start, `
+        + "and 2 in the morning is written 26:00",
+    )
+    expect run_command("{command} Peak=07:00-09:00 --part Peak=16:00-18:00")
+      == refused(2, `--part "Peak=16:00-18:00": an earlier part has the same name`)
+    expect run_command("{command} =7:00-9:00")
+      == refused(2, `--part "=7:00-9:00": its name is empty`)
+    expect run_command("{command} 'Früh 7-9'") == refused(
+      2,
+      `--part "Früh 7-9": expected NAME=FROM-TO, as in Peak=07:00-09:00, with times up to 999:59`,
+    )
+  })
+}
+
 // Generated timetables use few lines and times, so that trips often share them.
 table Service | text: Str {
   five_out    | "5/0"
@@ -764,10 +818,15 @@ fn expect_plain_report(seed: u64) {
   write_feed("new", samples.files_of(pair.new_journeys))
   write_file("t.csv", plain_transfers.file_of(changes))
   var command = "old new --day 2027-01-11 --transfers t.csv"
+  stretches = List.filled_by(rng.below(4), _ => samples.draw_stretch(pair, edit rng))
+  for at, part in stretches {
+    command.add(" --part P{at}={hours_and_minutes(part.from)}-{hours_and_minutes(part.to)}")
+  }
+
   if top != 5 { command.add(" --top {top}") }
   if each_stop { command.add(" --each-stop") }
 
-  stdout = Request { pair: matched, changes, top, each_stop }.report()
+  stdout = Request { pair: matched, changes, parts: stretches, top, each_stop }.report()
   expect (seed, run_command(command)) == (seed, CommandResult { stdout })
 }
 

@@ -1,11 +1,18 @@
 // Writes the report from the plain versions' findings. It shares only the way in which a time or a
 // duration is spelled with the program.
 import ./clock { Time, duration_text, time_text }
-import ./plain_stops { Cut, Finding, minutes_of }
+import ./plain_stops { Cut, Finding, Measure, minutes_of }
 import ./plain_transfers { Change, Ride, Upset }
-import ./samples { Journey, Pair }
+import ./samples { Journey, Pair, Stretch }
 
-pub data Request { pair: Pair, changes: List<Change>, top: Int, each_stop: Bool }
+// The parts are named P0, P1 and so on.
+pub data Request {
+  pair: Pair,
+  changes: List<Change>,
+  parts: List<Stretch>,
+  top: Int,
+  each_stop: Bool,
+}
 
 pub fn Request.report(self) -> Text {
   (was, now) = (@pair.old_journeys, @pair.new_journeys)
@@ -23,14 +30,26 @@ pub fn Request.report(self) -> Text {
     text.add("Warning: a missing direction_id can hide cuts on {noun} {unsure.join(", ")}\n")
   }
 
-  for change in @changes {
-    text.add("Transfer: {change.name} (walk {span(change.walk)}, ")
-    text.add("wait up to {span(change.max_wait)}): {share(change, was)} arrivals connected, ")
-    text.add("now {share(change, now)}\n")
+  text.add(@comparison(none))
+  for number, part in @parts {
+    text.add("\n----------------------------------------\n\n")
+    text.add("Part: P{number}, {at(part.from)} to {at(part.to)}\n{@comparison(part)}")
   }
 
-  losses = @sections(View { is_loss: true, better: was, worse: now })
-  gains = @sections(View { is_loss: false, better: now, worse: was })
+  text
+}
+
+fn Request.comparison(self, part: Stretch?) -> Text {
+  (was, now) = (@pair.old_journeys, @pair.new_journeys)
+  var text = ""
+  for change in @changes {
+    text.add("Transfer: {change.name} (walk {span(change.walk)}, ")
+    text.add("wait up to {span(change.max_wait)}): {share(change, was, part)} arrivals connected, ")
+    text.add("now {share(change, now, part)}\n")
+  }
+
+  losses = @sections(View { is_loss: true, better: was, worse: now, part })
+  gains = @sections(View { is_loss: false, better: now, worse: was, part })
   if losses == "" and gains == "" { return "{text}\nNo changes.\n" }
   for (title, body) in [("LOSSES", losses), ("GAINS", gains)] {
     text.add(if body == "" { "\n{title}: none\n" } else { "\n{title}\n{body}" })
@@ -39,7 +58,7 @@ pub fn Request.report(self) -> Text {
   text
 }
 
-data View { is_loss: Bool, better: List<Journey>, worse: List<Journey> }
+data View { is_loss: Bool, better: List<Journey>, worse: List<Journey>, part: Stretch? }
 
 fn View.pick(self, if_loss: Text, if_gain: Text) -> Text {
   if @is_loss { if_loss } else { if_gain }
@@ -50,7 +69,7 @@ fn View.old_and_new(self, better: Text, worse: Text) -> Text {
 }
 
 fn Request.sections(self, view: View) -> Text {
-  findings = plain_stops.findings(view.better, view.worse, none)
+  findings = plain_stops.findings(view.better, view.worse, view.part)
   sections = [
     (view.pick("Broken connections", "New connections"), @transfer_entries(view, is_broken: true)),
     (
@@ -58,6 +77,7 @@ fn Request.sections(self, view: View) -> Text {
       @transfer_entries(view, is_broken: false),
     ),
     (view.pick("No buses left", "Newly served"), @stop_entries(view, findings, :no_buses)),
+    (view.pick("Fewer buses", "More buses"), @stop_entries(view, findings, :fewer_buses)),
     (view.pick("Earlier last buses", "Later last buses"), @stop_entries(view, findings, :last_bus)),
     (
       view.pick("Later first buses", "Earlier first buses"),
@@ -124,11 +144,17 @@ fn stop_entry(view: View, finding: Finding) -> Text {
 }
 
 // The buses in the stretch that shows the change, and the nearest outside an end that has none.
+// Fewer buses are shown by just those that were counted.
 fn evidence(journeys: [Journey], finding: Finding) -> Text {
   buses = minutes_of(journeys, finding.choice)
   from = buses.filter(bus => bus <= finding.measure.start).max() else Int.min_value()
   to = buses.filter(bus => bus >= finding.measure.end).min() else Int.max_value()
-  shown = buses.filter(bus => from <= bus <= to).map(bus => at(bus))
+  shown = buses
+    .filter(bus => {
+      Measure { cut, start, end, .. } = finding.measure
+      if cut == :fewer_buses { start <= bus < end } else { from <= bus <= to }
+    })
+    .map(bus => at(bus))
   match shown.size {
     0 => "none"
     1..=12 => shown.join(" ")
@@ -153,6 +179,7 @@ fn Request.transfer_entries(self, view: View, is_broken: Bool) -> List<Text> {
   var entries = List<(Int, Text)>()
   for change in @changes {
     upsets = change.upsets(view.better, view.worse)
+      .filter(upset => arrives_in(view.part, upset.was))
       .filter(upset => (upset.extra_wait is none) == is_broken)
       .sorted_by(upset => (not is_stranded(upset), -(upset.extra_wait else 0), upset.was.arrives))
     worst = upsets.first() else continue
@@ -188,8 +215,12 @@ fn trips(count: Int) -> Text {
   if count == 1 { "1 trip" } else { "{count} trips" }
 }
 
-fn share(change: Change, journeys: [Journey]) -> Text {
-  rides = change.rides(journeys)
+fn arrives_in(part: Stretch?, ride: Ride) -> Bool {
+  part.map(stretch => stretch.has(ride.arrives)) else true
+}
+
+fn share(change: Change, journeys: [Journey], part: Stretch?) -> Text {
+  rides = change.rides(journeys).filter(ride => arrives_in(part, ride))
   "{rides.count(ride => ride.connects)} of {rides.size}"
 }
 
