@@ -1,10 +1,12 @@
 // The rules of NOTES.md that compare two whole timetables, each on a date of its own.
 import time { Date }
-import ./parts { Period }
+import ./connections { Setback }
+import ./parts { Part, Period }
 import ./report { Layout }
 import ./service_day { ServiceDay }
 import ./shortfalls { Kind }
 import ./stop_changes
+import ./times { Times }
 import ./timetable { Timetable, Visit }
 import ./transfers { Transfer }
 
@@ -69,4 +71,59 @@ pub proof fn no_rider_is_cut_off_unannounced(
 
   // What's required of the timetables holds of their days, which is where `find`'s claim begins.
   prove stop_changes.is_cut_off(ride, end, old_version.day, new_version.day)
+}
+
+// Rule 9, at stops. A part has only departures. Each gap, and each first or last bus, is as true of
+// the whole day's buses as the day's own are.
+pub proof fn edges_invent_nothing(better: ServiceDay, worse: ServiceDay, part: Part) {
+  claim if stop_changes.find(better, worse, :part(part)) returns changes {
+    every change in changes {
+      change.basis == :departures and change.is_true_of(better, worse)
+    }
+  }
+}
+
+// Rule 9, at transfers. A part has just the day's setbacks whose old arrival is in it.
+pub proof fn edges_break_no_connection(
+  transfer: Transfer,
+  better: ServiceDay,
+  worse: ServiceDay,
+  part: Part,
+  setback: Setback,
+) {
+  claim transfer.setbacks_during(:part(part), better, worse).has(setback)
+    == (transfer.setbacks(better, worse).has(setback)
+      and part.from <= setback.better.arrives < part.to)
+}
+
+spec fn is_made_of(whole: Part, earlier: Part, later: Part) -> Bool {
+  whole.from == earlier.from and earlier.to == later.from and later.to == whole.to
+}
+
+// Rule 10, for departures, and for a transfer's arrivals.
+pub proof fn parts_count_each_bus_once(buses: Times, whole: Part, earlier: Part, later: Part) {
+  require is_made_of(whole, earlier, later)
+
+  claim buses.during(:part(whole)).all.size
+    == buses.during(:part(earlier)).all.size + buses.during(:part(later)).all.size
+}
+
+// Rule 10, for connections.
+pub proof fn parts_count_each_broken_connection_once(
+  transfer: Transfer,
+  better: ServiceDay,
+  worse: ServiceDay,
+  whole: Part,
+  earlier: Part,
+  later: Part,
+) {
+  require is_made_of(whole, earlier, later)
+
+  claim broken_count(transfer.setbacks_during(:part(whole), better, worse))
+    == broken_count(transfer.setbacks_during(:part(earlier), better, worse))
+      + broken_count(transfer.setbacks_during(:part(later), better, worse))
+}
+
+spec fn broken_count(setbacks: [Setback]) -> Int {
+  setbacks.count(setback => setback.harm == :broken)
 }

@@ -83,6 +83,15 @@ pub fn shortfalls(better: Times, worse: Times, period: Period = :whole_day) -> L
   lost = [lost_buses(better, worse, period)].filter_map(found => found)
   worse_hours = hours_of(worse) else return lost
 
+  prove every bus in better.all {
+    if is_far_from_all(bus, better.all, worse.all)
+        and worse_hours.first <= bus <= worse_hours.last {
+      is_in_grown_gap(bus, better, worse)
+    }
+  } by {
+    far_bus_leaves_a_longer_gap(bus, better, worse)
+  }
+
   lost
     + longer_waits(better, worse, better_hours.within(worse_hours), period)
     + moved_ends(better_hours, worse_hours, period)
@@ -90,7 +99,29 @@ pub fn shortfalls(better: Times, worse: Times, period: Period = :whole_day) -> L
 
 // A whole day's count is given only if every bus is gone.
 fn lost_buses(better: Times, worse: Times, period: Period) -> Shortfall? {
-  (was, now) = (better.during(period).all.size, worse.during(period).all.size)
+  claim if every bus in better.all { worse.all.has(bus) } { result is none }
+  claim if result is some(found) {
+    found.kind is :no_buses | :fewer_buses
+      and found.is_true_of(better, worse)
+      and found.belongs_to(period)
+  }
+
+  claim if worse.all.is_empty() and any bus in better.all { period.holds(bus) } {
+    result is not none
+  }
+
+  claim every real: Shortfall {
+    if real.kind is :no_buses | :fewer_buses and real.is_due(better, worse, period) {
+      result is some(found) and found.is_same_as(real)
+    }
+  }
+
+  (before, after) = (better.during(period), worse.during(period))
+  prove if every bus in better.all { worse.all.has(bus) } { before.all.size <= after.all.size } by {
+    pigeonhole(before.all, bus => bus, after.all)
+  }
+
+  (was, now) = (before.all.size, after.all.size)
   if now >= was { return none }
 
   match period {
@@ -142,18 +173,14 @@ fn moved_ends(better: Span, worse: Span, period: Period) -> List<Shortfall> {
 pub spec fn Shortfall.is_true_of(self, better: Times, worse: Times) -> Bool {
   match @kind {
     :no_buses => worse.all.is_empty() and @worse == 0 and @better == better.all.size and @better > 0
-    :fewer_buses => @better == count_between(better, @start, @end)
-      and @worse == count_between(worse, @start, @end)
+    :fewer_buses => @better == better.count_between(@start, @end)
+      and @worse == worse.count_between(@start, @end)
       and @worse < @better
     :last_bus => is_last(@better, better.all) and is_last(@worse, worse.all) and @worse < @better
     :first_bus => is_first(@better, better.all) and is_first(@worse, worse.all) and @worse > @better
     :gap => is_whole_gap(self, better, worse)
     :average_wait => @worse > @better and any bus in better.all { not worse.all.has(bus) }
   }
-}
-
-pub spec fn count_between(buses: Times, from: Int, to: Int) -> Int {
-  buses.all.count(bus => from <= bus < to)
 }
 
 // A part has its own count of buses. It has a first or last bus if it holds the old one, or a
@@ -240,6 +267,22 @@ spec fn is_far_from_all(bus: Int, better: [Time], worse: [Time]) -> Bool {
   better.size >= 2 and every other in worse {
     every at in 1..better.size { 2 * (other - bus).abs() > better[at] - better[at - 1] }
   }
+}
+
+spec fn is_in_grown_gap(bus: Int, better: Times, worse: Times) -> Bool {
+  any at in 1..worse.all.size {
+    worse.all[at - 1] < bus < worse.all[at] and growth(better, worse.all[at - 1], worse.all[at]) > 0
+  }
+}
+
+proof fn far_bus_leaves_a_longer_gap(bus: Time, better: Times, worse: Times) {
+  require better.all.has(bus) and is_far_from_all(bus, better.all, worse.all)
+  require not worse.all.is_empty() and worse.all[0] <= bus <= worse.all[worse.all.size - 1]
+
+  claim is_in_grown_gap(bus, better, worse)
+
+  prove every other in worse.all { other != bus }
+  prove any at in 1..worse.all.size { worse.all[at - 1] < bus < worse.all[at] }
 }
 
 // A gap that covers most of none of `better`'s isn't compared.

@@ -48,9 +48,16 @@ pub fn Times.during(self, period: Period) -> Times {
     result.all.has(moment) == (@all.has(moment) and period.holds(moment))
   }
 
-  claim result.all.size == @all.count(moment => period.holds(moment))
+  claim result.all.size == match period {
+    :whole_day => @all.size
+    :part(part) => @count_between(part.from, part.to)
+  }
 
   Times { all: @all.filter(moment => period.holds(moment)) }
+}
+
+pub spec fn Times.count_between(self, from: Int, to: Int) -> Int {
+  @all.count(moment => from <= moment < to)
 }
 
 fn Times.count_before(self, moment: Int) -> Size {
