@@ -1,7 +1,7 @@
 // These tests run the real main on a simulated machine.
 import random
 import server/scenarios { CommandResult, run_command, start_command, write_file }
-import ./clock
+import ./clock { Time }
 import ./feeds { feed, january }
 import ./plain_directions
 import ./plain_report { Request }
@@ -1209,7 +1209,12 @@ fn with_rows_reversed(text: Str) -> Text {
   "{lines[0]}\n{lines[1..].reversed().join("\n")}"
 }
 
-fn monday_report(old_files: Files, new_files: Files, transfer_rows: Str = "") -> Text {
+fn monday_report(
+  old_files: Files,
+  new_files: Files,
+  transfer_rows: Str = "",
+  period: parts.Period = :whole_day,
+) -> Text {
   old_timetable = Timetable.parse(old_files)
   var new_timetable = Timetable.parse(new_files)
   directions.match_to(old_timetable, edit new_timetable)
@@ -1218,6 +1223,7 @@ fn monday_report(old_files: Files, new_files: Files, transfer_rows: Str = "") ->
     ServiceDay.of(new_timetable, january(11)),
     transfers.parse("t.csv", "{transfers_header}{transfer_rows}", old_timetable, new_timetable),
     report.Layout { top: 1000, each_stop: true },
+    period,
   )
 }
 
@@ -1246,6 +1252,20 @@ test "adding trips is never a loss at a stop, and removing them is never a gain"
   (fewer, more) = (sample_feed(kept), sample_feed(extra + kept))
   expect not monday_report(fewer, more).contains("\nLOSSES\n")
   expect not monday_report(more, fewer).contains("\nGAINS\n")
+}
+
+test "in any part, identical timetables show no changes, and adding trips is no loss at a stop" (
+  kept: List<SampleTrip>,
+  extra: List<SampleTrip>,
+  start: Slot,
+  length: Slot,
+) {
+  from = Time(23 * 3600 + start * 300)
+  period = parts.Period.part(Part { name: "P", from, to: Time(from + (length + 1) * 180) })
+  (fewer, more) = (sample_feed(kept), sample_feed(extra + kept))
+  expect monday_report(fewer, sample_feed(kept.reversed()), "", period).ends_with("\nNo changes.\n")
+  expect not monday_report(fewer, more, "", period).contains("\nLOSSES\n")
+  expect not monday_report(more, fewer, "", period).contains("\nGAINS\n")
 }
 
 // The plain version: the minute at which route 9 last leaves stop b on Monday.

@@ -45,17 +45,23 @@ def with_hidden_cut(route):
     return [start + 60 for start in starts[:10]] + starts[:-10] if route == 60 else starts
 
 
-def compare(old, new):
+def compare(old, new, parts):
     command = [os.environ["PROGRAM"], old, new, "--day", "2027-01-11"]
+    command += [f"--part={part}" for part in parts]
     return subprocess.run(command, check=True, capture_output=True, text=True).stdout
 
 
 write_feed("old", usual)
 write_feed("new", with_hidden_cut)
-report = compare("old", "new")
+output = compare("old", "new", ["Dawn=0:00-7:00", "Day=7:00-23:00", "Night=23:00-999:59"])
+report, dawn, day, night = output.split("-" * 40)
 assert report.count(f"{ROUTES * 200:,} trips") == 2, report
 assert """Earlier last buses
   Street 1200 [1200], route 60: 1 h earlier, was 24:54, now 23:54
 """ in report, report
 assert "at 39 other stops" in report, report
 assert "Later first buses" not in report and "No buses left" not in report, report
+assert "Street 1200 [1200], route 60: 10 more, was 20 buses, now 30" in dawn, dawn
+assert day.endswith("Part: Day, 07:00 to 23:00\n\nNo changes.\n\n"), day
+assert "Street 1200 [1200], route 60: 10 fewer, was 20 buses, now 10" in night, night
+assert "route 60: 1 h earlier, was 24:54, now 23:54" in night, night
