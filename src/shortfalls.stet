@@ -281,7 +281,6 @@ proof fn far_bus_leaves_a_longer_gap(bus: Time, better: Times, worse: Times) {
 
   claim is_in_grown_gap(bus, better, worse)
 
-  prove every other in worse.all { other != bus }
   prove any at in 1..worse.all.size { worse.all[at - 1] < bus < worse.all[at] }
 }
 
