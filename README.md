@@ -19,13 +19,14 @@ The two operands are folders that hold unzipped GTFS feeds, the old one first.
 | Option | What it does |
 |-|-|
 | `--day DATE` | The service day to compare. If the versions cover different dates, write `OLD_DATE:NEW_DATE`. Repeat it for more days. |
+| `--part NAME=FROM-TO` | Also compares a part of each day, as in `--part "Morning peak=07:00-09:00"`. Repeat it for more parts, which may overlap. |
 | `--transfers FILE` | Checks the transfers that FILE names. |
 | `--top N` | Shows N entries under each heading, and N connections for each transfer. The default is 5. |
 | `--each-stop` | Gives each stop its own entry. Otherwise a route's stops share one, which shows the biggest change. |
 
 It exits with 0 when it has printed a report, 1 for an input that it can't use, 2 for a wrong command line, and 3 if output was lost.
 
-Two feeds of 2 million stop times each, as test/city.py writes them, need about 320 MB. Comparing one day has been timed at anything from 1.3 to 3.9 seconds. Where it took 1.3, feeds of ten times that size took about 10 seconds and 3.2 GB.
+Two feeds of 2 million stop times each, as test/city.py writes them, need about 320 MB. Comparing one day has been timed at anything from 1.3 to 3.9 seconds. Where it took 1.3, feeds of ten times that size took about 10 seconds and 3.2 GB. At the smaller size, each part added 0.1 to 0.3 seconds.
 
 ## What it compares
 At each stop it compares each route alone, and then all routes together. A gain is a loss with the two versions swapped. A route's two directions are matched by where their buses go, and keep the old timetable's numbers.
@@ -42,8 +43,18 @@ The file of transfers is CSV. Stops go by `stop_id`, and routes by the name that
 
 It may also have `max_wait_minutes`, the longest accepted wait after the walk, which is 15 if it's blank. Where a route uses one stop in both directions, add `from_direction` or `to_direction`, with its `direction_id` in the old timetable.
 
+## Parts of the day
+A part's name is everything before the last "=". Its times are hours and minutes of the service day, such as 7:00, 07:00 or 26:00, up to 999:59. It includes FROM and excludes TO, so a 25:10 bus is in 22:00-26:00, and not in 00:00-04:00. An empty or repeated name, a malformed part, or an end that isn't after its start is a wrong command line.
+
+Each part comes after its day's report, in the order given, and is laid out like it. `--top` and `--each-stop` apply within each. At stops, a part compares only departures, for the same buses as the day does.
+- **Fewer buses** takes the place of "No buses left", and its gain is "More buses". It counts the departures in the part, and shows just those. A bus moved across a part's edge counts as one fewer there, even if it moved by only a minute.
+- **First and last buses** are the day's own. A later first or earlier last bus is repeated in each part that holds the old bus, or any moment strictly between it and the new one.
+- **Gaps.** Of the new gaps that the day compares, a part takes those that overlap it by more than an end point, and shows the one that grew most, whole.
+- **Average waits** are for a rider who turns up during the part, within the hours in which both versions have buses that day. Their bus may leave after the part ends. With no such time, there's no comparison.
+- **Transfers.** A part's "Transfer:" line counts each version's arrivals in the part. A broken or slower connection is in each part that holds its old arrival, and a gained one in each that holds its new arrival. The other version's arrival and the onward bus may lie outside the part.
+
 ## Warnings
-These come after a day's "New:" line, and change neither the comparison nor the exit code.
+These come after a day's "New:" line, aren't repeated in its parts, and change neither the comparison nor the exit code.
 - **Trips with no stop times.** For each version, it counts the trips that run on that date and have no row in stop_times.txt. A file that's cut short would otherwise read as real cuts. A trip that has lost only some of its rows isn't counted.
 - **A missing `direction_id`.** A route is named if, at one stop on that day, its departures in one version go on to different next stops, and one of its departures there, in either version, has no `direction_id`.
 
@@ -56,14 +67,14 @@ These rules can miss a cut, so "LOSSES: none" doesn't mean that no rider is wors
 - **Directions aren't guessed.** If any of a route's departures at a stop has no `direction_id`, both ways are compared as one, so a homeward bus can hide a lost outward one. The report warns of that if either version has buses going both ways from that stop.
 
 ## What's proved
-The proofs begin with timetables that have been read and had their directions matched, and end with the text of one day's report. They're about runs that finish, and don't rule out a crash. What's said of a loss also holds of a gain, with the versions swapped.
+The proofs begin with timetables that have been read and had their directions matched, and end with the text of one day's report, or one part's. They're about runs that finish, and don't rule out a crash. What's said of a loss also holds of a gain, with the versions swapped.
 
 **Days**
 - A date is refused if and only if the timetable doesn't cover it.
 - A day has every bus that's listed for its date, at its listed time however far past 24:00, and no other bus.
 - A trip's rows become calls with the times that they list. Riders get off at any stop but the first and on at any but the last, where the row allows it. A trip in frequencies.txt is repeated a headway apart, with its running times kept.
 
-**Stops**
+**Stops, over the whole day**
 - Two timetables that list the same buses show no changes, at a stop or at a transfer, in whatever trips and order they list them.
 - Adding buses never shows as a loss at a stop.
 - If a rider's route now has no bus leaving their stop that's as late as theirs, or as early, that's found. So it is for a bus that reaches their stop, unless the route's departures there, both ways together, have lost at least as much.
@@ -73,7 +84,7 @@ The proofs begin with timetables that have been read and had their directions ma
 - In any two lists of departures, if the old had two buses or more, and one now has none within half of the longest old gap on either side, a loss is found.
 - In any two lists of departures, take the old bus that's nearest to each end of a new gap. If those are two buses, each with no other as near, and no old gap between them was as long, a longer gap is found.
 
-A change for all routes together counts as found if one route alone shows the same.
+Here and in a part, a change for all routes together counts as found if one route alone shows the same.
 
 **Transfers**
 - A transfer is checked as it's read, and is accepted only if it has a bus to get off and a bus to get on, each in some version and on some date.
@@ -82,7 +93,15 @@ A change for all routes together counts as found if one route alone shows the sa
 - A connection is found to be broken or slower if and only if the rule above says so.
 - If a rider could connect, and now can't from any bus that arrives near theirs, a broken connection is found. If their own two buses still run, their connection is never called broken or slower.
 
-**The report**
+**Parts of the day**
+- In every part, two timetables that list the same buses show no changes, and adding buses never shows as a loss at a stop.
+- At stops a part has only departures, of each route, each direction where the day splits it, and all routes together. If there are fewer in the part, that's always found, with the true counts. For all routes together, it counts as found if one route or direction lost as many or more.
+- A part's first and last buses are the day's own. One that has moved is found if and only if the part holds the old bus, or a moment strictly between it and the new one.
+- Of the compared gaps that overlap a part, the one that grew most is always found, if any grew, and is given whole. In a tie it's the earliest. A gap that doesn't overlap the part is never given.
+- A part's broken and slower connections are just those of the day's whose old arrival is in it.
+- Two parts that meet end to end count as many departures between them, and as many broken connections, as one part that spans both.
+
+**The report, of a day or a part**
 - Each change that's found at a stop is in one entry, which is printed or counted among those left out. An entry is written from its biggest change and counts the others, and `--top` keeps the biggest entries. "(arrivals)" changes share an entry only with each other.
 - A first or last bus is printed with its old time first.
 - Each broken or slower connection is printed or counted among those left out, or else its whole transfer is counted as left out.
@@ -92,12 +111,13 @@ A change for all routes together counts as found if one route alone shows the sa
 - **Matching directions,** where the new timetable numbers a route's the other way round.
 - **The times** of stops that list none, and the moment from which a trip in frequencies.txt is repeated.
 - **Arrivals:** that a change is left out when the departures share it, and which of the two marks it gets.
-- **Average waits:** their sizes, and that a longer one is always found.
+- **Average waits,** in a day or a part: their sizes, and that a longer one is always found.
+- **In a part:** which arrivals its "Transfer:" line counts, and that fewer buses for all routes together are left out when one route lost as many.
 - **Which times** are chosen to show a change, and the ranking of transfers and their connections.
 - **The warnings:** when each is given, and what it counts or names.
 - **The report's words:** the names of stops and routes, how times and counts are written, the lines at its top, the order of its lines and headings, and that it has nothing else in it.
-- **The command itself:** that it compares the dates that were asked for, prints each report and exits with the right code.
+- **The command itself:** that it compares the dates and parts that were asked for, prints each report and exits with the right code.
 
-Beside tests of examples, every change at every stop, every transfer and the command's whole output are compared with a slow, plain version on generated timetables. Those have buses past 24:00, split directions, shared and drop-off stops, trips with no stop times, and calendar exceptions. Their times are whole minutes, and they have no untimed stops or frequencies.txt. Another test draws those, to the second, and compares them with the same buses written out.
+Beside tests of examples, every change at every stop, every transfer and the command's whole output are compared with a slow, plain version on generated timetables, for whole days and for parts. The timetables have buses past 24:00, split directions, shared and drop-off stops, trips with no stop times, and calendar exceptions. Their times are whole minutes, and they have no untimed stops or frequencies.txt. Another test draws those, to the second, and compares them with the same buses written out.
 
 Nothing is proved about the C code. Its dates are tested against a second calendar. Each time of day that it returns is checked at run time to be under 24 hours, so a time can't slip into another day.
