@@ -229,7 +229,8 @@ fn with_routes_together(
   })
 }
 
-// Gaps that are equally long are still two gaps, if they're at different times of day.
+// One route has to show the same change, or to have lost as many buses in a part. Gaps that are
+// equally long are still two gaps, if they're at different times of day.
 fn makes_needless(single: Shortfall, together: Shortfall) -> Bool {
   if single.kind != together.kind { return false }
   if single.kind == :fewer_buses { return single.size() >= together.size() }
