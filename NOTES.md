@@ -1,7 +1,7 @@
 # Notes
 
 ## Open questions
-None.
+- With `--renamed 5=5A`, what if the new timetable also has a route 5? Both would go by 5 in the report, and one's buses could hide the other's cuts. So it's refused as not fitting, unless another rename gives that 5 its old name. This also refuses a feed that has the 5 until some date and the 5A after it. Should those be compared, and under what name?
 
 ## Rules that must always hold
 1. A bus after midnight counts toward the service day it was listed under.
@@ -15,11 +15,13 @@ None.
 9. A part's edges never shorten a gap, invent a first or last bus, or break a connection. Of the compared gaps that overlap it, the one that grew most is always reported whole.
 10. Parts that meet end to end count each departure and each broken connection within them exactly once.
 11. In every part, identical timetables show no changes, and adding buses never shows as a loss at a stop.
+12. A renamed route's losses and gains are just those that it would have had if it had kept its name. A rename never joins two routes into one.
+13. Without `--renamed`, no route's name is changed, and no report has a "Renamed:" line.
 
 ## Other rules
 - A timetable's first and last dates are those that any service is listed for. feed_info.txt isn't read.
 - The two dates of a `--day` may be different weekdays, as for a holiday. The report names both.
-- Stops are matched by `stop_id`, and routes by the name that riders see. One that's given a new id or name shows as a loss and a gain.
+- Stops are matched by `stop_id`, and routes by the name that riders see. One that's given a new id or name shows as a loss and a gain, unless it's a route that `--renamed` names.
 - A route's name is its short name, or else its long name, or else its id. Routes of every mode are compared, so a transfer may be to a train.
 - A route is split by `direction_id` only at a stop that it leaves both ways, and only if all its departures there have one in both versions.
 - Directions go by the old timetable's numbers. A route's 0 and 1 are swapped in the new one, for all its dates, if more of its hops from one stop to the next then have the same number in both. In a tie the hops' times decide, and if they don't, nothing is swapped.
@@ -42,3 +44,7 @@ None.
 - A part with an empty or repeated name, and an end that isn't after its start, is refused for its end.
 - The moments between an old last bus and a new one needn't be whole seconds. So a last bus that's now at 07:59:59, and was later, is repeated in 07:00-08:00.
 - A route that has left a stop for the whole day shows in a part only as "Fewer buses", and only if it had a departure in that part.
+- Renames all apply at once, so two routes can trade names, and `5=6` with `6=7` doesn't make the 5 the 7.
+- A rename's NEW may be the name of another route in the old timetable. Unless that one is renamed too, it has no buses left.
+- A rename needs a trip on each side that has stop times and runs on at least one date. A route that's only in routes.txt, or has only rides on demand, has none.
+- Of several renames that don't fit, the first is the one that's reported.
