@@ -100,6 +100,21 @@ pub fn Calendar.runs_on(self, id: Str, date: Date) -> Bool {
   @services.get(id) is some(service) and service.runs_on(date)
 }
 
+// A service can be listed and still have no date, as when each of its dates is removed.
+pub fn Calendar.ever_runs(self, id: Str) -> Bool {
+  service = @services.get(id) else return false
+  if service.exceptions.any((_, is_added) => is_added) { return true }
+  weekly = service.weekly else return false
+  if not weekly.weekdays.has(true) { return false }
+
+  // Some feeds end in 9999, so this doesn't make a list of the dates.
+  for number in weekly.dates.first.day_number()..=weekly.dates.last.day_number() {
+    if service.runs_on(Date.from_day_number(number)) { return true }
+  }
+
+  false
+}
+
 // From the first date that any service is listed for to the last, or none if there's no such date.
 pub fn Calendar.coverage(self) -> DateRange? {
   claim if result is some(range) { @names(range.first) and @names(range.last) }

@@ -73,3 +73,19 @@ test "each weekday's column gives that weekday" {
 test "a service may run for a single date" {
   expect days_run(calendar_of("a,1,1,1,1,1,1,1,20270111,20270111", ""), "a") == [11]
 }
+
+test "a service that's listed may never run" {
+  calendar = calendar_of(
+    """
+      endless,0,0,0,0,0,0,1,20270104,99991231
+      last_day,1,0,0,0,0,0,0,20270104,20270111
+      added,0,0,0,0,0,0,0,20270104,20270117
+      no_weekday,0,0,0,0,0,0,0,20270104,99991231
+      too_short,0,0,0,0,0,0,1,20270104,20270109
+      removed,1,0,0,0,0,0,0,20270104,20270110
+      """,
+    "last_day,20270104,2\nadded,20270120,1\nremoved,20270104,2\nonly_removed,20270104,2",
+  )
+  expect ["endless", "last_day", "added"].all(id => calendar.ever_runs(id))
+  expect not calendar.ever_runs(each("no_weekday", "too_short", "removed", "only_removed", "other"))
+}

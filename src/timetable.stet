@@ -130,6 +130,18 @@ pub fn Timetable.lines_at(self, stop_id: Str, route: Str) -> Set<(Event, Line)> 
   lines
 }
 
+// The routes that have a trip on some date.
+pub fn Timetable.running_routes(self) -> Set<Text> {
+  var routes = Set<Text>()
+  for trip in @trips {
+    if not routes.has(trip.line.route) and @calendar.ever_runs(trip.service) {
+      routes.add(trip.line.route)
+    }
+  }
+
+  routes
+}
+
 pub fn Timetable.swap_directions(edit self, routes: Set<Text>) {
   for edit trip in @trips {
     if routes.has(trip.line.route) and trip.line.direction is some(number) {

@@ -1,4 +1,5 @@
 import ./sheet { Problem }
+import ./feeds
 
 const stop_times_header = "trip_id,arrival_time,departure_time,stop_id,stop_sequence"
 
@@ -157,4 +158,15 @@ test "frequencies and untimed stops give the same buses as writing each time out
   }
 
   expect Timetable.parse(brief).trips == Timetable.parse(full).trips
+}
+
+test "a route runs if it has a trip with stop times, on any date" {
+  var files = feeds.feed(["5 mon a=7:00 b=7:10", "9 tue", "5 tue a=7:00 b=7:10"])
+  expect Timetable.parse(files).running_routes().keys() == ["5"]
+
+  files.calendar = files.calendar.replace("mon,1", "mon,0")
+  expect Timetable.parse(files).running_routes().keys() == ["5"]
+
+  files.calendar = files.calendar.replace("tue,0,1", "tue,0,0")
+  expect Timetable.parse(files).running_routes().is_empty()
 }
