@@ -1,4 +1,5 @@
 // The routes that the user says have a new name in the new timetable.
+import ./timetable { Timetable }
 
 pub data Rename { old_name: Text, new_name: Text }
 
@@ -29,4 +30,40 @@ fn parse_one(text: Str, earlier: [Rename]) -> Rename {
   if earlier.any(other => other.old_name == old_name) { fail Mistake.repeated_old }
   if earlier.any(other => other.new_name == new_name) { fail Mistake.repeated_new }
   Rename { old_name, new_name }
+}
+
+pub type Reason = no_old_route | no_new_route | old_name_in_use
+
+// A rename that doesn't fit the timetables.
+pub data Misfit { rename: Rename, reason: Reason }
+
+pub fn Misfit.message(self) -> Text {
+  Rename { old_name, new_name } = @rename
+  match @reason {
+    :no_old_route => "the old timetable has no trip of route {old_name} on any date"
+    :no_new_route => "the new timetable has no trip of route {new_name} on any date"
+    :old_name_in_use => "the new timetable has a route {old_name} too, "
+      + "whose buses would be mixed up with route {new_name}'s"
+  }
+}
+
+// Gives each renamed route its old name back, so nothing that's compared can tell it had another.
+pub fn undo(renames: [Rename], old_timetable: Timetable, edit new_timetable: Timetable) {
+  if renames.is_empty() { return }
+
+  old_names = Map.of(renames, rename => (rename.new_name, rename.old_name))
+  (old_routes, new_routes) = (old_timetable.running_routes(), new_timetable.running_routes())
+
+  // Even a trip that never runs has a say in how its route's directions are matched.
+  new_names = Set.of(new_timetable.trips.map(trip => trip.line.route))
+
+  for rename in renames {
+    if not old_routes.has(rename.old_name) { fail Misfit { rename, reason: :no_old_route } }
+    if not new_routes.has(rename.new_name) { fail Misfit { rename, reason: :no_new_route } }
+    if new_names.has(rename.old_name) and not old_names.has(rename.old_name) {
+      fail Misfit { rename, reason: :old_name_in_use }
+    }
+  }
+
+  new_timetable.rename_routes(old_names)
 }

@@ -142,6 +142,13 @@ pub fn Timetable.running_routes(self) -> Set<Text> {
   routes
 }
 
+// All the routes get their names at once, so two can trade them.
+pub fn Timetable.rename_routes(edit self, names: Map<Text, Text>) {
+  for edit trip in @trips {
+    if names.get(trip.line.route) is some(name) { trip.line.route = name }
+  }
+}
+
 pub fn Timetable.swap_directions(edit self, routes: Set<Text>) {
   for edit trip in @trips {
     if routes.has(trip.line.route) and trip.line.direction is some(number) {
