@@ -8,6 +8,7 @@ import time { Date }
 import ./clock
 import ./directions
 import ./parts { Part }
+import ./renames { Rename }
 import ./report
 import ./service_day { NotCovered, ServiceDay }
 import ./sheet { Problem }
@@ -20,6 +21,7 @@ data Options {
   new_feed: cli.File,
   days: Days,            // a date such as 2027-01-11, or OLD_DATE:NEW_DATE
   parts: List<Text>,     // a part of the day to compare too, such as Peak=07:00-09:00
+  renamed: List<Text>,   // a route's old name and its new one, such as 5=5A
   transfers: cli.File?,  // a CSV file that names the transfers to check
   top: report.Top = 5,   // how many entries to show under each heading
   each_stop: Bool,       // give each stop its own entry, and don't group a route's stops
@@ -28,7 +30,11 @@ data Options {
 type Days = List<Text> where it.size > 0, "is needed at least once"
 
 Options is cli.Cli {
-  old_feed as "OLD", new_feed as "NEW", days as "--day DATE", parts as "--part NAME=FROM-TO"
+  old_feed as "OLD",
+  new_feed as "NEW",
+  days as "--day DATE",
+  parts as "--part NAME=FROM-TO",
+  renamed as "--renamed OLD=NEW"
 }
 
 data DayPair { old_date: Date, new_date: Date }
@@ -93,9 +99,15 @@ fn day_of(source: Timetable, date: Date, folder: cli.File) -> ServiceDay {
 }
 
 // Nothing is printed until every day has been compared, so a failure leaves no partial report.
-fn compare(options: Options, days: [DayPair], day_parts: [Part]) -> Text {
+fn compare(options: Options, days: [DayPair], day_parts: [Part], renamed: [Rename]) -> Text {
   old_timetable = read_timetable(options.old_feed)
   var new_timetable = read_timetable(options.new_feed)
+  renames.undo(renamed, old_timetable, edit new_timetable) catch e {
+    fail BadInput {
+      message: "--renamed \"{e.rename.old_name}={e.rename.new_name}\": {e.message()}",
+    }
+  }
+
   directions.match_to(old_timetable, edit new_timetable)
   named = read_transfers(options.transfers, old_timetable, new_timetable)
   layout = report.Layout { top: options.top, each_stop: options.each_stop }
@@ -103,7 +115,7 @@ fn compare(options: Options, days: [DayPair], day_parts: [Part]) -> Text {
   reports = days.map(day => {
     old_day = day_of(old_timetable, day.old_date, options.old_feed)
     new_day = day_of(new_timetable, day.new_date, options.new_feed)
-    report.write(old_day, new_day, named, layout)
+    report.write(old_day, new_day, named, layout, :whole_day, renamed)
       + day_parts.map(part => report.write(old_day, new_day, named, layout, :part(part))).join("")
   })
 
@@ -130,7 +142,11 @@ fn main() -> u8 {
     return report_error(2, "--part \"{e.text}\": {e.mistake.message}")
   }
 
-  output = compare(options, days, day_parts) catch e { return report_error(1, e.message) }
+  renamed = renames.parse(options.renamed) catch e {
+    return report_error(2, "--renamed \"{e.text}\": {e.mistake.message}")
+  }
+
+  output = compare(options, days, day_parts, renamed) catch e { return report_error(1, e.message) }
   io.with_stdout(print => print(output)) catch e { return report_error(3, "output was lost: {e}") }
   0
 }

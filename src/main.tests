@@ -641,7 +641,7 @@ test "a route whose homeward bus could hide a cut is named in a warning" with sc
   })
 }
 
-fn expect_parts(old_trips: [Text], new_trips: [Text], options: Str, stdout: Str) {
+fn expect_with_options(old_trips: [Text], new_trips: [Text], options: Str, stdout: Str) {
   with_feeds(feed(old_trips), feed(new_trips), () => {
     write_file("transfers.csv", "{transfers_header}At Birch,b,5,b,9,4\n")
     expect run_command("old new --day 2027-01-11 {options}") == CommandResult { stdout }
@@ -649,7 +649,7 @@ fn expect_parts(old_trips: [Text], new_trips: [Text], options: Str, stdout: Str)
 }
 
 test "buses that move from the peak to midday show in each part" with scenarios {
-  expect_parts(
+  expect_with_options(
     ash_to_birch("5/0", "7:00 7:15 7:30 7:45 8:00 9:00 10:00 11:00"),
     ash_to_birch("5/0", "7:00 7:30 8:00 8:30 9:00 9:30 10:00 11:00"),
     "--part 'Morning peak=07:00-08:00' --part Midday=8:00-12:00",
@@ -727,7 +727,7 @@ test "buses that move from the peak to midday show in each part" with scenarios 
 }
 
 test "each part shows its own gap, whole" with scenarios {
-  expect_parts(
+  expect_with_options(
     ash_to_birch("5/0", "7:00 7:30 8:00 8:30 9:00 9:30 10:00 10:30 11:00 11:30"),
     ash_to_birch("5/0", "7:00 8:00 8:30 9:00 10:30 11:00 11:30"),
     "--part Late=10:15-12:00 --part Early=07:00-08:00 --part Between=08:00-09:00 --part Short=09:05-09:25",
@@ -814,7 +814,7 @@ test "each part shows its own gap, whole" with scenarios {
 }
 
 test "a bus after midnight is in a part that runs past 24:00" with scenarios {
-  expect_parts(
+  expect_with_options(
     ash_to_birch("5/0", "23:00 24:00 25:10"),
     ash_to_birch("5/0", "23:00 24:00"),
     "--part Dawn=00:00-04:00 --part Evening=22:00-24:00 --part Night=22:00-26:00",
@@ -867,7 +867,7 @@ test "a bus after midnight is in a part that runs past 24:00" with scenarios {
 }
 
 test "a later first bus is repeated in the parts that it reaches" with scenarios {
-  expect_parts(
+  expect_with_options(
     ash_to_birch("5/0", "6:00 7:00 8:00"),
     ash_to_birch("5/0", "6:40 7:00 8:00"),
     "--part Before=05:00-06:00 --part Walk=wait=06:10-06:20 --part After=06:40-09:00",
@@ -943,7 +943,7 @@ test "a broken connection is in the part that holds its old arrival" with scenar
     "9/0 mon b=8:32 c=8:42",
     "9/0 mon b=9:02 c=9:12",
   ]
-  expect_parts(
+  expect_with_options(
     kept + ["5/0 mon a=7:48 b=7:58"],
     kept + ["5/0 mon a=7:51 b=8:01"],
     "--transfers transfers.csv --part Peak=07:00-08:00 --part Later=08:00-09:00",
@@ -1015,7 +1015,7 @@ test "a broken connection is in the part that holds its old arrival" with scenar
 }
 
 test "--top applies within each part, and routes are counted together too" with scenarios {
-  expect_parts(
+  expect_with_options(
     ash_to_birch("5/0", "7:00 7:20 7:40 8:00 8:20 8:40 9:00")
       + ash_to_birch("9/0", "7:00 7:21 7:41 8:00 8:21 8:41 9:00"),
     ash_to_birch("5/0", "7:00 7:40 8:00 8:40 9:00")
@@ -1163,6 +1163,237 @@ test "a part that can't be used is a wrong command line, and is quoted" with sce
     expect run_command("{command} 'Früh 7-9'") == refused(
       2,
       `--part "Früh 7-9": expected NAME=FROM-TO, as in Peak=07:00-09:00, with times up to 999:59`,
+    )
+  })
+}
+
+test "a rename isn't itself a change" with scenarios {
+  expect_with_options(
+    ash_to_birch("5", "7:00 8:00 25:10"),
+    ash_to_birch("5A", "7:00 8:00 25:10"),
+    "--renamed 5=5A",
+    """
+      Old: Monday 2027-01-11, 3 trips
+      New: Monday 2027-01-11, 3 trips
+      Renamed: route 5 is now 5A
+
+      No changes.
+
+      """,
+  )
+}
+
+test "a renamed route's losses and gains go by its old name" with scenarios {
+  nine: List<Text> = ["9 mon a=6:30 c=6:40"]
+  var new_files = feed(ash_to_birch("Blue", "6:00 7:00 8:00") + nine)
+  new_files.routes = new_files.routes.replace(",Blue", ",Blue Line")
+  with_feeds(feed(ash_to_birch("5", "7:00 8:00 9:00") + nine), new_files, () => {
+    expect run_command("old new --day 2027-01-11 --renamed '5=Blue Line'") == CommandResult {
+      stdout: """
+        Old: Monday 2027-01-11, 4 trips
+        New: Monday 2027-01-11, 4 trips
+        Renamed: route 5 is now Blue Line
+
+        LOSSES
+
+        Earlier last buses
+          Ash [a], route 5: 1 h earlier, was 09:00, now 08:00
+            old: 08:00 09:00
+            new: 08:00
+            also, by as much or less, at 1 other stop: Birch [b]
+
+        GAINS
+
+        Earlier first buses
+          Ash [a], route 5: 1 h earlier, was 07:00, now 06:00
+            old: 07:00
+            new: 06:00 07:00
+            also, by as much or less, at 1 other stop: Birch [b]
+          Ash [a], routes 5, 9 together: 30 min earlier, was 06:30, now 06:00
+            old: 06:30
+            new: 06:00 06:30
+
+        """,
+    }
+  })
+}
+
+fn birch_to_cedar(route: Str) -> List<Text> {
+  [6, 7, 8].map(hour => "{route} mon b={hour}:15 c={hour}:25")
+}
+
+test "renamed routes are followed at transfers and in parts" with scenarios {
+  with_feeds(
+    feed(ash_to_birch("5", "6:00 7:00 8:00") + birch_to_cedar("9")),
+    feed(ash_to_birch("50", "6:00 7:02 8:00") + birch_to_cedar("90")),
+    () => {
+      write_file("t.csv", "{transfers_header}Ash to Cedar,b,5,b,9,4\n")
+      options = "--renamed 9=90 --renamed 5=50 --transfers t.csv --part Peak=07:00-08:00"
+      expect run_command("old new --day 2027-01-11 {options}") == CommandResult {
+        stdout: """
+          Old: Monday 2027-01-11, 6 trips
+          New: Monday 2027-01-11, 6 trips
+          Renamed: route 9 is now 90
+          Renamed: route 5 is now 50
+          Transfer: Ash to Cedar (walk 4 min, wait up to 15 min): 3 of 3 arrivals connected, now 2 of 3
+
+          LOSSES
+
+          Broken connections
+            Ash to Cedar: 1 connection
+              old: arrive 07:10, leave 07:15 after waiting 1 min
+              new: arrive 07:12, too late for 07:15, leave 08:15 after waiting 59 min
+
+          Longer gaps between buses
+            Ash [a], route 5: 2 min longer, was 1 h, now 1 h 2 min
+              old: 06:00 07:00 08:00
+              new: 06:00 07:02
+
+          Longer average waits
+            Ash [a], route 5: 2 s longer, was 30 min, now 30 min 2 s
+              old: 06:00 07:00 08:00
+              new: 06:00 07:02
+
+          GAINS
+
+          Shorter gaps between buses
+            Ash [a], route 5: 2 min shorter, was 1 h, now 58 min
+              old: 07:00 08:00
+              new: 06:00 07:02 08:00
+
+          ----------------------------------------
+
+          Part: Peak, 07:00 to 08:00
+          Transfer: Ash to Cedar (walk 4 min, wait up to 15 min): 1 of 1 arrivals connected, now 0 of 1
+
+          LOSSES
+
+          Broken connections
+            Ash to Cedar: 1 connection
+              old: arrive 07:10, leave 07:15 after waiting 1 min
+              new: arrive 07:12, too late for 07:15, leave 08:15 after waiting 59 min
+
+          Longer gaps between buses
+            Ash [a], route 5: 2 min longer, was 1 h, now 1 h 2 min
+              old: 06:00 07:00 08:00
+              new: 06:00 07:02
+
+          GAINS
+
+          Shorter gaps between buses
+            Ash [a], route 5: 2 min shorter, was 1 h, now 58 min
+              old: 07:00 08:00
+              new: 06:00 07:02 08:00
+
+          Shorter average waits
+            Ash [a], route 5: 1 min 56 s shorter, was 30 min, now 28 min 4 s
+              old: 07:00 08:00
+              new: 06:00 07:02 08:00
+
+          """,
+      }
+    },
+  )
+}
+
+test "a renamed route's directions are matched" with scenarios {
+  outward = [7, 8, 9].map(hour => "mon a={hour}:00 b={hour}:10 c={hour}:20")
+  back = [7, 8, 9].map(hour => "mon c={hour}:30 b={hour}:40 a={hour}:50")
+  expect_with_options(
+    outward.map(trip => "5/0 {trip}") + back.map(trip => "5/1 {trip}"),
+    outward[..2].map(trip => "5A/1 {trip}") + back.map(trip => "5A/0 {trip}"),
+    "--renamed 5=5A",
+    """
+      Old: Monday 2027-01-11, 6 trips
+      New: Monday 2027-01-11, 5 trips
+      Renamed: route 5 is now 5A
+
+      LOSSES
+
+      Earlier last buses
+        Ash [a], route 5: 1 h earlier, was 09:00, now 08:00
+          old: 08:00 09:00
+          new: 08:00
+        Birch [b], route 5 in direction 0: 1 h earlier, was 09:10, now 08:10
+          old: 08:10 09:10
+          new: 08:10
+        Cedar [c], route 5 (arrivals): 1 h earlier, was 09:20, now 08:20
+          old: 08:20 09:20
+          new: 08:20
+
+      GAINS: none
+
+      """,
+  )
+}
+
+test "each day names its renames before its warnings, which use the old name" with scenarios {
+  trips: List<Text> = ["mon a=7:00 b=7:10 c=7:20", "mon c=8:00 b=8:10 a=8:20"]
+  expect_with_options(
+    trips.map(trip => "5 {trip}"),
+    trips.map(trip => "5A {trip}") + ["5A mon"],
+    "--renamed 5=5A --day 2027-01-11",
+    """
+      Old: Monday 2027-01-11, 2 trips
+      New: Monday 2027-01-11, 2 trips
+      Renamed: route 5 is now 5A
+      Warning: the new timetable has 1 trip with no stop times
+      Warning: a missing direction_id can hide cuts on route 5
+
+      No changes.
+
+      ========================================
+
+      Old: Monday 2027-01-11, 2 trips
+      New: Monday 2027-01-11, 2 trips
+      Renamed: route 5 is now 5A
+      Warning: the new timetable has 1 trip with no stop times
+      Warning: a missing direction_id can hide cuts on route 5
+
+      No changes.
+
+      """,
+  )
+}
+
+test "a rename is printed on a day when its route doesn't run" with scenarios {
+  expect_with_options(
+    ["5 tue a=7:00 b=7:10"],
+    ["5A tue a=7:00 b=7:10"],
+    "--renamed 5=5A",
+    """
+      Old: Monday 2027-01-11, 0 trips
+      New: Monday 2027-01-11, 0 trips
+      Renamed: route 5 is now 5A
+
+      No changes.
+
+      """,
+  )
+}
+
+test "a rename that's wrong, or doesn't fit the timetables, is refused and quoted" with scenarios {
+  new_trips = ash_to_birch("5A", "7:00 8:00") + ["5B mon b=9:00 c=9:10"]
+  with_feeds(route_five("7:00 8:00"), feed(new_trips), () => {
+    command = "old new --day 2027-01-11 --renamed"
+    expect run_command("{command} 5:5A")
+      == refused(2, `--renamed "5:5A": expected OLD=NEW, as in 5=5A`)
+    expect run_command("{command} 5=5A --renamed 5=5B")
+      == refused(2, `--renamed "5=5B": an earlier rename has the same old name`)
+    expect run_command("{command} 5=5a")
+      == refused(1, `--renamed "5=5a": the new timetable has no trip of route 5a on any date`)
+    expect run_command("{command} 5=5A --renamed 9=5B")
+      == refused(1, `--renamed "9=5B": the old timetable has no trip of route 9 on any date`)
+  })
+}
+
+test "another route that has the old name can't hide a renamed route's cuts" with scenarios {
+  new_trips = ash_to_birch("5A", "7:00") + ash_to_birch("5", "8:00")
+  with_feeds(route_five("7:00 8:00"), feed(new_trips), () => {
+    expect run_command("old new --day 2027-01-11 --renamed 5=5A") == refused(
+      1,
+      `--renamed "5=5A": the new timetable has a route 5 too, `
+        + "whose buses would be mixed up with route 5A's",
     )
   })
 }

@@ -7,6 +7,7 @@ import zone
 import ./clock { Time, duration_text, time_text }
 import ./connections { Attempt, Setback }
 import ./parts { Part, Period }
+import ./renames { Rename }
 import ./service_day { ServiceDay }
 import ./shortfalls { Kind, Shortfall }
 import ./stop_changes { Basis, StopChange, keeps_every_bus }
@@ -59,6 +60,7 @@ pub fn write(
   named: [Transfer],
   layout: Layout,
   period: Period = :whole_day,
+  renamed: [Rename] = [],
 ) -> Text {
   claim every line in findings(:loss, old_day, new_day, named, layout, period) {
     result.contains(printed(line))
@@ -73,7 +75,7 @@ pub fn write(
   }
 
   var lines = match period {
-    :whole_day => top_of_day(old_day, new_day)
+    :whole_day => top_of_day(old_day, new_day, renamed)
     :part(part) => top_of_part(part)
   }
 
@@ -92,8 +94,12 @@ pub fn write(
   page_of(lines)
 }
 
-fn top_of_day(old_day: ServiceDay, new_day: ServiceDay) -> List<Text> {
+fn top_of_day(old_day: ServiceDay, new_day: ServiceDay, renamed: [Rename]) -> List<Text> {
   var lines: List<Text> = ["Old: {day_summary(old_day)}", "New: {day_summary(new_day)}"]
+  for rename in renamed {
+    lines.push("Renamed: route {rename.old_name} is now {rename.new_name}")
+  }
+
   for warning in warnings.find(old_day, new_day) { lines.push("Warning: {warning}") }
   lines
 }

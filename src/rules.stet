@@ -2,6 +2,7 @@
 import time { Date }
 import ./connections { Setback }
 import ./parts { Part, Period }
+import ./renames { Rename }
 import ./report { Layout }
 import ./service_day { ServiceDay }
 import ./shortfalls { Kind }
@@ -23,10 +24,11 @@ pub proof fn identical_timetables_show_no_changes(
   named: [Transfer],
   layout: Layout,
   period: Period,
+  renamed: [Rename],
 ) {
   require every visit: Visit { one.lists(visit) == other.lists(visit) }
 
-  claim if report.write(one.day, other.day, named, layout, period) returns page
+  claim if report.write(one.day, other.day, named, layout, period, renamed) returns page
       and report.printed(report.no_changes) returns last_line {
     page.ends_with(last_line)
   }
