@@ -1530,7 +1530,7 @@ test "an earlier last bus is reported, whatever else runs" (
   }
 }
 
-fn expect_plain_report(seed: u64) {
+fn expect_plain_report(seed: u64, with_renames: Bool = false) {
   var rng = random.new(seed)
   pair = samples.draw_pair(edit rng)
   matched = plain_directions.matched(pair)
@@ -1539,8 +1539,9 @@ fn expect_plain_report(seed: u64) {
   changes = names.filter_map(name => plain_transfers.draw(name, journeys, edit rng))
   (top, each_stop) = ([1, 2, 5, 1000][rng.below(4)], rng.below(2) == 0)
 
+  new_names = if with_renames { samples.draw_new_names(pair, edit rng) } else { Map<Text, Text>() }
   write_feed("old", samples.files_of(pair.old_journeys))
-  write_feed("new", samples.files_of(pair.new_journeys))
+  write_feed("new", samples.files_of(pair.new_journeys, new_names))
   write_file("t.csv", plain_transfers.file_of(changes))
   var command = "old new --day 2027-01-11 --transfers t.csv"
   stretches = List.filled_by(rng.below(4), _ => samples.draw_stretch(pair, edit rng))
@@ -1548,10 +1549,11 @@ fn expect_plain_report(seed: u64) {
     command.add(" --part P{at}={hours_and_minutes(part.from)}-{hours_and_minutes(part.to)}")
   }
 
+  for route, name in new_names { command.add(" --renamed '{route}={name}'") }
   if top != 5 { command.add(" --top {top}") }
   if each_stop { command.add(" --each-stop") }
 
-  stdout = Request { pair: matched, changes, parts: stretches, top, each_stop }.report()
+  stdout = Request { pair: matched, changes, parts: stretches, new_names, top, each_stop }.report()
   expect (seed, run_command(command)) == (seed, CommandResult { stdout })
 }
 
@@ -1559,6 +1561,17 @@ test "the whole report matches a plain version's" (first_seed: u32) with scenari
   set_time_limit(120s)
   scenarios.run(main, autostart: false, () => {
     for seed in 0..5 { expect_plain_report(u64(first_seed) * 5 + u64(seed)) }
+  })
+}
+
+test "renamed routes get the report that they'd have had if they had kept their names" (
+  first_seed: u32,
+) with scenarios {
+  set_time_limit(120s)
+  scenarios.run(main, autostart: false, () => {
+    for seed in 0..3 {
+      expect_plain_report(u64(first_seed) * 3 + u64(seed), with_renames: true)
+    }
   })
 }
 

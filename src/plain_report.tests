@@ -5,11 +5,12 @@ import ./plain_stops { Cut, Finding, Measure, minutes_of }
 import ./plain_transfers { Change, Ride, Upset }
 import ./samples { Journey, Pair, Stretch }
 
-// The parts are named P0, P1 and so on.
+// The parts are named P0, P1 and so on. In `pair`, every route has kept its name.
 pub data Request {
   pair: Pair,
   changes: List<Change>,
   parts: List<Stretch>,
+  new_names: Map<Text, Text>,
   top: Int,
   each_stop: Bool,
 }
@@ -17,6 +18,7 @@ pub data Request {
 pub fn Request.report(self) -> Text {
   (was, now) = (@pair.old_journeys, @pair.new_journeys)
   var text = "Old: Monday 2027-01-11, {timed(was)}\nNew: Monday 2027-01-11, {timed(now)}\n"
+  for route, name in @new_names { text.add("Renamed: route {route} is now {name}\n") }
   for (version, journeys) in [("old", was), ("new", now)] {
     empty = journeys.count(journey => journey.service.runs and journey.halts.is_empty())
     if empty > 0 {

@@ -127,15 +127,40 @@ pub fn with_directions_swapped(journeys: [Journey], route: Str) -> List<Journey>
   })
 }
 
+// Gives new names to most of the routes that have buses in both versions. They often take each
+// other's old names.
+pub fn draw_new_names(pair: Pair, edit rng: Rng) -> Map<Text, Text> {
+  var chosen = routes.filter(route => {
+    [pair.old_journeys, pair.new_journeys].all(journeys => {
+      journeys.any(journey => journey.route == route and not journey.halts.is_empty())
+    }) and rng.below(4) != 0
+  })
+
+  var names = chosen + ["5A", "Blue Line"]
+  rng.shuffle(edit chosen)
+  rng.shuffle(edit names)
+
+  var new_names = Map<Text, Text>()
+  for at, route in chosen {
+    if names[at] != route { new_names[route] = names[at] }
+  }
+
+  new_names
+}
+
 // A feed lists only the stops that it uses, so the two versions' stops can differ.
-pub fn files_of(journeys: [Journey]) -> Files {
+pub fn files_of(journeys: [Journey], new_names: Map<Text, Text> = Map()) -> Files {
   var files = Files {
     stops: "stop_id,stop_name\n",
-    routes: "route_id,route_short_name\nr5,5\nr9,9\nrOwl,Owl\n",
+    routes: "route_id,route_short_name\n",
     trips: "trip_id,route_id,direction_id,service_id\n",
     stop_times: "trip_id,stop_sequence,stop_id,arrival_time,departure_time,pickup_type,drop_off_type\n",
     calendar,
     calendar_dates,
+  }
+
+  for route in routes {
+    files.routes.add("r{route},{new_names.get(route) else route}\n")
   }
 
   for stop in Set.of(journeys.flat_map(journey => journey.halts.map(halt => halt.stop))) {

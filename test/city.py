@@ -45,15 +45,17 @@ def with_hidden_cut(route):
     return [start + 60 for start in starts[:10]] + starts[:-10] if route == 60 else starts
 
 
-def compare(old, new, parts):
+def compare(old, new, parts, renames=()):
     command = [os.environ["PROGRAM"], old, new, "--day", "2027-01-11"]
     command += [f"--part={part}" for part in parts]
+    command += [f"--renamed={was}={now}" for was, now in renames]
     return subprocess.run(command, check=True, capture_output=True, text=True).stdout
 
 
 write_feed("old", usual)
 write_feed("new", with_hidden_cut)
-output = compare("old", "new", ["Dawn=0:00-7:00", "Day=7:00-23:00", "Night=23:00-999:59"])
+parts = ["Dawn=0:00-7:00", "Day=7:00-23:00", "Night=23:00-999:59"]
+output = compare("old", "new", parts)
 report, dawn, day, night = output.split("-" * 40)
 assert report.count(f"{ROUTES * 200:,} trips") == 2, report
 assert """Earlier last buses
@@ -65,3 +67,13 @@ assert "Street 1200 [1200], route 60: 10 more, was 20 buses, now 30" in dawn, da
 assert day.endswith("Part: Day, 07:00 to 23:00\n\nNo changes.\n\n"), day
 assert "Street 1200 [1200], route 60: 10 fewer, was 20 buses, now 10" in night, night
 assert "route 60: 1 h earlier, was 24:54, now 23:54" in night, night
+
+# Every route takes the next one's number, which only adds a line for each to the report.
+renames = [(route, route + 1) for route in range(ROUTES)]
+with open("new/routes.txt", "w") as routes:
+    routes.write("route_id,route_short_name\n")
+    routes.writelines(f"{was},{now}\n" for was, now in renames)
+expected = output.splitlines()
+expected[2:2] = [f"Renamed: route {was} is now {now}" for was, now in renames]
+renamed = compare("old", "new", parts, renames)
+assert renamed.splitlines() == expected, renamed
