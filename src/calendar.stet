@@ -102,14 +102,25 @@ pub fn Calendar.runs_on(self, id: Str, date: Date) -> Bool {
 
 // A service can be listed and still have no date, as when each of its dates is removed.
 pub fn Calendar.ever_runs(self, id: Str) -> Bool {
+  claim result == any date: Date { @lists(id, date) }
+
   service = @services.get(id) else return false
   if service.exceptions.any((_, is_added) => is_added) { return true }
   weekly = service.weekly else return false
   if not weekly.weekdays.has(true) { return false }
 
   // Some feeds end in 9999, so this doesn't make a list of the dates.
-  for number in weekly.dates.first.day_number()..=weekly.dates.last.day_number() {
+  (first, last) = (weekly.dates.first.day_number(), weekly.dates.last.day_number())
+  for number in first..last + 1 {
+    invariant every day in first..number { not @lists(id, time.date_of_epoch_day(day)) }
+
     if service.runs_on(Date.from_day_number(number)) { return true }
+  }
+
+  prove every date: Date { not @lists(id, date) } by {
+    time.epoch_day_round_trip(date)
+    time.epoch_day_is_monotonic(date, weekly.dates.first)
+    time.epoch_day_is_monotonic(weekly.dates.last, date)
   }
 
   false

@@ -100,6 +100,8 @@ fn day_of(source: Timetable, date: Date, folder: cli.File) -> ServiceDay {
 
 // Nothing is printed until every day has been compared, so a failure leaves no partial report.
 fn compare(options: Options, days: [DayPair], day_parts: [Part], renamed: [Rename]) -> Text {
+  proved require renames.are_distinct(renamed)
+
   old_timetable = read_timetable(options.old_feed)
   var new_timetable = read_timetable(options.new_feed)
   renames.undo(renamed, old_timetable, edit new_timetable) catch e {

@@ -13,8 +13,15 @@ pub table Mistake | message: Str {
 
 pub data BadRename { text: Text, mistake: Mistake }
 
+pub spec fn are_distinct(renames: [Rename]) -> Bool {
+  renames.all_distinct(rename => rename.old_name)
+    and renames.all_distinct(rename => rename.new_name)
+}
+
 // Reads each OLD=NEW, and keeps their order.
 pub fn parse(texts: [Text]) -> List<Rename> {
+  claim if succeeds { are_distinct(result) }
+
   var renames = List<Rename>()
   for text in texts {
     renames.push(parse_one(text, renames) catch mistake { fail BadRename { text, mistake } })
@@ -47,8 +54,47 @@ pub fn Misfit.message(self) -> Text {
   }
 }
 
+// An old name that the new timetable still uses has to be another rename's new name.
+spec fn Rename.fits(
+  self,
+  renames: [Rename],
+  old_timetable: Timetable,
+  new_timetable: Timetable,
+) -> Bool {
+  old_timetable.runs(@old_name)
+    and new_timetable.runs(@new_name)
+    and ((every trip in new_timetable.trips { trip.line.route != @old_name })
+      or any other in renames { other.new_name == @old_name })
+}
+
 // Gives each renamed route its old name back, so nothing that's compared can tell it had another.
 pub fn undo(renames: [Rename], old_timetable: Timetable, edit new_timetable: Timetable) {
+  proved require are_distinct(renames)
+
+  spec given = old new_timetable
+  claim succeeds == every rename in renames { rename.fits(renames, old_timetable, given) }
+  claim new_timetable.differs_only_in_names(given)
+
+  // Rule 12. An old name has just the trips of its new one, and other routes keep their names.
+  claim if succeeds {
+    every at, trip in given.trips {
+      (was, now) = (trip.line.route, new_timetable.trips[at].line.route)
+      (every rename in renames { (now == rename.old_name) == (was == rename.new_name) })
+        and (now == was or any rename in renames { was == rename.new_name })
+    }
+  }
+
+  // No route is split, or joined to another whose buses could hide its cuts.
+  claim every i, one in given.trips {
+    every j, other in given.trips {
+      (new_timetable.trips[i].line.route == new_timetable.trips[j].line.route)
+        == (one.line.route == other.line.route)
+    }
+  }
+
+  // Rule 13.
+  claim if renames.is_empty() { succeeds and identical(new_timetable, given) }
+
   if renames.is_empty() { return }
 
   old_names = Map.of(renames, rename => (rename.new_name, rename.old_name))

@@ -130,8 +130,16 @@ pub fn Timetable.lines_at(self, stop_id: Str, route: Str) -> Set<(Event, Line)> 
   lines
 }
 
-// The routes that have a trip on some date.
+// Whether the route has a trip on some date.
+pub spec fn Timetable.runs(self, route: Text) -> Bool {
+  any trip in @trips {
+    trip.line.route == route and any date: Date { @calendar.lists(trip.service, date) }
+  }
+}
+
 pub fn Timetable.running_routes(self) -> Set<Text> {
+  claim every route: Text { result.has(route) == @runs(route) }
+
   var routes = Set<Text>()
   for trip in @trips {
     if not routes.has(trip.line.route) and @calendar.ever_runs(trip.service) {
@@ -142,8 +150,21 @@ pub fn Timetable.running_routes(self) -> Set<Text> {
   routes
 }
 
+pub spec fn Timetable.differs_only_in_names(self, other: Timetable) -> Bool {
+  identical(self, Timetable { ..other, trips: @trips })
+    and @trips.size == other.trips.size
+    and every at, trip in other.trips {
+      @trips[at] == Trip { ..trip, line: Line { ..trip.line, route: @trips[at].line.route } }
+    }
+}
+
 // All the routes get their names at once, so two can trade them.
 pub fn Timetable.rename_routes(edit self, names: Map<Text, Text>) {
+  claim @differs_only_in_names(old self)
+  claim every at, trip in old @trips {
+    @trips[at].line.route == (names.get(trip.line.route) else trip.line.route)
+  }
+
   for edit trip in @trips {
     if names.get(trip.line.route) is some(name) { trip.line.route = name }
   }
