@@ -281,6 +281,7 @@ proof fn far_bus_leaves_a_longer_gap(bus: Time, better: Times, worse: Times) {
 
   claim is_in_grown_gap(bus, better, worse)
 
+  // The bus lies strictly inside one of the new gaps, which is the one that grew.
   prove any at in 1..worse.all.size { worse.all[at - 1] < bus < worse.all[at] }
 }
 
