@@ -20,6 +20,7 @@ The two operands are folders that hold unzipped GTFS feeds, the old one first.
 |-|-|
 | `--day DATE` | The service day to compare. If the versions cover different dates, write `OLD_DATE:NEW_DATE`. Repeat it for more days. |
 | `--part NAME=FROM-TO` | Also compares a part of each day, as in `--part "Morning peak=07:00-09:00"`. Repeat it for more parts, which may overlap. |
+| `--renamed OLD=NEW` | Follows a route that has a new name, as in `--renamed 5=5A`. Repeat it for more routes. |
 | `--transfers FILE` | Checks the transfers that FILE names. |
 | `--top N` | Shows N entries under each heading, and N connections for each transfer. The default is 5. |
 | `--each-stop` | Gives each stop its own entry. Otherwise a route's stops share one, which shows the biggest change. |
@@ -36,7 +37,7 @@ At each stop it compares each route alone, and then all routes together. A gain 
 - **Average waits,** for a rider who turns up at random, during the hours in which both versions have buses.
 - **Transfers.** The rider of each old arrival takes the new bus that arrives nearest to it, walks, and catches the first onward bus. The connection is broken if that leaves them with no onward bus. One that was within the longest accepted wait is also broken if it's now over it, or if no bus arrives within that much of the old one. Otherwise any longer wait is reported as such.
 
-The file of transfers is CSV. Stops go by `stop_id`, and routes by the name that the report shows.
+The file of transfers is CSV. Stops go by `stop_id`, and routes by the name that the report shows. For a renamed route, that's its old name.
 
     name,from_stop,from_route,to_stop,to_route,walk_minutes
     Harbor to Hospital,20,5,21,9,4
@@ -53,8 +54,19 @@ Each part comes after its day's report, in the order given, and is laid out like
 - **Average waits** are for a rider who turns up during the part, within the hours in which both versions have buses that day. Their bus may leave after the part ends. With no such time, there's no comparison.
 - **Transfers.** A part's "Transfer:" line counts each version's arrivals in the part. A broken or slower connection is in each part that holds its old arrival, and a gained one in each that holds its new arrival. The other version's arrival and the onward bus may lie outside the part.
 
+## Renamed routes
+If the 5 becomes the 5A, the report would say that the 5 has no buses left and that the 5A is newly served. `--renamed 5=5A` says that they're one route. The names are those that the report shows, taken as written, and OLD is everything before the last "=".
+
+The two are then compared as one on each day and in each part, at stops and at transfers, and its directions are matched as any route's are. It goes by its old name in losses, gains and warnings, and in the file of transfers. After each day's "New:" line comes a line for each rename, in the order given, even if the route doesn't run that day:
+
+    Renamed: route 5 is now 5A
+
+Parts don't repeat it. A rename isn't itself a change, so the report may still say "No changes."
+- **A wrong command line** is one with no "=", an empty name, the same name on both sides, or an OLD or a NEW that an earlier rename has on the same side.
+- **A rename doesn't fit,** and is an input that can't be used, if the old timetable has no trip of OLD on any date, or the new one has none of NEW. Nor does it if the new timetable also has trips of a route called OLD, since two routes would then go by one name. If that one was renamed too, give both, as in `--renamed 5=5A --renamed 9=5`.
+
 ## Warnings
-These come after a day's "New:" line, aren't repeated in its parts, and change neither the comparison nor the exit code.
+These come after a day's "New:" line and any renames, aren't repeated in its parts, and change neither the comparison nor the exit code.
 - **Trips with no stop times.** For each version, it counts the trips that run on that date and have no row in stop_times.txt. A file that's cut short would otherwise read as real cuts. A trip that has lost only some of its rows isn't counted.
 - **A missing `direction_id`.** A route is named if, at one stop on that day, its departures in one version go on to different next stops, and one of its departures there, in either version, has no `direction_id`.
 
@@ -67,7 +79,12 @@ These rules can miss a cut, so "LOSSES: none" doesn't mean that no rider is wors
 - **Directions aren't guessed.** If any of a route's departures at a stop has no `direction_id`, both ways are compared as one, so a homeward bus can hide a lost outward one. The report warns of that if either version has buses going both ways from that stop.
 
 ## What's proved
-The proofs begin with timetables that have been read and had their directions matched, and end with the text of one day's report, or one part's. They're about runs that finish, and don't rule out a crash. What's said of a loss also holds of a gain, with the versions swapped.
+Apart from those about renames, the proofs begin with timetables that have been read and had their directions matched, and end with the text of one day's report, or one part's. They're about runs that finish, and don't rule out a crash. What's said of a loss also holds of a gain, with the versions swapped.
+
+**Renames,** which are undone in the new timetable before its directions are matched
+- Just the trips that were called NEW are then called OLD. Every other route keeps its name, and nothing else in the timetable changes. With no renames, nothing does at all.
+- No two routes are joined into one, and none is split.
+- Renames are accepted if and only if each of them fits the timetables, as described above.
 
 **Days**
 - A date is refused if and only if the timetable doesn't cover it.
@@ -109,6 +126,7 @@ Here and in a part, a change for all routes together counts as found if one rout
 ## What's only tested
 - **Reading** the command line, the feeds and the file of transfers, and gathering each trip's rows. So it's only tested that 25:10:00 is read as 25:10, that trip ids make no difference to what's read, and that a date that doesn't exist is refused.
 - **Matching directions,** where the new timetable numbers a route's the other way round.
+- **A renamed route's report:** that the command undoes the renames before it compares anything, so that the report is what it would have been under the old name, with the "Renamed:" lines added.
 - **The times** of stops that list none, and the moment from which a trip in frequencies.txt is repeated.
 - **Arrivals:** that a change is left out when the departures share it, and which of the two marks it gets.
 - **Average waits,** in a day or a part: their sizes, and that a longer one is always found.
@@ -118,6 +136,6 @@ Here and in a part, a change for all routes together counts as found if one rout
 - **The report's words:** the names of stops and routes, how times and counts are written, the lines at its top, the order of its lines and headings, and that it has nothing else in it.
 - **The command itself:** that it compares the dates and parts that were asked for, prints each report and exits with the right code.
 
-Beside tests of examples, every change at every stop, every transfer and the command's whole output are compared with a slow, plain version on generated timetables, for whole days and for parts. The timetables have buses past 24:00, split directions, shared and drop-off stops, trips with no stop times, and calendar exceptions. Their times are whole minutes, and they have no untimed stops or frequencies.txt. Another test draws those, to the second, and compares them with the same buses written out.
+Beside tests of examples, every change at every stop, every transfer and the command's whole output are compared with a slow, plain version on generated timetables, for whole days and for parts. The output is compared with renamed routes too. The timetables have buses past 24:00, split directions, shared and drop-off stops, trips with no stop times, and calendar exceptions. Their times are whole minutes, and they have no untimed stops or frequencies.txt. Another test draws those, to the second, and compares them with the same buses written out.
 
 Nothing is proved about the C code. Its dates are tested against a second calendar. Each time of day that it returns is checked at run time to be under 24 hours, so a time can't slip into another day.
