@@ -79,36 +79,42 @@ These rules can miss a cut, so "LOSSES: none" doesn't mean that no rider is wors
 - **Directions aren't guessed.** If any of a route's departures at a stop has no `direction_id`, both ways are compared as one, so a homeward bus can hide a lost outward one. The report warns of that if either version has buses going both ways from that stop.
 
 ## What's proved
-Apart from those about renames, the proofs begin with timetables that have been read and had their directions matched, and end with the text of one day's report, or one part's. They're about runs that finish, and don't rule out a crash. What's said of a loss also holds of a gain, with the versions swapped.
+The proofs take it on trust that the files were read rightly and the directions matched rightly. Both are only tested, and [REVIEWS.md](REVIEWS.md) has cases where directions are matched wrongly. The proofs are about runs that finish, and don't rule out a crash.
+
+Below, a route is all the trips that go by one name. It's "split" at a stop that it leaves as both direction 0 and direction 1, if every departure there has a `direction_id`. Elsewhere, and for all arrivals, its two ways count together. What's said of a loss also holds of a gain, with the versions swapped.
 
 **Renames,** which are undone in the new timetable before its directions are matched
 - Just the trips that were called NEW are then called OLD. Every other route keeps its name, and nothing else in the timetable changes. With no renames, nothing does at all.
-- No two routes are joined into one, and none is split.
+- No two routes are joined into one, and none becomes two.
 - Renames are accepted if and only if each of them fits the timetables, as described above.
 
 **Days**
-- A date is refused if and only if the timetable doesn't cover it.
+- A date is refused if and only if it's outside the timetable's first and last dates.
 - A day has every bus that's listed for its date, at its listed time however far past 24:00, and no other bus.
-- A trip's rows become calls with the times that they list. Riders get off at any stop but the first and on at any but the last, where the row allows it. A trip in frequencies.txt is repeated a headway apart, with its running times kept.
+- A trip keeps the times that its rows list. Riders get off at any stop but the first and on at any but the last, where the row allows it. A trip in frequencies.txt is repeated a headway apart, with its running times kept.
 
 **Stops, over the whole day**
-- Two timetables that list the same buses show no changes, at a stop or at a transfer, in whatever trips and order they list them.
+- Two timetables that list the same buses, with the same direction numbers once they're matched, show no changes at a stop or at a transfer. The order of their trips makes no difference.
 - Adding buses never shows as a loss at a stop.
-- If a rider's route now has no bus leaving their stop that's as late as theirs, or as early, that's found. So it is for a bus that reaches their stop, unless the route's departures there, both ways together, have lost at least as much.
-- An earlier last bus, a later first bus or the loss of every bus is always found: for each route, for each direction where it's split, for all of a stop's routes together, and, with that same exception, for each route's arrivals. One is found only when it has happened, and has its true old and new times, or count of buses.
+- If a rider's route now has no bus leaving their stop that's as late as theirs, or as early, that's found.
+- An earlier last bus, a later first bus or the loss of every bus is always found: for each route, for each direction where it's split, and for all of a stop's routes together.
+- Those two rules hold for a route's arrivals too, unless its departures from that stop have lost at least as much.
+- Such a loss is found only when it has happened, and has its true old and new times, or count of buses.
 - Of the gaps between departures that are compared, the one that grew most is always found, if any grew. In a tie it's the earliest. It's given whole, from one bus to the next, beside the longest old gap of which it covers more than half.
-- The times that are shown with a change are all times of those buses at that stop.
-- In any two lists of departures, if the old had two buses or more, and one now has none within half of the longest old gap on either side, a loss is found.
-- In any two lists of departures, take the old bus that's nearest to each end of a new gap. If those are two buses, each with no other as near, and no old gap between them was as long, a longer gap is found.
+- Each time that's listed under a change is a real time of those buses at that stop.
+- A loss is found if an old departure has no new one near it. Near means within half of the longest old gap, so there must have been two buses or more.
+- A quiet time can't hide a cut beside it. Take the old bus that's nearest to each end of a new gap. If they're different buses, neither ties for nearest, and every old gap between them was shorter than the new one, a longer gap is found.
 
 Here and in a part, a change for all routes together counts as found if one route alone shows the same.
 
 **Transfers**
-- A transfer is checked as it's read, and is accepted only if it has a bus to get off and a bus to get on, each in some version and on some date.
+- A transfer is accepted only if one version or the other lists a bus to get off, and likewise a bus to get on. Whether those buses run on any date isn't checked.
 - A transfer uses just the buses of its named routes and directions, at its named stops, on that service day.
 - It always leaves the full walking time, and takes the first bus that does. The count of arrivals that connect is exact.
-- A connection is found to be broken or slower if and only if the rule above says so.
-- If a rider could connect, and now can't from any bus that arrives near theirs, a broken connection is found. If their own two buses still run, their connection is never called broken or slower.
+- A connection is called broken or slower only if the rule under "What it compares" says so.
+- For a rider who had an onward bus, whatever that rule calls broken or slower is found, with one exception. If their wait was already over the longest accepted, and no new bus arrives within that much of theirs, nothing is reported, even if they're now stranded (bug 1 in REVIEWS.md).
+- If a rider's wait was within the longest accepted, a broken connection is found unless some bus arrives within that much of theirs and still connects.
+- If a rider's own two buses still run, their connection is never called broken or slower.
 
 **Parts of the day**
 - In every part, two timetables that list the same buses show no changes, and adding buses never shows as a loss at a stop.
@@ -120,8 +126,10 @@ Here and in a part, a change for all routes together counts as found if one rout
 
 **The report, of a day or a part**
 - Each change that's found at a stop is in one entry, which is printed or counted among those left out. An entry is written from its biggest change and counts the others, and `--top` keeps the biggest entries. "(arrivals)" changes share an entry only with each other.
-- A first or last bus is printed with its old time first.
+- The entry for a first or last bus is written from the right old and new times.
 - Each broken or slower connection is printed or counted among those left out, or else its whole transfer is counted as left out.
+
+An entry's wording is only tested. That includes which figure it calls old and which new, and the heading that it's under, even LOSSES or GAINS.
 
 ## What's only tested
 - **Reading** the command line, the feeds and the file of transfers, and gathering each trip's rows. So it's only tested that 25:10:00 is read as 25:10, that trip ids make no difference to what's read, and that a date that doesn't exist is refused.
@@ -133,7 +141,7 @@ Here and in a part, a change for all routes together counts as found if one rout
 - **In a part:** which arrivals its "Transfer:" line counts, and that fewer buses for all routes together are left out when one route lost as many.
 - **Which times** are chosen to show a change, and the ranking of transfers and their connections.
 - **The warnings:** when each is given, and what it counts or names.
-- **The report's words:** the names of stops and routes, how times and counts are written, the lines at its top, the order of its lines and headings, and that it has nothing else in it.
+- **The report's words:** the names of stops and routes, how times and counts are written, the lines at its top ("Transfer:" lines too), the order of its lines and headings, and that it has nothing else in it.
 - **The command itself:** that it compares the dates and parts that were asked for, prints each report and exits with the right code.
 
 Beside tests of examples, every change at every stop, every transfer and the command's whole output are compared with a slow, plain version on generated timetables, for whole days and for parts. The output is compared with renamed routes too. The timetables have buses past 24:00, split directions, shared and drop-off stops, trips with no stop times, and calendar exceptions. Their times are whole minutes, and they have no untimed stops or frequencies.txt. Another test draws those, to the second, and compares them with the same buses written out.
