@@ -1167,6 +1167,39 @@ test "a part that can't be used is a wrong command line, and is quoted" with sce
   })
 }
 
+test "a stop that loses one direction and gains the other has no buses left" with scenarios {
+  expect_with_options(
+    [7, 22].flat_map(hour => [
+      "5/0 mon a={hour}:00 b={hour}:10 c={hour}:20",
+      "5/1 mon c={hour}:00 a={hour}:20",
+    ]),
+    [7, 22].flat_map(hour => [
+      "5/0 mon a={hour}:00 c={hour}:20",
+      "5/1 mon c={hour}:00 b={hour}:10 a={hour}:20",
+    ]),
+    "",
+    """
+      Old: Monday 2027-01-11, 4 trips
+      New: Monday 2027-01-11, 4 trips
+
+      LOSSES
+
+      No buses left
+        Birch [b], route 5 in direction 0: was 2 buses, now 0
+          old: 07:10 22:10
+          new: none
+
+      GAINS
+
+      Newly served
+        Birch [b], route 5 in direction 1: was 0 buses, now 2
+          old: none
+          new: 07:10 22:10
+
+      """,
+  )
+}
+
 test "a rename isn't itself a change" with scenarios {
   expect_with_options(
     ash_to_birch("5", "7:00 8:00 25:10"),
