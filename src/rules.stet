@@ -45,7 +45,7 @@ pub proof fn adding_buses_is_no_loss(fewer: Version, more: Version, period: Peri
 }
 
 // Rules 4 and 8, with `end` as :last_bus or :first_bus. If a rider's route now has no bus at their
-// stop that's as late as theirs, or as early, they're told.
+// stop that goes their way and is as late as theirs, or as early, they're told.
 pub proof fn no_rider_is_cut_off_unannounced(
   old_version: Version,
   new_version: Version,
@@ -61,8 +61,7 @@ pub proof fn no_rider_is_cut_off_unannounced(
 
   require every other: Visit {
     if new_version.lists(other)
-        and other.shares_stop_and_route(ride)
-        and other.event == ride.event {
+        and stop_changes.can_stand_in(other, ride, old_version.day, new_version.day) {
       if end == :last_bus { other.moment < ride.moment } else { other.moment > ride.moment }
     }
   }

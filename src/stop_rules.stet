@@ -167,17 +167,29 @@ pub spec fn Scope.is_shown_by(self, change: StopChange, real: Shortfall) -> Bool
     }
 }
 
-// Whether the ride's route now has no bus at its stop that's as late, for :last_bus, or as early,
-// for :first_bus. An arrival counts unless the departures have lost as much.
+// Whether the ride now has no stand-in that's as late, for :last_bus, or as early, for :first_bus.
+// An arrival counts unless the departures have lost as much.
 pub spec fn is_cut_off(ride: Visit, end: Kind, better: ServiceDay, worse: ServiceDay) -> Bool {
   end is :last_bus | :first_bus
     and better.has(ride)
     and (ride.event == :departure or not departures_lose_as_much(ride, end, better, worse))
     and every other: Visit {
-      if worse.has(other) and other.shares_stop_and_route(ride) and other.event == ride.event {
+      if worse.has(other) and can_stand_in(other, ride, better, worse) {
         if end == :last_bus { other.moment < ride.moment } else { other.moment > ride.moment }
       }
     }
+}
+
+// A bus that leaves the other way is no use to a rider. That can be told only if each of the
+// route's departures from the stop has a direction.
+pub spec fn can_stand_in(other: Visit, ride: Visit, better: ServiceDay, worse: ServiceDay) -> Bool {
+  unnumbered = Line { route: ride.line.route, direction: none }
+  other.shares_stop_and_route(ride)
+    and other.event == ride.event
+    and (other.line == ride.line
+      or ride.event == :arrival
+      or better.has_line(:departure, ride.stop_id, unnumbered)
+      or worse.has_line(:departure, ride.stop_id, unnumbered))
 }
 
 // Whether the ride's route had a departure at its stop from which each that's left is at least as
