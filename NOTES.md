@@ -23,7 +23,7 @@
 - The two dates of a `--day` may be different weekdays, as for a holiday. The report names both.
 - Stops are matched by `stop_id`, and routes by the name that riders see. One that's given a new id or name shows as a loss and a gain, unless it's a route that `--renamed` names.
 - A route's name is its short name, or else its long name, or else its id. Routes of every mode are compared, so a transfer may be to a train.
-- A route is split by `direction_id` only at a stop that it leaves both ways, and only if all its departures there have one in both versions.
+- A route is split by `direction_id` at each stop that it leaves both ways, counting the two versions together once their directions are matched, unless one of its departures there has none.
 - Directions go by the old timetable's numbers. A route's 0 and 1 are swapped in the new one, for all its dates, if more of its hops from one stop to the next then have the same number in both. In a tie the hops' times decide, and if they don't, nothing is swapped.
 - A change for all of a stop's routes together isn't repeated if one route alone shows the same. A gap is the same only if it's also at the same time of day. A part's "Fewer buses" for them together is left out if one route or direction there lost as many or more.
 - Nobody gets on at a trip's last stop or off at its first, or where `pickup_type` or `drop_off_type` is 1. Rides on demand (GTFS-Flex) are left out.

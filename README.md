@@ -81,7 +81,7 @@ These rules can miss a cut, so "LOSSES: none" doesn't mean that no rider is wors
 ## What's proved
 The proofs take it on trust that the files were read rightly and the directions matched rightly. Both are only tested, and [REVIEWS.md](REVIEWS.md) has cases where directions are matched wrongly. The proofs are about runs that finish, and don't rule out a crash.
 
-Below, a route is all the trips that go by one name. It's "split" at a stop that it leaves as both direction 0 and direction 1, if every departure there has a `direction_id`. Elsewhere, and for all arrivals, its two ways count together. What's said of a loss also holds of a gain, with the versions swapped.
+Below, a route is all the trips that go by one name. It's "split" at a stop that it leaves as both direction 0 and direction 1, counting the two versions together, if every departure there has a `direction_id`. Elsewhere, and for all arrivals, its two ways count together. What's said of a loss also holds of a gain, with the versions swapped.
 
 **Renames,** which are undone in the new timetable before its directions are matched
 - Just the trips that were called NEW are then called OLD. Every other route keeps its name, and nothing else in the timetable changes. With no renames, nothing does at all.
@@ -96,7 +96,7 @@ Below, a route is all the trips that go by one name. It's "split" at a stop that
 **Stops, over the whole day**
 - Two timetables that list the same buses, with the same direction numbers once they're matched, show no changes at a stop or at a transfer. The order of their trips makes no difference.
 - Adding buses never shows as a loss at a stop.
-- If a rider's route now has no bus leaving their stop that's as late as theirs, or as early, that's found.
+- If a rider's route now has no bus leaving their stop that's as late as theirs, or as early, that's found. A bus in the other direction doesn't count, unless one of the route's departures there has no `direction_id`.
 - An earlier last bus, a later first bus or the loss of every bus is always found: for each route, for each direction where it's split, and for all of a stop's routes together.
 - Those two rules hold for a route's arrivals too, unless its departures from that stop have lost at least as much.
 - Such a loss is found only when it has happened, and has its true old and new times, or count of buses.

@@ -134,6 +134,12 @@ test "numbering a route's directions the other way round is no change" with scen
   })
 }
 
+test "renumbering a route that runs only one way is no change" with scenarios {
+  with_feeds(feed(["5/0 mon a=7:00 b=7:10"]), feed(["5/1 mon a=7:00 b=7:10"]), () => {
+    expect run_command("old new --day 2027-01-11").stdout.ends_with("\nNo changes.\n")
+  })
+}
+
 test "a cut has its true size when the directions are numbered the other way round" with scenarios {
   retimed: List<Text> = ["5/1 mon a=7:01 b=7:11 c=7:21", "5/0 mon c=16:00 b=16:10 a=16:20"]
   with_feeds(feed(there_and_back(0, 1)), feed(retimed), () => {

@@ -94,9 +94,8 @@ fn runs(journeys: [Journey], choice: Choice) -> Bool { not minutes_of(journeys, 
 
 fn is_split(choice: Choice, better: [Journey], worse: [Journey]) -> Bool {
   unnumbered = (better + worse).filter(journey => journey.direction is none)
-  not runs(unnumbered, choice) and [better, worse].any(journeys => {
-    [0, 1].all(direction => runs(journeys, Choice { ..choice, direction }))
-  })
+  not runs(unnumbered, choice)
+    and [0, 1].all(direction => runs(better + worse, Choice { ..choice, direction }))
 }
 
 pub fn can_hide_cuts(route: Text, was: [Journey], now: [Journey]) -> Bool {

@@ -106,25 +106,18 @@ fn departure_changes(
     }
   }
 
-  lines = (better.lines_leaving(stop.id), worse.lines_leaving(stop.id))
-  routes = route_names(lines.0 + lines.1)
+  lines = better.lines_leaving(stop.id) + worse.lines_leaving(stop.id)
+  routes = route_names(lines)
   prove every route: Text {
     routes.has(route) == (leaves(better, stop.id, route) or leaves(worse, stop.id, route))
   }
 
   prove every route in routes {
-    is_split_by_direction(route, lines.0, lines.1) == is_split(route, stop.id, better, worse)
+    is_split_by_direction(route, lines) == is_split(route, stop.id, better, worse)
   }
 
   changes = routes.flat_map(route => {
-    route_changes(
-      stop,
-      route,
-      is_split_by_direction(route, lines.0, lines.1),
-      better,
-      worse,
-      period,
-    )
+    route_changes(stop, route, is_split_by_direction(route, lines), better, worse, period)
   })
 
   prove are_sound(changes, better, worse, period)
@@ -138,14 +131,7 @@ fn departure_changes(
   } by {
     if scope.buses.route is some(route) {
       prove routes.has(route)
-      own = route_changes(
-        stop,
-        route,
-        is_split_by_direction(route, lines.0, lines.1),
-        better,
-        worse,
-        period,
-      )
+      own = route_changes(stop, route, is_split_by_direction(route, lines), better, worse, period)
       stays_reported(scope, own, changes, better, worse, period)
     }
   }
@@ -195,14 +181,12 @@ fn route_changes(
     )
 }
 
-// Directions matter only where a route leaves one stop both ways. Elsewhere they're ignored, since
-// two versions needn't number them alike, or at all.
-fn is_split_by_direction(route: Str, one: [Line], other: [Line]) -> Bool {
-  unnumbered = Line { route, direction: none }
-  (out, back) = (Line { route, direction: 0 }, Line { route, direction: 1 })
-  not one.has(unnumbered)
-    and not other.has(unnumbered)
-    and ((one.has(out) and one.has(back)) or (other.has(out) and other.has(back)))
+// Directions matter only where a route leaves one stop both ways, even if that's one way in each
+// version.
+fn is_split_by_direction(route: Str, lines: [Line]) -> Bool {
+  not lines.has(Line { route, direction: none })
+    and lines.has(Line { route, direction: 0 })
+    and lines.has(Line { route, direction: 1 })
 }
 
 // Adds each change for all of the stop's routes together, unless one route alone accounts for it.

@@ -24,8 +24,14 @@ test "the other direction doesn't hide a cut" {
     == ["Birch, route 5 in direction 0: last_bus 3600"]
 }
 
-test "renumbering or dropping directions is no change" {
-  expect losses(["5/0 mon a=7:00 b=7:10"], ["{each("5/1", "5")} mon a=7:00 b=7:10"]) == []
+test "a stop that's left one way in each version is split, unless a direction is missing" {
+  (out, back) = ("5/0 mon b=7:00 c=7:10", "5/1 mon b=7:00 a=7:10")
+  expect losses([out], [back]) == ["Birch, route 5 in direction 0: no_buses 1"]
+  expect losses([out], [back, "5 mon b=7:00 a=7:10"]) == []
+}
+
+test "dropping directions is no change" {
+  expect losses(["5/0 mon a=7:00 b=7:10"], ["5 mon a=7:00 b=7:10"]) == []
   expect losses(
     ["5/0 mon b=7:00 c=7:10", "5/1 mon b=9:00 a=9:10"],
     ["5 mon b=7:00 c=7:10", "5 mon b=9:00 a=9:10"],

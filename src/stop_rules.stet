@@ -90,14 +90,13 @@ spec fn has_two_routes(stop_id: Text, one: ServiceDay, other: ServiceDay) -> Boo
 }
 
 spec fn is_split(route: Text, stop_id: Text, one: ServiceDay, other: ServiceDay) -> Bool {
-  not one.has_line(:departure, stop_id, Line { route, direction: none })
-    and not other.has_line(:departure, stop_id, Line { route, direction: none })
-    and (leaves_both_ways(one, stop_id, route) or leaves_both_ways(other, stop_id, route))
+  not leaves_in_either(Line { route, direction: none }, stop_id, one, other)
+    and leaves_in_either(Line { route, direction: 0 }, stop_id, one, other)
+    and leaves_in_either(Line { route, direction: 1 }, stop_id, one, other)
 }
 
-spec fn leaves_both_ways(day: ServiceDay, stop_id: Text, route: Text) -> Bool {
-  day.has_line(:departure, stop_id, Line { route, direction: 0 })
-    and day.has_line(:departure, stop_id, Line { route, direction: 1 })
+spec fn leaves_in_either(line: Line, stop_id: Text, one: ServiceDay, other: ServiceDay) -> Bool {
+  one.has_line(:departure, stop_id, line) or other.has_line(:departure, stop_id, line)
 }
 
 // Whether `changes` has every shortfall that's due for these buses.
@@ -188,8 +187,7 @@ pub spec fn can_stand_in(other: Visit, ride: Visit, better: ServiceDay, worse: S
     and other.event == ride.event
     and (other.line == ride.line
       or ride.event == :arrival
-      or better.has_line(:departure, ride.stop_id, unnumbered)
-      or worse.has_line(:departure, ride.stop_id, unnumbered))
+      or leaves_in_either(unnumbered, ride.stop_id, better, worse))
 }
 
 // Whether the ride's route had a departure at its stop from which each that's left is at least as
