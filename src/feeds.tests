@@ -7,8 +7,8 @@ import ./timetable { Files, Timetable }
 pub fn january(day: Int) -> Date { Date.of(2027, 1, day) else panic("January has that day") }
 
 // Each trip is written as "5 mon a=7:00 b=7:10", or with a direction as "5/1 mon …". The services
-// mon and tue run on those days in January 2027. The stops are a, b and c. The routes are 5, 9
-// and any other that a trip names.
+// mon and tue run on those days in January 2027. The stops are a, b and c, and the routes are
+// 5 and 9, with any others that a trip names.
 pub fn feed(trips: [Text], first_trip_id: Int = 0) -> Files {
   var files = Files {
     stops: "stop_id,stop_name\na,Ash\nb,Birch\nc,Cedar\n",
@@ -30,6 +30,7 @@ pub fn feed(trips: [Text], first_trip_id: Int = 0) -> Files {
     files.trips.add("{id},r{route},{direction else ""},{words[1]}\n")
     for sequence, call in words[2..] {
       (stop, some(moment)) = call.cut('=') else panic("a call is written as a=7:00")
+      if not files.stops.contains("\n{stop},") { files.stops.add("{stop},\n") }
       files.stop_times.add("{id},{sequence},{stop},{moment}:00,{moment}:00\n")
     }
   }

@@ -1206,6 +1206,61 @@ test "a stop that loses one direction and gains the other has no buses left" wit
   )
 }
 
+test "a rider who already had a long wait is followed, however far their bus moves" with scenarios {
+  kept: List<Text> = [
+    "5/0 mon a=7:00 b=7:10",
+    "5/0 mon a=23:00 b=23:30",
+    "9/0 mon b=7:15 c=7:40",
+    "9/0 mon b=22:35 c=22:50",
+    "12/0 mon b=7:15 d=7:40",
+    "12/0 mon b=22:35 d=22:50",
+    "12/0 mon b=23:35 d=23:50",
+  ]
+  with_feeds(
+    feed(kept + ["5/0 mon a=21:50 b=22:10"]),
+    feed(kept + ["5/0 mon a=21:50 b=22:40"]),
+    () => {
+      write_file("t.csv", "{transfers_header}To Cedar,b,5,b,9,4\nTo Dock,b,5,b,12,4\n")
+      expect run_command("old new --day 2027-01-11 --transfers t.csv") == CommandResult {
+        stdout: """
+          Old: Monday 2027-01-11, 8 trips
+          New: Monday 2027-01-11, 8 trips
+          Transfer: To Cedar (walk 4 min, wait up to 15 min): 1 of 3 arrivals connected, now 1 of 3
+          Transfer: To Dock (walk 4 min, wait up to 15 min): 2 of 3 arrivals connected, now 2 of 3
+
+          LOSSES
+
+          Broken connections
+            To Cedar: 1 connection
+              old: arrive 22:10, leave 22:35 after waiting 21 min
+              new: arrive 22:40, too late for 22:35, no onward bus
+
+          Longer transfer waits
+            To Dock: 1 connection
+              old: arrive 22:10, leave 22:35 after waiting 21 min
+              new: arrive 22:40, too late for 22:35, leave 23:35 after waiting 51 min
+
+          GAINS: none
+
+          """,
+      }
+    },
+  )
+}
+
+test "a long wait is a broken connection if no bus arrives all day" with scenarios {
+  onward: List<Text> = ["9 mon b=22:35 c=22:50"]
+  with_feeds(feed(onward + ["5 mon a=21:50 b=22:10"]), feed(onward), () => {
+    write_file("t.csv", "{transfers_header}To Cedar,b,5,b,9,4\n")
+    expect run_command("old new --day 2027-01-11 --transfers t.csv").stdout.contains("""
+      Broken connections
+        To Cedar: 1 connection
+          old: arrive 22:10, leave 22:35 after waiting 21 min
+          new: no bus arrives within 15 min of 22:10
+      """)
+  })
+}
+
 test "a rename isn't itself a change" with scenarios {
   expect_with_options(
     ash_to_birch("5", "7:00 8:00 25:10"),
