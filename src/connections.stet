@@ -73,6 +73,25 @@ spec fn is_cut_off(arrives: Int, offer: Offer, terms: Terms) -> Bool {
   }
 }
 
+spec fn has_onward_bus(arrives: Int, offer: Offer, terms: Terms) -> Bool {
+  any bus in offer.departures.all { bus - arrives >= terms.walk }
+}
+
+// Whether the offer's nearest arrival has no onward bus, or it has no arrival at all.
+spec fn is_stranded(arrives: Int, offer: Offer, terms: Terms) -> Bool {
+  every other in offer.arrivals.all {
+    if is_nearest(other, arrives, offer) { not has_onward_bus(other, offer, terms) }
+  }
+}
+
+// Of two arrivals that are equally near, the rider takes the earlier.
+spec fn is_nearest(taken: Int, arrived: Int, offer: Offer) -> Bool {
+  distance = (taken - arrived).abs()
+  every other in offer.arrivals.all {
+    (other - arrived).abs() > distance or ((other - arrived).abs() == distance and other >= taken)
+  }
+}
+
 pub type Harm = broken | slower(extra_wait: Int)
 
 // `worse` is none if the rider's first bus is gone.
@@ -102,13 +121,9 @@ pub spec fn Setback.is_true_of(self, better: Offer, worse: Offer, terms: Terms) 
       and could_connect
       and every other in worse.arrivals.all { (other - arrived).abs() > terms.max_wait }
 
-  distance = (now.arrives - arrived).abs()
-  is_nearest = every other in worse.arrivals.all {
-    (other - arrived).abs() > distance
-      or ((other - arrived).abs() == distance and other >= now.arrives)
-  }
-
-  if not (now.is_made_on(worse, terms) and is_nearest and distance <= terms.max_wait) {
+  if not (now.is_made_on(worse, terms)
+      and is_nearest(now.arrives, arrived, worse)
+      and (now.arrives - arrived).abs() <= terms.max_wait) {
     return false
   }
 
@@ -132,6 +147,13 @@ pub fn setbacks(better: Offer, worse: Offer, terms: Terms) -> List<Setback> {
   // A rider who could connect, and now can't from any bus that's near theirs, is reported.
   claim every arrives in better.arrivals.all {
     if can_connect(arrives, better.departures, terms) and is_cut_off(arrives, worse, terms) {
+      any found in result { found.better.arrives == arrives and found.harm == :broken }
+    }
+  }
+
+  // So is a rider who had an onward bus, however long they waited for it, and now has none.
+  claim every arrives in better.arrivals.all {
+    if has_onward_bus(arrives, better, terms) and is_stranded(arrives, worse, terms) {
       any found in result { found.better.arrives == arrives and found.harm == :broken }
     }
   }
