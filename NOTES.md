@@ -17,6 +17,7 @@
 11. In every part, identical timetables show no changes, and adding buses never shows as a loss at a stop.
 12. A renamed route's losses and gains are just those that it would have had if it had kept its name. A rename never joins two routes into one.
 13. Without `--renamed`, no route's name is changed, and no report has a "Renamed:" line.
+14. If a rider had an onward bus, and their nearest new arrival has none, that's always a broken connection.
 
 ## Other rules
 - A timetable's first and last dates are those that any service is listed for. feed_info.txt isn't read.

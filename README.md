@@ -35,7 +35,7 @@ At each stop it compares each route alone, and then all routes together. A gain 
 - **Arrivals.** A route's first and last arrivals are compared too, both ways together, and so is the loss of them all. They're marked "(drop-off only)" at a stop that the route didn't leave, and otherwise "(arrivals)". So that one cut doesn't show twice, such a change is left out if the route's departures there, both ways together, are all gone, or if their first or last bus, whichever is in question, moved the same way by as much or more.
 - **Gaps.** Each new gap is measured whole, from bus to bus, and compared with the longest old gap of which it covers more than half. If there's none, it isn't compared. So a quiet midday can't hide the loss of the rush hour before it, nor a token 03:30 the loss of the 06:00.
 - **Average waits,** for a rider who turns up at random, during the hours in which both versions have buses.
-- **Transfers.** The rider of each old arrival takes the new bus that arrives nearest to it, walks, and catches the first onward bus. The connection is broken if that leaves them with no onward bus. One that was within the longest accepted wait is also broken if it's now over it, or if no bus arrives within that much of the old one. Otherwise any longer wait is reported as such.
+- **Transfers.** The rider of each old arrival takes the new bus that arrives nearest to it, walks, and catches the first onward bus. The connection is broken if that leaves them with no onward bus, or if no bus arrives all day. One that was within the longest accepted wait is also broken if it's now over it, or if no bus arrives within that much of the old one. A rider whose wait was already over it takes the nearest arrival however far off. Otherwise any longer wait is reported as such.
 
 The file of transfers is CSV. Stops go by `stop_id`, and routes by the name that the report shows. For a renamed route, that's its old name.
 
@@ -112,7 +112,8 @@ Here and in a part, a change for all routes together counts as found if one rout
 - A transfer uses just the buses of its named routes and directions, at its named stops, on that service day.
 - It always leaves the full walking time, and takes the first bus that does. The count of arrivals that connect is exact.
 - A connection is called broken or slower only if the rule under "What it compares" says so.
-- For a rider who had an onward bus, whatever that rule calls broken or slower is found, with one exception. If their wait was already over the longest accepted, and no new bus arrives within that much of theirs, nothing is reported, even if they're now stranded (bug 1 in REVIEWS.md).
+- For a rider who had an onward bus, whatever that rule calls broken or slower is found.
+- If a rider had an onward bus, and their nearest new arrival has none or there's no such arrival, a broken connection is always found.
 - If a rider's wait was within the longest accepted, a broken connection is found unless some bus arrives within that much of theirs and still connects.
 - If a rider's own two buses still run, their connection is never called broken or slower.
 

@@ -117,13 +117,13 @@ pub spec fn Setback.is_true_of(self, better: Offer, worse: Offer, terms: Terms) 
 
   could_connect = can_connect(arrived, better.departures, terms)
   now = @worse
-    else return @harm == :broken
-      and could_connect
-      and every other in worse.arrivals.all { (other - arrived).abs() > terms.max_wait }
+    else return @harm == :broken and every other in worse.arrivals.all {
+      could_connect and (other - arrived).abs() > terms.max_wait
+    }
 
   if not (now.is_made_on(worse, terms)
       and is_nearest(now.arrives, arrived, worse)
-      and (now.arrives - arrived).abs() <= terms.max_wait) {
+      and (not could_connect or (now.arrives - arrived).abs() <= terms.max_wait)) {
     return false
   }
 
@@ -137,7 +137,8 @@ pub spec fn Setback.is_true_of(self, better: Offer, worse: Offer, terms: Terms) 
 
 // Follows the rider of each of `better`'s arrivals into `worse`, since a count of connections could
 // hide a lost one behind a new one. Trips have no identity across timetables, so the rider takes
-// the bus that arrives nearest to their own, if it's within the longest wait that they accept.
+// the bus that arrives nearest to their own. If they could connect, it has to be within the
+// longest wait that they accept.
 pub fn setbacks(better: Offer, worse: Offer, terms: Terms) -> List<Setback> {
   claim if better.arrivals.all == worse.arrivals.all
       and better.departures.all == worse.departures.all {
@@ -199,16 +200,17 @@ fn setback(arrives: Time, departures: Times, worse: Offer, terms: Terms) -> Setb
   }
 
   before = attempt(arrives, departures, terms)
-  after = worse.arrivals.nearest(arrives, terms.max_wait)
+  reach: Time? = if before.connects() { terms.max_wait } else { none }
+  after = worse.arrivals.nearest(arrives, reach)
     .map(stand_in => attempt(stand_in, worse.departures, terms))
   Setback { harm: try harm_done(before, after), better: before, worse: after }
 }
 
 fn harm_done(before: Attempt, after: Attempt?) -> Harm? {
   wait_before = try before.wait()
-  now = after else return if before.connects() { :broken } else { none }
 
   // Being stranded breaks even a connection that was already slow.
+  now = after else return :broken
   wait_now = now.wait() else return :broken
   if before.connects() and not now.connects() { return :broken }
   if wait_now > wait_before { :slower(wait_now - wait_before) } else { none }

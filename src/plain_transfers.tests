@@ -80,10 +80,10 @@ pub fn Change.upsets(self, better: [Journey], worse: [Journey]) -> List<Upset> {
   for was in @rides(better) {
     old_wait = was.wait else continue
     near = @rides(worse)
-      .filter(ride => (ride.arrives - was.arrives).abs() <= @max_wait)
+      .filter(ride => not was.connects or (ride.arrives - was.arrives).abs() <= @max_wait)
       .sorted_by(ride => ((ride.arrives - was.arrives).abs(), ride.arrives))
     now = near.first() else {
-      if was.connects { upsets.push(Upset { was, now: none, extra_wait: none }) }
+      upsets.push(Upset { was, now: none, extra_wait: none })
       continue
     }
 

@@ -133,7 +133,7 @@ test "transfers are shown with the buses that make or break them" {
 test "the transfer with the most new connections comes first" {
   named = [five_to_nine("Slow", 360), five_to_nine("Quick", 60)]
   new_day = feeder_day(["7:05", "8:10"])
-  expect write(feeder_day(["24:10"]), new_day, named, Layout { top: 1, each_stop: false })
+  expect write(feeder_day(["24:05"]), new_day, named, Layout { top: 1, each_stop: false })
     .ends_with("""
       New connections
         Quick: 2 connections
@@ -143,8 +143,8 @@ test "the transfer with the most new connections comes first" {
         ... and 1 more, which --top can show
 
       Earlier first buses
-        Birch [b], route 5 (drop-off only): 17 h 5 min earlier, was 24:10, now 07:05
-          old: 24:10
+        Birch [b], route 5 (drop-off only): 17 h earlier, was 24:05, now 07:05
+          old: 24:05
           new: 07:05 08:10
 
       """)

@@ -87,13 +87,16 @@ pub fn Times.previous(self, moment: Int) -> Time? {
   @all.get(@count_before(moment) - 1)
 }
 
-// The time that's nearest to `moment`, if it's at most `reach` away. In a tie it's the earlier one.
-pub fn Times.nearest(self, moment: Time, reach: Time) -> Time? {
+// The time that's nearest to `moment`, unless it's beyond `reach`. In a tie it's the earlier one.
+pub fn Times.nearest(self, moment: Time, reach: Time?) -> Time? {
   claim if @all.has(moment) { result == moment }
-  claim if result is some(found) { @all.has(found) and -reach <= found - moment <= reach }
+  claim if result is some(found) {
+    @all.has(found) and not (reach is some(limit) and (found - moment).abs() > limit)
+  }
+
   claim every other in @all {
     distance = (other - moment).abs()
-    if distance <= reach {
+    if not (reach is some(limit) and distance > limit) {
       result is some(found)
         and ((found - moment).abs() < distance
           or ((found - moment).abs() == distance and found <= other))
@@ -105,7 +108,7 @@ pub fn Times.nearest(self, moment: Time, reach: Time) -> Time? {
     (before, after) => try (before else after)
   }
 
-  if (nearest - moment).abs() <= reach { nearest } else { none }
+  if reach is some(limit) and (nearest - moment).abs() > limit { none } else { nearest }
 }
 
 // The times from `start` to `end`, and the nearest one outside at each end that has none exactly.

@@ -9,6 +9,7 @@ test "the nearest time is the earlier in a tie, and has to be in reach" {
   times = Times.of([10, 20])
   expect times.nearest(15, 5) == 10 and times.nearest(16, 5) == 20 and times.nearest(15, 4) is none
   expect times.nearest(5, 5) == 10 and times.nearest(25, 5) == 20 and times.nearest(26, 5) is none
+  expect times.nearest(9999, none) == 20 and Times.of([]).nearest(15, none) is none
 }
 
 test "a stretch is covered by the buses in it and just around it" {
