@@ -148,6 +148,67 @@ test "a cut has its true size when the directions are numbered the other way rou
   })
 }
 
+test "a loop's outward trip may end at another stop" with scenarios {
+  (out, around, home) =
+    ("a=22:00 b=22:10", "d=22:20 e=22:25 f=22:30 g=22:35 h=22:40", "b=22:45 a=22:55")
+  nine = "9/0 mon b=22:15 z=22:30"
+  with_feeds(
+    feed(["5/0 mon {out} c=22:15", "5/1 mon c=22:15 {around} {home}", nine]),
+    feed(["5/0 mon {out} c=22:15 {around}", "5/1 mon h=22:40 {home}", nine]),
+    () => {
+      write_file("t.csv", "{transfers_header.trim()},from_direction\nTo the Zoo,b,5,b,9,4,0\n")
+      expect run_command("old new --day 2027-01-11 --transfers t.csv") == CommandResult {
+        stdout: """
+          Old: Monday 2027-01-11, 3 trips
+          New: Monday 2027-01-11, 3 trips
+          Transfer: To the Zoo (walk 4 min, wait up to 15 min): 1 of 1 arrivals connected, now 1 of 1
+
+          No changes.
+
+          """,
+      }
+    },
+  )
+}
+
+// The service jan runs only on 2027-01-11, and mar only on 2027-03-08.
+fn seasonal_feed(trips: [Text]) -> Files {
+  calendar_dates = "service_id,date,exception_type\njan,20270111,1\nmar,20270308,1\n"
+  Files { ..feed(trips), calendar_dates }
+}
+
+// A bus runs along three stops at 7:00, and back at 9:00. `numbers` are their two directions.
+fn round_trip(route: Str, service: Str, numbers: (Int, Int), stops: [Str; 3]) -> List<Text> {
+  [
+    "{route}/{numbers.0} {service} {stops[0]}=7:00 {stops[1]}=7:10 {stops[2]}=7:20",
+    "{route}/{numbers.1} {service} {stops[2]}=9:00 {stops[1]}=9:10 {stops[0]}=9:20",
+  ]
+}
+
+test "last season's trips, or renumbering only some of a route's, make no change" with scenarios {
+  winter = round_trip("5", "jan", (0, 1), ["a", "b", "c"])
+  old_trips = winter
+    + round_trip("east", "jan", (0, 1), ["d", "e", "f"])
+    + round_trip("west", "jan", (0, 1), ["x", "y", "z"])
+    + round_trip("9", "jan", (0, 1), ["a", "g", "h"])
+  new_trips = winter
+    + round_trip("5", "mar", (1, 0), ["a", "b", "c"])
+    + round_trip("east", "mar", (0, 1), ["d", "e", "f"])
+    + round_trip("west", "mar", (1, 0), ["x", "y", "z"])
+    + round_trip("9", "mar", (0, 0), ["a", "g", "h"])
+
+  routes = "route_id,route_short_name\nreast,1\nrwest,1\nr5,5\nr9,9\n"
+  with_feeds(
+    Files { ..seasonal_feed(old_trips), routes },
+    Files { ..seasonal_feed(new_trips), routes },
+    () => {
+      expect run_command("old new --day 2027-01-11:2027-03-08") == CommandResult {
+        stdout: "Old: Monday 2027-01-11, 8 trips\nNew: Monday 2027-03-08, 8 trips\n\nNo changes.\n",
+      }
+    },
+  )
+}
+
 test "a file of transfers that can't be used is refused" with scenarios {
   with_one_trip(() => {
     command = "old new --day 2027-01-11 --transfers t.csv"
