@@ -1757,3 +1757,48 @@ test "identical timetables show no changes, however their directions are numbere
     }
   })
 }
+
+test "the same buses show no changes, wherever trips end and their numbers change" (first_seed: u32)
+    with scenarios {
+  set_time_limit(120s)
+  scenarios.run(main, autostart: false, () => {
+    for seed in 0..3 {
+      var rng = random.new(u64(first_seed) * 3 + u64(seed))
+      buses = samples.draw_pair(edit rng).old_journeys
+      journeys = samples.with_numbers_by_hop(buses, edit rng)
+      changes = ["T", "U"].filter_map(name => plain_transfers.draw(name, journeys, edit rng))
+      write_feed("old", samples.files_of(journeys))
+      write_feed("new", samples.files_of(samples.with_numbers_by_hop(buses, edit rng)))
+      write_file("t.csv", plain_transfers.file_of(changes))
+      expect run_command("old new --day 2027-01-11 --transfers t.csv").stdout
+        .ends_with("\nNo changes.\n")
+    }
+  })
+}
+
+// Adds the same journeys on Sundays, which may be numbered the other way.
+fn with_sundays(journeys: [samples.Journey], edit rng: random.Rng) -> List<samples.Journey> {
+  sundays = journeys.map(journey => samples.Journey { ..journey, service: :sundays })
+  with_new_numbers(sundays, edit rng) + journeys
+}
+
+test "a trip that doesn't run on the compared date changes nothing" (first_seed: u32)
+    with scenarios {
+  set_time_limit(120s)
+  scenarios.run(main, autostart: false, () => {
+    for seed in 0..2 {
+      var rng = random.new(u64(first_seed) * 2 + u64(seed))
+      pair = samples.draw_pair(edit rng)
+      (was, now) = (pair.old_journeys, with_new_numbers(pair.new_journeys, edit rng))
+      command = "old new --day 2027-01-11 --each-stop --top 1000"
+
+      write_feed("old", samples.files_of(was.filter(journey => journey.service.runs)))
+      write_feed("new", samples.files_of(now.filter(journey => journey.service.runs)))
+      stdout = run_command(command).stdout
+
+      write_feed("old", samples.files_of(with_sundays(was, edit rng)))
+      write_feed("new", samples.files_of(with_sundays(now, edit rng)))
+      expect run_command(command) == CommandResult { stdout }
+    }
+  })
+}

@@ -127,6 +127,25 @@ pub fn with_directions_swapped(journeys: [Journey], route: Str) -> List<Journey>
   })
 }
 
+// The same buses, with a number drawn for each route's way from one stop to the next. A journey
+// ends, and the next begins, wherever its number changes.
+pub fn with_numbers_by_hop(journeys: [Journey], edit rng: Rng) -> List<Journey> {
+  var numbers = Map<(Text, Text, Text), Int>(), all = List<Journey>()
+  for journey in journeys {
+    for at in 1..journey.halts.size {
+      (from, to) = (journey.halts[at - 1], journey.halts[at])
+      direction = numbers.get_or_insert((journey.route, from.stop, to.stop), rng.below(2))
+      if at == 1 or all[all.size - 1].direction != direction {
+        all.push(Journey { ..journey, direction, halts: [from] })
+      }
+
+      all[all.size - 1].halts.push(to)
+    }
+  }
+
+  all
+}
+
 // Gives new names to most of the routes that have buses in both versions. They often take each
 // other's old names.
 pub fn draw_new_names(pair: Pair, edit rng: Rng) -> Map<Text, Text> {
