@@ -18,6 +18,7 @@
 12. A renamed route's losses and gains are just those that it would have had if it had kept its name. A rename never joins two routes into one.
 13. Without `--renamed`, no route's name is changed, and no report has a "Renamed:" line.
 14. If a rider had an onward bus, and their nearest new arrival has none, that's always a broken connection.
+15. A trip that doesn't run on its timetable's compared date never changes that day's losses or gains.
 
 ## Other rules
 - A timetable's first and last dates are those that any service is listed for. feed_info.txt isn't read.
@@ -25,7 +26,8 @@
 - Stops are matched by `stop_id`, and routes by the name that riders see. One that's given a new id or name shows as a loss and a gain, unless it's a route that `--renamed` names.
 - A route's name is its short name, or else its long name, or else its id. Routes of every mode are compared, so a transfer may be to a train.
 - A route is split by `direction_id` at each stop that it leaves both ways, counting the two versions together once their directions are matched, unless one of its departures there has none.
-- Directions go by the old timetable's numbers. A route's 0 and 1 are swapped in the new one, for all its dates, if more of its hops from one stop to the next then have the same number in both. In a tie the hops' times decide, and if they don't, nothing is swapped.
+- A hop counts in matching directions whether or not riders can get on or off at its stops.
+- In checking a transfer's direction, a new trip has the numbers that it's given on the compared days. If it runs on none of them, it's matched by the same rule, using the trips of all dates.
 - A change for all of a stop's routes together isn't repeated if one route alone shows the same. A gap is the same only if it's also at the same time of day. A part's "Fewer buses" for them together is left out if one route or direction there lost as many or more.
 - Nobody gets on at a trip's last stop or off at its first, or where `pickup_type` or `drop_off_type` is 1. Rides on demand (GTFS-Flex) are left out.
 - Only the gap that has grown most is shown for the same buses at a stop, in the day and in each part, and in a tie it's the earliest.

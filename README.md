@@ -30,7 +30,7 @@ It exits with 0 when it has printed a report, 1 for an input that it can't use, 
 Two feeds of 2 million stop times each, as test/city.py writes them, need about 320 MB. Comparing one day has been timed at anything from 1.3 to 3.9 seconds. Where it took 1.3, feeds of ten times that size took about 10 seconds and 3.2 GB. At the smaller size, each part added 0.1 to 0.3 seconds.
 
 ## What it compares
-At each stop it compares each route alone, and then all routes together. A gain is a loss with the two versions swapped. A route's two directions are matched by where their buses go, and keep the old timetable's numbers.
+At each stop it compares each route alone, and then all routes together. A gain is a loss with the two versions swapped.
 - **First and last buses,** and stops that a route no longer serves. 25:10 is ten past one on the next morning.
 - **Arrivals.** A route's first and last arrivals are compared too, both ways together, and so is the loss of them all. They're marked "(drop-off only)" at a stop that the route didn't leave, and otherwise "(arrivals)". So that one cut doesn't show twice, such a change is left out if the route's departures there, both ways together, are all gone, or if their first or last bus, whichever is in question, moved the same way by as much or more.
 - **Gaps.** Each new gap is measured whole, from bus to bus, and compared with the longest old gap of which it covers more than half. If there's none, it isn't compared. So a quiet midday can't hide the loss of the rush hour before it, nor a token 03:30 the loss of the 06:00.
@@ -43,6 +43,13 @@ The file of transfers is CSV. Stops go by `stop_id`, and routes by the name that
     Harbor to Hospital,20,5,21,9,4
 
 It may also have `max_wait_minutes`, the longest accepted wait after the walk, which is 15 if it's blank. Where a route uses one stop in both directions, add `from_direction` or `to_direction`, with its `direction_id` in the old timetable.
+
+## Directions
+Two versions can number a route's directions differently, so they're matched, and go by the old timetable's numbers. That's done for each compared day, using only the trips that run on its two dates. A *hop* is a route's way from one stop to the next.
+- If a hop's buses all have one `direction_id` in the old timetable, and all have one in the new, they go by the old number, both leaving the first stop and reaching the second.
+- Everywhere else, the route's 0 and 1 are swapped if more of its hops then have the same number in both. In a tie the hops' times decide, and if they don't, nothing is swapped.
+
+A route's directions are then compared apart at each stop that it leaves both ways, counting the two versions together.
 
 ## Parts of the day
 A part's name is everything before the last "=". Its times are hours and minutes of the service day, such as 7:00, 07:00 or 26:00, up to 999:59. It includes FROM and excludes TO, so a 25:10 bus is in 22:00-26:00, and not in 00:00-04:00. An empty or repeated name, a malformed part, or an end that isn't after its start is a wrong command line.
@@ -76,10 +83,11 @@ These rules can miss a cut, so "LOSSES: none" doesn't mean that no rider is wors
 - **A stop's only bus has no gap.** A 12:00 that becomes a 03:00 and a 23:00 shows only gains.
 - **A feed covers every date from its first to its last.** One stray date in December makes a March timetable cover January, which then shows as 0 trips and the loss of every bus.
 - **A transfer's rider takes the nearest arrival,** even if another would connect. With a 4 minute walk to a 07:15, a 07:10 that becomes a 07:07 and a 07:12 is called broken.
-- **Directions aren't guessed.** If any of a route's departures at a stop has no `direction_id`, both ways are compared as one, so a homeward bus can hide a lost outward one. The report warns of that if either version has buses going both ways from that stop.
+- **Directions can be matched wrongly,** with no warning. A hop that's only in one version, or has both numbers or a blank one, goes the way of most of its route. That's wrong if only that part was renumbered, or if a renumbered route kept none of its hops. The same buses can then show as cuts and broken connections, and a real cut can be hidden or show as a gain. And if one direction's buses take over a hop from the other's, they count as the same buses.
+- **A missing direction isn't guessed.** If any of a route's departures at a stop has no `direction_id`, both ways are compared as one, so a homeward bus can hide a lost outward one. The report warns of that if either version has buses going both ways from that stop.
 
 ## What's proved
-The proofs take it on trust that the files were read rightly and the directions matched rightly. Both are only tested, and [REVIEWS.md](REVIEWS.md) has cases where directions are matched wrongly. The proofs are about runs that finish, and don't rule out a crash.
+The proofs take it on trust that the files were read rightly and the directions matched rightly. Both are only tested, and matching has the limit given above. The proofs are about runs that finish, and don't rule out a crash.
 
 Below, a route is all the trips that go by one name. It's "split" at a stop that it leaves as both direction 0 and direction 1, counting the two versions together, if every departure there has a `direction_id`. Elsewhere, and for all arrivals, its two ways count together. What's said of a loss also holds of a gain, with the versions swapped.
 
@@ -90,7 +98,7 @@ Below, a route is all the trips that go by one name. It's "split" at a stop that
 
 **Days**
 - A date is refused if and only if it's outside the timetable's first and last dates.
-- A day has every bus that's listed for its date, at its listed time however far past 24:00, and no other bus.
+- A day has every bus that's listed for its date, at its listed time however far past 24:00, and no other bus. Matching directions never changes a bus's route, gives it a direction or takes one away.
 - A trip keeps the times that its rows list. Riders get off at any stop but the first and on at any but the last, where the row allows it. A trip in frequencies.txt is repeated a headway apart, with its running times kept.
 
 **Stops, over the whole day**
@@ -134,7 +142,7 @@ An entry's wording is only tested. That includes which figure it calls old and w
 
 ## What's only tested
 - **Reading** the command line, the feeds and the file of transfers, and gathering each trip's rows. So it's only tested that 25:10:00 is read as 25:10, that trip ids make no difference to what's read, and that a date that doesn't exist is refused.
-- **Matching directions,** where the new timetable numbers a route's the other way round.
+- **Matching directions,** and that a trip which doesn't run on the compared date has no say in it.
 - **A renamed route's report:** that the command undoes the renames before it compares anything, so that the report is what it would have been under the old name, with the "Renamed:" lines added.
 - **The times** of stops that list none, and the moment from which a trip in frequencies.txt is repeated.
 - **Arrivals:** that a change is left out when the departures share it, and which of the two marks it gets.

@@ -10,6 +10,9 @@ pub data DateRange { first: Date, last: Date }
 
 pub fn DateRange.has(self, date: Date) -> Bool { @first <= date <= @last }
 
+// A day to compare, which may be a different date in each timetable.
+pub data DayPair { old_date: Date, new_date: Date }
+
 // `weekdays` starts with Monday.
 data Weekly { dates: DateRange, weekdays: [Bool; 7] }
 

@@ -1,32 +1,82 @@
 // GTFS doesn't say which way is direction 0, so two versions can number a route's directions
 // differently. They're matched by where the buses go.
+import ./calendar { DayPair }
 import ./clock { Time }
-import ./timetable { Direction, Timetable }
+import ./numbering { Numbering }
+import ./timetable { Direction, Timetable, Trip }
 
-// Gives each of the new timetable's directions the number that it has in the old one.
-pub fn match_to(old_timetable: Timetable, edit new_timetable: Timetable) {
-  new_timetable.swap_directions(swapped_routes(old_timetable, new_timetable))
+// Gives the new timetable's directions their old numbers, judging only by the day's own trips.
+pub fn match_on(day: DayPair, old_timetable: Timetable, new_timetable: Timetable) -> Numbering {
+  match_trips(
+    old_timetable,
+    new_timetable,
+    trip => old_timetable.calendar.runs_on(trip.service, day.old_date),
+    trip => new_timetable.calendar.runs_on(trip.service, day.new_date),
+  )
 }
 
-fn swapped_routes(old_timetable: Timetable, new_timetable: Timetable) -> Set<Text> {
-  var stop_numbers = Map<Text, Size>()
-  was = Network(old_timetable, edit stop_numbers)
-  now = Network(new_timetable, edit stop_numbers)
+// Only the file of transfers needs this, since it may name a bus that runs on no compared day.
+pub fn match_on_any_date(old_timetable: Timetable, new_timetable: Timetable) -> Numbering {
+  match_trips(old_timetable, new_timetable, _ => true, _ => true)
+}
 
-  Set.of(was.trips_by_route.keys().filter(route => {
-    by_stops = evidence_of_swap(was.hops(route), now.hops(route))
-    if by_stops != 0 { return by_stops > 0 }
-    evidence_of_swap(was.hops(route, with_times: true), now.hops(route, with_times: true)) > 0
-  }))
+fn match_trips(
+  old_timetable: Timetable,
+  new_timetable: Timetable,
+  counts_in_old: fn(Trip) -> Bool,
+  counts_in_new: fn(Trip) -> Bool,
+) -> Numbering {
+  // The new timetable goes first, so that its stops' numbers are their positions in it.
+  var stop_numbers = Map<Text, Size>()
+  now = Network(new_timetable, edit stop_numbers, counts_in_new)
+  was = Network(old_timetable, edit stop_numbers, counts_in_old)
+
+  var matched = Numbering {}
+  for route in was.numbered_routes.intersection(now.numbered_routes) {
+    (old_hops, new_hops) = (was.hops(route), now.hops(route))
+    var evidence = evidence_of_swap(old_hops, new_hops)
+    if evidence == 0 {
+      evidence =
+        evidence_of_swap(was.hops(route, with_times: true), now.hops(route, with_times: true))
+    }
+
+    swapped = swapped_hops(old_hops, new_hops, is_route_swapped: evidence > 0)
+    if not swapped.is_empty() {
+      matched.swapped_hops[route] = Set.of(swapped.map(hop => (hop.from, hop.to)))
+    }
+  }
+
+  matched
 }
 
 // A ride from one stop to the next.
-data Hop { direction: Direction, from: Size, to: Size, leaves: Time?, arrives: Time? }
+data Hop { direction: Direction?, from: Size, to: Size, leaves: Time?, arrives: Time? }
 
-fn Hop.renumbered(self) -> Hop { Hop { ..self, direction: 1 - @direction } }
+fn Hop.renumbered(self) -> Hop {
+  Hop { ..self, direction: @direction.map(number => 1 - number) }
+}
 
-// How many more hops have changed their number than have kept it. One that has both numbers in
-// either version tells nothing.
+// A hop that has just one number in each version goes by the old one. The rest go with their route.
+fn swapped_hops(was: Set<Hop>, now: Set<Hop>, is_route_swapped: Bool) -> List<Hop> {
+  // Only adding buses, or only taking them away, never renumbers a hop of its own accord.
+  claim if not is_route_swapped and (now.has_all(was) or was.has_all(now)) { result.is_empty() }
+
+  now.keys().filter(hop => {
+    if hop.has_one_number_in(was) and hop.has_one_number_in(now) {
+      not was.has(hop)
+    } else {
+      is_route_swapped
+    }
+  })
+}
+
+fn Hop.has_one_number_in(self, hops: Set<Hop>) -> Bool {
+  not hops.has(Hop { ..self, direction: none })
+    and hops.has(Hop { ..self, direction: 0 }) != hops.has(Hop { ..self, direction: 1 })
+}
+
+// How many more hops have changed their number than have kept it. One that has no number, or both
+// numbers in either version, tells nothing.
 fn evidence_of_swap(was: Set<Hop>, now: Set<Hop>) -> Int {
   // Only adding buses, or only taking them away, never looks like a swap.
   claim if now.has_all(was) or was.has_all(now) { result <= 0 }
@@ -38,21 +88,29 @@ fn evidence_of_swap(was: Set<Hop>, now: Set<Hop>) -> Int {
   telling.count(hop => not now.has(hop)) - telling.count(hop => now.has(hop))
 }
 
-// `stop_numbers` gives each of the timetable's stops a number that both versions share.
+// The trips that count. `stop_numbers` gives each of the timetable's stops a number that both
+// versions share.
 type Network {
   source: read Timetable,
-  stop_numbers: List<Size>,
-  trips_by_route: Map<Text, List<Size>>,
+  stop_numbers: List<Size> = [],
+  trips_by_route: Map<Text, List<Size>> = Map(),
+  numbered_routes: Set<Text> = Set(),
 }
 
-fn Network.new(source: Timetable, edit numbers_by_id: Map<Text, Size>) -> Network {
-  var network = Network { source, stop_numbers: [], trips_by_route: Map() }
+fn Network.new(
+  source: Timetable,
+  edit numbers_by_id: Map<Text, Size>,
+  counts: fn(Trip) -> Bool,
+) -> Network {
+  var network = Network { source }
   for stop in source.stops {
     network.stop_numbers.push(numbers_by_id.get_or_insert(stop.id, numbers_by_id.size))
   }
 
   for at, trip in source.trips {
+    if not counts(trip) { continue }
     network.trips_by_route.get_or_insert(trip.line.route, []).push(at)
+    if trip.line.direction is not none { network.numbered_routes.add(trip.line.route) }
   }
 
   network
@@ -63,12 +121,11 @@ fn Network.hops(self, route: Str, with_times: Bool = false) -> Set<Hop> {
   positions = @trips_by_route.get(route) else return hops
   for position in positions {
     trip = @source.trips[position]
-    direction = trip.line.direction else continue
     for at in 1..trip.calls.size {
       from = trip.calls[at - 1]
       to = trip.calls[at]
       hops.add(Hop {
-        direction,
+        direction: trip.line.direction,
         from: @stop_numbers[from.stop],
         to: @stop_numbers[to.stop],
         leaves: if with_times { from.departure } else { none },

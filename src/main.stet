@@ -5,15 +5,17 @@ import cli
 import io
 import system
 import time { Date }
+import ./calendar { DayPair }
 import ./clock
 import ./directions
+import ./numbering { Numbering, Numberings }
 import ./parts { Part }
 import ./renames { Rename }
 import ./report
 import ./service_day { NotCovered, ServiceDay }
 import ./sheet { Problem }
 import ./timetable { Files, Timetable }
-import ./transfers { Transfer }
+import ./transfers { Feeds, Transfer }
 
 // Compares two bus timetables stop by stop. OLD and NEW are folders with unzipped GTFS feeds.
 data Options {
@@ -36,8 +38,6 @@ Options is cli.Cli {
   parts as "--part NAME=FROM-TO",
   renamed as "--renamed OLD=NEW"
 }
-
-data DayPair { old_date: Date, new_date: Date }
 
 // The message says which input can't be used, and why.
 type BadInput { message: Text }
@@ -83,16 +83,17 @@ fn read_transfers(
   file: cli.File?,
   old_timetable: Timetable,
   new_timetable: Timetable,
+  by_day: [(Date, Numbering)],
 ) -> List<Transfer> {
   named = file else return []
   text = io.read_text(named.path()) catch e { fail BadInput { message: e.unquoted() } }
-  transfers.parse(named.text(), text, old_timetable, new_timetable) catch e {
-    fail BadInput { message: "{e}" }
-  }
+  otherwise = directions.match_on_any_date(old_timetable, new_timetable)
+  feeds = Feeds { old_timetable, new_timetable, numberings: Numberings { by_day, otherwise } }
+  transfers.parse(named.text(), text, feeds) catch e { fail BadInput { message: "{e}" } }
 }
 
-fn day_of(source: Timetable, date: Date, folder: cli.File) -> ServiceDay {
-  ServiceDay.of(source, date) catch NotCovered { coverage, .. } {
+fn day_of(source: Timetable, date: Date, numbering: Numbering, folder: cli.File) -> ServiceDay {
+  ServiceDay.of(source, date, numbering) catch NotCovered { coverage, .. } {
     covered = if coverage is some(dates) { "{dates.first} to {dates.last}" } else { "no dates" }
     fail BadInput { message: "{folder.text()} doesn't cover {date}: it has {covered}" }
   }
@@ -110,16 +111,20 @@ fn compare(options: Options, days: [DayPair], day_parts: [Part], renamed: [Renam
     }
   }
 
-  directions.match_to(old_timetable, edit new_timetable)
-  named = read_transfers(options.transfers, old_timetable, new_timetable)
+  by_day = days.map(day => (day.new_date, directions.match_on(day, old_timetable, new_timetable)))
+  named = read_transfers(options.transfers, old_timetable, new_timetable, by_day)
   layout = report.Layout { top: options.top, each_stop: options.each_stop }
 
-  reports = days.map(day => {
-    old_day = day_of(old_timetable, day.old_date, options.old_feed)
-    new_day = day_of(new_timetable, day.new_date, options.new_feed)
-    report.write(old_day, new_day, named, layout, :whole_day, renamed)
-      + day_parts.map(part => report.write(old_day, new_day, named, layout, :part(part))).join("")
-  })
+  var reports = List<Text>()
+  for at, day in days {
+    (_, matched) = by_day[at]
+    old_day = day_of(old_timetable, day.old_date, Numbering {}, options.old_feed)
+    new_day = day_of(new_timetable, day.new_date, matched, options.new_feed)
+    reports.push(
+      report.write(old_day, new_day, named, layout, :whole_day, renamed)
+        + day_parts.map(part => report.write(old_day, new_day, named, layout, :part(part))).join("")
+    )
+  }
 
   reports.join("\n{"=".repeat(40)}\n\n")
 }

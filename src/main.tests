@@ -209,6 +209,36 @@ test "last season's trips, or renumbering only some of a route's, make no change
   )
 }
 
+test "a transfer names a new stop's direction by its old number, whichever day it runs"
+    with scenarios {
+  service = each("mon", "tue")
+  old_trips: List<Text> = ["5/0 {service} a=7:00 c=7:10", "9 mon b=7:30 a=7:40"]
+  with_feeds(feed(old_trips), feed(["5/1 {service} a=7:00 c=7:10 b=7:20"]), () => {
+    command = "old new --day 2027-01-11 --transfers t.csv"
+    write_file("t.csv", "{transfers_header.trim()},from_direction\nT,b,5,b,9,4,0\n")
+    expect run_command(command).exit_code == 0
+
+    write_file("t.csv", "{transfers_header.trim()},from_direction\nT,b,5,b,9,4,1\n")
+    expect run_command(command) == refused(
+      1,
+      `t.csv:2: from_direction "1" isn't a direction in which route 5 calls at stop b`,
+    )
+  })
+}
+
+test "each day's directions are matched by its own trips" with scenarios {
+  stops: [Str; 3] = ["a", "b", "c"]
+  mondays = round_trip("5", "mon", (0, 1), stops)
+  with_feeds(
+    feed(mondays + round_trip("5", "tue", (0, 1), stops)),
+    feed(mondays + round_trip("5", "tue", (1, 0), stops)),
+    () => {
+      days = "--day 2027-01-11 --day 2027-01-12 --day 2027-01-12:2027-01-11"
+      expect run_command("old new {days}").stdout.count("\nNo changes.\n") == 3
+    },
+  )
+}
+
 test "a file of transfers that can't be used is refused" with scenarios {
   with_one_trip(() => {
     command = "old new --day 2027-01-11 --transfers t.csv"
@@ -1602,12 +1632,19 @@ fn monday_report(
   period: parts.Period = :whole_day,
 ) -> Text {
   old_timetable = Timetable.parse(old_files)
-  var new_timetable = Timetable.parse(new_files)
-  directions.match_to(old_timetable, edit new_timetable)
+  new_timetable = Timetable.parse(new_files)
+  day = DayPair { old_date: january(11), new_date: january(11) }
   report.write(
     ServiceDay.of(old_timetable, january(11)),
-    ServiceDay.of(new_timetable, january(11)),
-    transfers.parse("t.csv", "{transfers_header}{transfer_rows}", old_timetable, new_timetable),
+    ServiceDay.of(
+      new_timetable,
+      january(11),
+      directions.match_on(day, old_timetable, new_timetable),
+    ),
+    transfers.parse("t.csv", "{transfers_header}{transfer_rows}", Feeds {
+      old_timetable,
+      new_timetable,
+    }),
     report.Layout { top: 1000, each_stop: true },
     period,
   )
@@ -1708,7 +1745,7 @@ fn expect_plain_report(seed: u64, with_renames: Bool = false) {
   if top != 5 { command.add(" --top {top}") }
   if each_stop { command.add(" --each-stop") }
 
-  stdout = Request { pair: matched, changes, parts: stretches, new_names, top, each_stop }.report()
+  stdout = Request { pair, changes, parts: stretches, new_names, top, each_stop }.report()
   expect (seed, run_command(command)) == (seed, CommandResult { stdout })
 }
 

@@ -1,6 +1,7 @@
 // Writes the report from the plain versions' findings. It shares only the way in which a time or a
 // duration is spelled with the program.
 import ./clock { Time, duration_text, time_text }
+import ./plain_directions
 import ./plain_stops { Cut, Finding, Measure, minutes_of }
 import ./plain_transfers { Change, Ride, Upset }
 import ./samples { Journey, Pair, Stretch }
@@ -32,17 +33,18 @@ pub fn Request.report(self) -> Text {
     text.add("Warning: a missing direction_id can hide cuts on {noun} {unsure.join(", ")}\n")
   }
 
-  text.add(@comparison(none))
+  matched = plain_directions.matched(@pair)
+  text.add(@comparison(matched, none))
   for number, part in @parts {
     text.add("\n----------------------------------------\n\n")
-    text.add("Part: P{number}, {at(part.from)} to {at(part.to)}\n{@comparison(part)}")
+    text.add("Part: P{number}, {at(part.from)} to {at(part.to)}\n{@comparison(matched, part)}")
   }
 
   text
 }
 
-fn Request.comparison(self, part: Stretch?) -> Text {
-  (was, now) = (@pair.old_journeys, @pair.new_journeys)
+fn Request.comparison(self, matched: Pair, part: Stretch?) -> Text {
+  (was, now) = (matched.old_journeys, matched.new_journeys)
   var text = ""
   for change in @changes {
     text.add("Transfer: {change.name} (walk {span(change.walk)}, ")

@@ -99,8 +99,6 @@ pub fn undo(renames: [Rename], old_timetable: Timetable, edit new_timetable: Tim
 
   old_names = Map.of(renames, rename => (rename.new_name, rename.old_name))
   (old_routes, new_routes) = (old_timetable.running_routes(), new_timetable.running_routes())
-
-  // Even a trip that never runs has a say in how its route's directions are matched.
   new_names = Set.of(new_timetable.trips.map(trip => trip.line.route))
 
   for rename in renames {

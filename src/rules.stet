@@ -1,6 +1,7 @@
 // The rules of NOTES.md that compare two whole timetables, each on a date of its own.
 import time { Date }
 import ./connections { Setback }
+import ./numbering { Numbering }
 import ./parts { Part, Period }
 import ./renames { Rename }
 import ./report { Layout }
@@ -11,11 +12,11 @@ import ./times { Times }
 import ./timetable { Timetable, Visit }
 import ./transfers { Transfer }
 
-// A timetable and a date, with a day of which `ServiceDay.of`'s claim is true.
-pub type Version { source: Timetable, date: Date, day: ServiceDay }
-  claim @day.is_day_of(@source, @date)
+// A timetable, a date and a numbering, with a day of which `ServiceDay.of`'s claim is true.
+pub type Version { source: Timetable, date: Date, numbering: Numbering, day: ServiceDay }
+  claim @day.is_day_of(@source, @date, @numbering)
 
-spec fn Version.lists(self, visit: Visit) -> Bool { @source.lists(@date, visit) }
+spec fn Version.lists(self, visit: Visit) -> Bool { @source.lists(@date, visit, @numbering) }
 
 // Rules 2 and 11. It's enough that both list the same buses, in whatever trips and order.
 pub proof fn identical_timetables_show_no_changes(

@@ -102,12 +102,12 @@ test "a transfer's buses, and what becomes of its riders, match a plain version"
     pair = samples.draw_pair(edit rng)
     journeys = pair.old_journeys + pair.new_journeys
     changes = ["T", "U", "V"].filter_map(name => plain_transfers.draw(name, journeys, edit rng))
-    named = transfers.parse(
-      "t.csv",
-      plain_transfers.file_of(changes),
-      Timetable.parse(samples.files_of(pair.old_journeys)),
-      Timetable.parse(samples.files_of(pair.new_journeys)),
-    )
+    old_timetable = Timetable.parse(samples.files_of(pair.old_journeys))
+    new_timetable = Timetable.parse(samples.files_of(pair.new_journeys))
+    named = transfers.parse("t.csv", plain_transfers.file_of(changes), transfers.Feeds {
+      old_timetable,
+      new_timetable,
+    })
 
     (old_day, new_day) = (day_of(pair.old_journeys), day_of(pair.new_journeys))
     for at, change in changes {
@@ -137,12 +137,13 @@ test "a transfer is accepted just when it has a bus to get off and a bus to get 
     journeys = pair.old_journeys + pair.new_journeys
     old_timetable = Timetable.parse(samples.files_of(pair.old_journeys))
     new_timetable = Timetable.parse(samples.files_of(pair.new_journeys))
+    feeds = transfers.Feeds { old_timetable, new_timetable }
     onward = plain_transfers.legs_of(journeys, is_arrival: false)
 
     for from in plain_transfers.legs_of(journeys, is_arrival: true) {
       to = onward[rng.below(onward.size)]
       file = plain_transfers.file_of([Change { name: "T", from, to, walk: 0, max_wait: 15 }])
-      named = transfers.parse("t.csv", file, old_timetable, new_timetable) catch _ { [] }
+      named = transfers.parse("t.csv", file, feeds) catch _ { [] }
       has_buses = (plain_transfers.has_bus(from, journeys), plain_transfers.has_bus(to, journeys))
       expect (seed, named.size == 1) == (seed, has_buses == (true, true))
       seen.add(has_buses)

@@ -2,6 +2,7 @@
 import time { Date }
 import ./calendar { DateRange }
 import ./clock { Time }
+import ./numbering { Numbering }
 import ./times { Times }
 import ./timetable { Direction, Event, Line, Stop, Timetable, Trip, Visit }
 import ./trips { Call }
@@ -51,8 +52,13 @@ pub spec fn ServiceDay.has(self, visit: Visit) -> Bool {
   @boards.get(visit.stop_id) is some(board) and board.has(visit)
 }
 
-pub spec fn ServiceDay.is_day_of(self, source: Timetable, date: Date) -> Bool {
-  every visit: Visit { @has(visit) == source.lists(date, visit) }
+pub spec fn ServiceDay.is_day_of(
+  self,
+  source: Timetable,
+  date: Date,
+  numbering: Numbering,
+) -> Bool {
+  every visit: Visit { @has(visit) == source.lists(date, visit, numbering) }
 }
 
 // Whether `times` has each moment at which one of `buses` leaves the stop, or arrives, and no
@@ -79,12 +85,16 @@ pub spec fn ServiceDay.has_line(self, event: Event, stop_id: Text, line: Line) -
 pub data NotCovered { date: Date, coverage: DateRange? }
 
 // A trip belongs to the dates that its service is listed for, however far past 24:00 it runs.
-pub fn ServiceDay.of(source: Timetable, date: Date) -> ServiceDay {
+pub fn ServiceDay.of(
+  source: Timetable,
+  date: Date,
+  numbering: Numbering = Numbering {},
+) -> ServiceDay {
   // A date is refused if and only if the timetable doesn't cover it.
   claim succeeds == source.calendar.covers(date)
 
   // The day has every bus that's listed for its date, at the time that's listed, and no other.
-  claim if succeeds { result.is_day_of(source, date) }
+  claim if succeeds { result.is_day_of(source, date, numbering) }
   claim if succeeds {
     result.date == date
       and result.trip_count == source.trips.count(trip => source.calendar.lists(trip.service, date))
@@ -100,14 +110,14 @@ pub fn ServiceDay.of(source: Timetable, date: Date) -> ServiceDay {
     invariant every at in 0..boards.size {
       every visit: Visit {
         boards[at].has(visit) == any other in source.trips[..done] {
-          source.calendar.lists(other.service, date) and calls_at(other, at, visit)
+          source.calendar.lists(other.service, date) and calls_at(other, at, visit, numbering)
         }
       }
     }
 
     if not source.calendar.runs_on(trip.service, date) { continue }
     trip_count += 1
-    post(trip, edit boards)
+    post(trip, numbering, edit boards)
   }
 
   empty_trip_count = source.services_of_empty_trips.count(id => source.calendar.runs_on(id, date))
@@ -141,41 +151,52 @@ fn forks_on(source: Timetable, date: Date) -> List<Fork> {
   forks
 }
 
-spec fn calls_at(trip: Trip, stop: Int, visit: Visit) -> Bool {
-  trip.line == visit.line
-    and any call in trip.calls { call.stop == stop and visit.is_made_by(call) }
+spec fn calls_at(trip: Trip, stop: Int, visit: Visit, numbering: Numbering) -> Bool {
+  any at in 0..trip.calls.size { is_call(trip, at, stop, visit, numbering) }
+}
+
+spec fn is_call(trip: Trip, at: Int, stop: Int, visit: Visit, numbering: Numbering) -> Bool {
+  0 <= at < trip.calls.size
+    and trip.calls[at].stop == stop
+    and visit.line == numbering.line_at(trip, at, visit.event)
+    and visit.is_made_by(trip.calls[at])
 }
 
 // Adds the trip's times to the boards, which are in the order of the timetable's stops.
-fn post(trip: Trip, edit boards: List<Board>) {
+fn post(trip: Trip, numbering: Numbering, edit boards: List<Board>) {
   claim boards.size == (old boards).size
-  claim every at in 0..boards.size {
+  claim every stop in 0..boards.size {
     every visit: Visit {
-      boards[at].has(visit) == ((old boards)[at].has(visit) or calls_at(trip, at, visit))
+      boards[stop].has(visit)
+        == ((old boards)[stop].has(visit) or calls_at(trip, stop, visit, numbering))
     }
   }
 
   for done, call in trip.calls {
-    invariant every at in 0..boards.size {
+    invariant every stop in 0..boards.size {
       every visit: Visit {
-        boards[at].has(visit)
-          == ((old boards)[at].has(visit)
-            or (trip.line == visit.line
-              and any other in trip.calls[..done] { other.stop == at and visit.is_made_by(other) }))
+        boards[stop].has(visit)
+          == ((old boards)[stop].has(visit)
+            or any at in 0..done { is_call(trip, at, stop, visit, numbering) })
       }
     }
 
-    boards[call.stop].add(trip.line, call)
+    boards[call.stop].add(
+      call,
+      arriving: numbering.line_at(trip, done, :arrival),
+      leaving: numbering.line_at(trip, done, :departure),
+    )
   }
 }
 
-fn Board.add(edit self, line: Line, call: Call) {
+fn Board.add(edit self, call: Call, arriving: Line, leaving: Line) {
   claim every visit: Visit {
+    line = if visit.event == :arrival { arriving } else { leaving }
     @has(visit) == ((old self).has(visit) or (visit.line == line and visit.is_made_by(call)))
   }
 
-  if call.departure is some(moment) { @departures.get_or_insert(line, []).push(moment) }
-  if call.arrival is some(moment) { @arrivals.get_or_insert(line, []).push(moment) }
+  if call.departure is some(moment) { @departures.get_or_insert(leaving, []).push(moment) }
+  if call.arrival is some(moment) { @arrivals.get_or_insert(arriving, []).push(moment) }
 }
 
 fn by_stop_id(take boards: List<Board>, stops: [Stop]) -> Map<Text, Board> {

@@ -2,6 +2,7 @@
 import time { Date }
 import ./calendar { Calendar }
 import ./clock { Time }
+import ./numbering { Numbering, Numberings }
 import ./sheet { Column, Sheet }
 import ./trips { Call, Dwell, Frequency, StopTime }
 
@@ -37,24 +38,42 @@ pub type Timetable {
 
 pub type Event = departure | arrival
 
+pub fn Event.time_of(self, call: Call) -> Time? {
+  match self {
+    :departure => call.departure
+    :arrival => call.arrival
+  }
+}
+
 // A chance to get on a bus of one line, or off it. The claims about whole timetables use these.
 pub data Visit { event: Event, stop_id: Text, line: Line, moment: Time }
 
 // Whether a trip that's listed for the date makes the visit, however far past 24:00 that is.
-pub spec fn Timetable.lists(self, date: Date, visit: Visit) -> Bool {
+pub spec fn Timetable.lists(self, date: Date, visit: Visit, numbering: Numbering) -> Bool {
   any trip in @trips {
-    @calendar.lists(trip.service, date) and trip.line == visit.line and any call in trip.calls {
-      call.stop < @stops.size and @stops[call.stop].id == visit.stop_id and visit.is_made_by(call)
+    @calendar.lists(trip.service, date) and any at, call in trip.calls {
+      call.stop < @stops.size
+        and @stops[call.stop].id == visit.stop_id
+        and visit.line == numbering.line_at(trip, at, visit.event)
+        and visit.is_made_by(call)
     }
   }
 }
 
-// Whether the trip lets riders on at the stop, or off, at any time.
-pub spec fn Timetable.offers(self, trip: Trip, event: Event, stop_id: Str) -> Bool {
-  any call in trip.calls {
-    call.stop < @stops.size and @stops[call.stop].id == stop_id and match event {
-      :departure => call.departure is not none
-      :arrival => call.arrival is not none
+// Whether a trip lets riders on the line at the stop, or off it, at any time.
+pub spec fn Timetable.offers(
+  self,
+  event: Event,
+  stop_id: Str,
+  line: Line,
+  numberings: Numberings,
+) -> Bool {
+  any trip in @trips {
+    any at, call in trip.calls {
+      call.stop < @stops.size
+        and @stops[call.stop].id == stop_id
+        and event.time_of(call) is not none
+        and numberings.lines_at(trip, at, event, @calendar).has(line)
     }
   }
 }
@@ -108,22 +127,27 @@ pub fn Timetable.parse(files: Files) -> Timetable {
 }
 
 // The directions in which riders can get on a route at a stop, and off it, on any date.
-pub fn Timetable.lines_at(self, stop_id: Str, route: Str) -> Set<(Event, Line)> {
+pub fn Timetable.lines_at(
+  self,
+  stop_id: Str,
+  route: Str,
+  numberings: Numberings,
+) -> Set<(Event, Line)> {
   claim every event: Event {
     every line: Line {
-      if result.has((event, line)) {
-        any trip in @trips { trip.line == line and @offers(trip, event, stop_id) }
-      }
+      if result.has((event, line)) { @offers(event, stop_id, line, numberings) }
     }
   }
 
   var lines = Set<(Event, Line)>()
   for trip in @trips {
     if trip.line.route != route { continue }
-    for call in trip.calls {
+    for at, call in trip.calls {
       if @stops[call.stop].id != stop_id { continue }
-      if call.departure is not none { lines.add((:departure, trip.line)) }
-      if call.arrival is not none { lines.add((:arrival, trip.line)) }
+      for event in Event.all {
+        if event.time_of(call) is none { continue }
+        for line in numberings.lines_at(trip, at, event, @calendar) { lines.add((event, line)) }
+      }
     }
   }
 
@@ -167,14 +191,6 @@ pub fn Timetable.rename_routes(edit self, names: Map<Text, Text>) {
 
   for edit trip in @trips {
     if names.get(trip.line.route) is some(name) { trip.line.route = name }
-  }
-}
-
-pub fn Timetable.swap_directions(edit self, routes: Set<Text>) {
-  for edit trip in @trips {
-    if routes.has(trip.line.route) and trip.line.direction is some(number) {
-      trip.line.direction = 1 - number
-    }
   }
 }
 

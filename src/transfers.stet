@@ -1,6 +1,7 @@
 // The transfers that the user names, in a CSV file of their own.
 import ./clock { Time }
 import ./connections { Attempt, Offer, Setback, Terms }
+import ./numbering { Numberings }
 import ./parts { Period }
 import ./service_day { Buses, ServiceDay }
 import ./sheet { Column, Sheet }
@@ -75,27 +76,33 @@ spec fn Leg.has(self, event: Event, moment: Time, day: ServiceDay) -> Bool {
   }
 }
 
-// Whether riders can get on one of the leg's buses at its stop, or off one, on any date.
-spec fn Leg.is_offered(self, event: Event, source: Timetable) -> Bool {
-  any trip in source.trips {
-    @buses.include(trip.line) and source.offers(trip, event, @stop_id)
+// What a transfer is checked against. `numberings` are the new timetable's.
+pub data Feeds {
+  old_timetable: read Timetable,
+  new_timetable: read Timetable,
+  numberings: Numberings = Numberings {},
+}
+
+fn Feeds.lines_at(self, stop_id: Str, route: Str) -> Set<(Event, Line)> {
+  @old_timetable.lines_at(stop_id, route, Numberings {})
+    .union(@new_timetable.lines_at(stop_id, route, @numberings))
+}
+
+// Whether riders can get on one of the leg's buses at its stop, or off one, in either version.
+spec fn Leg.is_offered(self, event: Event, feeds: Feeds) -> Bool {
+  any line: Line {
+    @buses.include(line)
+      and (feeds.old_timetable.offers(event, @stop_id, line, Numberings {})
+        or feeds.new_timetable.offers(event, @stop_id, line, feeds.numberings))
   }
 }
 
-spec fn Transfer.has_buses(self, one: Timetable, other: Timetable) -> Bool {
-  (@first.is_offered(:arrival, one) or @first.is_offered(:arrival, other))
-    and (@second.is_offered(:departure, one) or @second.is_offered(:departure, other))
-}
-
-pub fn parse(
-  file: Str,
-  text: Str,
-  old_timetable: Timetable,
-  new_timetable: Timetable,
-) -> List<Transfer> {
+pub fn parse(file: Str, text: Str, feeds: Feeds) -> List<Transfer> {
   // Each transfer has a bus to get off and a bus to get on, or no cut could ever show there.
   claim if succeeds {
-    every transfer in result { transfer.has_buses(old_timetable, new_timetable) }
+    every transfer in result {
+      transfer.first.is_offered(:arrival, feeds) and transfer.second.is_offered(:departure, feeds)
+    }
   }
 
   var rows = Sheet(file, text), transfers = List<Transfer>()
@@ -112,8 +119,8 @@ pub fn parse(
 
     transfers.push(Transfer {
       name: rows.filled_cell(name),
-      first: read_leg(rows, first_columns, :arrival, old_timetable, new_timetable),
-      second: read_leg(rows, second_columns, :departure, old_timetable, new_timetable),
+      first: read_leg(rows, first_columns, :arrival, feeds),
+      second: read_leg(rows, second_columns, :departure, feeds),
       terms: Terms {
         walk: rows.number(walk, 0, most_minutes) * 60,
         max_wait: (rows.number_or_blank(max_wait, 0, most_minutes) else default_max_wait_minutes)
@@ -136,23 +143,15 @@ fn leg_columns(rows: Sheet, prefix: Str) -> LegColumns {
 }
 
 // A leg that matches no bus in either version is a typing mistake, and would pass for "no changes".
-fn read_leg(
-  rows: Sheet,
-  columns: LegColumns,
-  event: Event,
-  old_timetable: Timetable,
-  new_timetable: Timetable,
-) -> Leg {
-  claim if succeeds {
-    result.is_offered(event, old_timetable) or result.is_offered(event, new_timetable)
-  }
+fn read_leg(rows: Sheet, columns: LegColumns, event: Event, feeds: Feeds) -> Leg {
+  claim if succeeds { result.is_offered(event, feeds) }
 
   stop_id = rows.filled_cell(columns.stop)
   route = rows.filled_cell(columns.route)
   direction = timetable.read_direction(rows, columns.direction)
   buses = Buses { route, direction }
 
-  offered = old_timetable.lines_at(stop_id, route).union(new_timetable.lines_at(stop_id, route))
+  offered = feeds.lines_at(stop_id, route)
   lines = offered.map(((_, line)) => line)
   if lines.is_empty() {
     fail rows.problem("route {route} doesn't call at stop {stop_id} in either timetable")

@@ -6,7 +6,8 @@ const header = "name,from_stop,from_route,from_direction,to_stop,to_route,to_dir
 // Route 9 is only in the old timetable.
 fn parsed(rows: Str) -> List<Transfer> {
   old_timetable = Timetable.parse(feed(["5/0 mon a=7:00 b=7:10", "9 mon c=7:15 a=7:30"]))
-  parse("t.csv", "{header}{rows}", old_timetable, Timetable.parse(feed(["5/0 mon a=7:00 b=7:10"])))
+  new_timetable = Timetable.parse(feed(["5/0 mon a=7:00 b=7:10"]))
+  parse("t.csv", "{header}{rows}", Feeds { old_timetable, new_timetable })
 }
 
 fn refusal(rows: Str) -> Text {
@@ -55,10 +56,11 @@ test "a transfer is refused from where its route only starts, or to where it onl
 
 test "at the end of a route, one direction only arrives and the other only leaves" {
   source = Timetable.parse(feed(["5/0 mon a=7:00 b=7:10", "5/1 mon b=7:20 a=7:30"]))
-  expect parse("t.csv", "{header}Back,b,5,0,b,5,1,4,", source, source).size == 1
+  both = Feeds { old_timetable: source, new_timetable: source }
+  expect parse("t.csv", "{header}Back,b,5,0,b,5,1,4,", both).size == 1
 
   row = each("Back,b,5,1,b,5,1,4,", "Back,b,5,0,b,5,0,4,")
-  expect parse("t.csv", "{header}{row}", source, source) fails Problem { line: 2, .. }
+  expect parse("t.csv", "{header}{row}", both) fails Problem { line: 2, .. }
 }
 
 test "a transfer needs a name of its own and a walking time" {
