@@ -1583,6 +1583,17 @@ test "another route that has the old name can't hide a renamed route's cuts" wit
   })
 }
 
+test "routes that are unchanged can't be said to have traded names" with scenarios {
+  files = feed(["5/0 mon a=7:00 b=7:10", "9/0 mon b=7:15 c=7:30"])
+  with_feeds(files, files, () => {
+    expect run_command("old new --day 2027-01-11 --renamed 5=9 --renamed 9=5") == refused(
+      1,
+      `--renamed "5=9": route 5 is unchanged, `
+        + "with the same arrivals and departures in both timetables on a compared day",
+    )
+  })
+}
+
 // Generated timetables use few lines and times, so that trips often share them.
 table Service | text: Str {
   five_out    | "5/0"
