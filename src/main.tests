@@ -1850,3 +1850,29 @@ test "a trip that doesn't run on the compared date changes nothing" (first_seed:
     }
   })
 }
+
+test "identical timetables show no changes, whatever is said to be renamed" (first_seed: u32)
+    with scenarios {
+  set_time_limit(120s)
+  scenarios.run(main, autostart: false, () => {
+    var rng = random.new(u64(first_seed))
+    journeys = samples.draw_pair(edit rng).old_journeys
+    write_feed("feed", samples.files_of(journeys))
+
+    // Two or three of the routes pass their names around.
+    var names = samples.routes
+    rng.shuffle(edit names)
+    names.truncate(2 + rng.below(2))
+    var command = "feed feed --day 2027-01-11"
+    for at, name in names {
+      command.add(" --renamed {name}={names[(at + 1) % names.size]}")
+    }
+
+    result = run_command(command)
+    if result.exit_code == 0 {
+      expect result.stdout.ends_with("\nNo changes.\n")
+    } else {
+      expect result.exit_code == 1 and result.stderr.starts_with("cutfinder: --renamed ")
+    }
+  })
+}
