@@ -19,6 +19,7 @@
 13. Without `--renamed`, no route's name is changed, and no report has a "Renamed:" line.
 14. If a rider had an onward bus, and their nearest new arrival has none, that's always a broken connection.
 15. A trip that doesn't run on its timetable's compared date never changes that day's losses or gains.
+16. Identical timetables compared on the same date never show changes, with renames or without.
 
 ## Other rules
 - A timetable's first and last dates are those that any service is listed for. feed_info.txt isn't read.
@@ -50,4 +51,4 @@
 - Renames all apply at once, so two routes can trade names, and `5=6` with `6=7` doesn't make the 5 the 7.
 - A rename's NEW may be the name of another route in the old timetable. Unless that one is renamed too, it has no buses left.
 - A rename needs a trip on each side that has stop times and runs on at least one date. A route that's only in routes.txt, or has only rides on demand, has none.
-- Of several renames that don't fit, the first is the one that's reported.
+- Of several renames that don't fit, the first is the one that's reported. If it has an unchanged route, that's the reason given, whatever else is wrong with it.

@@ -71,6 +71,7 @@ The two are then compared as one on each day and in each part, at stops and at t
 Parts don't repeat it. A rename isn't itself a change, so the report may still say "No changes."
 - **A wrong command line** is one with no "=", an empty name, the same name on both sides, or an OLD or a NEW that an earlier rename has on the same side.
 - **A rename doesn't fit,** and is an input that can't be used, if the old timetable has no trip of OLD on any date, or the new one has none of NEW. Nor does it if the new timetable also has trips of a route called OLD, since two routes would then go by one name. If that one was renamed too, give both, as in `--renamed 5=5A --renamed 9=5`.
+- **An unchanged route wasn't renamed.** So a rename also doesn't fit if, on a compared day, the route called OLD or the one called NEW has buses, and has just the same arrivals and departures under that name in both versions, ignoring directions.
 
 ## Warnings
 These come after a day's "New:" line and any renames, aren't repeated in its parts, and change neither the comparison nor the exit code.
@@ -95,6 +96,7 @@ Below, a route is all the trips that go by one name. It's "split" at a stop that
 - Just the trips that were called NEW are then called OLD. Every other route keeps its name, and nothing else in the timetable changes. With no renames, nothing does at all.
 - No two routes are joined into one, and none becomes two.
 - Renames are accepted if and only if each of them fits the timetables, as described above.
+- If both versions list the same buses on a compared day, they still do once the renames are undone.
 
 **Days**
 - A date is refused if and only if it's outside the timetable's first and last dates.

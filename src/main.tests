@@ -5,6 +5,7 @@ import ./clock { Time }
 import ./feeds { feed, january }
 import ./plain_directions
 import ./plain_report { Request }
+import ./plain_stops
 import ./plain_transfers
 import ./samples
 
@@ -1733,6 +1734,22 @@ test "an earlier last bus is reported, whatever else runs" (
   }
 }
 
+// The plain version: whether the route that has this name has the same buses in both versions.
+fn is_unchanged(name: Text, pair: samples.Pair, new_names: Map<Text, Text>) -> Bool {
+  listed = pair.new_journeys.map(journey => samples.Journey {
+    ..journey,
+    route: new_names.get(journey.route) else journey.route,
+  })
+
+  choices = samples.stops.flat_map(stop => {
+    [false, true].map(is_arrival => plain_stops.Choice { stop, route: name, is_arrival })
+  })
+
+  was = choices.map(choice => plain_stops.minutes_of(pair.old_journeys, choice))
+  was.any(minutes => not minutes.is_empty())
+    and was == choices.map(choice => plain_stops.minutes_of(listed, choice))
+}
+
 fn expect_plain_report(seed: u64, with_renames: Bool = false) {
   var rng = random.new(seed)
   pair = samples.draw_pair(edit rng)
@@ -1755,6 +1772,12 @@ fn expect_plain_report(seed: u64, with_renames: Bool = false) {
   for route, name in new_names { command.add(" --renamed '{route}={name}'") }
   if top != 5 { command.add(" --top {top}") }
   if each_stop { command.add(" --each-stop") }
+
+  if new_names.any((was, now) => [was, now].any(name => is_unchanged(name, pair, new_names))) {
+    result = run_command(command)
+    expect (seed, result.exit_code, result.stderr.contains("is unchanged")) == (seed, 1, true)
+    return
+  }
 
   stdout = Request { pair, changes, parts: stretches, new_names, top, each_stop }.report()
   expect (seed, run_command(command)) == (seed, CommandResult { stdout })

@@ -1,5 +1,7 @@
 // The routes that the user says have a new name in the new timetable.
-import ./timetable { Timetable }
+import ./calendar { DayPair }
+import ./numbering { Numbering }
+import ./timetable { Passing, Timetable, Visit }
 
 pub data Rename { old_name: Text, new_name: Text }
 
@@ -39,7 +41,7 @@ fn parse_one(text: Str, earlier: [Rename]) -> Rename {
   Rename { old_name, new_name }
 }
 
-pub type Reason = no_old_route | no_new_route | old_name_in_use
+pub type Reason = unchanged(route: Text) | no_old_route | no_new_route | old_name_in_use
 
 // A rename that doesn't fit the timetables.
 pub data Misfit { rename: Rename, reason: Reason }
@@ -47,6 +49,8 @@ pub data Misfit { rename: Rename, reason: Reason }
 pub fn Misfit.message(self) -> Text {
   Rename { old_name, new_name } = @rename
   match @reason {
+    :unchanged(route) => "route {route} is unchanged, "
+      + "with the same arrivals and departures in both timetables on a compared day"
     :no_old_route => "the old timetable has no trip of route {old_name} on any date"
     :no_new_route => "the new timetable has no trip of route {new_name} on any date"
     :old_name_in_use => "the new timetable has a route {old_name} too, "
@@ -54,25 +58,77 @@ pub fn Misfit.message(self) -> Text {
   }
 }
 
+// Whether the route has buses on the day, and just the same ones under that name in both versions.
+spec fn is_unchanged(route: Text, day: DayPair, was: Timetable, now: Timetable) -> Bool {
+  opaque
+  (any passing: Passing { was.passes(route, day.old_date, passing) }) and every passing: Passing {
+    was.passes(route, day.old_date, passing) == now.passes(route, day.new_date, passing)
+  }
+}
+
+fn keeps_its_buses(route: Text, day: DayPair, was: Timetable, now: Timetable) -> Bool {
+  claim result == is_unchanged(route, day, was, now)
+
+  passings = was.passings_of(route, day.old_date)
+  not passings.is_empty() and passings == now.passings_of(route, day.new_date)
+}
+
+// Those of the renames' names, old or new, whose route is unchanged on one of the days.
+fn unchanged_routes(
+  renames: [Rename],
+  days: [DayPair],
+  was: Timetable,
+  now: Timetable,
+) -> Set<Text> {
+  claim every route: Text {
+    result.has(route)
+      == (is_named(route, renames) and any day in days { is_unchanged(route, day, was, now) })
+  }
+
+  names = Set.of(renames.map(rename => rename.old_name) + renames.map(rename => rename.new_name))
+  Set.of(names.keys().filter(route => days.any(day => keeps_its_buses(route, day, was, now))))
+}
+
+spec fn is_named(route: Text, renames: [Rename]) -> Bool {
+  any rename in renames { route == rename.old_name or route == rename.new_name }
+}
+
 // An old name that the new timetable still uses has to be another rename's new name.
 spec fn Rename.fits(
   self,
   renames: [Rename],
+  days: [DayPair],
   old_timetable: Timetable,
   new_timetable: Timetable,
 ) -> Bool {
   old_timetable.runs(@old_name)
     and new_timetable.runs(@new_name)
+    and (every day in days {
+      not is_unchanged(@old_name, day, old_timetable, new_timetable)
+        and not is_unchanged(@new_name, day, old_timetable, new_timetable)
+    })
     and ((every trip in new_timetable.trips { trip.line.route != @old_name })
       or any other in renames { other.new_name == @old_name })
 }
 
+spec fn list_the_same(day: DayPair, was: Timetable, now: Timetable) -> Bool {
+  opaque
+  every visit: Visit {
+    was.lists(day.old_date, visit, Numbering {}) == now.lists(day.new_date, visit, Numbering {})
+  }
+}
+
 // Gives each renamed route its old name back, so nothing that's compared can tell it had another.
-pub fn undo(renames: [Rename], old_timetable: Timetable, edit new_timetable: Timetable) {
+pub fn undo(
+  renames: [Rename],
+  days: [DayPair],
+  old_timetable: Timetable,
+  edit new_timetable: Timetable,
+) {
   proved require are_distinct(renames)
 
   spec given = old new_timetable
-  claim succeeds == every rename in renames { rename.fits(renames, old_timetable, given) }
+  claim succeeds == every rename in renames { rename.fits(renames, days, old_timetable, given) }
   claim new_timetable.differs_only_in_names(given)
 
   // Rule 12. An old name has just the trips of its new one, and other routes keep their names.
@@ -92,6 +148,11 @@ pub fn undo(renames: [Rename], old_timetable: Timetable, edit new_timetable: Tim
     }
   }
 
+  // Rule 16. On a day when both versions list the same buses, they still do.
+  claim every day in days {
+    if list_the_same(day, old_timetable, given) { list_the_same(day, old_timetable, new_timetable) }
+  }
+
   // Rule 13.
   claim if renames.is_empty() { succeeds and identical(new_timetable, given) }
 
@@ -100,8 +161,17 @@ pub fn undo(renames: [Rename], old_timetable: Timetable, edit new_timetable: Tim
   old_names = Map.of(renames, rename => (rename.new_name, rename.old_name))
   (old_routes, new_routes) = (old_timetable.running_routes(), new_timetable.running_routes())
   new_names = Set.of(new_timetable.trips.map(trip => trip.line.route))
+  unchanged = unchanged_routes(renames, days, old_timetable, new_timetable)
 
   for rename in renames {
+    if unchanged.has(rename.old_name) {
+      fail Misfit { rename, reason: :unchanged(rename.old_name) }
+    }
+
+    if unchanged.has(rename.new_name) {
+      fail Misfit { rename, reason: :unchanged(rename.new_name) }
+    }
+
     if not old_routes.has(rename.old_name) { fail Misfit { rename, reason: :no_old_route } }
     if not new_routes.has(rename.new_name) { fail Misfit { rename, reason: :no_new_route } }
     if new_names.has(rename.old_name) and not old_names.has(rename.old_name) {
@@ -110,4 +180,35 @@ pub fn undo(renames: [Rename], old_timetable: Timetable, edit new_timetable: Tim
   }
 
   new_timetable.rename_routes(old_names)
+  prove every day in days {
+    if list_the_same(day, old_timetable, given) { list_the_same(day, old_timetable, new_timetable) }
+  } by {
+    stay_the_same(day, old_timetable, given, new_timetable)
+  }
+}
+
+// Where two versions list the same buses, a route that isn't unchanged has none to rename.
+proof fn stay_the_same(day: DayPair, was: Timetable, given: Timetable, now: Timetable) {
+  require list_the_same(day, was, given), now.differs_only_in_names(given)
+  require every at, trip in given.trips {
+    now.trips[at].line.route == trip.line.route
+      or not is_unchanged(trip.line.route, day, was, given)
+  }
+
+  claim list_the_same(day, was, now)
+
+  prove every route: Text {
+    every passing: Passing {
+      was.passes(route, day.old_date, passing) == given.passes(route, day.new_date, passing)
+    }
+  } by {
+    timetable.passes_as_listed(was, route, day.old_date, passing)
+    timetable.passes_as_listed(given, route, day.new_date, passing)
+  }
+
+  prove every visit: Visit {
+    given.lists(day.new_date, visit, Numbering {}) == now.lists(day.new_date, visit, Numbering {})
+  } by {
+    timetable.idle_routes_can_be_renamed(given, now, day.new_date, visit)
+  }
 }

@@ -1,4 +1,4 @@
-import ./feeds { feed }
+import ./feeds { feed, january }
 
 test "renames keep their order, and one's old name may be another's new name" {
   expect parse(["9=5", "5=9", "6=Blue Line"]) == [
@@ -34,15 +34,25 @@ test "a name can't be on the same side of two renames" {
   expect mistake_in(each("6=5a", "5A=5")) is none
 }
 
-// Each of the routes, as in "5 9", has one trip.
-fn timetable_of(routes: Str) -> Timetable {
-  Timetable.parse(feed(routes.words().map(route => "{route} mon a=7:00 b=7:10")))
+// Each of the routes, as in "5 9", has one trip, and no route's is the same in both versions.
+fn undone(texts: [Text], old_routes: Str, new_routes: Str) -> Text {
+  names_after(
+    texts,
+    old_routes.words().map(route => "{route} mon a=7:00 b=7:10"),
+    new_routes.words().map(route => "{route} mon a=8:00 b=8:10"),
+  )
 }
 
-// Returns the names that the new timetable's routes go by.
-fn undone(texts: [Text], old_routes: Str, new_routes: Str) -> Text {
-  var new_timetable = timetable_of(new_routes)
-  undo(parse(texts), timetable_of(old_routes), edit new_timetable)
+// Returns the names that the new timetable's trips go by. Each day is a pair of January's dates.
+fn names_after(
+  texts: [Text],
+  old_trips: [Text],
+  new_trips: [Text],
+  days: [(Int, Int)] = [(11, 11)],
+) -> Text {
+  var new_timetable = Timetable.parse(feed(new_trips))
+  pairs = days.map(((was, now)) => DayPair { old_date: january(was), new_date: january(now) })
+  undo(parse(texts), pairs, Timetable.parse(feed(old_trips)), edit new_timetable)
   new_timetable.trips.map(trip => trip.line.route).join(" ")
 }
 
@@ -69,4 +79,35 @@ test "a rename can't join two of the new timetable's routes" {
   expect undone(["5=5A"], "5", "5A 5") fails Misfit { reason: :old_name_in_use, .. }
   expect undone(["5=6", "6=7"], "5 6", "5 6 7") fails Misfit { reason: :old_name_in_use, .. }
   expect undone(["5=5A", "9=5"], "5 9", "5A 5") == "5 9"
+}
+
+const early = "a=7:00 b=7:10"
+const late = "a=8:00 b=8:10"
+
+test "neither name's route may be unchanged, whatever its directions and trips" {
+  nine = "9/0 mon a=7:00 b=7:10 c=7:20"
+  same: List<Text> = ["9/1 mon a=7:00 b=7:10", "9 mon b=7:10 c=7:20", "9 tue {late}"]
+  expect names_after(["5=9"], ["5 mon {late}", nine], same) fails Misfit {
+    reason: :unchanged("9"),
+    ..,
+  }
+
+  expect names_after(["9=5", "6=9"], ["6 mon {late}", nine], same + ["5 mon {late}"]) fails Misfit {
+    rename: Rename { old_name: "9", .. },
+    reason: :unchanged("9"),
+  }
+}
+
+test "a route has changed if just one arrival or departure has" {
+  other = each("a=7:00 b=7:11", "a=7:01 b=7:10", "a=7:00 c=7:10", "a=7:00 b=7:10 c=7:20")
+  expect names_after(["5=9"], ["5 mon {late}", "9 mon {early}"], ["9 mon {other}"]) == "5"
+}
+
+test "a route is unchanged only on a compared day on which it has buses" {
+  old_trips: List<Text> = ["5 mon {late}", "9 mon {early}"]
+  expect names_after(["5=9"], old_trips, ["9 tue {early}"], [(11, 11), (12, 12), (13, 13)]) == "5"
+  expect names_after(["5=9"], old_trips, ["9 tue {early}"], [(11, 11), (11, 12)]) fails Misfit {
+    reason: :unchanged("9"),
+    ..,
+  }
 }

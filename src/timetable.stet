@@ -174,12 +174,72 @@ pub fn Timetable.running_routes(self) -> Set<Text> {
   routes
 }
 
+// A visit with its line left out.
+pub data Passing { event: Event, stop_id: Text, moment: Time }
+
+// Whether a bus of the route, in any direction, is listed to pass so on the date.
+pub spec fn Timetable.passes(self, route: Text, date: Date, passing: Passing) -> Bool {
+  any trip in @trips {
+    trip.line.route == route
+      and @calendar.lists(trip.service, date)
+      and any call in trip.calls { @is_passing(call, passing) }
+  }
+}
+
+spec fn Timetable.is_passing(self, call: Call, passing: Passing) -> Bool {
+  call.stop < @stops.size
+    and @stops[call.stop].id == passing.stop_id
+    and passing.event.time_of(call) == passing.moment
+}
+
+pub proof fn passes_as_listed(source: Timetable, route: Text, date: Date, passing: Passing) {
+  claim source.passes(route, date, passing) == any line: Line {
+    visit = Visit { event: passing.event, stop_id: passing.stop_id, line, moment: passing.moment }
+    line.route == route and source.lists(date, visit, Numbering {})
+  }
+}
+
+pub fn Timetable.passings_of(self, route: Text, date: Date) -> Set<Passing> {
+  claim every passing: Passing { result.has(passing) == @passes(route, date, passing) }
+
+  var passings = Set<Passing>()
+  for trip in @trips {
+    if trip.line.route != route or not @calendar.runs_on(trip.service, date) { continue }
+    for call in trip.calls {
+      stop_id = @stops[call.stop].id
+      if call.departure is some(moment) {
+        passings.add(Passing { event: :departure, stop_id, moment })
+      }
+
+      if call.arrival is some(moment) { passings.add(Passing { event: :arrival, stop_id, moment }) }
+    }
+  }
+
+  passings
+}
+
 pub spec fn Timetable.differs_only_in_names(self, other: Timetable) -> Bool {
   identical(self, Timetable { ..other, trips: @trips })
     and @trips.size == other.trips.size
     and every at, trip in other.trips {
       @trips[at] == Trip { ..trip, line: Line { ..trip.line, route: @trips[at].line.route } }
     }
+}
+
+pub proof fn idle_routes_can_be_renamed(
+  given: Timetable,
+  now: Timetable,
+  date: Date,
+  visit: Visit,
+) {
+  spec passing = Passing { event: visit.event, stop_id: visit.stop_id, moment: visit.moment }
+
+  require now.differs_only_in_names(given)
+  require every at, trip in given.trips {
+    now.trips[at].line.route == trip.line.route or not given.passes(trip.line.route, date, passing)
+  }
+
+  claim given.lists(date, visit, Numbering {}) == now.lists(date, visit, Numbering {})
 }
 
 // All the routes get their names at once, so two can trade them.
