@@ -1,7 +1,7 @@
 # Notes
 
 ## Open questions
-- With `--renamed 5=5A`, what if the new timetable also has a route 5? Both would go by 5 in the report, and one's buses could hide the other's cuts. So it's refused as not fitting, unless another rename gives that 5 its old name. This also refuses a feed that has the 5 until some date and the 5A after it. Should those be compared, and under what name?
+None.
 
 ## Rules that must always hold
 1. A bus after midnight counts toward the service day it was listed under.
@@ -51,4 +51,5 @@
 - Renames all apply at once, so two routes can trade names, and `5=6` with `6=7` doesn't make the 5 the 7.
 - A rename's NEW may be the name of another route in the old timetable. Unless that one is renamed too, it has no buses left.
 - A rename needs a trip on each side that has stop times and runs on at least one date. A route that's only in routes.txt, or has only rides on demand, has none.
+- The new timetable's own route called OLD, if it runs on no compared new date, has no say in checking the file of transfers.
 - Of several renames that don't fit, the first is the one that's reported. If it has an unchanged route, that's the reason given, whatever else is wrong with it.

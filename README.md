@@ -70,7 +70,7 @@ The two are then compared as one on each day and in each part, at stops and at t
 
 Parts don't repeat it. A rename isn't itself a change, so the report may still say "No changes."
 - **A wrong command line** is one with no "=", an empty name, the same name on both sides, or an OLD or a NEW that an earlier rename has on the same side.
-- **A rename doesn't fit,** and is an input that can't be used, if the old timetable has no trip of OLD on any date, or the new one has none of NEW. Nor does it if the new timetable also has trips of a route called OLD, since two routes would then go by one name. If that one was renamed too, give both, as in `--renamed 5=5A --renamed 9=5`.
+- **A rename doesn't fit,** and is an input that can't be used, if the old timetable has no trip of OLD on any date, or the new one has none of NEW. Nor does it if the new timetable has its own route called OLD that runs on a compared new date, since two routes would then go by one name. If that one was renamed too, give both, as in `--renamed 5=5A --renamed 9=5`. If it runs only on other dates, it's left out, so a feed with the 5 in January and the 5A in March can be compared with itself.
 - **An unchanged route wasn't renamed.** So a rename also doesn't fit if, on a compared day, the route called OLD or the one called NEW has buses, and has just the same arrivals and departures under that name in both versions, ignoring directions.
 
 ## Warnings
@@ -93,6 +93,7 @@ The proofs take it on trust that the files were read rightly and the directions 
 Below, a route is all the trips that go by one name. It's "split" at a stop that it leaves as both direction 0 and direction 1, counting the two versions together, if every departure there has a `direction_id`. Elsewhere, and for all arrivals, its two ways count together. What's said of a loss also holds of a gain, with the versions swapped.
 
 **Renames,** which are undone in the new timetable before its directions are matched
+- First a trip that's called OLD is left out, if and only if it runs on no compared new date and its name is no rename's NEW.
 - Just the trips that were called NEW are then called OLD. Every other route keeps its name, and nothing else in the timetable changes. With no renames, nothing does at all.
 - No two routes are joined into one, and none becomes two.
 - Renames are accepted if and only if each of them fits the timetables, as described above.

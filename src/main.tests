@@ -1584,6 +1584,58 @@ test "another route that has the old name can't hide a renamed route's cuts" wit
   })
 }
 
+test "a feed that has a route under each name in turn can be compared with itself" with scenarios {
+  files = seasonal_feed([
+    "5/0 jan a=7:00 b=7:10",
+    "5/0 jan a=22:00 b=22:10",
+    "5A/0 mar a=7:00 b=7:10",
+    "5A/0 mar a=21:00 b=21:10",
+  ])
+  with_feeds(files, files, () => {
+    expect run_command("old old --day 2027-01-11:2027-03-08 --renamed 5=5A") == CommandResult {
+      stdout: """
+        Old: Monday 2027-01-11, 2 trips
+        New: Monday 2027-03-08, 2 trips
+        Renamed: route 5 is now 5A
+
+        LOSSES
+
+        Earlier last buses
+          Ash [a], route 5: 1 h earlier, was 22:00, now 21:00
+            old: 07:00 22:00
+            new: 21:00
+            also, by as much or less, at 1 other stop: Birch [b]
+
+        GAINS
+
+        Shorter gaps between buses
+          Ash [a], route 5: 1 h shorter, was 15 h, now 14 h
+            old: 07:00 22:00
+            new: 07:00 21:00
+
+        Shorter average waits
+          Ash [a], route 5: 1 h shorter, was 8 h, now 7 h
+            old: 07:00 22:00
+            new: 07:00 21:00
+
+        """,
+    }
+  })
+}
+
+test "another route that has the old name lends no bus to a transfer" with scenarios {
+  nine = "9 mon c=7:15 a=7:30"
+  with_feeds(
+    feed([nine, "5 mon a=7:00 b=7:10"]),
+    feed([nine, "5A mon a=7:00 b=7:10", "5 tue a=7:00 c=7:10"]),
+    () => {
+      write_file("t.csv", "{transfers_header}T,c,5,c,9,4\n")
+      expect run_command("old new --day 2027-01-11 --renamed 5=5A --transfers t.csv")
+        == refused(1, "t.csv:2: route 5 doesn't call at stop c in either timetable")
+    },
+  )
+}
+
 test "routes that are unchanged can't be said to have traded names" with scenarios {
   files = feed(["5/0 mon a=7:00 b=7:10", "9/0 mon b=7:15 c=7:30"])
   with_feeds(files, files, () => {

@@ -1,7 +1,7 @@
 // The routes that the user says have a new name in the new timetable.
 import ./calendar { DayPair }
 import ./numbering { Numbering }
-import ./timetable { Passing, Timetable, Visit }
+import ./timetable { Passing, Timetable, Trip, Visit }
 
 pub data Rename { old_name: Text, new_name: Text }
 
@@ -116,6 +116,33 @@ spec fn list_the_same(day: DayPair, was: Timetable, now: Timetable) -> Bool {
   every visit: Visit {
     was.lists(day.old_date, visit, Numbering {}) == now.lists(day.new_date, visit, Numbering {})
   }
+}
+
+// Whether the trip has a name that a renamed route will get back, and runs on no compared day.
+spec fn is_leftover(trip: Trip, renames: [Rename], days: [DayPair], source: Timetable) -> Bool {
+  opaque
+  (any rename in renames { rename.old_name == trip.line.route })
+    and (every rename in renames { rename.new_name != trip.line.route })
+    and every day in days { not source.calendar.lists(trip.service, day.new_date) }
+}
+
+// A feed may still hold last season's 5 beside its 5A. Those trips go before `undo`, which would
+// otherwise have to refuse the rename, or join the two routes.
+pub fn drop_leftovers(renames: [Rename], days: [DayPair], edit new_timetable: Timetable) {
+  spec given = old new_timetable
+  claim new_timetable.differs_only_in_trips(given)
+  claim new_timetable.trips
+    == given.trips.filter(trip => not is_leftover(trip, renames, days, given))
+
+  freed = Set.of(renames.map(rename => rename.old_name))
+    .difference(Set.of(renames.map(rename => rename.new_name)))
+  dates = days.map(day => day.new_date)
+  prove every trip: Trip {
+    is_leftover(trip, renames, days, given)
+      == (freed.has(trip.line.route) and not given.runs_on_any(trip, dates))
+  }
+
+  new_timetable.keep_routes_only_on(dates, freed)
 }
 
 // Gives each renamed route its old name back, so nothing that's compared can tell it had another.

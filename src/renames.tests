@@ -52,6 +52,7 @@ fn names_after(
 ) -> Text {
   var new_timetable = Timetable.parse(feed(new_trips))
   pairs = days.map(((was, now)) => DayPair { old_date: january(was), new_date: january(now) })
+  drop_leftovers(parse(texts), pairs, edit new_timetable)
   undo(parse(texts), pairs, Timetable.parse(feed(old_trips)), edit new_timetable)
   new_timetable.trips.map(trip => trip.line.route).join(" ")
 }
@@ -108,6 +109,16 @@ test "a route is unchanged only on a compared day on which it has buses" {
   expect names_after(["5=9"], old_trips, ["9 tue {early}"], [(11, 11), (12, 12), (13, 13)]) == "5"
   expect names_after(["5=9"], old_trips, ["9 tue {early}"], [(11, 11), (11, 12)]) fails Misfit {
     reason: :unchanged("9"),
+    ..,
+  }
+}
+
+test "another route with the old name is in the way only on a compared new date" {
+  old_trips: List<Text> = ["5 mon {early}"]
+  new_trips: List<Text> = ["5 mon {late}", "5A tue {late}", "9 mon {late}"]
+  expect names_after(["5=5A"], old_trips, new_trips, [(11, 12)]) == "5 9"
+  expect names_after(["5=5A"], old_trips, new_trips, [(11, 12), (12, 11)]) fails Misfit {
+    reason: :old_name_in_use,
     ..,
   }
 }

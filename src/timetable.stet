@@ -218,8 +218,28 @@ pub fn Timetable.passings_of(self, route: Text, date: Date) -> Set<Passing> {
   passings
 }
 
-pub spec fn Timetable.differs_only_in_names(self, other: Timetable) -> Bool {
+pub spec fn Timetable.differs_only_in_trips(self, other: Timetable) -> Bool {
   identical(self, Timetable { ..other, trips: @trips })
+}
+
+pub spec fn Timetable.runs_on_any(self, trip: Trip, dates: [Date]) -> Bool {
+  any date in dates { @calendar.lists(trip.service, date) }
+}
+
+// Removes each trip of these routes that runs on none of the dates.
+pub fn Timetable.keep_routes_only_on(edit self, dates: [Date], routes: Set<Text>) {
+  claim @differs_only_in_trips(old self)
+  claim @trips == (old @trips).filter(
+    trip => not routes.has(trip.line.route) or (old self).runs_on_any(trip, dates)
+  )
+
+  @trips.retain(trip => {
+    not routes.has(trip.line.route) or dates.any(date => @calendar.runs_on(trip.service, date))
+  })
+}
+
+pub spec fn Timetable.differs_only_in_names(self, other: Timetable) -> Bool {
+  @differs_only_in_trips(other)
     and @trips.size == other.trips.size
     and every at, trip in other.trips {
       @trips[at] == Trip { ..trip, line: Line { ..trip.line, route: @trips[at].line.route } }
