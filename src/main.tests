@@ -250,6 +250,17 @@ test "a file of transfers that can't be used is refused" with scenarios {
   })
 }
 
+test "a transfer to or from a route that never runs is refused" with scenarios {
+  (five, nine, route) = each(("mon", "never", "9"), ("never", "mon", "5"))
+  var files = feed(["5/0 {five} a=7:00 b=7:10", "9/0 {nine} b=7:15 c=7:30"])
+  files.calendar.add("\nnever,0,0,0,0,0,0,0,20270101,20271231")
+  with_feeds(files, files, () => {
+    write_file("t.csv", "{transfers_header}To Cedar,b,5,b,9,4\n")
+    expect run_command("old new --day 2027-01-11 --transfers t.csv")
+      == refused(1, "t.csv:2: route {route} doesn't call at stop b in either timetable")
+  })
+}
+
 test "a reader that goes away ends the tool with 141" with scenarios {
   with_one_trip(() => {
     process = start_command("old new --day 2027-01-11")
