@@ -14,6 +14,7 @@ pub fn matched(pair: Pair) -> Pair {
 fn single_hops(journeys: [Journey]) -> List<Journey> {
   var all = List<Journey>()
   for journey in journeys {
+    if not journey.service.ever_runs { continue }
     for at in 1..journey.halts.size {
       all.push(Journey { ..journey, halts: journey.halts[at - 1..at + 1] })
     }

@@ -29,7 +29,10 @@ fn draw_leg(journeys: [Journey], edit rng: Rng, is_arrival: Bool) -> Choice? {
 pub fn legs_of(journeys: [Journey], is_arrival: Bool) -> List<Choice> {
   var legs = List<Choice>()
   for journey in journeys {
-    is_numbered = journeys.all(other => other.route != journey.route or other.direction is not none)
+    is_numbered = journeys.all(other => {
+      other.route != journey.route or other.direction is not none or not other.service.ever_runs
+    })
+
     for halt in journey.halts {
       leg = Choice { stop: halt.stop, route: journey.route, is_arrival }
       legs.push_unique(leg)
@@ -42,9 +45,12 @@ pub fn legs_of(journeys: [Journey], is_arrival: Bool) -> List<Choice> {
   legs
 }
 
-// The bus may run on any date.
+// The bus has to run on some date, which needn't be the compared one.
 pub fn has_bus(leg: Choice, journeys: [Journey]) -> Bool {
-  journeys.any(journey => not minutes_of([Journey { ..journey, service: :weekly }], leg).is_empty())
+  journeys.any(journey => {
+    journey.service.ever_runs
+      and not minutes_of([Journey { ..journey, service: :weekly }], leg).is_empty()
+  })
 }
 
 pub fn file_of(changes: [Change]) -> Text {

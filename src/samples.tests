@@ -8,12 +8,14 @@ pub data Halt { stop: Text, arrives: Int, departs: Int, picks_up: Bool, drops_of
 pub data Journey { route: Text, direction: Int?, service: Service, halts: List<Halt> }
 
 // The day that's compared is Monday 2027-01-11.
-pub table Service | runs: Bool {
-  weekly          | true
-  added           | true
-  removed         | false
-  sundays         | false
-  ended           | false
+pub table Service | runs: Bool | ever_runs: Bool {
+  weekly          | true       | true
+  added           | true       | true
+  removed         | false      | true
+  sundays         | false      | true
+  ended           | false      | true
+  never           | false      | false
+  canceled        | false      | false
 }
 
 const calendar = """
@@ -22,9 +24,16 @@ const calendar = """
   removed,1,1,1,1,1,1,1,20270101,20270131
   sundays,0,0,0,0,0,0,1,20270101,20270131
   ended,1,1,1,1,1,1,1,20270101,20270110
+  never,0,0,0,0,0,0,0,20270101,20270131
+  canceled,1,1,1,1,1,1,1,20270112,20270112
   """
 
-const calendar_dates = "service_id,date,exception_type\nadded,20270111,1\nremoved,20270111,2\n"
+const calendar_dates = """
+  service_id,date,exception_type
+  added,20270111,1
+  removed,20270111,2
+  canceled,20270112,2
+  """
 
 pub const routes: List<Text> = ["5", "9", "Owl"]
 pub const stops: List<Text> = ["a", "b", "c", "d", "e", "f"]
@@ -46,7 +55,7 @@ pub fn draw_pair(edit rng: Rng) -> Pair {
     for _ in 0..=rng.below(7) {
       // They start from 22:00 to 26:00.
       var journey = moved(pattern, 22 * 60 + rng.below(240 / grid + 1) * grid)
-      if rng.below(4) == 0 { journey.service = Service.all[rng.below(5)] }
+      if rng.below(4) == 0 { journey.service = Service.all[rng.below(Service.all.size)] }
       if rng.below(8) != 0 { pair.old_journeys.push(journey) }
       if not is_withdrawn and rng.below(8) != 0 {
         pair.new_journeys.push(revised(journey, edit rng, grid))
@@ -151,7 +160,9 @@ pub fn with_numbers_by_hop(journeys: [Journey], edit rng: Rng) -> List<Journey> 
 pub fn draw_new_names(pair: Pair, edit rng: Rng) -> Map<Text, Text> {
   var chosen = routes.filter(route => {
     [pair.old_journeys, pair.new_journeys].all(journeys => {
-      journeys.any(journey => journey.route == route and not journey.halts.is_empty())
+      journeys.any(journey => {
+        journey.route == route and journey.service.ever_runs and not journey.halts.is_empty()
+      })
     }) and rng.below(4) != 0
   })
 

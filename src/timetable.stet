@@ -60,7 +60,7 @@ pub spec fn Timetable.lists(self, date: Date, visit: Visit, numbering: Numbering
   }
 }
 
-// Whether a trip lets riders on the line at the stop, or off it, at any time.
+// Whether a trip lets riders on the line at the stop, or off it, on some date.
 pub spec fn Timetable.offers(
   self,
   event: Event,
@@ -69,7 +69,7 @@ pub spec fn Timetable.offers(
   numberings: Numberings,
 ) -> Bool {
   any trip in @trips {
-    any at, call in trip.calls {
+    (any date: Date { @calendar.lists(trip.service, date) }) and any at, call in trip.calls {
       call.stop < @stops.size
         and @stops[call.stop].id == stop_id
         and event.time_of(call) is not none
