@@ -40,7 +40,7 @@ None.
 - A trip with no row in stop_times.txt isn't among a day's trips, and is counted in a warning, once, even if frequencies.txt repeats it. A ride on demand has rows, so it's in neither count.
 - For the warning about `direction_id`, a departure's next stop is the trip's next, whether or not riders can get off there. So a loop or a branch can set it off too.
 - Times run up to 999:59:59. A trip whose times go backward is refused, as are a repeated or unknown id and an empty required file.
-- A transfer uses only buses of the same service day, and its minutes are whole numbers. It's refused unless one version or the other has a bus to get off at its first stop, and likewise a bus to get on at its second, on some date.
+- A transfer uses only buses of the same service day, and its minutes are whole numbers. It's refused unless one version or the other has a bus to get off at its first stop, and likewise a bus to get on at its second, on some date. A trip that never runs has no say in any check of that file.
 - If two arrivals are equally near a rider's old one, they take the earlier.
 - A change of any size is reported, down to a second. Stops are ranked by its size, by the number of buses if all are gone, or in a part by how many fewer there are. Broken connections are ranked by their number, and those that strand a rider are listed first.
 - A stop that's renamed goes by its old name in a loss, and by its new name in a gain.

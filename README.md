@@ -119,7 +119,7 @@ Below, a route is all the trips that go by one name. It's "split" at a stop that
 Here and in a part, a change for all routes together counts as found if one route alone shows the same.
 
 **Transfers**
-- A transfer is accepted only if one version or the other lists a bus to get off, and likewise a bus to get on. Whether those buses run on any date isn't checked.
+- A transfer is accepted only if one version or the other has a bus to get off that runs on some date, and likewise a bus to get on.
 - A transfer uses just the buses of its named routes and directions, at its named stops, on that service day.
 - It always leaves the full walking time, and takes the first bus that does. The count of arrivals that connect is exact.
 - A connection is called broken or slower only if the rule under "What it compares" says so.

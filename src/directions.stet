@@ -17,7 +17,12 @@ pub fn match_on(day: DayPair, old_timetable: Timetable, new_timetable: Timetable
 
 // Only the file of transfers needs this, since it may name a bus that runs on no compared day.
 pub fn match_on_any_date(old_timetable: Timetable, new_timetable: Timetable) -> Numbering {
-  match_trips(old_timetable, new_timetable, _ => true, _ => true)
+  match_trips(
+    old_timetable,
+    new_timetable,
+    trip => old_timetable.calendar.ever_runs(trip.service),
+    trip => new_timetable.calendar.ever_runs(trip.service),
+  )
 }
 
 fn match_trips(

@@ -126,7 +126,7 @@ pub fn Timetable.parse(files: Files) -> Timetable {
   Timetable { calendar: services, stops, trips: all_trips, services_of_empty_trips }
 }
 
-// The directions in which riders can get on a route at a stop, and off it, on any date.
+// The directions in which riders can get on a route at a stop, and off it, on some date.
 pub fn Timetable.lines_at(
   self,
   stop_id: Str,
@@ -143,7 +143,7 @@ pub fn Timetable.lines_at(
   for trip in @trips {
     if trip.line.route != route { continue }
     for at, call in trip.calls {
-      if @stops[call.stop].id != stop_id { continue }
+      if @stops[call.stop].id != stop_id or not @calendar.ever_runs(trip.service) { continue }
       for event in Event.all {
         if event.time_of(call) is none { continue }
         for line in numberings.lines_at(trip, at, event, @calendar) { lines.add((event, line)) }
