@@ -1647,6 +1647,19 @@ test "another route that has the old name lends no bus to a transfer" with scena
   )
 }
 
+test "a transfer that uses a route's new name is told its old one" with scenarios {
+  with_feeds(
+    feed(["5/0 mon a=7:00 b=7:10", "9/0 mon b=7:15 c=7:30"]),
+    feed(["5A/0 mon a=7:00 b=7:10", "9/0 mon b=7:15 c=7:30"]),
+    () => {
+      (row, column) = each(("T,b,5A,b,9,4", "from_route"), ("T,c,9,a,5A,4", "to_route"))
+      write_file("t.csv", "{transfers_header}{row}\n")
+      expect run_command("old new --day 2027-01-11 --renamed 5=5A --transfers t.csv")
+        == refused(1, "t.csv:2: {column} \"5A\" is a new name. Use the route's old name, 5")
+    },
+  )
+}
+
 test "routes that are unchanged can't be said to have traded names" with scenarios {
   files = feed(["5/0 mon a=7:00 b=7:10", "9/0 mon b=7:15 c=7:30"])
   with_feeds(files, files, () => {
