@@ -1810,6 +1810,10 @@ test "an earlier last bus is reported, whatever else runs" (
   }
 }
 
+fn has_unchanged_route(pair: samples.Pair, new_names: Map<Text, Text>) -> Bool {
+  new_names.any((was, now) => [was, now].any(name => is_unchanged(name, pair, new_names)))
+}
+
 // The plain version: whether the route that has this name has the same buses in both versions.
 fn is_unchanged(name: Text, pair: samples.Pair, new_names: Map<Text, Text>) -> Bool {
   listed = pair.new_journeys.map(journey => samples.Journey {
@@ -1849,7 +1853,7 @@ fn expect_plain_report(seed: u64, with_renames: Bool = false) {
   if top != 5 { command.add(" --top {top}") }
   if each_stop { command.add(" --each-stop") }
 
-  if new_names.any((was, now) => [was, now].any(name => is_unchanged(name, pair, new_names))) {
+  if has_unchanged_route(pair, new_names) {
     result = run_command(command)
     expect (seed, result.exit_code, result.stderr.contains("is unchanged")) == (seed, 1, true)
     return
@@ -1974,4 +1978,42 @@ test "identical timetables show no changes, whatever is said to be renamed" (fir
       expect result.exit_code == 1 and result.stderr.starts_with("cutfinder: --renamed ")
     }
   })
+}
+
+test "a good transfer that's written with a new name is never refused for anything else" (
+  first_seed: u32,
+) with scenarios {
+  set_time_limit(120s)
+  scenarios.run(main, autostart: false, () => {
+    for seed in 0..3 { expect_old_name_given(u64(first_seed) * 3 + u64(seed)) }
+  })
+}
+
+fn expect_old_name_given(seed: u64) {
+  var rng = random.new(seed)
+  pair = samples.draw_pair(edit rng)
+  new_names = samples.draw_new_names(pair, edit rng)
+  if has_unchanged_route(pair, new_names) { return }
+
+  var change = plain_transfers.draw("T", pair.old_journeys, edit rng) else return
+  write_feed("old", samples.files_of(pair.old_journeys))
+  write_feed("new", samples.files_of(pair.new_journeys, new_names))
+  var command = "old new --day 2027-01-11 --transfers t.csv"
+  for route, name in new_names { command.add(" --renamed '{route}={name}'") }
+
+  // The new version may have trips with no direction, which rule out naming one.
+  (change.from.direction, change.to.direction) = (none, none)
+  edit leg = if rng.below(2) == 0 { change.from } else { change.to }
+  old_name = leg.route else panic("a leg has a route")
+  new_name = new_names.get(old_name) else return
+  leg.route = new_name
+  write_file("t.csv", plain_transfers.file_of([change]))
+
+  // It's accepted only if the new name is also the old name of a route that fits the transfer.
+  result = run_command(command)
+  if result.exit_code == 0 {
+    expect (seed, samples.routes.has(new_name)) == (seed, true)
+  } else {
+    expect (seed, result.stderr.ends_with("old name, {old_name}\n")) == (seed, true)
+  }
 }
