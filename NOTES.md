@@ -52,4 +52,5 @@ None.
 - A rename's NEW may be the name of another route in the old timetable. Unless that one is renamed too, it has no buses left.
 - A rename needs a trip on each side that has stop times and runs on at least one date. A route that's only in routes.txt, or has only rides on demand, has none.
 - The new timetable's own route called OLD, if it runs on no compared new date, has no say in checking the file of transfers.
+- In the file of transfers, a rename's NEW that's also another route's old name means that other route. The old name is suggested only if the renamed route calls at the stop, and the other doesn't, or only the renamed one lets riders on or off as the transfer needs.
 - Of several renames that don't fit, the first is the one that's reported. If it has an unchanged route, that's the reason given, whatever else is wrong with it.

@@ -37,7 +37,7 @@ At each stop it compares each route alone, and then all routes together. A gain 
 - **Average waits,** for a rider who turns up at random, during the hours in which both versions have buses.
 - **Transfers.** The rider of each old arrival takes the new bus that arrives nearest to it, walks, and catches the first onward bus. The connection is broken if that leaves them with no onward bus, or if no bus arrives all day. One that was within the longest accepted wait is also broken if it's now over it, or if no bus arrives within that much of the old one. A rider whose wait was already over it takes the nearest arrival however far off. Otherwise any longer wait is reported as such.
 
-The file of transfers is CSV. Stops go by `stop_id`, and routes by the name that the report shows. For a renamed route, that's its old name.
+The file of transfers is CSV. Stops go by `stop_id`, and routes by the name that the report shows. For a renamed route, that's its old name, and a transfer that uses the new one is refused and told so.
 
     name,from_stop,from_route,to_stop,to_route,walk_minutes
     Harbor to Hospital,20,5,21,9,4

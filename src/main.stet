@@ -84,11 +84,13 @@ fn read_transfers(
   old_timetable: Timetable,
   new_timetable: Timetable,
   by_day: [(Date, Numbering)],
+  renamed: [Rename],
 ) -> List<Transfer> {
   named = file else return []
   text = io.read_text(named.path()) catch e { fail BadInput { message: e.unquoted() } }
   otherwise = directions.match_on_any_date(old_timetable, new_timetable)
-  feeds = Feeds { old_timetable, new_timetable, numberings: Numberings { by_day, otherwise } }
+  numberings = Numberings { by_day, otherwise }
+  feeds = Feeds { old_timetable, new_timetable, numberings, renamed }
   transfers.parse(named.text(), text, feeds) catch e { fail BadInput { message: "{e}" } }
 }
 
@@ -113,7 +115,7 @@ fn compare(options: Options, days: [DayPair], day_parts: [Part], renamed: [Renam
   }
 
   by_day = days.map(day => (day.new_date, directions.match_on(day, old_timetable, new_timetable)))
-  named = read_transfers(options.transfers, old_timetable, new_timetable, by_day)
+  named = read_transfers(options.transfers, old_timetable, new_timetable, by_day, renamed)
   layout = report.Layout { top: options.top, each_stop: options.each_stop }
 
   var reports = List<Text>()

@@ -3,6 +3,7 @@ import ./clock { Time }
 import ./connections { Attempt, Offer, Setback, Terms }
 import ./numbering { Numberings }
 import ./parts { Period }
+import ./renames { Rename }
 import ./service_day { Buses, ServiceDay }
 import ./sheet { Column, Sheet }
 import ./times
@@ -81,11 +82,27 @@ pub data Feeds {
   old_timetable: read Timetable,
   new_timetable: read Timetable,
   numberings: Numberings = Numberings {},
+  renamed: List<Rename> = [],
 }
 
 fn Feeds.lines_at(self, stop_id: Str, route: Str) -> Set<(Event, Line)> {
   @old_timetable.lines_at(stop_id, route, Numberings {})
     .union(@new_timetable.lines_at(stop_id, route, @numberings))
+}
+
+// If `route` is a new name, returns the old one. A new name may also be another route's old one,
+// so this is only where the renamed route fits the stop better.
+fn Feeds.old_name_meant(self, stop_id: Str, route: Str, event: Event) -> Text? {
+  rename = try @renamed.first_where(other => other.new_name == route)
+  named = @lines_at(stop_id, route).map(((kind, _)) => kind)
+  meant = @lines_at(stop_id, rename.old_name).map(((kind, _)) => kind)
+  fits_better = if named.is_empty() {
+    not meant.is_empty()
+  } else {
+    meant.has(event) and not named.has(event)
+  }
+
+  if fits_better { rename.old_name } else { none }
 }
 
 // Whether riders can get on one of the leg's buses at its stop, or off one, in either version.
@@ -150,6 +167,10 @@ fn read_leg(rows: Sheet, columns: LegColumns, event: Event, feeds: Feeds) -> Leg
   route = rows.filled_cell(columns.route)
   direction = timetable.read_direction(rows, columns.direction)
   buses = Buses { route, direction }
+
+  if feeds.old_name_meant(stop_id, route, event) is some(old_name) {
+    fail rows.bad_cell(columns.route, "is a new name. Use the route's old name, {old_name}")
+  }
 
   offered = feeds.lines_at(stop_id, route)
   lines = offered.map(((_, line)) => line)

@@ -67,3 +67,19 @@ test "a transfer needs a name of its own and a walking time" {
   expect refusal("Clinic,b,5,,c,9,,4,\n".repeat(2)) == `t.csv:3: name "Clinic" is listed twice`
   expect parsed("Clinic,b,5,,c,9,,{each("", "-1", "2.5", "60000")},") fails Problem { line: 2, .. }
 }
+
+test "a new name that's also another route's old one means that route, wherever it fits" {
+  source = Timetable.parse(feed(["5 mon a=7:00 b=7:10", "9 mon c=7:00 b=7:10 a=7:20"]))
+  renamed: List<Rename> = [Rename { old_name: "5", new_name: "9" }]
+  both = Feeds { old_timetable: source, new_timetable: source, renamed }
+  expect parse("t.csv", "{header}T,b,9,,b,9,,4,", both)[0].first.buses.route == "9"
+  expect parse("t.csv", "{header}T,b,9,,a,9,,4,", both) fails Problem {
+    message: `to_route "9" is a new name. Use the route's old name, 5`,
+    ..,
+  }
+
+  expect parse("t.csv", "{header}T,d,9,,b,9,,4,", both) fails Problem {
+    message: "route 9 doesn't call at stop d in either timetable",
+    ..,
+  }
+}
