@@ -68,6 +68,16 @@ assert day.endswith("Part: Day, 07:00 to 23:00\n\nNo changes.\n\n"), day
 assert "Street 1200 [1200], route 60: 10 fewer, was 20 buses, now 10" in night, night
 assert "route 60: 1 h earlier, was 24:54, now 23:54" in night, night
 
+# Every trip gets a direction, numbered the other way in the new version, which changes nothing.
+for folder, direction in [("old", 0), ("new", 1)]:
+    with open(f"{folder}/trips.txt", "r+") as trips:
+        header, *rows = trips.read().splitlines()
+        trips.seek(0)
+        trips.write(f"{header},direction_id\n")
+        trips.writelines(f"{row},{direction}\n" for row in rows)
+renumbered = compare("old", "new", parts)
+assert renumbered == output, renumbered
+
 # Every route takes the next one's number, which only adds a line for each to the report.
 renames = [(route, route + 1) for route in range(ROUTES)]
 with open("new/routes.txt", "w") as routes:
