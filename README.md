@@ -80,12 +80,31 @@ These come after a day's "New:" line and any renames, aren't repeated in its par
 
 ## Limits
 These rules can miss a cut, so "LOSSES: none" doesn't mean that no rider is worse off. They can also show one that isn't real.
+
+**At stops**
 - **A new gap that covers most of a longer old one isn't shown.** 07:00 08:00 12:00 can become 07:00 10:01 12:00 with no loss.
 - **A stop's only bus has no gap.** A 12:00 that becomes a 03:00 and a 23:00 shows only gains.
-- **A feed covers every date from its first to its last.** One stray date in December makes a March timetable cover January, which then shows as 0 trips and the loss of every bus.
-- **A transfer's rider takes the nearest arrival,** even if another would connect. With a 4 minute walk to a 07:15, a 07:10 that becomes a 07:07 and a 07:12 is called broken.
+- **Arrivals are compared both ways together, and only at the ends of the day.** Where a route ends at a stop from both sides, a late arrival from one side hides the loss of the last from the other. A lost midday arrival isn't shown.
+- **Two routes with the same name are compared as one,** so one's buses can hide the other's cuts at a stop that they share.
+- **A route's branches aren't compared.** If a bus keeps its times but goes on to another branch, the loss of the through ride may not show.
+- **Two buses at the same second count as one,** even on different routes. If they're moved to meet, a part shows fewer buses for the routes together.
+- **A bus that has to be booked by phone counts like any other.** Changing its `pickup_type` or `drop_off_type` to 2 shows no change.
+
+**Directions**
 - **Directions can be matched wrongly,** with no warning. A hop that's only in one version, or has both numbers or a blank one, goes the way of most of its route. That's wrong if only that part was renumbered, or if a renumbered route kept none of its hops. The same buses can then show as cuts and broken connections, and a real cut can be hidden or show as a gain. And if one direction's buses take over a hop from the other's, they count as the same buses.
 - **A missing direction isn't guessed.** If any of a route's departures at a stop has no `direction_id`, both ways are compared as one, so a homeward bus can hide a lost outward one. The report warns of that if either version has buses going both ways from that stop.
+- **Two ways with the same `direction_id` are compared as one** too, with no warning. So are two that share a number only in the old timetable, since they go by its numbers.
+
+**Transfers**
+- **A transfer's rider takes the nearest arrival,** even if another would connect. With a 4 minute walk to a 07:15, a 07:10 that becomes a 07:07 and a 07:12 is called broken. A rider whose wait was already too long may be moved by hours, and the transfer shows nothing unless they then wait longer or are stranded.
+- **Two buses that move together can be called a broken connection,** and a new one, if they move by more than the longest accepted wait.
+- **A transfer with no direction takes buses going either way,** with no warning. So a homeward bus can hide a broken connection to an outward one.
+- **An unknown column in the file of transfers is ignored.** A misspelt one, such as `to_direction_id` or `max_wait`, can hide a broken connection or show a false one. A file with only its header checks nothing.
+- **A transfer doesn't see another service day's buses.** A 24:00 arrival has no onward bus if the feed lists that bus as the next day's 00:10. Listing it the other way shows as a new or a broken connection.
+
+**Feeds**
+- **A feed covers every date from its first to its last.** One stray date in December makes a March timetable cover January, which then shows as 0 trips and the loss of every bus.
+- **A damaged file can pass for a real change, or hide one.** An optional file that's empty, or is a link to one that's gone, is read as no file. So a lost frequencies.txt shows false cuts, and a lost calendar_dates.txt can hide a day without service. A stop_times.txt that ends in the middle of a trip shows false cuts too.
 
 ## What's proved
 The proofs take it on trust that the files were read rightly and the directions matched rightly. Both are only tested, and matching has the limit given above. The proofs are about runs that finish, and don't rule out a crash.

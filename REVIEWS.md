@@ -1,4 +1,5 @@
 # Reviews
+Bugs 1 to 5 below have since been fixed, and a rename is no longer refused for a leftover trip. The owner settled the other questions as built, and README.md's limits have those that can hide a cut or show a false one.
 
 ## 2027-01-07, at 9a49487
 A trip is written as its route, its `direction_id`, and its stops and times: `5/0 a 7:00 b 7:10`. Unless it says otherwise, every trip runs daily in 2027, and the command is `tmp/main old new --day 2027-01-11`. Every output below was seen.
