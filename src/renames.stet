@@ -230,6 +230,8 @@ proof fn stay_the_same(day: DayPair, was: Timetable, given: Timetable, now: Time
     }
   } by {
     timetable.passes_as_listed(was, route, day.old_date, passing)
+
+    // The same goes for the new timetable, so equal visits mean equal passings.
     timetable.passes_as_listed(given, route, day.new_date, passing)
   }
 
