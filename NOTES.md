@@ -1,7 +1,7 @@
 # Notes
 
 ## Open questions
-None.
+- A transfer that names a direction is refused if a bus of its route calls at that stop with no `direction_id`, even if that bus runs only on dates that aren't compared. That changes no losses or gains, so rule 15 holds, but last season's trips can still block a report. Should only the compared days count there?
 
 ## Rules that must always hold
 1. A bus after midnight counts toward the service day it was listed under.

@@ -27,7 +27,7 @@ The two operands are folders that hold unzipped GTFS feeds, the old one first.
 
 It exits with 0 when it has printed a report, 1 for an input that it can't use, 2 for a wrong command line, and 3 if output was lost.
 
-Two feeds of 2 million stop times each, as test/city.py writes them, need about 320 MB. Comparing one day has been timed at anything from 1.3 to 3.9 seconds. Where it took 1.3, feeds of ten times that size took about 10 seconds and 3.2 GB. At the smaller size, each part added 0.1 to 0.3 seconds.
+Two feeds of 2 million stop times each, as test/city.py writes them, need about 320 MB. Comparing one day has been timed at anything from 1.3 to 3.9 seconds. Where it took 1.3, feeds of ten times that size took about 10 seconds and 3.2 GB. At the smaller size, each part added 0.1 to 0.3 seconds, matching directions about 0.1 for each day, and renaming all 250 routes about 0.4 for each day.
 
 ## What it compares
 At each stop it compares each route alone, and then all routes together. A gain is a loss with the two versions swapped.
@@ -165,7 +165,8 @@ An entry's wording is only tested. That includes which figure it calls old and w
 ## What's only tested
 - **Reading** the command line, the feeds and the file of transfers, and gathering each trip's rows. So it's only tested that 25:10:00 is read as 25:10, that trip ids make no difference to what's read, and that a date that doesn't exist is refused.
 - **Matching directions,** and that a trip which doesn't run on the compared date has no say in it.
-- **A renamed route's report:** that the command undoes the renames before it compares anything, so that the report is what it would have been under the old name, with the "Renamed:" lines added.
+- **A renamed route's report:** that the command undoes the renames before it compares anything, so that the report is what it would have been under the old name, with the "Renamed:" lines added. So it's only tested that identical timetables end with "No changes." whatever is said to be renamed.
+- **A transfer's refusal:** that a good transfer isn't refused, and which reason is given, such as to use a route's old name.
 - **The times** of stops that list none, and the moment from which a trip in frequencies.txt is repeated.
 - **Arrivals:** that a change is left out when the departures share it, and which of the two marks it gets.
 - **Average waits,** in a day or a part: their sizes, and that a longer one is always found.
