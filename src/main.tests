@@ -1832,7 +1832,8 @@ fn is_unchanged(name: Text, pair: samples.Pair, new_names: Map<Text, Text>) -> B
 
 fn expect_plain_report(seed: u64, with_renames: Bool = false) {
   var rng = random.new(seed)
-  pair = samples.draw_pair(edit rng)
+  var pair = samples.draw_pair(edit rng)
+  if with_renames and rng.below(10) == 0 { pair = samples.with_routes_alike(pair) }
   matched = plain_directions.matched(pair)
   journeys = matched.old_journeys + matched.new_journeys
   names = ["T", "U", "V", "W"].first_items(rng.below(5))

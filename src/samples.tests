@@ -155,6 +155,14 @@ pub fn with_numbers_by_hop(journeys: [Journey], edit rng: Rng) -> List<Journey> 
   all
 }
 
+// Every route has route 5's old journeys, in both versions. So one that takes another's name seems
+// to be unchanged.
+pub fn with_routes_alike(pair: Pair) -> Pair {
+  fives = pair.old_journeys.filter(journey => journey.route == "5")
+  journeys = routes.flat_map(route => fives.map(journey => Journey { ..journey, route }))
+  Pair { old_journeys: journeys, new_journeys: journeys }
+}
+
 // Gives new names to most of the routes that have buses in both versions. They often take each
 // other's old names.
 pub fn draw_new_names(pair: Pair, edit rng: Rng) -> Map<Text, Text> {
