@@ -1967,7 +1967,9 @@ test "identical timetables show no changes, whatever is said to be renamed" (fir
     var names = samples.routes
     rng.shuffle(edit names)
     names.truncate(2 + rng.below(2))
-    var command = "feed feed --day 2027-01-11"
+
+    // Most trips run only on Mondays, so a Tuesday's renames are often of routes with no buses.
+    var command = "feed feed --day 2027-01-{11 + rng.below(2)}"
     for at, name in names {
       command.add(" --renamed {name}={names[(at + 1) % names.size]}")
     }
