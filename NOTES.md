@@ -1,25 +1,18 @@
 # Notes
 
-## Open questions
-- A transfer that names a direction is refused if a bus of its route calls at that stop with no `direction_id`, even if that bus runs only on dates that aren't compared. That changes no losses or gains, so rule 15 holds, but last season's trips can still block a report. Should only the compared days count there?
-
 ## Rules that must always hold
 1. A bus after midnight counts toward the service day it was listed under.
-2. Identical timetables show no changes, however their trips are numbered or ordered, and whichever way is called direction 0.
+2. Identical timetables show no changes, in the day or in any part, however their trips are numbered or ordered, and whichever way is called direction 0. Compared on the same date, they show none with renames either.
 3. A transfer counts only when it leaves the full walking time.
-4. An earlier last bus or a later first bus is never missed, whatever the count of trips. This doesn't reach a stop where a route's two ways are compared as one (see README.md's limits).
-5. Adding buses never shows as a loss at a stop, and taking buses away never shows as a gain there.
+4. An earlier last bus or a later first bus is never missed, whatever the count of trips. This doesn't reach a stop where a route's two ways are compared as one (see README.md's limits). Nor is a route's earlier last arrival or later first arrival missed: it's reported, or its departures from that stop have lost at least as much.
+5. Adding buses never shows as a loss at a stop, in the day or in any part, and taking buses away never shows as a gain there.
 6. A date that doesn't exist, or that a timetable doesn't cover, is refused, and never read as a day without buses.
-7. Of the gaps compared for the same buses at a stop, the one that grew most is always reported, at its full length.
-8. A route's earlier last arrival or later first arrival at a stop is never missed: it's reported, or its departures there have lost at least as much.
-9. A part's edges never shorten a gap, invent a first or last bus, or break a connection. Of the compared gaps that overlap it, the one that grew most is always reported whole.
-10. Parts that meet end to end count each departure and each broken connection within them exactly once.
-11. In every part, identical timetables show no changes, and adding buses never shows as a loss at a stop.
-12. A renamed route's losses and gains are just those that it would have had if it had kept its name. A rename never joins two routes into one.
-13. Without `--renamed`, no route's name is changed, and no report has a "Renamed:" line.
-14. If a rider had an onward bus, and their nearest new arrival has none, that's always a broken connection.
-15. A trip that doesn't run on its timetable's compared date never changes that day's losses or gains.
-16. Identical timetables compared on the same date never show changes, with renames or without.
+7. Of the gaps compared for the same buses at a stop, the one that grew most is always reported, at its full length. A part does the same with those that overlap it.
+8. A part's edges never shorten a gap, invent a first or last bus, or break a connection.
+9. Parts that meet end to end count each departure and each broken connection within them exactly once.
+10. A renamed route's losses and gains are just those that it would have had if it had kept its name. A rename never joins two routes into one.
+11. If a rider had an onward bus, and their nearest new arrival has none, that's always a broken connection.
+12. A trip that doesn't run on its timetable's compared date never changes that day's losses or gains.
 
 ## Other rules
 - A timetable's first and last dates are those that any service is listed for. feed_info.txt isn't read.

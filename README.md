@@ -42,7 +42,7 @@ The file of transfers is CSV. Stops go by `stop_id`, and routes by the name that
     name,from_stop,from_route,to_stop,to_route,walk_minutes
     Harbor to Hospital,20,5,21,9,4
 
-It may also have `max_wait_minutes`, the longest accepted wait after the walk, which is 15 if it's blank. Where a route uses one stop in both directions, add `from_direction` or `to_direction`, with its `direction_id` in the old timetable.
+It may also have `max_wait_minutes`, the longest accepted wait after the walk, which is 15 if it's blank. Where a route uses one stop in both directions, add `from_direction` or `to_direction`, with its `direction_id` in the old timetable. A transfer that names a direction is refused if a bus of its route calls at that stop with no `direction_id`, on whatever date it runs.
 
 ## Directions
 Two versions can number a route's directions differently, so they're matched, and go by the old timetable's numbers. That's done for each compared day, using only the trips that run on its two dates. A *hop* is a route's way from one stop to the next.

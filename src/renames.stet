@@ -158,7 +158,7 @@ pub fn undo(
   claim succeeds == every rename in renames { rename.fits(renames, days, old_timetable, given) }
   claim new_timetable.differs_only_in_names(given)
 
-  // Rule 12. An old name has just the trips of its new one, and other routes keep their names.
+  // Rule 10. An old name has just the trips of its new one, and other routes keep their names.
   claim if succeeds {
     every at, trip in given.trips {
       (was, now) = (trip.line.route, new_timetable.trips[at].line.route)
@@ -175,12 +175,11 @@ pub fn undo(
     }
   }
 
-  // Rule 16. On a day when both versions list the same buses, they still do.
+  // Rule 2. On a day when both versions list the same buses, they still do.
   claim every day in days {
     if list_the_same(day, old_timetable, given) { list_the_same(day, old_timetable, new_timetable) }
   }
 
-  // Rule 13.
   claim if renames.is_empty() { succeeds and identical(new_timetable, given) }
 
   if renames.is_empty() { return }

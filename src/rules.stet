@@ -18,7 +18,7 @@ pub type Version { source: Timetable, date: Date, numbering: Numbering, day: Ser
 
 spec fn Version.lists(self, visit: Visit) -> Bool { @source.lists(@date, visit, @numbering) }
 
-// Rules 2 and 11. It's enough that both list the same buses, in whatever trips and order.
+// Rule 2. It's enough that both list the same buses, in whatever trips and order.
 pub proof fn identical_timetables_show_no_changes(
   one: Version,
   other: Version,
@@ -35,8 +35,7 @@ pub proof fn identical_timetables_show_no_changes(
   }
 }
 
-// Rules 5 and 11. A gain is a loss with the two swapped, so this also says that removing buses is
-// no gain.
+// Rule 5. A gain is a loss with the two swapped, so this also says that removing buses is no gain.
 pub proof fn adding_buses_is_no_loss(fewer: Version, more: Version, period: Period) {
   require every visit: Visit {
     if fewer.lists(visit) { more.lists(visit) }
@@ -45,7 +44,7 @@ pub proof fn adding_buses_is_no_loss(fewer: Version, more: Version, period: Peri
   claim stop_changes.find(fewer.day, more.day, period).is_empty()
 }
 
-// Rules 4 and 8, with `end` as :last_bus or :first_bus. If a rider's route now has no bus at their
+// Rule 4, with `end` as :last_bus or :first_bus. If a rider's route now has no bus at their
 // stop that goes their way and is as late as theirs, or as early, they're told.
 pub proof fn no_rider_is_cut_off_unannounced(
   old_version: Version,
@@ -75,7 +74,7 @@ pub proof fn no_rider_is_cut_off_unannounced(
   prove stop_changes.is_cut_off(ride, end, old_version.day, new_version.day)
 }
 
-// Rule 9, at stops. A part has only departures. Each gap, and each first or last bus, is as true of
+// Rule 8, at stops. A part has only departures. Each gap, and each first or last bus, is as true of
 // the whole day's buses as the day's own are.
 pub proof fn edges_invent_nothing(better: ServiceDay, worse: ServiceDay, part: Part) {
   claim if stop_changes.find(better, worse, :part(part)) returns changes {
@@ -85,7 +84,7 @@ pub proof fn edges_invent_nothing(better: ServiceDay, worse: ServiceDay, part: P
   }
 }
 
-// Rule 9, at transfers. A part has just the day's setbacks whose old arrival is in it.
+// Rule 8, at transfers. A part has just the day's setbacks whose old arrival is in it.
 pub proof fn edges_break_no_connection(
   transfer: Transfer,
   better: ServiceDay,
@@ -102,7 +101,7 @@ spec fn is_made_of(whole: Part, earlier: Part, later: Part) -> Bool {
   whole.from == earlier.from and earlier.to == later.from and later.to == whole.to
 }
 
-// Rule 10, for departures, and for a transfer's arrivals.
+// Rule 9, for departures, and for a transfer's arrivals.
 pub proof fn parts_count_each_bus_once(buses: Times, whole: Part, earlier: Part, later: Part) {
   require is_made_of(whole, earlier, later)
 
@@ -110,7 +109,7 @@ pub proof fn parts_count_each_bus_once(buses: Times, whole: Part, earlier: Part,
     == buses.during(:part(earlier)).all.size + buses.during(:part(later)).all.size
 }
 
-// Rule 10, for connections.
+// Rule 9, for connections.
 pub proof fn parts_count_each_broken_connection_once(
   transfer: Transfer,
   better: ServiceDay,
