@@ -1,12 +1,10 @@
+import ./feeds { january }
 import ./sheet { Problem }
 
 const weekly_header =
   "service_id,monday,tuesday,wednesday,thursday,friday,saturday,sunday,start_date,end_date\n"
 
 const exceptions_header = "service_id,date,exception_type\n"
-
-// The 4th is a Monday.
-fn january(day: Int) -> Date { Date.of(2027, 1, day) else panic("January has that day") }
 
 fn calendar_of(weekly: Str, exceptions: Str) -> Calendar {
   Calendar.parse("{weekly_header}{weekly}", "{exceptions_header}{exceptions}")

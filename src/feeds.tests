@@ -3,8 +3,14 @@ import time { Date }
 import ./service_day { ServiceDay }
 import ./timetable { Files, Timetable }
 
-// The 11th is a Monday.
+// The 4th and the 11th are Mondays.
 pub fn january(day: Int) -> Date { Date.of(2027, 1, day) else panic("January has that day") }
+
+pub fn gtfs_time(seconds: Int) -> Text {
+  "{seconds / 3600}:{(seconds / 60 % 60).zero_pad(2)}:{(seconds % 60).zero_pad(2)}"
+}
+
+pub fn hours_and_minutes(minute: Int) -> Text { "{minute / 60}:{(minute % 60).zero_pad(2)}" }
 
 // Each trip is written as "5 mon a=7:00 b=7:10", or with a direction as "5/1 mon …". The services
 // mon and tue run on those days in January 2027. The stops are a, b and c, and the routes are

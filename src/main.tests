@@ -2,7 +2,7 @@
 import random
 import server/scenarios { CommandResult, run_command, start_command, write_file }
 import ./clock { Time }
-import ./feeds { feed, january }
+import ./feeds { feed, hours_and_minutes, january }
 import ./plain_directions
 import ./plain_report { Request }
 import ./plain_stops
@@ -1691,8 +1691,6 @@ type Slot = Int where 0 <= it <= 23
 data SampleTrip { service: Service, pattern: Pattern, slot: Slot, is_on_monday: Bool }
 
 fn SampleTrip.minute_at(self, position: Int) -> Int { 23 * 60 + @slot * 5 + position * 3 }
-
-fn hours_and_minutes(minute: Int) -> Text { "{minute / 60}:{(minute % 60).zero_pad(2)}" }
 
 fn sample_feed(trips: [SampleTrip], first_trip_id: Int = 0) -> Files {
   feed(

@@ -1,5 +1,6 @@
 // Draws pairs of small timetables that have much in common, and writes them as GTFS feeds.
 import random { Rng }
+import ./feeds { gtfs_time }
 import ./timetable { Files }
 
 // Times are in minutes.
@@ -209,7 +210,7 @@ pub fn files_of(journeys: [Journey], new_names: Map<Text, Text> = Map()) -> File
     direction = journey.direction.map(number => "{number}") else ""
     files.trips.add("{id},r{journey.route},{direction},{journey.service.name}\n")
     for at, halt in reverse journey.halts {
-      times = "{gtfs_time(halt.arrives)},{gtfs_time(halt.departs)}"
+      times = "{gtfs_time(halt.arrives * 60)},{gtfs_time(halt.departs * 60)}"
       access = [halt.picks_up, halt.drops_off].map(allowed => if allowed { "0" } else { "1" })
       files.stop_times.add("{id},{at * 5},{halt.stop},{times},{access.join(",")}\n")
     }
@@ -217,5 +218,3 @@ pub fn files_of(journeys: [Journey], new_names: Map<Text, Text> = Map()) -> File
 
   files
 }
-
-fn gtfs_time(minute: Int) -> Text { "{minute / 60}:{(minute % 60).zero_pad(2)}:00" }

@@ -1,5 +1,5 @@
+import ./feeds { gtfs_time }
 import ./sheet { Problem }
-import ./feeds
 
 const stop_times_header = "trip_id,arrival_time,departure_time,stop_id,stop_sequence"
 
@@ -120,10 +120,6 @@ test "a damaged feed is read or refused, and never panics" (file: u8, position: 
 test "frequencies that end as they start give no bus" {
   frequencies = "{frequencies_header}t,1:00:00,1:00:00,600\n"
   expect Timetable.parse(Files { ..small_feed(), frequencies }).trips.is_empty()
-}
-
-fn gtfs_time(seconds: Int) -> Text {
-  "{seconds / 3600}:{(seconds / 60 % 60).zero_pad(2)}:{(seconds % 60).zero_pad(2)}"
 }
 
 type Few = Int where 1 <= it <= 4
