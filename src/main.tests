@@ -32,6 +32,13 @@ fn with_one_trip(scene: fn()) {
   with_feeds(feed(["5 mon a=7:00 b=7:10"]), feed(["5 tue a=7:00 b=7:10"]), scene)
 }
 
+// Compares the two lists of trips on Monday, and expects just this report.
+fn expect_report(old_trips: [Text], new_trips: [Text], options: Str = "", stdout: Str) {
+  with_feeds(feed(old_trips), feed(new_trips), () => {
+    expect run_command("old new --day 2027-01-11 {options}") == CommandResult { stdout }
+  })
+}
+
 fn refused(exit_code: u8, message: Str) -> CommandResult {
   CommandResult { exit_code, stderr: "cutfinder: {message}\n" }
 }
@@ -277,19 +284,11 @@ fn ash_to_birch(route: Str, departures: Str) -> List<Text> {
   })
 }
 
-fn route_five(departures: Str) -> Files { feed(ash_to_birch("5", departures)) }
-
-fn expect_report(old_departures: Str, new_departures: Str, stdout: Str) {
-  with_feeds(route_five(old_departures), route_five(new_departures), () => {
-    expect run_command("old new --day 2027-01-11") == CommandResult { stdout }
-  })
-}
-
 test "a token first bus doesn't hide the gap after it" with scenarios {
   expect_report(
-    "6:00 7:00 8:00 9:00",
-    "3:30 7:00 8:00 9:00",
-    """
+    ash_to_birch("5", "6:00 7:00 8:00 9:00"),
+    ash_to_birch("5", "3:30 7:00 8:00 9:00"),
+    stdout: """
       Old: Monday 2027-01-11, 4 trips
       New: Monday 2027-01-11, 4 trips
 
@@ -314,9 +313,9 @@ test "a token first bus doesn't hide the gap after it" with scenarios {
 
 test "a token last bus doesn't hide the gap before it" with scenarios {
   expect_report(
-    "19:00 20:00 21:00 22:00",
-    "19:00 20:00 21:00 24:30",
-    """
+    ash_to_birch("5", "19:00 20:00 21:00 22:00"),
+    ash_to_birch("5", "19:00 20:00 21:00 24:30"),
+    stdout: """
       Old: Monday 2027-01-11, 4 trips
       New: Monday 2027-01-11, 4 trips
 
@@ -346,9 +345,9 @@ test "a token last bus doesn't hide the gap before it" with scenarios {
 
 test "a gap after two token buses is given at its full length" with scenarios {
   expect_report(
-    "6:00 7:00 8:00 9:00",
-    "3:30 3:45 8:00 9:00",
-    """
+    ash_to_birch("5", "6:00 7:00 8:00 9:00"),
+    ash_to_birch("5", "3:30 3:45 8:00 9:00"),
+    stdout: """
       Old: Monday 2027-01-11, 4 trips
       New: Monday 2027-01-11, 4 trips
 
@@ -378,9 +377,9 @@ test "a gap after two token buses is given at its full length" with scenarios {
 
 test "a first bus that's only a little earlier makes a longer gap too" with scenarios {
   expect_report(
-    "6:00 7:00 8:00 9:00",
-    "5:30 7:00 8:00 9:00",
-    """
+    ash_to_birch("5", "6:00 7:00 8:00 9:00"),
+    ash_to_birch("5", "5:30 7:00 8:00 9:00"),
+    stdout: """
       Old: Monday 2027-01-11, 4 trips
       New: Monday 2027-01-11, 4 trips
 
@@ -405,9 +404,9 @@ test "a first bus that's only a little earlier makes a longer gap too" with scen
 
 test "a token bus that becomes a useful one is a shorter gap" with scenarios {
   expect_report(
-    "3:30 7:00 8:00 9:00",
-    "6:00 7:00 8:00 9:00",
-    """
+    ash_to_birch("5", "3:30 7:00 8:00 9:00"),
+    ash_to_birch("5", "6:00 7:00 8:00 9:00"),
+    stdout: """
       Old: Monday 2027-01-11, 4 trips
       New: Monday 2027-01-11, 4 trips
 
@@ -432,9 +431,9 @@ test "a token bus that becomes a useful one is a shorter gap" with scenarios {
 
 test "a first bus that's later by half of its gap has only moved" with scenarios {
   expect_report(
-    "6:00 7:00 8:00 9:00",
-    "3:30 6:30 7:00 8:00 9:00",
-    """
+    ash_to_birch("5", "6:00 7:00 8:00 9:00"),
+    ash_to_birch("5", "3:30 6:30 7:00 8:00 9:00"),
+    stdout: """
       Old: Monday 2027-01-11, 4 trips
       New: Monday 2027-01-11, 5 trips
 
@@ -464,9 +463,9 @@ test "a first bus that's later by half of its gap has only moved" with scenarios
 
 test "a first bus that's later by more than half of its gap has been swallowed" with scenarios {
   expect_report(
-    "6:00 7:00 8:00 9:00",
-    "3:30 6:31 7:00 8:00 9:00",
-    """
+    ash_to_birch("5", "6:00 7:00 8:00 9:00"),
+    ash_to_birch("5", "3:30 6:31 7:00 8:00 9:00"),
+    stdout: """
       Old: Monday 2027-01-11, 4 trips
       New: Monday 2027-01-11, 5 trips
 
@@ -501,9 +500,9 @@ test "a first bus that's later by more than half of its gap has been swallowed" 
 
 test "moving every bus a minute earlier makes no longer gap" with scenarios {
   expect_report(
-    "6:00 7:00 8:00 9:00",
-    "5:59 6:59 7:59 8:59",
-    """
+    ash_to_birch("5", "6:00 7:00 8:00 9:00"),
+    ash_to_birch("5", "5:59 6:59 7:59 8:59"),
+    stdout: """
       Old: Monday 2027-01-11, 4 trips
       New: Monday 2027-01-11, 4 trips
 
@@ -534,9 +533,9 @@ test "moving every bus a minute earlier makes no longer gap" with scenarios {
 
 test "a long old gap doesn't hide a lost rush hour beside it" with scenarios {
   expect_report(
-    "7:00 7:30 8:00 8:30 9:00 15:00",
-    "7:00 9:01 11:00 12:00 13:00 15:00",
-    """
+    ash_to_birch("5", "7:00 7:30 8:00 8:30 9:00 15:00"),
+    ash_to_birch("5", "7:00 9:01 11:00 12:00 13:00 15:00"),
+    stdout: """
       Old: Monday 2027-01-11, 6 trips
       New: Monday 2027-01-11, 6 trips
 
@@ -565,9 +564,9 @@ test "a long old gap doesn't hide a lost rush hour beside it" with scenarios {
 
 test "a new gap isn't compared with an old one of which it covers just half" with scenarios {
   expect_report(
-    "7:00 8:00 12:00",
-    "7:00 10:00 12:00",
-    """
+    ash_to_birch("5", "7:00 8:00 12:00"),
+    ash_to_birch("5", "7:00 10:00 12:00"),
+    stdout: """
       Old: Monday 2027-01-11, 3 trips
       New: Monday 2027-01-11, 3 trips
 
@@ -596,9 +595,9 @@ test "a new gap isn't compared with an old one of which it covers just half" wit
 
 test "a new gap that covers most of a longer old one isn't shown" with scenarios {
   expect_report(
-    "7:00 8:00 12:00",
-    "7:00 10:01 12:00",
-    """
+    ash_to_birch("5", "7:00 8:00 12:00"),
+    ash_to_birch("5", "7:00 10:01 12:00"),
+    stdout: """
       Old: Monday 2027-01-11, 3 trips
       New: Monday 2027-01-11, 3 trips
 
@@ -750,15 +749,8 @@ test "a route whose homeward bus could hide a cut is named in a warning" with sc
   })
 }
 
-fn expect_with_options(old_trips: [Text], new_trips: [Text], options: Str, stdout: Str) {
-  with_feeds(feed(old_trips), feed(new_trips), () => {
-    write_file("transfers.csv", "{transfers_header}At Birch,b,5,b,9,4\n")
-    expect run_command("old new --day 2027-01-11 {options}") == CommandResult { stdout }
-  })
-}
-
 test "buses that move from the peak to midday show in each part" with scenarios {
-  expect_with_options(
+  expect_report(
     ash_to_birch("5/0", "7:00 7:15 7:30 7:45 8:00 9:00 10:00 11:00"),
     ash_to_birch("5/0", "7:00 7:30 8:00 8:30 9:00 9:30 10:00 11:00"),
     "--part 'Morning peak=07:00-08:00' --part Midday=8:00-12:00",
@@ -836,7 +828,7 @@ test "buses that move from the peak to midday show in each part" with scenarios 
 }
 
 test "each part shows its own gap, whole" with scenarios {
-  expect_with_options(
+  expect_report(
     ash_to_birch("5/0", "7:00 7:30 8:00 8:30 9:00 9:30 10:00 10:30 11:00 11:30"),
     ash_to_birch("5/0", "7:00 8:00 8:30 9:00 10:30 11:00 11:30"),
     "--part Late=10:15-12:00 --part Early=07:00-08:00 --part Between=08:00-09:00 --part Short=09:05-09:25",
@@ -923,7 +915,7 @@ test "each part shows its own gap, whole" with scenarios {
 }
 
 test "a bus after midnight is in a part that runs past 24:00" with scenarios {
-  expect_with_options(
+  expect_report(
     ash_to_birch("5/0", "23:00 24:00 25:10"),
     ash_to_birch("5/0", "23:00 24:00"),
     "--part Dawn=00:00-04:00 --part Evening=22:00-24:00 --part Night=22:00-26:00",
@@ -976,7 +968,7 @@ test "a bus after midnight is in a part that runs past 24:00" with scenarios {
 }
 
 test "a later first bus is repeated in the parts that it reaches" with scenarios {
-  expect_with_options(
+  expect_report(
     ash_to_birch("5/0", "6:00 7:00 8:00"),
     ash_to_birch("5/0", "6:40 7:00 8:00"),
     "--part Before=05:00-06:00 --part Walk=wait=06:10-06:20 --part After=06:40-09:00",
@@ -1052,79 +1044,81 @@ test "a broken connection is in the part that holds its old arrival" with scenar
     "9/0 mon b=8:32 c=8:42",
     "9/0 mon b=9:02 c=9:12",
   ]
-  expect_with_options(
-    kept + ["5/0 mon a=7:48 b=7:58"],
-    kept + ["5/0 mon a=7:51 b=8:01"],
-    "--transfers transfers.csv --part Peak=07:00-08:00 --part Later=08:00-09:00",
-    """
-      Old: Monday 2027-01-11, 5 trips
-      New: Monday 2027-01-11, 5 trips
-      Transfer: At Birch (walk 4 min, wait up to 15 min): 2 of 2 arrivals connected, now 1 of 2
+  (was, now) = (kept + ["5/0 mon a=7:48 b=7:58"], kept + ["5/0 mon a=7:51 b=8:01"])
+  with_feeds(feed(was), feed(now), () => {
+    write_file("t.csv", "{transfers_header}At Birch,b,5,b,9,4\n")
+    options = "--transfers t.csv --part Peak=07:00-08:00 --part Later=08:00-09:00"
+    expect run_command("old new --day 2027-01-11 {options}") == CommandResult {
+      stdout: """
+        Old: Monday 2027-01-11, 5 trips
+        New: Monday 2027-01-11, 5 trips
+        Transfer: At Birch (walk 4 min, wait up to 15 min): 2 of 2 arrivals connected, now 1 of 2
 
-      LOSSES
+        LOSSES
 
-      Broken connections
-        At Birch: 1 connection
-          old: arrive 07:58, leave 08:02 after waiting 0 min
-          new: arrive 08:01, too late for 08:02, leave 08:32 after waiting 27 min
+        Broken connections
+          At Birch: 1 connection
+            old: arrive 07:58, leave 08:02 after waiting 0 min
+            new: arrive 08:01, too late for 08:02, leave 08:32 after waiting 27 min
 
-      Later first buses
-        Ash [a], route 5: 3 min later, was 07:48, now 07:51
-          old: 07:48 08:48
-          new: 07:51
-          also, by as much or less, at 1 other stop: Birch [b]
+        Later first buses
+          Ash [a], route 5: 3 min later, was 07:48, now 07:51
+            old: 07:48 08:48
+            new: 07:51
+            also, by as much or less, at 1 other stop: Birch [b]
 
-      GAINS
+        GAINS
 
-      Shorter gaps between buses
-        Ash [a], route 5: 3 min shorter, was 1 h, now 57 min
-          old: 07:48 08:48
-          new: 07:51 08:48
+        Shorter gaps between buses
+          Ash [a], route 5: 3 min shorter, was 1 h, now 57 min
+            old: 07:48 08:48
+            new: 07:51 08:48
 
-      ----------------------------------------
+        ----------------------------------------
 
-      Part: Peak, 07:00 to 08:00
-      Transfer: At Birch (walk 4 min, wait up to 15 min): 1 of 1 arrivals connected, now 0 of 0
+        Part: Peak, 07:00 to 08:00
+        Transfer: At Birch (walk 4 min, wait up to 15 min): 1 of 1 arrivals connected, now 0 of 0
 
-      LOSSES
+        LOSSES
 
-      Broken connections
-        At Birch: 1 connection
-          old: arrive 07:58, leave 08:02 after waiting 0 min
-          new: arrive 08:01, too late for 08:02, leave 08:32 after waiting 27 min
+        Broken connections
+          At Birch: 1 connection
+            old: arrive 07:58, leave 08:02 after waiting 0 min
+            new: arrive 08:01, too late for 08:02, leave 08:32 after waiting 27 min
 
-      Later first buses
-        Ash [a], route 5: 3 min later, was 07:48, now 07:51
-          old: 07:48 08:48
-          new: 07:51
+        Later first buses
+          Ash [a], route 5: 3 min later, was 07:48, now 07:51
+            old: 07:48 08:48
+            new: 07:51
 
-      GAINS
+        GAINS
 
-      Shorter gaps between buses
-        Ash [a], route 5: 3 min shorter, was 1 h, now 57 min
-          old: 07:48 08:48
-          new: 07:51 08:48
+        Shorter gaps between buses
+          Ash [a], route 5: 3 min shorter, was 1 h, now 57 min
+            old: 07:48 08:48
+            new: 07:51 08:48
 
-      ----------------------------------------
+        ----------------------------------------
 
-      Part: Later, 08:00 to 09:00
-      Transfer: At Birch (walk 4 min, wait up to 15 min): 1 of 1 arrivals connected, now 1 of 2
+        Part: Later, 08:00 to 09:00
+        Transfer: At Birch (walk 4 min, wait up to 15 min): 1 of 1 arrivals connected, now 1 of 2
 
-      LOSSES: none
+        LOSSES: none
 
-      GAINS
+        GAINS
 
-      Shorter gaps between buses
-        Ash [a], route 5: 3 min shorter, was 1 h, now 57 min
-          old: 07:48 08:48
-          new: 07:51 08:48
+        Shorter gaps between buses
+          Ash [a], route 5: 3 min shorter, was 1 h, now 57 min
+            old: 07:48 08:48
+            new: 07:51 08:48
 
-      """,
-  )
+        """,
+    }
+  })
 }
 
 test "--top applies within each part, and routes are counted together too" with scenarios {
-  expect_with_options(
+  expect_report(
     ash_to_birch("5/0", "7:00 7:20 7:40 8:00 8:20 8:40 9:00")
       + ash_to_birch("9/0", "7:00 7:21 7:41 8:00 8:21 8:41 9:00"),
     ash_to_birch("5/0", "7:00 7:40 8:00 8:40 9:00")
@@ -1277,7 +1271,7 @@ test "a part that can't be used is a wrong command line, and is quoted" with sce
 }
 
 test "a stop that loses one direction and gains the other has no buses left" with scenarios {
-  expect_with_options(
+  expect_report(
     [7, 22].flat_map(hour => [
       "5/0 mon a={hour}:00 b={hour}:10 c={hour}:20",
       "5/1 mon c={hour}:00 a={hour}:20",
@@ -1286,8 +1280,7 @@ test "a stop that loses one direction and gains the other has no buses left" wit
       "5/0 mon a={hour}:00 c={hour}:20",
       "5/1 mon c={hour}:00 b={hour}:10 a={hour}:20",
     ]),
-    "",
-    """
+    stdout: """
       Old: Monday 2027-01-11, 4 trips
       New: Monday 2027-01-11, 4 trips
 
@@ -1365,7 +1358,7 @@ test "a long wait is a broken connection if no bus arrives all day" with scenari
 }
 
 test "a rename isn't itself a change" with scenarios {
-  expect_with_options(
+  expect_report(
     ash_to_birch("5", "7:00 8:00 25:10"),
     ash_to_birch("5A", "7:00 8:00 25:10"),
     "--renamed 5=5A",
@@ -1496,7 +1489,7 @@ test "renamed routes are followed at transfers and in parts" with scenarios {
 test "a renamed route's directions are matched" with scenarios {
   outward = [7, 8, 9].map(hour => "mon a={hour}:00 b={hour}:10 c={hour}:20")
   back = [7, 8, 9].map(hour => "mon c={hour}:30 b={hour}:40 a={hour}:50")
-  expect_with_options(
+  expect_report(
     outward.map(trip => "5/0 {trip}") + back.map(trip => "5/1 {trip}"),
     outward[..2].map(trip => "5A/1 {trip}") + back.map(trip => "5A/0 {trip}"),
     "--renamed 5=5A",
@@ -1526,7 +1519,7 @@ test "a renamed route's directions are matched" with scenarios {
 
 test "each day names its renames before its warnings, which use the old name" with scenarios {
   trips: List<Text> = ["mon a=7:00 b=7:10 c=7:20", "mon c=8:00 b=8:10 a=8:20"]
-  expect_with_options(
+  expect_report(
     trips.map(trip => "5 {trip}"),
     trips.map(trip => "5A {trip}") + ["5A mon"],
     "--renamed 5=5A --day 2027-01-11",
@@ -1554,7 +1547,7 @@ test "each day names its renames before its warnings, which use the old name" wi
 }
 
 test "a rename is printed on a day when its route doesn't run" with scenarios {
-  expect_with_options(
+  expect_report(
     ["5 tue a=7:00 b=7:10"],
     ["5A tue a=7:00 b=7:10"],
     "--renamed 5=5A",
@@ -1571,7 +1564,7 @@ test "a rename is printed on a day when its route doesn't run" with scenarios {
 
 test "a rename that's wrong, or doesn't fit the timetables, is refused and quoted" with scenarios {
   new_trips = ash_to_birch("5A", "7:00 8:00") + ["5B mon b=9:00 c=9:10"]
-  with_feeds(route_five("7:00 8:00"), feed(new_trips), () => {
+  with_feeds(feed(ash_to_birch("5", "7:00 8:00")), feed(new_trips), () => {
     command = "old new --day 2027-01-11 --renamed"
     expect run_command("{command} 5:5A")
       == refused(2, `--renamed "5:5A": expected OLD=NEW, as in 5=5A`)
@@ -1586,7 +1579,7 @@ test "a rename that's wrong, or doesn't fit the timetables, is refused and quote
 
 test "another route that has the old name can't hide a renamed route's cuts" with scenarios {
   new_trips = ash_to_birch("5A", "7:00") + ash_to_birch("5", "8:00")
-  with_feeds(route_five("7:00 8:00"), feed(new_trips), () => {
+  with_feeds(feed(ash_to_birch("5", "7:00 8:00")), feed(new_trips), () => {
     expect run_command("old new --day 2027-01-11 --renamed 5=5A") == refused(
       1,
       `--renamed "5=5A": the new timetable has a route 5 too, `
