@@ -1,13 +1,13 @@
 // These tests run the real main on a simulated machine.
-import random
+import random { Rng }
 import server/scenarios { CommandResult, run_command, start_command, write_file }
 import ./clock { Time }
 import ./feeds { feed, hours_and_minutes, january }
 import ./plain_directions
 import ./plain_report { Request }
-import ./plain_stops
+import ./plain_renames { has_unchanged_route }
 import ./plain_transfers
-import ./samples
+import ./samples { Journey }
 
 fn with_feeds(old_files: Files, new_files: Files, scene: fn()) {
   scenarios.run(main, autostart: false, () => {
@@ -37,6 +37,25 @@ fn expect_report(old_trips: [Text], new_trips: [Text], options: Str = "", stdout
   with_feeds(feed(old_trips), feed(new_trips), () => {
     expect run_command("old new --day 2027-01-11 {options}") == CommandResult { stdout }
   })
+}
+
+// Runs the scene `count` times on one machine, each time with random numbers of its own.
+fn with_draws(first_seed: u32, count: Int, scene: fn(edit Rng)) {
+  scenarios.run(main, autostart: false, () => {
+    for draw in 0..count {
+      var rng = random.new(u64(first_seed) * u64(count) + u64(draw))
+      scene(edit rng)
+    }
+  })
+}
+
+fn write_journeys(was: [Journey], now: [Journey], new_names: Map<Text, Text> = Map()) {
+  write_feed("old", samples.files_of(was))
+  write_feed("new", samples.files_of(now, new_names))
+}
+
+fn rename_options(new_names: Map<Text, Text>) -> Text {
+  new_names.map((route, name) => " --renamed '{route}={name}'").join("")
 }
 
 fn refused(exit_code: u8, message: Str) -> CommandResult {
@@ -1801,28 +1820,7 @@ test "an earlier last bus is reported, whatever else runs" (
   }
 }
 
-fn has_unchanged_route(pair: samples.Pair, new_names: Map<Text, Text>) -> Bool {
-  new_names.any((was, now) => [was, now].any(name => is_unchanged(name, pair, new_names)))
-}
-
-// The plain version: whether the route that has this name has the same buses in both versions.
-fn is_unchanged(name: Text, pair: samples.Pair, new_names: Map<Text, Text>) -> Bool {
-  listed = pair.new_journeys.map(journey => samples.Journey {
-    ..journey,
-    route: new_names.get(journey.route) else journey.route,
-  })
-
-  choices = samples.stops.flat_map(stop => {
-    [false, true].map(is_arrival => plain_stops.Choice { stop, route: name, is_arrival })
-  })
-
-  was = choices.map(choice => plain_stops.minutes_of(pair.old_journeys, choice))
-  was.any(minutes => not minutes.is_empty())
-    and was == choices.map(choice => plain_stops.minutes_of(listed, choice))
-}
-
-fn expect_plain_report(seed: u64, with_renames: Bool = false) {
-  var rng = random.new(seed)
+fn expect_plain_report(edit rng: Rng, with_renames: Bool = false) {
   var pair = samples.draw_pair(edit rng)
   if with_renames and rng.below(10) == 0 { pair = samples.with_routes_alike(pair) }
   matched = plain_directions.matched(pair)
@@ -1832,127 +1830,93 @@ fn expect_plain_report(seed: u64, with_renames: Bool = false) {
   (top, each_stop) = ([1, 2, 5, 1000][rng.below(4)], rng.below(2) == 0)
 
   new_names = if with_renames { samples.draw_new_names(pair, edit rng) } else { Map<Text, Text>() }
-  write_feed("old", samples.files_of(pair.old_journeys))
-  write_feed("new", samples.files_of(pair.new_journeys, new_names))
+  write_journeys(pair.old_journeys, pair.new_journeys, new_names)
   write_file("t.csv", plain_transfers.file_of(changes))
-  var command = "old new --day 2027-01-11 --transfers t.csv"
+  var command = "old new --day 2027-01-11 --transfers t.csv{rename_options(new_names)}"
   stretches = List.filled_by(rng.below(4), _ => samples.draw_stretch(pair, edit rng))
   for at, part in stretches {
     command.add(" --part P{at}={hours_and_minutes(part.from)}-{hours_and_minutes(part.to)}")
   }
 
-  for route, name in new_names { command.add(" --renamed '{route}={name}'") }
   if top != 5 { command.add(" --top {top}") }
   if each_stop { command.add(" --each-stop") }
 
+  result = run_command(command)
   if has_unchanged_route(pair, new_names) {
-    result = run_command(command)
-    expect (seed, result.exit_code, result.stderr.contains("is unchanged")) == (seed, 1, true)
-    return
+    expect result.exit_code == 1 and result.stderr.contains("is unchanged")
+  } else {
+    stdout = Request { pair, changes, parts: stretches, new_names, top, each_stop }.report()
+    expect result == CommandResult { stdout }
   }
-
-  stdout = Request { pair, changes, parts: stretches, new_names, top, each_stop }.report()
-  expect (seed, run_command(command)) == (seed, CommandResult { stdout })
 }
 
 test "the whole report matches a plain version's" (first_seed: u32) with scenarios {
   set_time_limit(120s)
-  scenarios.run(main, autostart: false, () => {
-    for seed in 0..5 { expect_plain_report(u64(first_seed) * 5 + u64(seed)) }
-  })
+  with_draws(first_seed, 5, (edit rng) => expect_plain_report(edit rng))
 }
 
 test "renamed routes get the report that they'd have had if they had kept their names" (
   first_seed: u32,
 ) with scenarios {
   set_time_limit(120s)
-  scenarios.run(main, autostart: false, () => {
-    for seed in 0..3 {
-      expect_plain_report(u64(first_seed) * 3 + u64(seed), with_renames: true)
-    }
-  })
+  with_draws(first_seed, 3, (edit rng) => expect_plain_report(edit rng, with_renames: true))
 }
 
-// The same journeys in another order, with the directions of some routes numbered the other way.
-fn with_new_numbers(journeys: [samples.Journey], edit rng: random.Rng) -> List<samples.Journey> {
-  var all = copy journeys
-  rng.shuffle(edit all)
-  for route in samples.routes {
-    if rng.below(3) != 0 { all = samples.with_directions_swapped(all, route) }
-  }
-
-  all
+// Compares the two at their stops, and at transfers that are drawn from the old journeys.
+fn expect_no_changes(was: [Journey], now: [Journey], edit rng: Rng) {
+  changes = ["T", "U"].filter_map(name => plain_transfers.draw(name, was, edit rng))
+  write_journeys(was, now)
+  write_file("t.csv", plain_transfers.file_of(changes))
+  expect run_command("old new --day 2027-01-11 --transfers t.csv").stdout
+    .ends_with("\nNo changes.\n")
 }
 
 test "identical timetables show no changes, however their directions are numbered" (first_seed: u32)
     with scenarios {
   set_time_limit(120s)
-  scenarios.run(main, autostart: false, () => {
-    for seed in 0..3 {
-      var rng = random.new(u64(first_seed) * 3 + u64(seed))
-      journeys = samples.draw_pair(edit rng).old_journeys
-      changes = ["T", "U"].filter_map(name => plain_transfers.draw(name, journeys, edit rng))
-      write_feed("old", samples.files_of(journeys))
-      write_feed("new", samples.files_of(with_new_numbers(journeys, edit rng)))
-      write_file("t.csv", plain_transfers.file_of(changes))
-      expect run_command("old new --day 2027-01-11 --transfers t.csv").stdout
-        .ends_with("\nNo changes.\n")
-    }
+  with_draws(first_seed, 3, (edit rng) => {
+    journeys = samples.draw_pair(edit rng).old_journeys
+    renumbered = samples.with_new_numbers(journeys, edit rng)
+    expect_no_changes(journeys, renumbered, edit rng)
   })
 }
 
 test "the same buses show no changes, wherever trips end and their numbers change" (first_seed: u32)
     with scenarios {
   set_time_limit(120s)
-  scenarios.run(main, autostart: false, () => {
-    for seed in 0..3 {
-      var rng = random.new(u64(first_seed) * 3 + u64(seed))
-      buses = samples.draw_pair(edit rng).old_journeys
-      journeys = samples.with_numbers_by_hop(buses, edit rng)
-      changes = ["T", "U"].filter_map(name => plain_transfers.draw(name, journeys, edit rng))
-      write_feed("old", samples.files_of(journeys))
-      write_feed("new", samples.files_of(samples.with_numbers_by_hop(buses, edit rng)))
-      write_file("t.csv", plain_transfers.file_of(changes))
-      expect run_command("old new --day 2027-01-11 --transfers t.csv").stdout
-        .ends_with("\nNo changes.\n")
-    }
+  with_draws(first_seed, 3, (edit rng) => {
+    buses = samples.draw_pair(edit rng).old_journeys
+    was = samples.with_numbers_by_hop(buses, edit rng)
+    now = samples.with_numbers_by_hop(buses, edit rng)
+    expect_no_changes(was, now, edit rng)
   })
-}
-
-// Adds the same journeys on Sundays, which may be numbered the other way.
-fn with_sundays(journeys: [samples.Journey], edit rng: random.Rng) -> List<samples.Journey> {
-  sundays = journeys.map(journey => samples.Journey { ..journey, service: :sundays })
-  with_new_numbers(sundays, edit rng) + journeys
 }
 
 test "a trip that doesn't run on the compared date changes nothing" (first_seed: u32)
     with scenarios {
   set_time_limit(120s)
-  scenarios.run(main, autostart: false, () => {
-    for seed in 0..2 {
-      var rng = random.new(u64(first_seed) * 2 + u64(seed))
-      pair = samples.draw_pair(edit rng)
-      (was, now) = (pair.old_journeys, with_new_numbers(pair.new_journeys, edit rng))
-      command = "old new --day 2027-01-11 --each-stop --top 1000"
+  with_draws(first_seed, 2, (edit rng) => {
+    pair = samples.draw_pair(edit rng)
+    (was, now) = (pair.old_journeys, samples.with_new_numbers(pair.new_journeys, edit rng))
+    command = "old new --day 2027-01-11 --each-stop --top 1000"
 
-      write_feed("old", samples.files_of(was.filter(journey => journey.service.runs)))
-      write_feed("new", samples.files_of(now.filter(journey => journey.service.runs)))
-      stdout = run_command(command).stdout
+    write_journeys(
+      was.filter(journey => journey.service.runs),
+      now.filter(journey => journey.service.runs),
+    )
+    stdout = run_command(command).stdout
 
-      write_feed("old", samples.files_of(with_sundays(was, edit rng)))
-      write_feed("new", samples.files_of(with_sundays(now, edit rng)))
-      expect run_command(command) == CommandResult { stdout }
-    }
+    write_journeys(samples.with_sundays(was, edit rng), samples.with_sundays(now, edit rng))
+    expect run_command(command) == CommandResult { stdout }
   })
 }
 
 test "identical timetables show no changes, whatever is said to be renamed" (first_seed: u32)
     with scenarios {
   set_time_limit(120s)
-  scenarios.run(main, autostart: false, () => {
-    var rng = random.new(u64(first_seed))
+  with_draws(first_seed, 1, (edit rng) => {
     journeys = samples.draw_pair(edit rng).old_journeys
-    write_feed("feed", samples.files_of(journeys))
+    write_journeys(journeys, journeys)
 
     // Two or three of the routes pass their names around.
     var names = samples.routes
@@ -1960,7 +1924,7 @@ test "identical timetables show no changes, whatever is said to be renamed" (fir
     names.truncate(2 + rng.below(2))
 
     // Most trips run only on Mondays, so a Tuesday's renames are often of routes with no buses.
-    var command = "feed feed --day 2027-01-{11 + rng.below(2)}"
+    var command = "old old --day 2027-01-{11 + rng.below(2)}"
     for at, name in names {
       command.add(" --renamed {name}={names[(at + 1) % names.size]}")
     }
@@ -1978,36 +1942,28 @@ test "a good transfer that's written with a new name is never refused for anythi
   first_seed: u32,
 ) with scenarios {
   set_time_limit(120s)
-  scenarios.run(main, autostart: false, () => {
-    for seed in 0..3 { expect_old_name_given(u64(first_seed) * 3 + u64(seed)) }
+  with_draws(first_seed, 3, (edit rng) => {
+    pair = samples.draw_pair(edit rng)
+    new_names = samples.draw_new_names(pair, edit rng)
+    if has_unchanged_route(pair, new_names) { return }
+
+    var change = plain_transfers.draw("T", pair.old_journeys, edit rng) else return
+    write_journeys(pair.old_journeys, pair.new_journeys, new_names)
+
+    // The new version may have trips with no direction, which rule out naming one.
+    (change.from.direction, change.to.direction) = (none, none)
+    edit leg = if rng.below(2) == 0 { change.from } else { change.to }
+    old_name = leg.route else panic("a leg has a route")
+    new_name = new_names.get(old_name) else return
+    leg.route = new_name
+    write_file("t.csv", plain_transfers.file_of([change]))
+
+    // It's accepted only if the new name is also the old name of a route that fits the transfer.
+    result = run_command("old new --day 2027-01-11 --transfers t.csv{rename_options(new_names)}")
+    if result.exit_code == 0 {
+      expect samples.routes.has(new_name)
+    } else {
+      expect result.stderr.ends_with("old name, {old_name}\n")
+    }
   })
-}
-
-fn expect_old_name_given(seed: u64) {
-  var rng = random.new(seed)
-  pair = samples.draw_pair(edit rng)
-  new_names = samples.draw_new_names(pair, edit rng)
-  if has_unchanged_route(pair, new_names) { return }
-
-  var change = plain_transfers.draw("T", pair.old_journeys, edit rng) else return
-  write_feed("old", samples.files_of(pair.old_journeys))
-  write_feed("new", samples.files_of(pair.new_journeys, new_names))
-  var command = "old new --day 2027-01-11 --transfers t.csv"
-  for route, name in new_names { command.add(" --renamed '{route}={name}'") }
-
-  // The new version may have trips with no direction, which rule out naming one.
-  (change.from.direction, change.to.direction) = (none, none)
-  edit leg = if rng.below(2) == 0 { change.from } else { change.to }
-  old_name = leg.route else panic("a leg has a route")
-  new_name = new_names.get(old_name) else return
-  leg.route = new_name
-  write_file("t.csv", plain_transfers.file_of([change]))
-
-  // It's accepted only if the new name is also the old name of a route that fits the transfer.
-  result = run_command(command)
-  if result.exit_code == 0 {
-    expect (seed, samples.routes.has(new_name)) == (seed, true)
-  } else {
-    expect (seed, result.stderr.ends_with("old name, {old_name}\n")) == (seed, true)
-  }
 }

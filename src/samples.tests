@@ -137,6 +137,23 @@ pub fn with_directions_swapped(journeys: [Journey], route: Str) -> List<Journey>
   })
 }
 
+// The same journeys in another order, with the directions of some routes numbered the other way.
+pub fn with_new_numbers(journeys: [Journey], edit rng: Rng) -> List<Journey> {
+  var all = copy journeys
+  rng.shuffle(edit all)
+  for route in routes {
+    if rng.below(3) != 0 { all = with_directions_swapped(all, route) }
+  }
+
+  all
+}
+
+// Adds the same journeys on Sundays, which may be numbered the other way.
+pub fn with_sundays(journeys: [Journey], edit rng: Rng) -> List<Journey> {
+  sundays = journeys.map(journey => Journey { ..journey, service: :sundays })
+  with_new_numbers(sundays, edit rng) + journeys
+}
+
 // The same buses, with a number drawn for each route's way from one stop to the next. A journey
 // ends, and the next begins, wherever its number changes.
 pub fn with_numbers_by_hop(journeys: [Journey], edit rng: Rng) -> List<Journey> {
