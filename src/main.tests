@@ -2,7 +2,7 @@
 import random { Rng }
 import server/scenarios { CommandResult, run_command, start_command, write_file }
 import ./clock { Time }
-import ./feeds { feed, hours_and_minutes, january }
+import ./feeds { feed, hours_and_minutes }
 import ./plain_directions
 import ./plain_report { Request }
 import ./plain_renames { has_unchanged_route }
@@ -1681,143 +1681,6 @@ test "routes that are unchanged can't be said to have traded names" with scenari
         + "with the same arrivals and departures in both timetables on a compared day",
     )
   })
-}
-
-// Generated timetables use few lines and times, so that trips often share them.
-table Service | text: Str {
-  five_out    | "5/0"
-  five_back   | "5/1"
-  nine        | "9"
-}
-
-table Pattern | stops: Str {
-  whole       | "a b c"
-  back        | "c b a"
-  short       | "a b"
-  circle      | "b c b"
-}
-
-type Slot = Int where 0 <= it <= 23
-
-// It starts in one of the five-minute slots from 23:00 to 24:55, and takes 3 minutes to each stop.
-data SampleTrip { service: Service, pattern: Pattern, slot: Slot, is_on_monday: Bool }
-
-fn SampleTrip.minute_at(self, position: Int) -> Int { 23 * 60 + @slot * 5 + position * 3 }
-
-fn sample_feed(trips: [SampleTrip], first_trip_id: Int = 0) -> Files {
-  feed(
-    trips.map(trip => {
-      var text = "{trip.service.text} {if trip.is_on_monday { "mon" } else { "tue" }}"
-      for at, stop in trip.pattern.stops.words().list() {
-        text.add(" {stop}={hours_and_minutes(trip.minute_at(at))}")
-      }
-
-      text
-    }),
-    first_trip_id,
-  )
-}
-
-fn with_rows_reversed(text: Str) -> Text {
-  lines = text.lines()
-  "{lines[0]}\n{lines[1..].reversed().join("\n")}"
-}
-
-fn monday_report(
-  old_files: Files,
-  new_files: Files,
-  transfer_rows: Str = "",
-  period: parts.Period = :whole_day,
-) -> Text {
-  old_timetable = Timetable.parse(old_files)
-  new_timetable = Timetable.parse(new_files)
-  day = DayPair { old_date: january(11), new_date: january(11) }
-  report.write(
-    ServiceDay.of(old_timetable, january(11)),
-    ServiceDay.of(
-      new_timetable,
-      january(11),
-      directions.match_on(day, old_timetable, new_timetable),
-    ),
-    transfers.parse("t.csv", "{transfers_header}{transfer_rows}", Feeds {
-      old_timetable,
-      new_timetable,
-    }),
-    report.Layout { top: 1000, each_stop: true },
-    period,
-  )
-}
-
-test "identical timetables show no changes, however their trips are numbered" (
-  sampled: List<SampleTrip>,
-  first_trip_id: u8,
-) {
-  // These two make sure that the transfer's routes exist.
-  trips = sampled + [Service.five_out, Service.nine].map(service => SampleTrip {
-    service,
-    pattern: :whole,
-    slot: 0,
-    is_on_monday: true,
-  })
-
-  var renumbered = sample_feed(trips.reversed(), first_trip_id)
-  renumbered.stop_times = with_rows_reversed(renumbered.stop_times)
-  renumbered.stops = with_rows_reversed(renumbered.stops)
-  expect monday_report(sample_feed(trips), renumbered, "T,b,5,b,9,2").ends_with("\nNo changes.\n")
-}
-
-test "adding trips is never a loss at a stop, and removing them is never a gain" (
-  kept: List<SampleTrip>,
-  extra: List<SampleTrip>,
-) {
-  (fewer, more) = (sample_feed(kept), sample_feed(extra + kept))
-  expect not monday_report(fewer, more).contains("\nLOSSES\n")
-  expect not monday_report(more, fewer).contains("\nGAINS\n")
-}
-
-test "in any part, identical timetables show no changes, and adding trips is no loss at a stop" (
-  kept: List<SampleTrip>,
-  extra: List<SampleTrip>,
-  start: Slot,
-  length: Slot,
-) {
-  from = Time(23 * 3600 + start * 300)
-  period = parts.Period.part(Part { name: "P", from, to: Time(from + (length + 1) * 180) })
-  (fewer, more) = (sample_feed(kept), sample_feed(extra + kept))
-  expect monday_report(fewer, sample_feed(kept.reversed()), "", period).ends_with("\nNo changes.\n")
-  expect not monday_report(fewer, more, "", period).contains("\nLOSSES\n")
-  expect not monday_report(more, fewer, "", period).contains("\nGAINS\n")
-}
-
-// The plain version: the minute at which route 9 last leaves stop b on Monday.
-fn last_nine_from_birch(trips: [SampleTrip]) -> Int? {
-  trips
-    .filter(trip => trip.is_on_monday and trip.service == :nine)
-    .filter_map(trip => {
-      match trip.pattern {
-        :whole | :back => trip.minute_at(1)
-        :circle => trip.minute_at(0)
-        :short => none
-      }
-    })
-    .max()
-}
-
-test "an earlier last bus is reported, whatever else runs" (
-  old_trips: List<SampleTrip>,
-  new_trips: List<SampleTrip>,
-) {
-  text = monday_report(sample_feed(old_trips), sample_feed(new_trips))
-  section = text.split_text("\n\n").first_where(part => part.starts_with("Earlier last buses"))
-  entry = (section else "").lines().first_where(line => line.starts_with("  Birch [b], route 9:"))
-
-  if (last_nine_from_birch(old_trips), last_nine_from_birch(new_trips)) is (some(was), some(now))
-      and now < was {
-    expect entry is some(line)
-      and line.ends_with("was {hours_and_minutes(was)}, now {hours_and_minutes(now)}")
-  } else {
-    expect entry is none
-  }
 }
 
 fn expect_plain_report(edit rng: Rng, with_renames: Bool = false) {

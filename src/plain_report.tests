@@ -143,7 +143,7 @@ fn stop_entry(view: View, finding: Finding) -> Text {
       "{size} {view.pick("longer", "shorter")}, was {duration_text(was)}, now {duration_text(now)}"
   }
 
-  "  {place(finding)}, {finding.label}{finding.remark}: {summary}\n"
+  "  {place(finding.choice.stop)}, {finding.label}{finding.remark}: {summary}\n"
     + view.old_and_new(evidence(view.better, finding), evidence(view.worse, finding))
 }
 
@@ -168,14 +168,14 @@ fn evidence(journeys: [Journey], finding: Finding) -> Text {
 
 fn also(others: [Finding]) -> Text {
   if others.is_empty() { return "" }
-  var names = others.map(other => place(other))
+  var names = others.map(other => place(other.choice.stop))
   if names.size > 3 { names = names[..3] + ["..."] }
   stops = if others.size == 1 { "stop" } else { "stops" }
   "    also, by as much or less, at {others.size} other {stops}: {names.join(", ")}\n"
 }
 
-fn place(finding: Finding) -> Text {
-  (id, name) = (finding.choice.stop, samples.stop_name(finding.choice.stop))
+pub fn place(id: Str) -> Text {
+  name = samples.stop_name(id)
   if name == "" { "Stop {id}" } else { "{name} [{id}]" }
 }
 

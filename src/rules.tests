@@ -1,14 +1,19 @@
-// Compares the program with a plain version, on generated timetables.
+// Tries the rules of NOTES.md on generated timetables, and compares the program with a plain
+// version.
 import random
+import ./calendar { DayPair }
 import ./clock { Time }
 import ./connections { Attempt }
-import ./feeds { january }
-import ./plain_stops
+import ./directions
+import ./feeds { hours_and_minutes, january }
+import ./plain_report
+import ./plain_stops { Choice }
 import ./plain_transfers { Change, Ride }
-import ./samples { Journey, Stretch }
+import ./samples { Journey, Stretch, files_of }
+import ./timetable { Files }
 
 fn day_of(journeys: [Journey]) -> ServiceDay {
-  ServiceDay.of(Timetable.parse(samples.files_of(journeys)), january(11))
+  ServiceDay.of(Timetable.parse(files_of(journeys)), january(11))
 }
 
 fn period_of(stretch: Stretch) -> Period {
@@ -102,8 +107,8 @@ test "a transfer's buses, and what becomes of its riders, match a plain version"
     pair = samples.draw_pair(edit rng)
     journeys = pair.old_journeys + pair.new_journeys
     changes = ["T", "U", "V"].filter_map(name => plain_transfers.draw(name, journeys, edit rng))
-    old_timetable = Timetable.parse(samples.files_of(pair.old_journeys))
-    new_timetable = Timetable.parse(samples.files_of(pair.new_journeys))
+    old_timetable = Timetable.parse(files_of(pair.old_journeys))
+    new_timetable = Timetable.parse(files_of(pair.new_journeys))
     named = transfers.parse("t.csv", plain_transfers.file_of(changes), transfers.Feeds {
       old_timetable,
       new_timetable,
@@ -135,8 +140,8 @@ test "a transfer is accepted just when it has a bus to get off and a bus to get 
     var rng = random.new(u64(seed))
     pair = samples.draw_pair(edit rng)
     journeys = pair.old_journeys + pair.new_journeys
-    old_timetable = Timetable.parse(samples.files_of(pair.old_journeys))
-    new_timetable = Timetable.parse(samples.files_of(pair.new_journeys))
+    old_timetable = Timetable.parse(files_of(pair.old_journeys))
+    new_timetable = Timetable.parse(files_of(pair.new_journeys))
     feeds = transfers.Feeds { old_timetable, new_timetable }
     onward = plain_transfers.legs_of(journeys, is_arrival: false)
 
@@ -151,4 +156,101 @@ test "a transfer is accepted just when it has a bus to get off and a bus to get 
   }
 
   expect seen.size == 4
+}
+
+// The report with every entry shown, once directions are matched.
+fn monday_report(
+  old_files: Files,
+  new_files: Files,
+  period: Period = :whole_day,
+  changes: [Change] = [],
+) -> Text {
+  old_timetable = Timetable.parse(old_files)
+  new_timetable = Timetable.parse(new_files)
+  day = DayPair { old_date: january(11), new_date: january(11) }
+  matched = directions.match_on(day, old_timetable, new_timetable)
+  feeds = transfers.Feeds { old_timetable, new_timetable }
+  report.write(
+    ServiceDay.of(old_timetable, day.old_date),
+    ServiceDay.of(new_timetable, day.new_date, matched),
+    transfers.parse("t.csv", plain_transfers.file_of(changes), feeds),
+    Layout { top: 1000, each_stop: true },
+    period,
+  )
+}
+
+fn with_rows_reversed(text: Str) -> Text {
+  lines = text.lines()
+  "{lines[0]}\n{lines[1..].reversed().join("\n")}"
+}
+
+test "identical timetables show no changes, however their trips are numbered" (
+  seed: u64,
+  first_trip_id: u8,
+) {
+  set_time_limit(120s)
+  var rng = random.new(seed)
+  journeys = samples.draw_pair(edit rng).old_journeys
+  changes = ["T", "U"].filter_map(name => plain_transfers.draw(name, journeys, edit rng))
+
+  var renumbered = files_of(journeys.reversed(), first_trip_id: first_trip_id)
+  renumbered.stop_times = with_rows_reversed(renumbered.stop_times)
+  renumbered.stops = with_rows_reversed(renumbered.stops)
+  expect monday_report(files_of(journeys), renumbered, :whole_day, changes)
+    .ends_with("\nNo changes.\n")
+}
+
+test "adding trips is never a loss at a stop, and removing them is never a gain" (seed: u64) {
+  set_time_limit(120s)
+  var rng = random.new(seed)
+  (kept, extra) = samples.draw_kept_and_extra(edit rng)
+  (fewer, more) = (files_of(kept), files_of(extra + kept))
+  expect not monday_report(fewer, more).contains("\nLOSSES\n")
+  expect not monday_report(more, fewer).contains("\nGAINS\n")
+}
+
+test "in any part, identical timetables show no changes, and adding trips is no loss at a stop" (
+  seed: u64,
+) {
+  set_time_limit(120s)
+  var rng = random.new(seed)
+  (kept, extra) = samples.draw_kept_and_extra(edit rng)
+  pair = samples.Pair { old_journeys: kept, new_journeys: extra }
+  period = period_of(samples.draw_stretch(pair, edit rng))
+  (fewer, more) = (files_of(kept), files_of(extra + kept))
+  expect monday_report(fewer, files_of(kept.reversed()), period).ends_with("\nNo changes.\n")
+  expect not monday_report(fewer, more, period).contains("\nLOSSES\n")
+  expect not monday_report(more, fewer, period).contains("\nGAINS\n")
+}
+
+// A route with no directions has one last bus at each stop.
+fn without_directions(journeys: [Journey], route: Str) -> List<Journey> {
+  journeys.map(journey => {
+    if journey.route == route { Journey { ..journey, direction: none } } else { journey }
+  })
+}
+
+test "an earlier last bus is reported, whatever else runs" (seed: u64) {
+  set_time_limit(120s)
+  var rng = random.new(seed)
+  pair = samples.draw_pair(edit rng)
+  for route in samples.routes {
+    old_journeys = without_directions(pair.old_journeys, route)
+    new_journeys = without_directions(pair.new_journeys, route)
+    text = monday_report(files_of(old_journeys), files_of(new_journeys))
+    section = text.split_text("\n\n").first_where(part => part.starts_with("Earlier last buses"))
+
+    for stop in samples.stops {
+      start = "  {plain_report.place(stop)}, route {route}:"
+      entry = (section else "").lines().first_where(line => line.starts_with(start))
+      old_last = plain_stops.minutes_of(old_journeys, Choice { stop, route }).last()
+      new_last = plain_stops.minutes_of(new_journeys, Choice { stop, route }).last()
+      if (old_last, new_last) is (some(was), some(now)) and now < was {
+        expect entry is some(line)
+          and line.ends_with("was {hours_and_minutes(was)}, now {hours_and_minutes(now)}")
+      } else {
+        expect entry is none
+      }
+    }
+  }
 }

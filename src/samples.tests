@@ -70,6 +70,15 @@ pub fn draw_pair(edit rng: Rng) -> Pair {
   pair
 }
 
+// Some journeys, and then more that run among them. Either list may be empty.
+pub fn draw_kept_and_extra(edit rng: Rng) -> (List<Journey>, List<Journey>) {
+  pair = draw_pair(edit rng)
+  var kept = pair.old_journeys + pair.new_journeys
+  if rng.below(2) == 0 { rng.shuffle(edit kept) }
+  extra = kept.split_off(rng.below(kept.size + 1))
+  (kept, extra)
+}
+
 // It runs along the stops either way, or wanders among them and may call at one twice.
 fn draw_pattern(edit rng: Rng, grid: Int) -> Journey {
   var halts = List<Halt>(), minute = 0
@@ -205,7 +214,11 @@ pub fn draw_new_names(pair: Pair, edit rng: Rng) -> Map<Text, Text> {
 }
 
 // A feed lists only the stops that it uses, so the two versions' stops can differ.
-pub fn files_of(journeys: [Journey], new_names: Map<Text, Text> = Map()) -> Files {
+pub fn files_of(
+  journeys: [Journey],
+  new_names: Map<Text, Text> = Map(),
+  first_trip_id: Int = 0,
+) -> Files {
   var files = Files {
     stops: "stop_id,stop_name\n",
     routes: "route_id,route_short_name\n",
@@ -223,8 +236,9 @@ pub fn files_of(journeys: [Journey], new_names: Map<Text, Text> = Map()) -> File
     files.stops.add("{stop},{stop_name(stop)}\n")
   }
 
-  for id, journey in journeys {
-    direction = journey.direction.map(number => "{number}") else ""
+  for number, journey in journeys {
+    id = first_trip_id + number
+    direction = journey.direction.map(way => "{way}") else ""
     files.trips.add("{id},r{journey.route},{direction},{journey.service.name}\n")
     for at, halt in reverse journey.halts {
       times = "{gtfs_time(halt.arrives * 60)},{gtfs_time(halt.departs * 60)}"
