@@ -1,5 +1,6 @@
 // Builds small GTFS feeds for other tests.
 import time { Date }
+import ./clock
 import ./service_day { ServiceDay }
 import ./timetable { Files, Timetable }
 
@@ -42,6 +43,20 @@ pub fn feed(trips: [Text], first_trip_id: Int = 0) -> Files {
   }
 
   files
+}
+
+// The service jan runs only on 2027-01-11, and mar only on 2027-03-08.
+pub fn seasonal_feed(trips: [Text]) -> Files {
+  calendar_dates = "service_id,date,exception_type\njan,20270111,1\nmar,20270308,1\n"
+  Files { ..feed(trips), calendar_dates }
+}
+
+// The route leaves Ash at each of `departures`, as in "6:00 7:00", and reaches Birch in 10 minutes.
+pub fn ash_to_birch(route: Str, departures: Str) -> List<Text> {
+  departures.words().map(leaves => {
+    seconds = clock.parse_time("{leaves}:00") else panic("a departure is written as 6:00")
+    "{route} mon a={leaves} b={hours_and_minutes(seconds / 60 + 10)}"
+  })
 }
 
 pub fn monday(trips: [Text]) -> ServiceDay {
