@@ -24,6 +24,8 @@ fn write_feed(folder: Str, files: Files) {
   if files.calendar_dates != "" {
     write_file("{folder}/calendar_dates.txt", files.calendar_dates)
   }
+
+  if files.frequencies != "" { write_file("{folder}/frequencies.txt", files.frequencies) }
 }
 
 pub fn with_one_trip(scene: fn()) {
@@ -90,6 +92,20 @@ test "a day that doesn't exist, or isn't covered, is refused" with scenarios {
     expect run_command("old new --day 2027-01-11 --day 2027-01-11:2027-02-01")
       == refused(1, "new doesn't cover 2027-02-01: it has 2027-01-01 to 2027-01-31")
     expect run_command("old new").exit_code == 2
+  })
+}
+
+test "a timetable of one added date covers no other, and no day's report is printed"
+    with scenarios {
+  files = Files {
+    ..feed(["5/0 jan a=7:00 b=7:10", "9/0 jan b=7:15 c=7:25"]),
+    calendar: "",
+    calendar_dates: "service_id,date,exception_type\njan,20270111,1\n",
+  }
+
+  with_feeds(files, files, () => {
+    expect run_command("old new --day 2027-01-11 --day 2027-01-11:2027-01-12")
+      == refused(1, "new doesn't cover 2027-01-12: it has 2027-01-11 to 2027-01-11")
   })
 }
 

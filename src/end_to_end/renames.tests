@@ -278,6 +278,34 @@ test "a feed that has a route under each name in turn can be compared with itsel
   })
 }
 
+test "renames may form a chain, with a leftover trip that has the first name" with scenarios {
+  with_feeds(
+    seasonal_feed(["5/0 jan a=7:00 b=7:10", "5/0 jan a=22:00 b=22:10", "9/0 jan c=8:00 d=8:10"]),
+    seasonal_feed(["9/1 jan a=7:00 b=7:10", "12/0 jan c=8:00 d=8:10", "5/0 mar a=22:00 b=22:10"]),
+    () => {
+      expect run_command("old new --day 2027-01-11 --renamed 5=9 --renamed 9=12") == CommandResult {
+        stdout: """
+          Old: Monday 2027-01-11, 3 trips
+          New: Monday 2027-01-11, 2 trips
+          Renamed: route 5 is now 9
+          Renamed: route 9 is now 12
+
+          LOSSES
+
+          Earlier last buses
+            Ash [a], route 5: 15 h earlier, was 22:00, now 07:00
+              old: 07:00 22:00
+              new: 07:00
+              also, by as much or less, at 1 other stop: Birch [b]
+
+          GAINS: none
+
+          """,
+      }
+    },
+  )
+}
+
 test "routes that are unchanged can't be said to have traded names" with scenarios {
   files = feed(["5/0 mon a=7:00 b=7:10", "9/0 mon b=7:15 c=7:30"])
   with_feeds(files, files, () => {
