@@ -36,7 +36,7 @@ test "a calendar that only removes dates covers none" {
 test "service dates are verified" {
   expect calendar_of("a,1,1,1,1,1,1,1,20270101,20270229", "") fails Problem {
     file: "calendar.txt",
-    line: 2,
+    line_number: 2,
     message: `end_date "20270229" isn't a date that exists`,
   }
 
@@ -45,18 +45,22 @@ test "service dates are verified" {
     ..,
   }
 
-  expect calendar_of("", "a,20270431,1") fails Problem { file: "calendar_dates.txt", line: 2, .. }
+  expect calendar_of("", "a,20270431,1") fails Problem {
+    file: "calendar_dates.txt",
+    line_number: 2,
+    ..,
+  }
 }
 
 test "a calendar that contradicts itself is refused" {
   expect calendar_of("a,1,1,1,1,1,1,1,20270101,20270102\n".repeat(2), "") fails Problem {
-    line: 3,
+    line_number: 3,
     message: `service_id "a" is listed twice`,
     ..,
   }
 
   expect calendar_of("", "a,20270111,1\na,20270111,1\na,20270111,2") fails Problem {
-    line: 4,
+    line_number: 4,
     message: `date "20270111" is both added and removed`,
     ..,
   }

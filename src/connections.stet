@@ -65,7 +65,8 @@ spec fn can_connect(arrives: Int, departures: Times, terms: Terms) -> Bool {
   any bus in departures.all { terms.walk <= bus - arrives <= terms.walk + terms.max_wait }
 }
 
-spec fn is_cut_off(arrives: Int, offer: Offer, terms: Terms) -> Bool {
+// Whether no arrival that's within the longest accepted wait of this one connects.
+spec fn has_no_connection_near(arrives: Int, offer: Offer, terms: Terms) -> Bool {
   every other in offer.arrivals.all {
     if -terms.max_wait <= other - arrives <= terms.max_wait {
       not can_connect(other, offer.departures, terms)
@@ -78,14 +79,14 @@ spec fn has_onward_bus(arrives: Int, offer: Offer, terms: Terms) -> Bool {
 }
 
 // Whether the offer's nearest arrival has no onward bus, or it has no arrival at all.
-spec fn is_stranded(arrives: Int, offer: Offer, terms: Terms) -> Bool {
+spec fn nearest_leads_nowhere(arrives: Int, offer: Offer, terms: Terms) -> Bool {
   every other in offer.arrivals.all {
-    if is_nearest(other, arrives, offer) { not has_onward_bus(other, offer, terms) }
+    if is_nearest_arrival(other, arrives, offer) { not has_onward_bus(other, offer, terms) }
   }
 }
 
 // Of two arrivals that are equally near, the rider takes the earlier.
-spec fn is_nearest(taken: Int, arrived: Int, offer: Offer) -> Bool {
+spec fn is_nearest_arrival(taken: Int, arrived: Int, offer: Offer) -> Bool {
   distance = (taken - arrived).abs()
   every other in offer.arrivals.all {
     (other - arrived).abs() > distance or ((other - arrived).abs() == distance and other >= taken)
@@ -122,7 +123,7 @@ pub spec fn Setback.is_true_of(self, better: Offer, worse: Offer, terms: Terms) 
     }
 
   if not (now.is_made_on(worse, terms)
-      and is_nearest(now.arrives, arrived, worse)
+      and is_nearest_arrival(now.arrives, arrived, worse)
       and (not could_connect or (now.arrives - arrived).abs() <= terms.max_wait)) {
     return false
   }
@@ -147,14 +148,15 @@ pub fn setbacks(better: Offer, worse: Offer, terms: Terms) -> List<Setback> {
 
   // A rider who could connect, and now can't from any bus that's near theirs, is reported.
   claim every arrives in better.arrivals.all {
-    if can_connect(arrives, better.departures, terms) and is_cut_off(arrives, worse, terms) {
+    if can_connect(arrives, better.departures, terms)
+        and has_no_connection_near(arrives, worse, terms) {
       any found in result { found.better.arrives == arrives and found.harm == :broken }
     }
   }
 
   // So is a rider who had an onward bus, however long they waited for it, and now has none.
   claim every arrives in better.arrivals.all {
-    if has_onward_bus(arrives, better, terms) and is_stranded(arrives, worse, terms) {
+    if has_onward_bus(arrives, better, terms) and nearest_leads_nowhere(arrives, worse, terms) {
       any found in result { found.better.arrives == arrives and found.harm == :broken }
     }
   }
@@ -195,7 +197,8 @@ fn setback(arrives: Time, departures: Times, worse: Offer, terms: Terms) -> Setb
     result is some(found) and found.harm == :broken
   }
 
-  claim if can_connect(arrives, departures, terms) and is_cut_off(arrives, worse, terms) {
+  claim if can_connect(arrives, departures, terms)
+      and has_no_connection_near(arrives, worse, terms) {
     result is some(found) and found.better.arrives == arrives and found.harm == :broken
   }
 
@@ -209,7 +212,7 @@ fn setback(arrives: Time, departures: Times, worse: Offer, terms: Terms) -> Setb
 fn harm_done(before: Attempt, after: Attempt?) -> Harm? {
   wait_before = try before.wait()
 
-  // Being stranded breaks even a connection that was already slow.
+  // With no bus to come on or to leave on, even a connection that was already slow is broken.
   now = after else return :broken
   wait_now = now.wait() else return :broken
   if before.connects() and not now.connects() { return :broken }

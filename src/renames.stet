@@ -66,7 +66,7 @@ spec fn is_unchanged(route: Text, day: DayPair, was: Timetable, now: Timetable) 
   }
 }
 
-fn keeps_its_buses(route: Text, day: DayPair, was: Timetable, now: Timetable) -> Bool {
+fn has_same_buses(route: Text, day: DayPair, was: Timetable, now: Timetable) -> Bool {
   claim result == is_unchanged(route, day, was, now)
 
   passings = was.passings_of(route, day.old_date)
@@ -86,7 +86,7 @@ fn unchanged_routes(
   }
 
   names = Set.of(renames.map(rename => rename.old_name) + renames.map(rename => rename.new_name))
-  Set.of(names.keys().filter(route => days.any(day => keeps_its_buses(route, day, was, now))))
+  Set.of(names.keys().filter(route => days.any(day => has_same_buses(route, day, was, now))))
 }
 
 spec fn is_named(route: Text, renames: [Rename]) -> Bool {

@@ -432,6 +432,7 @@ fn slower_entry(transfer: TransferSetbacks) -> TransferEntry {
   TransferEntry { name: transfer.name, weight: extra_wait(delayed[0]), setbacks: delayed }
 }
 
+// Whether the rider still arrives, and has no onward bus.
 fn is_stranded(setback: Setback) -> Bool {
   setback.worse is some(attempt) and attempt.leaves is none
 }

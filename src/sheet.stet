@@ -4,10 +4,10 @@ import time { Date }
 import ./clock
 
 // A mistake in an input file.
-pub data Problem { file: Text, line: Int, message: Text }
+pub data Problem { file: Text, line_number: Int, message: Text }
 
 Problem is Shown {
-  fn text(self) -> Text { "{@file}:{@line}: {@message}" }
+  fn text(self) -> Text { "{@file}:{@line_number}: {@message}" }
 }
 
 // A column that the file doesn't have has no index, and its cells read as blank.
@@ -17,7 +17,10 @@ pub type Sheet { file: Text, reader: csv.Reader }
 
 pub fn Sheet.new(file: Str, text: Str) -> Sheet {
   sheet = Sheet.optional(file, text)
-  if sheet.reader.names.is_empty() { fail Problem { file, line: 1, message: "the file is empty" } }
+  if sheet.reader.names.is_empty() {
+    fail Problem { file, line_number: 1, message: "the file is empty" }
+  }
+
   sheet
 }
 
@@ -29,7 +32,7 @@ pub fn Sheet.optional(file: Str, text: Str) -> Sheet {
 }
 
 fn malformed(file: Str, error: csv.ParseError) -> Problem {
-  Problem { file, line: error.line, message: "{error.kind.message()}" }
+  Problem { file, line_number: error.line, message: "{error.kind.message()}" }
 }
 
 pub fn Sheet.optional_column(self, name: Str) -> Column {
@@ -39,7 +42,7 @@ pub fn Sheet.optional_column(self, name: Str) -> Column {
 pub fn Sheet.column(self, name: Str) -> Column {
   column = @optional_column(name)
   if column.index is none and not @reader.names.is_empty() {
-    fail Problem { file: @file, line: 1, message: "there's no column named {name}" }
+    fail Problem { file: @file, line_number: 1, message: "there's no column named {name}" }
   }
 
   column
@@ -50,10 +53,10 @@ pub fn Sheet.next_row(edit self) -> Bool {
   @reader.next() catch e { fail malformed(@file, e) }
 }
 
-pub fn Sheet.line(self) -> Int { @reader.line }
+pub fn Sheet.line_number(self) -> Int { @reader.line }
 
 pub fn Sheet.problem(self, message: Str) -> Problem {
-  Problem { file: @file, line: @line(), message }
+  Problem { file: @file, line_number: @line_number(), message }
 }
 
 // Quotes the current row's cell, and says what's wrong with it, as in "isn't a date".

@@ -15,14 +15,19 @@ test "an empty optional file has no rows, and lacks no column" {
 
 test "a mistake is reported with its line" {
   var sheet = Sheet("stops.txt", "id,name\n8,\n9\n")
-  expect sheet.column("zone") fails Problem { line: 1, message: "there's no column named zone", .. }
+  expect sheet.column("zone") fails Problem {
+    line_number: 1,
+    message: "there's no column named zone",
+    ..,
+  }
+
   expect sheet.next_row()
   expect sheet.filled_cell(sheet.column("name")) fails Problem { message: "name is blank", .. }
   expect sheet.number(sheet.column("id"), 0, 7) fails Problem {
     file: "stops.txt",
-    line: 2,
+    line_number: 2,
     message: `id "8" isn't a whole number from 0 to 7`,
   }
 
-  expect sheet.next_row() fails Problem { line: 3, .. }
+  expect sheet.next_row() fails Problem { line_number: 3, .. }
 }

@@ -329,13 +329,13 @@ pub proof fn other_gaps_hide_nothing(
   to: Size,
 ) {
   require is_gap_of(worse.all, start, end) and from < to < better.all.size
-  require is_nearest(from, start, better.all) and is_nearest(to, end, better.all)
+  require is_strictly_nearest(from, start, better.all) and is_strictly_nearest(to, end, better.all)
   require every at in from + 1..=to { better.all[at] - better.all[at - 1] < end - start }
 
   claim any found in shortfalls(better, worse) { found.kind == :gap }
 }
 
-spec fn is_nearest(position: Int, moment: Int, buses: [Time]) -> Bool {
+spec fn is_strictly_nearest(position: Int, moment: Int, buses: [Time]) -> Bool {
   0 <= position < buses.size and every at, bus in buses {
     at == position or (buses[position] - moment).abs() < (bus - moment).abs()
   }

@@ -354,7 +354,7 @@ fn read_stop_times(text: Str, stops: [Stop], edit drafts: Map<Text, Draft>, edit
     stop =
       stop_positions.get(rows.cell(stop_id)) else fail rows.bad_cell(stop_id, "isn't in stops.txt")
     draft.stop_times.push(StopTime {
-      line: rows.line(),
+      line_number: rows.line_number(),
       sequence: rows.number(sequence, 0, Int.max_value()),
       stop,
       dwell: dwell_of(times.read_or_blank(rows, arrival), times.read_or_blank(rows, departure)),
@@ -379,7 +379,7 @@ fn read_frequencies(text: Str, edit drafts: Map<Text, Draft>, edit times: TimeCa
     (start, end) = (times.read(rows, start_time), times.read(rows, end_time))
     if end < start { fail rows.bad_cell(end_time, "is before start_time") }
     draft.frequencies.push(Frequency {
-      line: rows.line(),
+      line_number: rows.line_number(),
       start,
       end,
       headway: rows.number(headway, 1, Int.max_value()),

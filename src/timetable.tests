@@ -68,7 +68,7 @@ test "frequencies that make no sense are refused" {
   expect Timetable.parse(Files {
     ..small_feed(),
     frequencies: "{frequencies_header}{row}",
-  }) fails Problem { file: "frequencies.txt", line: 2, .. }
+  }) fails Problem { file: "frequencies.txt", line_number: 2, .. }
 }
 
 test "a row that names something unknown, or something twice, is refused" {

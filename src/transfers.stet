@@ -94,8 +94,8 @@ fn Feeds.lines_at(self, stop_id: Str, route: Str) -> Set<(Event, Line)> {
 // so this is only where the renamed route fits the stop better.
 fn Feeds.old_name_meant(self, stop_id: Str, route: Str, event: Event) -> Text? {
   rename = try @renamed.first_where(other => other.new_name == route)
-  named = @lines_at(stop_id, route).map(((kind, _)) => kind)
-  meant = @lines_at(stop_id, rename.old_name).map(((kind, _)) => kind)
+  named = @lines_at(stop_id, route).map(((offered, _)) => offered)
+  meant = @lines_at(stop_id, rename.old_name).map(((offered, _)) => offered)
   fits_better = if named.is_empty() {
     not meant.is_empty()
   } else {
@@ -192,7 +192,7 @@ fn read_leg(rows: Sheet, columns: LegColumns, event: Event, feeds: Feeds) -> Leg
     )
   }
 
-  if not offered.any(((kind, line)) => kind == event and buses.include(line)) {
+  if not offered.any(((other, line)) => other == event and buses.include(line)) {
     action = if event == :arrival { "get off" } else { "get on" }
     way = if direction is some(number) { " in direction {number}" } else { "" }
     fail rows.problem(

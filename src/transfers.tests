@@ -60,12 +60,15 @@ test "at the end of a route, one direction only arrives and the other only leave
   expect parse("t.csv", "{header}Back,b,5,0,b,5,1,4,", both).size == 1
 
   row = each("Back,b,5,1,b,5,1,4,", "Back,b,5,0,b,5,0,4,")
-  expect parse("t.csv", "{header}{row}", both) fails Problem { line: 2, .. }
+  expect parse("t.csv", "{header}{row}", both) fails Problem { line_number: 2, .. }
 }
 
 test "a transfer needs a name of its own and a walking time" {
   expect refusal("Clinic,b,5,,c,9,,4,\n".repeat(2)) == `t.csv:3: name "Clinic" is listed twice`
-  expect parsed("Clinic,b,5,,c,9,,{each("", "-1", "2.5", "60000")},") fails Problem { line: 2, .. }
+  expect parsed("Clinic,b,5,,c,9,,{each("", "-1", "2.5", "60000")},") fails Problem {
+    line_number: 2,
+    ..,
+  }
 }
 
 test "a new name that's also another route's old one means that route, wherever it fits" {

@@ -6,7 +6,7 @@ pub data Dwell { arrives: Time, departs: Time }
 
 // A row of stop_times.txt. `stop` is a position in the timetable's list of stops.
 pub data StopTime {
-  line: Int,
+  line_number: Int,
   sequence: Int,
   stop: Size,
   dwell: Dwell?,
@@ -121,11 +121,11 @@ spec fn follows(dwells: [Dwell], rows: [StopTime]) -> Bool {
 }
 
 fn problem(row: StopTime, message: Str) -> Problem {
-  Problem { file: "stop_times.txt", line: row.line, message }
+  Problem { file: "stop_times.txt", line_number: row.line_number, message }
 }
 
 // A row of frequencies.txt. A bus starts every `headway` seconds, but not at `end` itself.
-pub data Frequency { line: Int, start: Time, end: Time, headway: Int } where headway > 0
+pub data Frequency { line_number: Int, start: Time, end: Time, headway: Int } where headway > 0
 
 // Returns the calls of each bus that follows this run's pattern.
 pub fn Run.repeated(self, frequency: Frequency) -> List<List<Call>> {
@@ -171,7 +171,7 @@ spec fn is_later_by(seconds: Int, moment: Time?, original: Time?) -> Bool {
 fn shifted(moment: Time?, seconds: Int, frequency: Frequency) -> Time? {
   later = Time.of((try moment) + seconds) else fail Problem {
     file: "frequencies.txt",
-    line: frequency.line,
+    line_number: frequency.line_number,
     message: "a trip runs past 999:59:59",
   }
 
