@@ -1,11 +1,12 @@
 import ./feeds { feed, january }
+import ./gtfs
 
 // Returns the directions that each new trip's hops go by on Monday, as in "00 1". A blank one is
 // "-".
 fn matched(old_trips: [Text], new_trips: [Text]) -> Text {
-  new_timetable = Timetable.parse(feed(new_trips))
+  new_timetable = gtfs.parse(feed(new_trips))
   day = DayPair { old_date: january(11), new_date: january(11) }
-  numbers = match_on(day, Timetable.parse(feed(old_trips)), new_timetable)
+  numbers = match_on(day, gtfs.parse(feed(old_trips)), new_timetable)
   new_timetable.trips
     .map(trip => {
       var text = ""

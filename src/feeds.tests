@@ -1,8 +1,8 @@
 // Builds small GTFS feeds for other tests.
 import time { Date }
 import ./clock
+import ./gtfs { Files }
 import ./service_day { ServiceDay }
-import ./timetable { Files, Timetable }
 
 // The 4th and the 11th are Mondays.
 pub fn january(day: Int) -> Date { Date.of(2027, 1, day) else panic("January has that day") }
@@ -59,6 +59,4 @@ pub fn ash_to_birch(route: Str, departures: Str) -> List<Text> {
   })
 }
 
-pub fn monday(trips: [Text]) -> ServiceDay {
-  ServiceDay.of(Timetable.parse(feed(trips)), january(11))
-}
+pub fn monday(trips: [Text]) -> ServiceDay { ServiceDay.of(gtfs.parse(feed(trips)), january(11)) }

@@ -8,13 +8,14 @@ import time { Date }
 import ./calendar { DayPair }
 import ./clock
 import ./directions
+import ./gtfs { Files }
 import ./numbering { Numbering, Numberings }
 import ./parts { Part }
 import ./renames { Rename }
 import ./report
 import ./service_day { NotCovered, ServiceDay }
 import ./sheet { Problem }
-import ./timetable { Files, Timetable }
+import ./timetable { Timetable }
 import ./transfers { Feeds, Transfer }
 
 // Compares two bus timetables stop by stop. OLD and NEW are folders with unzipped GTFS feeds.
@@ -67,7 +68,7 @@ fn read_files(folder: Path) -> Files {
 }
 
 fn read_timetable(folder: cli.File) -> Timetable {
-  Timetable.parse(read_files(folder.path())) catch e {
+  gtfs.parse(read_files(folder.path())) catch e {
     message = match e {
       io.Error(error) if error.reason is :not_folder =>
         "{folder.text()} isn't a folder. If it's a zipped feed, unzip it first"

@@ -1,4 +1,5 @@
 import ./feeds { feed, january }
+import ./gtfs
 
 test "renames keep their order, and one's old name may be another's new name" {
   expect parse(["9=5", "5=9", "6=Blue Line"]) == [
@@ -50,10 +51,10 @@ fn names_after(
   new_trips: [Text],
   days: [(Int, Int)] = [(11, 11)],
 ) -> Text {
-  var new_timetable = Timetable.parse(feed(new_trips))
+  var new_timetable = gtfs.parse(feed(new_trips))
   pairs = days.map(((was, now)) => DayPair { old_date: january(was), new_date: january(now) })
   drop_leftovers(parse(texts), pairs, edit new_timetable)
-  undo(parse(texts), pairs, Timetable.parse(feed(old_trips)), edit new_timetable)
+  undo(parse(texts), pairs, gtfs.parse(feed(old_trips)), edit new_timetable)
   new_timetable.trips.map(trip => trip.line.route).join(" ")
 }
 

@@ -6,14 +6,14 @@ import ./clock { Time }
 import ./connections { Attempt }
 import ./directions
 import ./feeds { hours_and_minutes, january }
+import ./gtfs { Files }
 import ./plain_report
 import ./plain_stops { Choice }
 import ./plain_transfers { Change, Ride }
 import ./samples { Journey, Stretch, files_of }
-import ./timetable { Files }
 
 fn day_of(journeys: [Journey]) -> ServiceDay {
-  ServiceDay.of(Timetable.parse(files_of(journeys)), january(11))
+  ServiceDay.of(gtfs.parse(files_of(journeys)), january(11))
 }
 
 fn period_of(stretch: Stretch) -> Period {
@@ -107,8 +107,8 @@ test "a transfer's buses, and what becomes of its riders, match a plain version"
     pair = samples.draw_pair(edit rng)
     journeys = pair.old_journeys + pair.new_journeys
     changes = ["T", "U", "V"].filter_map(name => plain_transfers.draw(name, journeys, edit rng))
-    old_timetable = Timetable.parse(files_of(pair.old_journeys))
-    new_timetable = Timetable.parse(files_of(pair.new_journeys))
+    old_timetable = gtfs.parse(files_of(pair.old_journeys))
+    new_timetable = gtfs.parse(files_of(pair.new_journeys))
     named = transfers.parse("t.csv", plain_transfers.file_of(changes), transfers.Feeds {
       old_timetable,
       new_timetable,
@@ -140,8 +140,8 @@ test "a transfer is accepted just when it has a bus to get off and a bus to get 
     var rng = random.new(u64(seed))
     pair = samples.draw_pair(edit rng)
     journeys = pair.old_journeys + pair.new_journeys
-    old_timetable = Timetable.parse(files_of(pair.old_journeys))
-    new_timetable = Timetable.parse(files_of(pair.new_journeys))
+    old_timetable = gtfs.parse(files_of(pair.old_journeys))
+    new_timetable = gtfs.parse(files_of(pair.new_journeys))
     feeds = transfers.Feeds { old_timetable, new_timetable }
     onward = plain_transfers.legs_of(journeys, is_arrival: false)
 
@@ -165,8 +165,8 @@ fn monday_report(
   period: Period = :whole_day,
   changes: [Change] = [],
 ) -> Text {
-  old_timetable = Timetable.parse(old_files)
-  new_timetable = Timetable.parse(new_files)
+  old_timetable = gtfs.parse(old_files)
+  new_timetable = gtfs.parse(new_files)
   day = DayPair { old_date: january(11), new_date: january(11) }
   matched = directions.match_on(day, old_timetable, new_timetable)
   feeds = transfers.Feeds { old_timetable, new_timetable }

@@ -1,7 +1,7 @@
 // Draws pairs of small timetables that have much in common, and writes them as GTFS feeds.
 import random { Rng }
 import ./feeds { gtfs_time }
-import ./timetable { Files }
+import ./gtfs { Files }
 
 // Times are in minutes.
 pub data Halt { stop: Text, arrives: Int, departs: Int, picks_up: Bool, drops_off: Bool }

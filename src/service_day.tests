@@ -1,10 +1,11 @@
 import ./clock
 import ./feeds { feed, january, monday }
+import ./gtfs
 
 fn written(times: Times) -> Text { times.all.map(moment => clock.time_text(moment)).join(" ") }
 
 test "a bus after midnight counts toward the day that it's listed under" {
-  source = Timetable.parse(feed([
+  source = gtfs.parse(feed([
     "5 mon a=23:00 b=23:10",
     "5 mon a=25:10 b=25:20",
     "5 mon a=48:30 b=48:40",
@@ -29,7 +30,7 @@ test "buses are chosen by route and direction" {
 }
 
 test "a date outside the timetable is refused, and one inside it may have no buses" {
-  source = Timetable.parse(feed(["5 mon a=7:00 b=7:10"]))
+  source = gtfs.parse(feed(["5 mon a=7:00 b=7:10"]))
   expect ServiceDay.of(source, january(each(1, 31))).trip_count == 0
 
   outside = each(Date.of(2026, 12, 31), Date.of(2027, 2, 1)) else panic("those are dates")

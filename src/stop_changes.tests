@@ -1,4 +1,5 @@
 import ./feeds { monday }
+import ./gtfs
 
 fn losses(old_trips: [Text], new_trips: [Text], basis: Basis = :departures) -> List<Text> {
   changes = find(monday(old_trips), monday(new_trips))
@@ -126,7 +127,7 @@ test "a gap that one route accounts for is reported once" {
 test "a renamed stop goes by its name in the version that serves it better" {
   var renamed = feeds.feed([])
   renamed.stops = "stop_id,stop_name\na,Alder\n"
-  new_day = ServiceDay.of(timetable.Timetable.parse(renamed), feeds.january(11))
+  new_day = ServiceDay.of(gtfs.parse(renamed), feeds.january(11))
   expect find(monday(leaving_ash("5", "7:00")), new_day)[0].stop.name == "Ash"
 }
 

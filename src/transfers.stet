@@ -1,6 +1,7 @@
 // The transfers that the user names, in a CSV file of their own.
 import ./clock { Time }
 import ./connections { Attempt, Offer, Setback, Terms }
+import ./gtfs
 import ./numbering { Numberings }
 import ./parts { Period }
 import ./renames { Rename }
@@ -165,7 +166,7 @@ fn read_leg(rows: Sheet, columns: LegColumns, event: Event, feeds: Feeds) -> Leg
 
   stop_id = rows.filled_cell(columns.stop)
   route = rows.filled_cell(columns.route)
-  direction = timetable.read_direction(rows, columns.direction)
+  direction = gtfs.read_direction(rows, columns.direction)
   buses = Buses { route, direction }
 
   if feeds.old_name_meant(stop_id, route, event) is some(old_name) {

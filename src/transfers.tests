@@ -1,12 +1,13 @@
 import ./feeds { feed, january }
+import ./gtfs
 import ./sheet { Problem }
 
 const header = "name,from_stop,from_route,from_direction,to_stop,to_route,to_direction,walk_minutes,max_wait_minutes\n"
 
 // Route 9 is only in the old timetable.
 fn parsed(rows: Str) -> List<Transfer> {
-  old_timetable = Timetable.parse(feed(["5/0 mon a=7:00 b=7:10", "9 mon c=7:15 a=7:30"]))
-  new_timetable = Timetable.parse(feed(["5/0 mon a=7:00 b=7:10"]))
+  old_timetable = gtfs.parse(feed(["5/0 mon a=7:00 b=7:10", "9 mon c=7:15 a=7:30"]))
+  new_timetable = gtfs.parse(feed(["5/0 mon a=7:00 b=7:10"]))
   parse("t.csv", "{header}{rows}", Feeds { old_timetable, new_timetable })
 }
 
@@ -28,7 +29,7 @@ test "a transfer is read, even if one version has lost its route" {
 }
 
 test "a transfer goes from one route's arrivals to the other's departures" {
-  source = Timetable.parse(feed([
+  source = gtfs.parse(feed([
     "5/0 mon a=7:00 b=7:10",
     "5/0 mon b=7:20 c=7:30",
     "9 mon a=6:50 b=7:00 c=7:15 a=7:30",
@@ -55,7 +56,7 @@ test "a transfer is refused from where its route only starts, or to where it onl
 }
 
 test "at the end of a route, one direction only arrives and the other only leaves" {
-  source = Timetable.parse(feed(["5/0 mon a=7:00 b=7:10", "5/1 mon b=7:20 a=7:30"]))
+  source = gtfs.parse(feed(["5/0 mon a=7:00 b=7:10", "5/1 mon b=7:20 a=7:30"]))
   both = Feeds { old_timetable: source, new_timetable: source }
   expect parse("t.csv", "{header}Back,b,5,0,b,5,1,4,", both).size == 1
 
@@ -72,7 +73,7 @@ test "a transfer needs a name of its own and a walking time" {
 }
 
 test "a new name that's also another route's old one means that route, wherever it fits" {
-  source = Timetable.parse(feed(["5 mon a=7:00 b=7:10", "9 mon c=7:00 b=7:10 a=7:20"]))
+  source = gtfs.parse(feed(["5 mon a=7:00 b=7:10", "9 mon c=7:00 b=7:10 a=7:20"]))
   renamed: List<Rename> = [Rename { old_name: "5", new_name: "9" }]
   both = Feeds { old_timetable: source, new_timetable: source, renamed }
   expect parse("t.csv", "{header}T,b,9,,b,9,,4,", both)[0].first.buses.route == "9"

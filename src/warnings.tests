@@ -1,8 +1,8 @@
 import ./feeds { feed, january, monday }
-import ./timetable { Files, Timetable }
+import ./gtfs { Files }
 
 fn warnings_for(files: Files) -> List<Text> {
-  find(monday([]), ServiceDay.of(Timetable.parse(files), january(11)))
+  find(monday([]), ServiceDay.of(gtfs.parse(files), january(11)))
 }
 
 test "a trip with no stop times counts once, and only on its own dates" {
@@ -46,7 +46,7 @@ test "the warnings come in order, and routes are sorted as text" {
     "9 mon b=8:00 a=8:10",
   ])
   files.routes = "route_id,route_short_name\nr5,5\nr9,12\n"
-  day = ServiceDay.of(Timetable.parse(files), january(11))
+  day = ServiceDay.of(gtfs.parse(files), january(11))
   expect find(day, day) == [
     "the old timetable has 1 trip with no stop times",
     "the new timetable has 1 trip with no stop times",

@@ -2,10 +2,10 @@
 import random { Rng }
 import server/scenarios { CommandResult, run_command, write_file }
 import ../feeds { feed, seasonal_feed }
+import ../gtfs { Files }
 import ../main { expect_report, transfers_header, with_draws, with_feeds, write_journeys }
 import ../plain_transfers
 import ../samples { Journey }
-import ../timetable { Files }
 
 // Route 5 leaves Birch both ways: outward in the morning, and back in the evening.
 fn there_and_back(out: Int, back: Int) -> List<Text> {

@@ -1,8 +1,8 @@
 // What the command shows of first and last buses, departing and arriving.
 import server/scenarios { CommandResult, run_command }
 import ../feeds { feed }
+import ../gtfs { Files }
 import ../main { with_feeds }
-import ../timetable { Files }
 
 // The Night Owl leaves Ash every 15 minutes on weekdays, from 22:00. Stop b has no name or time.
 fn night_owl(end_time: Str) -> Files {
