@@ -16,7 +16,8 @@ import ./report
 import ./service_day { NotCovered, ServiceDay }
 import ./sheet { Problem }
 import ./timetable { Timetable }
-import ./transfers { Feeds, Transfer }
+import ./transfer_file { Feeds }
+import ./transfers { Transfer }
 
 // Compares two bus timetables stop by stop. OLD and NEW are folders with unzipped GTFS feeds.
 data Options {
@@ -92,7 +93,7 @@ fn read_transfers(
   otherwise = directions.match_on_any_date(old_timetable, new_timetable)
   numberings = Numberings { by_day, otherwise }
   feeds = Feeds { old_timetable, new_timetable, numberings, renamed }
-  transfers.parse(named.text(), text, feeds) catch e { fail BadInput { message: "{e}" } }
+  transfer_file.parse(named.text(), text, feeds) catch e { fail BadInput { message: "{e}" } }
 }
 
 fn day_of(source: Timetable, date: Date, numbering: Numbering, folder: cli.File) -> ServiceDay {

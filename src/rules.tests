@@ -11,6 +11,7 @@ import ./plain_report
 import ./plain_stops { Choice }
 import ./plain_transfers { Change, Ride }
 import ./samples { Journey, Stretch, files_of }
+import ./transfer_file { Feeds }
 
 fn day_of(journeys: [Journey]) -> ServiceDay {
   ServiceDay.of(gtfs.parse(files_of(journeys)), january(11))
@@ -109,7 +110,7 @@ test "a transfer's buses, and what becomes of its riders, match a plain version"
     changes = ["T", "U", "V"].filter_map(name => plain_transfers.draw(name, journeys, edit rng))
     old_timetable = gtfs.parse(files_of(pair.old_journeys))
     new_timetable = gtfs.parse(files_of(pair.new_journeys))
-    named = transfers.parse("t.csv", plain_transfers.file_of(changes), transfers.Feeds {
+    named = transfer_file.parse("t.csv", plain_transfers.file_of(changes), Feeds {
       old_timetable,
       new_timetable,
     })
@@ -142,13 +143,13 @@ test "a transfer is accepted just when it has a bus to get off and a bus to get 
     journeys = pair.old_journeys + pair.new_journeys
     old_timetable = gtfs.parse(files_of(pair.old_journeys))
     new_timetable = gtfs.parse(files_of(pair.new_journeys))
-    feeds = transfers.Feeds { old_timetable, new_timetable }
+    feeds = Feeds { old_timetable, new_timetable }
     onward = plain_transfers.legs_of(journeys, is_arrival: false)
 
     for from in plain_transfers.legs_of(journeys, is_arrival: true) {
       to = onward[rng.below(onward.size)]
       file = plain_transfers.file_of([Change { name: "T", from, to, walk: 0, max_wait: 15 }])
-      named = transfers.parse("t.csv", file, feeds) catch _ { [] }
+      named = transfer_file.parse("t.csv", file, feeds) catch _ { [] }
       has_buses = (plain_transfers.has_bus(from, journeys), plain_transfers.has_bus(to, journeys))
       expect (seed, named.size == 1) == (seed, has_buses == (true, true))
       seen.add(has_buses)
@@ -169,11 +170,11 @@ fn monday_report(
   new_timetable = gtfs.parse(new_files)
   day = DayPair { old_date: january(11), new_date: january(11) }
   matched = directions.match_on(day, old_timetable, new_timetable)
-  feeds = transfers.Feeds { old_timetable, new_timetable }
+  feeds = Feeds { old_timetable, new_timetable }
   report.write(
     ServiceDay.of(old_timetable, day.old_date),
     ServiceDay.of(new_timetable, day.new_date, matched),
-    transfers.parse("t.csv", plain_transfers.file_of(changes), feeds),
+    transfer_file.parse("t.csv", plain_transfers.file_of(changes), feeds),
     Layout { top: 1000, each_stop: true },
     period,
   )

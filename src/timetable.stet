@@ -2,7 +2,7 @@
 import time { Date }
 import ./calendar { Calendar }
 import ./clock { Time }
-import ./numbering { Numbering, Numberings }
+import ./numbering { Numbering }
 import ./trips { Call }
 
 pub data Stop { id: Text, name: Text }
@@ -59,24 +59,6 @@ pub spec fn Timetable.lists(self, date: Date, visit: Visit, numbering: Numbering
   }
 }
 
-// Whether a trip lets riders on the line at the stop, or off it, on some date.
-pub spec fn Timetable.offers(
-  self,
-  event: Event,
-  stop_id: Str,
-  line: Line,
-  numberings: Numberings,
-) -> Bool {
-  any trip in @trips {
-    (any date: Date { @calendar.lists(trip.service, date) }) and any at, call in trip.calls {
-      call.stop < @stops.size
-        and @stops[call.stop].id == stop_id
-        and event.time_of(call) is not none
-        and numberings.lines_at(trip, at, event, @calendar).has(line)
-    }
-  }
-}
-
 pub spec fn Visit.shares_stop_and_route(self, other: Visit) -> Bool {
   @stop_id == other.stop_id and @line.route == other.line.route
 }
@@ -87,34 +69,6 @@ pub spec fn Visit.is_made_by(self, call: Call) -> Bool {
     :departure => call.departure == @moment
     :arrival => call.arrival == @moment
   }
-}
-
-// The directions in which riders can get on a route at a stop, and off it, on some date.
-pub fn Timetable.lines_at(
-  self,
-  stop_id: Str,
-  route: Str,
-  numberings: Numberings,
-) -> Set<(Event, Line)> {
-  claim every event: Event {
-    every line: Line {
-      if result.has((event, line)) { @offers(event, stop_id, line, numberings) }
-    }
-  }
-
-  var lines = Set<(Event, Line)>()
-  for trip in @trips {
-    if trip.line.route != route { continue }
-    for at, call in trip.calls {
-      if @stops[call.stop].id != stop_id or not @calendar.ever_runs(trip.service) { continue }
-      for event in Event.all {
-        if event.time_of(call) is none { continue }
-        for line in numberings.lines_at(trip, at, event, @calendar) { lines.add((event, line)) }
-      }
-    }
-  }
-
-  lines
 }
 
 // Whether the route has a trip on some date.

@@ -1,5 +1,5 @@
 import ./feeds { feed, january }
-import ./gtfs
+import ./service_day { ServiceDay }
 import ./sheet { Problem }
 
 const header = "name,from_stop,from_route,from_direction,to_stop,to_route,to_direction,walk_minutes,max_wait_minutes\n"
