@@ -5,8 +5,8 @@ import ./gtfs
 import ./numbering { Numberings }
 import ./renames { Rename }
 import ./service_day { Buses }
-import ./sheet { Column, Sheet }
-import ./timetable { Event, Line, Timetable }
+import ./sheet { Column, Problem, Sheet }
+import ./timetable { Direction, Event, Line, Timetable }
 import ./transfers { Leg, Transfer }
 
 const default_max_wait_minutes = 15
@@ -18,35 +18,6 @@ pub data Feeds {
   new_timetable: read Timetable,
   numberings: Numberings = Numberings {},
   renamed: List<Rename> = [],
-}
-
-fn Feeds.lines_at(self, stop_id: Str, route: Str) -> Set<(Event, Line)> {
-  lines_at(@old_timetable, stop_id, route, Numberings {})
-    .union(lines_at(@new_timetable, stop_id, route, @numberings))
-}
-
-// If `route` is a new name, returns the old one. A new name may also be another route's old one,
-// so this is only where the renamed route fits the stop better.
-fn Feeds.old_name_meant(self, stop_id: Str, route: Str, event: Event) -> Text? {
-  rename = try @renamed.first_where(other => other.new_name == route)
-  named = @lines_at(stop_id, route).map(((offered, _)) => offered)
-  meant = @lines_at(stop_id, rename.old_name).map(((offered, _)) => offered)
-  fits_better = if named.is_empty() {
-    not meant.is_empty()
-  } else {
-    meant.has(event) and not named.has(event)
-  }
-
-  if fits_better { rename.old_name } else { none }
-}
-
-// Whether riders can get on one of the leg's buses at its stop, or off one, in either version.
-spec fn is_offered(leg: Leg, event: Event, feeds: Feeds) -> Bool {
-  any line: Line {
-    leg.buses.include(line)
-      and (offers(feeds.old_timetable, event, leg.stop_id, line, Numberings {})
-        or offers(feeds.new_timetable, event, leg.stop_id, line, feeds.numberings))
-  }
 }
 
 pub fn parse(file: Str, text: Str, feeds: Feeds) -> List<Transfer> {
@@ -94,48 +65,123 @@ fn leg_columns(rows: Sheet, prefix: Str) -> LegColumns {
   }
 }
 
-// A leg that matches no bus in either version is a typing mistake, and would pass for "no changes".
+// A leg as the file gives it. `event` is :arrival for the first leg, and :departure for the second.
+data WrittenLeg { event: Event, stop_id: Text, route: Text, direction: Direction? }
+
+fn WrittenLeg.leg(self) -> Leg {
+  Leg { stop_id: @stop_id, buses: Buses { route: @route, direction: @direction } }
+}
+
 fn read_leg(rows: Sheet, columns: LegColumns, event: Event, feeds: Feeds) -> Leg {
   claim if succeeds { is_offered(result, event, feeds) }
 
-  stop_id = rows.filled_cell(columns.stop)
-  route = rows.filled_cell(columns.route)
-  direction = gtfs.read_direction(rows, columns.direction)
-  buses = Buses { route, direction }
-
-  if feeds.old_name_meant(stop_id, route, event) is some(old_name) {
-    fail rows.bad_cell(columns.route, "is a new name. Use the route's old name, {old_name}")
+  written = WrittenLeg {
+    event,
+    stop_id: rows.filled_cell(columns.stop),
+    route: rows.filled_cell(columns.route),
+    direction: gtfs.read_direction(rows, columns.direction),
   }
 
-  offered = feeds.lines_at(stop_id, route)
-  lines = offered.map(((_, line)) => line)
-  if lines.is_empty() {
-    fail rows.problem("route {route} doesn't call at stop {stop_id} in either timetable")
+  if written.refusal(feeds) is some(refusal) { fail refusal.problem(written, rows, columns) }
+  written.leg()
+}
+
+type Refusal = new_name(old_name: Text) | no_call | unnumbered_bus | wrong_direction | no_access
+
+// A leg that matches no bus in either version is a typing mistake, and would pass for "no changes".
+fn WrittenLeg.refusal(self, feeds: Feeds) -> Refusal? {
+  claim if result is none { is_offered(@leg(), @event, feeds) }
+
+  if @old_name_meant(feeds) is some(old_name) { return :new_name(old_name) }
+
+  accesses = feeds.accesses_at(@stop_id, @route)
+  if accesses.is_empty() { return :no_call }
+  if @direction is not none and accesses.any(access => access.line.direction is none) {
+    return :unnumbered_bus
   }
 
-  if direction is not none and lines.has(Line { route, direction: none }) {
-    fail rows.bad_cell(
+  buses = @leg().buses
+  own = accesses.filter(access => buses.include(access.line))
+  if own.is_empty() { return :wrong_direction }
+  if not own.any(access => access.event == @event) { return :no_access }
+  none
+}
+
+fn Refusal.problem(self, written: WrittenLeg, rows: Sheet, columns: LegColumns) -> Problem {
+  WrittenLeg { event, stop_id, route, direction } = written
+  match self {
+    :new_name(old_name) =>
+      rows.bad_cell(columns.route, "is a new name. Use the route's old name, {old_name}")
+    :no_call => rows.problem("route {route} doesn't call at stop {stop_id} in either timetable")
+    :unnumbered_bus => rows.bad_cell(
       columns.direction,
       "can't be used, since some of route {route}'s trips have no direction_id",
     )
-  }
-
-  if not lines.any(line => buses.include(line)) {
-    fail rows.bad_cell(
+    :wrong_direction => rows.bad_cell(
       columns.direction,
       "isn't a direction in which route {route} calls at stop {stop_id}",
     )
+    :no_access => {
+      action = if event == :arrival { "get off" } else { "get on" }
+      way = if direction is some(number) { " in direction {number}" } else { "" }
+      rows.problem("nobody can {action} route {route}{way} at stop {stop_id} in either timetable")
+    }
+  }
+}
+
+// If the leg's route is a new name, returns the old one. A new name may also be another route's old
+// one, so this is only where the renamed route fits the stop better.
+fn WrittenLeg.old_name_meant(self, feeds: Feeds) -> Text? {
+  rename = try feeds.renamed.first_where(other => other.new_name == @route)
+  named = feeds.accesses_at(@stop_id, @route).map(access => access.event)
+  meant = feeds.accesses_at(@stop_id, rename.old_name).map(access => access.event)
+  fits_better = if named.is_empty() {
+    not meant.is_empty()
+  } else {
+    meant.has(@event) and not named.has(@event)
   }
 
-  if not offered.any(((other, line)) => other == event and buses.include(line)) {
-    action = if event == :arrival { "get off" } else { "get on" }
-    way = if direction is some(number) { " in direction {number}" } else { "" }
-    fail rows.problem(
-      "nobody can {action} route {route}{way} at stop {stop_id} in either timetable"
-    )
+  if fits_better { rename.old_name } else { none }
+}
+
+// Riders can get on a line's buses, or off them, on some date.
+data Access { event: Event, line: Line }
+
+fn Feeds.accesses_at(self, stop_id: Str, route: Str) -> Set<Access> {
+  accesses_in(@old_timetable, stop_id, route, Numberings {})
+    .union(accesses_in(@new_timetable, stop_id, route, @numberings))
+}
+
+fn accesses_in(source: Timetable, stop_id: Str, route: Str, numberings: Numberings) -> Set<Access> {
+  claim every access in result {
+    offers(source, access.event, stop_id, access.line, numberings)
   }
 
-  Leg { stop_id, buses }
+  var accesses = Set<Access>()
+  for trip in source.trips {
+    if trip.line.route != route { continue }
+    for at, call in trip.calls {
+      if source.stops[call.stop].id != stop_id { continue }
+      if not source.calendar.ever_runs(trip.service) { continue }
+      for event in Event.all {
+        if event.time_of(call) is none { continue }
+        for line in numberings.lines_at(trip, at, event, source.calendar) {
+          accesses.add(Access { event, line })
+        }
+      }
+    }
+  }
+
+  accesses
+}
+
+// Whether riders can get on one of the leg's buses at its stop, or off one, in either version.
+spec fn is_offered(leg: Leg, event: Event, feeds: Feeds) -> Bool {
+  any line: Line {
+    leg.buses.include(line)
+      and (offers(feeds.old_timetable, event, leg.stop_id, line, Numberings {})
+        or offers(feeds.new_timetable, event, leg.stop_id, line, feeds.numberings))
+  }
 }
 
 // Whether a trip lets riders on the line at the stop, or off it, on some date.
@@ -154,37 +200,4 @@ spec fn offers(
         and numberings.lines_at(trip, at, event, source.calendar).has(line)
     }
   }
-}
-
-// The directions in which riders can get on a route at a stop, and off it, on some date.
-fn lines_at(
-  source: Timetable,
-  stop_id: Str,
-  route: Str,
-  numberings: Numberings,
-) -> Set<(Event, Line)> {
-  claim every event: Event {
-    every line: Line {
-      if result.has((event, line)) { offers(source, event, stop_id, line, numberings) }
-    }
-  }
-
-  var lines = Set<(Event, Line)>()
-  for trip in source.trips {
-    if trip.line.route != route { continue }
-    for at, call in trip.calls {
-      if source.stops[call.stop].id != stop_id or not source.calendar.ever_runs(trip.service) {
-        continue
-      }
-
-      for event in Event.all {
-        if event.time_of(call) is none { continue }
-        for line in numberings.lines_at(trip, at, event, source.calendar) {
-          lines.add((event, line))
-        }
-      }
-    }
-  }
-
-  lines
 }
