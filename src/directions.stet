@@ -3,7 +3,7 @@
 import ./calendar { DayPair }
 import ./clock { Time }
 import ./numbering { Numbering }
-import ./timetable { Direction, Timetable, Trip }
+import ./timetable { Direction, Hop, Timetable, Trip }
 
 // Gives the new timetable's directions their old numbers, judging only by the day's own trips.
 pub fn match_on(day: DayPair, old_timetable: Timetable, new_timetable: Timetable) -> Numbering {
@@ -36,7 +36,7 @@ fn match_trips(
   now = Network(new_timetable, edit stop_numbers, counts_in_new)
   was = Network(old_timetable, edit stop_numbers, counts_in_old)
 
-  var matched = Numbering {}
+  var matched = Numbering.as_listed()
   for route in was.numbered_routes.intersection(now.numbered_routes) {
     (old_hops, new_hops) = (was.hops(route), now.hops(route))
     var evidence = evidence_of_swap(old_hops, new_hops)
@@ -47,22 +47,26 @@ fn match_trips(
 
     swapped = swapped_hops(old_hops, new_hops, is_route_swapped: evidence > 0)
     if not swapped.is_empty() {
-      matched.swapped_hops[route] = Set.of(swapped.map(hop => (hop.from, hop.to)))
+      matched.swapped_hops[route] = Set.of(swapped.map(numbered => numbered.hop))
     }
   }
 
   matched
 }
 
-// A ride from one stop to the next.
-data Hop { direction: Direction?, from: Size, to: Size, leaves: Time?, arrives: Time? }
+// A hop with the number that a trip gives it. It has the trip's times only to settle a tie.
+data NumberedHop { hop: Hop, direction: Direction?, leaves: Time?, arrives: Time? }
 
-fn Hop.renumbered(self) -> Hop {
-  Hop { ..self, direction: @direction.map(number => 1 - number) }
+fn NumberedHop.renumbered(self) -> NumberedHop {
+  NumberedHop { ..self, direction: @direction.map(number => 1 - number) }
 }
 
 // A hop that has just one number in each version goes by the old one. The rest go with their route.
-fn swapped_hops(was: Set<Hop>, now: Set<Hop>, is_route_swapped: Bool) -> List<Hop> {
+fn swapped_hops(
+  was: Set<NumberedHop>,
+  now: Set<NumberedHop>,
+  is_route_swapped: Bool,
+) -> List<NumberedHop> {
   // Only adding buses, or only taking them away, never renumbers a hop of its own accord.
   claim if not is_route_swapped and (now.has_all(was) or was.has_all(now)) { result.is_empty() }
 
@@ -75,14 +79,15 @@ fn swapped_hops(was: Set<Hop>, now: Set<Hop>, is_route_swapped: Bool) -> List<Ho
   })
 }
 
-fn Hop.has_one_number_in(self, hops: Set<Hop>) -> Bool {
-  not hops.has(Hop { ..self, direction: none })
-    and hops.has(Hop { ..self, direction: 0 }) != hops.has(Hop { ..self, direction: 1 })
+fn NumberedHop.has_one_number_in(self, hops: Set<NumberedHop>) -> Bool {
+  not hops.has(NumberedHop { ..self, direction: none })
+    and hops.has(NumberedHop { ..self, direction: 0 })
+      != hops.has(NumberedHop { ..self, direction: 1 })
 }
 
 // How many more hops have changed their number than have kept it. One that has no number, or both
 // numbers in either version, tells nothing.
-fn evidence_of_swap(was: Set<Hop>, now: Set<Hop>) -> Int {
+fn evidence_of_swap(was: Set<NumberedHop>, now: Set<NumberedHop>) -> Int {
   // Only adding buses, or only taking them away, never looks like a swap.
   claim if now.has_all(was) or was.has_all(now) { result <= 0 }
 
@@ -121,18 +126,17 @@ fn Network.new(
   network
 }
 
-fn Network.hops(self, route: Str, with_times: Bool = false) -> Set<Hop> {
-  var hops = Set<Hop>()
+fn Network.hops(self, route: Str, with_times: Bool = false) -> Set<NumberedHop> {
+  var hops = Set<NumberedHop>()
   positions = @trips_by_route.get(route) else return hops
   for position in positions {
     trip = @source.trips[position]
     for at in 1..trip.calls.size {
       from = trip.calls[at - 1]
       to = trip.calls[at]
-      hops.add(Hop {
+      hops.add(NumberedHop {
+        hop: Hop { from: @stop_numbers[from.stop], to: @stop_numbers[to.stop] },
         direction: trip.line.direction,
-        from: @stop_numbers[from.stop],
-        to: @stop_numbers[to.stop],
         leaves: if with_times { from.departure } else { none },
         arrives: if with_times { to.arrival } else { none },
       })

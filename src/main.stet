@@ -123,7 +123,7 @@ fn compare(options: Options, days: [DayPair], day_parts: [Part], renamed: [Renam
   var reports = List<Text>()
   for at, day in days {
     (_, matched) = by_day[at]
-    old_day = day_of(old_timetable, day.old_date, Numbering {}, options.old_feed)
+    old_day = day_of(old_timetable, day.old_date, Numbering.as_listed(), options.old_feed)
     new_day = day_of(new_timetable, day.new_date, matched, options.new_feed)
     reports.push(
       report.write(old_day, new_day, named, layout, :whole_day, renamed)

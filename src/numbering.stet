@@ -1,11 +1,13 @@
 // The numbers that a timetable's directions go by, which needn't be those that it lists.
 import time { Date }
 import ./calendar { Calendar }
-import ./timetable { Event, Line, Trip }
+import ./timetable { Event, Hop, Line, Trip }
 
-// For each route, the hops on which 0 and 1 are swapped. A hop is from one stop to the next, each
-// given by its position in the timetable.
-pub data Numbering { swapped_hops: Map<Text, Set<(Size, Size)>> = Map() }
+// For each route, the hops on which 0 and 1 are swapped.
+pub data Numbering { swapped_hops: Map<Text, Set<Hop>> }
+
+// Every direction has the number that its feed lists. The old timetable's always do.
+pub fn Numbering.as_listed() -> Numbering { Numbering { swapped_hops: Map() } }
 
 // The line of the trip's call at `at`. A departure goes by the hop that it begins, and an arrival
 // by the hop that it ends.
@@ -20,7 +22,7 @@ pub fn Numbering.line_at(self, trip: Trip, at: Size, event: Event) -> Line {
       and @swapped_hops.get(trip.line.route) is some(hops)
       and trip.calls.get(start) is some(from)
       and trip.calls.get(start + 1) is some(to)
-      and hops.has((from.stop, to.stop)) {
+      and hops.has(Hop { from: from.stop, to: to.stop }) {
     return Line { route: trip.line.route, direction: 1 - number }
   }
 
@@ -29,7 +31,10 @@ pub fn Numbering.line_at(self, trip: Trip, at: Size, event: Event) -> Line {
 
 // A numbering for each compared day, with its date in this timetable, and one for the trips that
 // run on none of them.
-pub data Numberings { by_day: List<(Date, Numbering)> = [], otherwise: Numbering = Numbering {} }
+pub data Numberings {
+  by_day: List<(Date, Numbering)> = [],
+  otherwise: Numbering = Numbering.as_listed(),
+}
 
 // Each line that the trip's call at `at` goes by, on one day or another.
 pub fn Numberings.lines_at(

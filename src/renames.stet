@@ -114,7 +114,8 @@ spec fn Rename.fits(
 spec fn list_the_same(day: DayPair, was: Timetable, now: Timetable) -> Bool {
   opaque
   every visit: Visit {
-    was.lists(day.old_date, visit, Numbering {}) == now.lists(day.new_date, visit, Numbering {})
+    was.lists(day.old_date, visit, Numbering.as_listed())
+      == now.lists(day.new_date, visit, Numbering.as_listed())
   }
 }
 
@@ -235,7 +236,8 @@ proof fn stay_the_same(day: DayPair, was: Timetable, given: Timetable, now: Time
   }
 
   prove every visit: Visit {
-    given.lists(day.new_date, visit, Numbering {}) == now.lists(day.new_date, visit, Numbering {})
+    given.lists(day.new_date, visit, Numbering.as_listed())
+      == now.lists(day.new_date, visit, Numbering.as_listed())
   } by {
     timetable.idle_routes_can_be_renamed(given, now, day.new_date, visit)
   }

@@ -4,7 +4,7 @@ import ./calendar { DateRange }
 import ./clock { Time }
 import ./numbering { Numbering }
 import ./times { Times }
-import ./timetable { Direction, Event, Line, Stop, Timetable, Trip, Visit }
+import ./timetable { Direction, Event, Hop, Line, Stop, Timetable, Trip, Visit }
 import ./trips { Call }
 
 // A choice of buses. A field that's none allows any.
@@ -88,7 +88,7 @@ pub data NotCovered { date: Date, coverage: DateRange? }
 pub fn ServiceDay.of(
   source: Timetable,
   date: Date,
-  numbering: Numbering = Numbering {},
+  numbering: Numbering = Numbering.as_listed(),
 ) -> ServiceDay {
   // A date is refused if and only if the timetable doesn't cover it.
   claim succeeds == source.calendar.covers(date)
@@ -131,19 +131,19 @@ pub fn ServiceDay.of(
 }
 
 fn forks_on(source: Timetable, date: Date) -> List<Fork> {
-  var hops_by_route = Map<Text, Set<(Size, Size)>>()
+  var hops_by_route = Map<Text, Set<Hop>>()
   for trip in source.trips {
     if not source.calendar.runs_on(trip.service, date) { continue }
     edit hops = hops_by_route.get_or_insert(trip.line.route, Set())
     for at in 1..trip.calls.size {
       from = trip.calls[at - 1]
-      if from.departure is not none { hops.add((from.stop, trip.calls[at].stop)) }
+      if from.departure is not none { hops.add(Hop { from: from.stop, to: trip.calls[at].stop }) }
     }
   }
 
   var forks = List<Fork>()
   for route, hops in hops_by_route {
-    for stop, onward in hops.keys().group_by(((from, _)) => from) {
+    for stop, onward in hops.keys().group_by(hop => hop.from) {
       if onward.size > 1 { forks.push(Fork { stop_id: source.stops[stop].id, route }) }
     }
   }

@@ -15,6 +15,9 @@ pub type Direction = Int where 0 <= it <= 1
 // A trip's id isn't kept, so nothing that's compared can depend on how trips are numbered.
 pub data Trip { line: Line, service: Text, calls: List<Call> }
 
+// The way from one stop to the next, each given by its position in a list of stops.
+pub data Hop { from: Size, to: Size }
+
 pub type Timetable {
   pub readonly calendar: Calendar,
   pub readonly stops: List<Stop>,
@@ -112,7 +115,7 @@ spec fn Timetable.is_passing(self, call: Call, passing: Passing) -> Bool {
 pub proof fn passes_as_listed(source: Timetable, route: Text, date: Date, passing: Passing) {
   claim source.passes(route, date, passing) == any line: Line {
     visit = Visit { event: passing.event, stop_id: passing.stop_id, line, moment: passing.moment }
-    line.route == route and source.lists(date, visit, Numbering {})
+    line.route == route and source.lists(date, visit, Numbering.as_listed())
   }
 }
 
@@ -176,7 +179,8 @@ pub proof fn idle_routes_can_be_renamed(
     now.trips[at].line.route == trip.line.route or not given.passes(trip.line.route, date, passing)
   }
 
-  claim given.lists(date, visit, Numbering {}) == now.lists(date, visit, Numbering {})
+  claim given.lists(date, visit, Numbering.as_listed())
+    == now.lists(date, visit, Numbering.as_listed())
 }
 
 // All the routes get their names at once, so two can trade them.
