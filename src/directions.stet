@@ -2,27 +2,35 @@
 // differently. They're matched by where the buses go.
 import ./calendar { DayPair }
 import ./clock { Time }
-import ./numbering { Numbering }
+import ./numbering { MatchedDay, Numbering, NumberingByDate }
 import ./timetable { Direction, Hop, Timetable, Trip }
 
 // Gives the new timetable's directions their old numbers, judging only by the day's own trips.
-pub fn match_on(day: DayPair, old_timetable: Timetable, new_timetable: Timetable) -> Numbering {
-  match_trips(
+pub fn match_on(dates: DayPair, old_timetable: Timetable, new_timetable: Timetable) -> MatchedDay {
+  numbering = match_trips(
     old_timetable,
     new_timetable,
-    trip => old_timetable.calendar.runs_on(trip.service, day.old_date),
-    trip => new_timetable.calendar.runs_on(trip.service, day.new_date),
+    trip => old_timetable.calendar.runs_on(trip.service, dates.old_date),
+    trip => new_timetable.calendar.runs_on(trip.service, dates.new_date),
   )
+
+  MatchedDay { dates, numbering }
 }
 
-// Only the file of transfers needs this, since it may name a bus that runs on no compared day.
-pub fn match_on_any_date(old_timetable: Timetable, new_timetable: Timetable) -> Numbering {
-  match_trips(
+// Adds a numbering for the trips that run on none of the days, judging by the trips of all dates.
+pub fn match_other_dates(
+  days: [MatchedDay],
+  old_timetable: Timetable,
+  new_timetable: Timetable,
+) -> NumberingByDate {
+  on_other_dates = match_trips(
     old_timetable,
     new_timetable,
     trip => old_timetable.calendar.ever_runs(trip.service),
     trip => new_timetable.calendar.ever_runs(trip.service),
   )
+
+  NumberingByDate { days, on_other_dates }
 }
 
 fn match_trips(

@@ -6,7 +6,7 @@ import ./gtfs
 fn matched(old_trips: [Text], new_trips: [Text]) -> Text {
   new_timetable = gtfs.parse(feed(new_trips))
   day = DayPair { old_date: january(11), new_date: january(11) }
-  numbers = match_on(day, gtfs.parse(feed(old_trips)), new_timetable)
+  numbers = match_on(day, gtfs.parse(feed(old_trips)), new_timetable).numbering
   new_timetable.trips
     .map(trip => {
       var text = ""

@@ -9,7 +9,7 @@ import ./calendar { DayPair }
 import ./clock
 import ./directions
 import ./gtfs { Files }
-import ./numbering { Numbering, Numberings }
+import ./numbering { Numbering }
 import ./parts { Part }
 import ./renames { Rename }
 import ./report
@@ -81,19 +81,9 @@ fn read_timetable(folder: cli.File) -> Timetable {
   }
 }
 
-fn read_transfers(
-  file: cli.File?,
-  old_timetable: Timetable,
-  new_timetable: Timetable,
-  by_day: [(Date, Numbering)],
-  renamed: [Rename],
-) -> List<Transfer> {
-  named = file else return []
-  text = io.read_text(named.path()) catch e { fail BadInput { message: e.unquoted() } }
-  otherwise = directions.match_on_any_date(old_timetable, new_timetable)
-  numberings = Numberings { by_day, otherwise }
-  feeds = Feeds { old_timetable, new_timetable, numberings, renamed }
-  transfer_file.parse(named.text(), text, feeds) catch e { fail BadInput { message: "{e}" } }
+fn read_transfers(file: cli.File, feeds: Feeds) -> List<Transfer> {
+  text = io.read_text(file.path()) catch e { fail BadInput { message: e.unquoted() } }
+  transfer_file.parse(file.text(), text, feeds) catch e { fail BadInput { message: "{e}" } }
 }
 
 fn day_of(source: Timetable, date: Date, numbering: Numbering, folder: cli.File) -> ServiceDay {
@@ -116,15 +106,18 @@ fn compare(options: Options, days: [DayPair], day_parts: [Part], renamed: [Renam
     }
   }
 
-  by_day = days.map(day => (day.new_date, directions.match_on(day, old_timetable, new_timetable)))
-  named = read_transfers(options.transfers, old_timetable, new_timetable, by_day, renamed)
-  layout = report.Layout { top: options.top, each_stop: options.each_stop }
+  matched_days = days.map(day => directions.match_on(day, old_timetable, new_timetable))
+  var named = List<Transfer>()
+  if options.transfers is some(file) {
+    new_numbering = directions.match_other_dates(matched_days, old_timetable, new_timetable)
+    named = read_transfers(file, Feeds { old_timetable, new_timetable, new_numbering, renamed })
+  }
 
+  layout = report.Layout { top: options.top, each_stop: options.each_stop }
   var reports = List<Text>()
-  for at, day in days {
-    (_, matched) = by_day[at]
-    old_day = day_of(old_timetable, day.old_date, Numbering.as_listed(), options.old_feed)
-    new_day = day_of(new_timetable, day.new_date, matched, options.new_feed)
+  for day in matched_days {
+    old_day = day_of(old_timetable, day.dates.old_date, Numbering.as_listed(), options.old_feed)
+    new_day = day_of(new_timetable, day.dates.new_date, day.numbering, options.new_feed)
     reports.push(
       report.write(old_day, new_day, named, layout, :whole_day, renamed)
         + day_parts.map(part => report.write(old_day, new_day, named, layout, :part(part))).join("")

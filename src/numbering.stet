@@ -1,6 +1,5 @@
 // The numbers that a timetable's directions go by, which needn't be those that it lists.
-import time { Date }
-import ./calendar { Calendar }
+import ./calendar { Calendar, DayPair }
 import ./timetable { Event, Hop, Line, Trip }
 
 // For each route, the hops on which 0 and 1 are swapped.
@@ -29,15 +28,19 @@ pub fn Numbering.line_at(self, trip: Trip, at: Size, event: Event) -> Line {
   trip.line
 }
 
-// A numbering for each compared day, with its date in this timetable, and one for the trips that
-// run on none of them.
-pub data Numberings {
-  by_day: List<(Date, Numbering)> = [],
-  otherwise: Numbering = Numbering.as_listed(),
+// A day to compare, with the numbering that the new timetable has on it.
+pub data MatchedDay { dates: DayPair, numbering: Numbering }
+
+// The file of transfers may name a bus of any date. A trip goes by `on_other_dates` if it runs on
+// none of `days`.
+pub data NumberingByDate { days: List<MatchedDay>, on_other_dates: Numbering }
+
+pub fn NumberingByDate.as_listed() -> NumberingByDate {
+  NumberingByDate { days: [], on_other_dates: Numbering.as_listed() }
 }
 
 // Each line that the trip's call at `at` goes by, on one day or another.
-pub fn Numberings.lines_at(
+pub fn NumberingByDate.lines_at(
   self,
   trip: Trip,
   at: Size,
@@ -46,9 +49,10 @@ pub fn Numberings.lines_at(
 ) -> List<Line> {
   claim every line in result { line.route == trip.line.route }
 
-  compared = @by_day.filter_map(((date, numbering)) => {
-    if calendar.runs_on(trip.service, date) { numbering.line_at(trip, at, event) } else { none }
+  compared = @days.filter_map(day => {
+    if not calendar.runs_on(trip.service, day.dates.new_date) { return none }
+    day.numbering.line_at(trip, at, event)
   })
 
-  if compared.is_empty() { [@otherwise.line_at(trip, at, event)] } else { compared }
+  if compared.is_empty() { [@on_other_dates.line_at(trip, at, event)] } else { compared }
 }

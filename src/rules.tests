@@ -173,7 +173,7 @@ fn monday_report(
   feeds = Feeds { old_timetable, new_timetable }
   report.write(
     ServiceDay.of(old_timetable, day.old_date),
-    ServiceDay.of(new_timetable, day.new_date, matched),
+    ServiceDay.of(new_timetable, day.new_date, matched.numbering),
     transfer_file.parse("t.csv", plain_transfers.file_of(changes), feeds),
     Layout { top: 1000, each_stop: true },
     period,

@@ -2,7 +2,7 @@
 import time { Date }
 import ./connections { Terms }
 import ./gtfs
-import ./numbering { Numberings }
+import ./numbering { NumberingByDate }
 import ./renames { Rename }
 import ./service_day { Buses }
 import ./sheet { Column, Problem, Sheet }
@@ -12,11 +12,11 @@ import ./transfers { Leg, Transfer }
 const default_max_wait_minutes = 15
 const most_minutes = 1000 * 60 - 1  // As long as the longest service day.
 
-// What a transfer is checked against. `numberings` are the new timetable's.
+// What a transfer is checked against.
 pub data Feeds {
   old_timetable: read Timetable,
   new_timetable: read Timetable,
-  numberings: Numberings = Numberings {},
+  new_numbering: NumberingByDate = NumberingByDate.as_listed(),
   renamed: List<Rename> = [],
 }
 
@@ -148,14 +148,17 @@ fn WrittenLeg.old_name_meant(self, feeds: Feeds) -> Text? {
 data Access { event: Event, line: Line }
 
 fn Feeds.accesses_at(self, stop_id: Str, route: Str) -> Set<Access> {
-  accesses_in(@old_timetable, stop_id, route, Numberings {})
-    .union(accesses_in(@new_timetable, stop_id, route, @numberings))
+  accesses_in(@old_timetable, stop_id, route, NumberingByDate.as_listed())
+    .union(accesses_in(@new_timetable, stop_id, route, @new_numbering))
 }
 
-fn accesses_in(source: Timetable, stop_id: Str, route: Str, numberings: Numberings) -> Set<Access> {
-  claim every access in result {
-    offers(source, access.event, stop_id, access.line, numberings)
-  }
+fn accesses_in(
+  source: Timetable,
+  stop_id: Str,
+  route: Str,
+  by_date: NumberingByDate,
+) -> Set<Access> {
+  claim every access in result { offers(source, access.event, stop_id, access.line, by_date) }
 
   var accesses = Set<Access>()
   for trip in source.trips {
@@ -165,7 +168,7 @@ fn accesses_in(source: Timetable, stop_id: Str, route: Str, numberings: Numberin
       if not source.calendar.ever_runs(trip.service) { continue }
       for event in Event.all {
         if event.time_of(call) is none { continue }
-        for line in numberings.lines_at(trip, at, event, source.calendar) {
+        for line in by_date.lines_at(trip, at, event, source.calendar) {
           accesses.add(Access { event, line })
         }
       }
@@ -179,8 +182,8 @@ fn accesses_in(source: Timetable, stop_id: Str, route: Str, numberings: Numberin
 spec fn is_offered(leg: Leg, event: Event, feeds: Feeds) -> Bool {
   any line: Line {
     leg.buses.include(line)
-      and (offers(feeds.old_timetable, event, leg.stop_id, line, Numberings {})
-        or offers(feeds.new_timetable, event, leg.stop_id, line, feeds.numberings))
+      and (offers(feeds.old_timetable, event, leg.stop_id, line, NumberingByDate.as_listed())
+        or offers(feeds.new_timetable, event, leg.stop_id, line, feeds.new_numbering))
   }
 }
 
@@ -190,14 +193,14 @@ spec fn offers(
   event: Event,
   stop_id: Str,
   line: Line,
-  numberings: Numberings,
+  by_date: NumberingByDate,
 ) -> Bool {
   any trip in source.trips {
     (any date: Date { source.calendar.lists(trip.service, date) }) and any at, call in trip.calls {
       call.stop < source.stops.size
         and source.stops[call.stop].id == stop_id
         and event.time_of(call) is not none
-        and numberings.lines_at(trip, at, event, source.calendar).has(line)
+        and by_date.lines_at(trip, at, event, source.calendar).has(line)
     }
   }
 }
