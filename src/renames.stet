@@ -1,7 +1,12 @@
-// The routes that the user says have a new name in the new timetable.
+// The routes that the user says have a new name in the new timetable. The terms that its claims use
+// are in rename_rules.stet.
+part rename_rules
+
+import time { Date }
 import ./calendar { DayPair }
 import ./numbering { Numbering }
-import ./timetable { Passing, Timetable, Trip, Visit }
+import ./passings { Passing, passes, passings_of }
+import ./timetable { Line, Timetable, Trip, Visit }
 
 pub data Rename { old_name: Text, new_name: Text }
 
@@ -14,11 +19,6 @@ pub table Mistake | message: Str {
 }
 
 pub data BadRename { text: Text, mistake: Mistake }
-
-pub spec fn are_distinct(renames: [Rename]) -> Bool {
-  renames.all_distinct(rename => rename.old_name)
-    and renames.all_distinct(rename => rename.new_name)
-}
 
 // Reads each OLD=NEW, and keeps their order.
 pub fn parse(texts: [Text]) -> List<Rename> {
@@ -58,19 +58,24 @@ pub fn Misfit.message(self) -> Text {
   }
 }
 
-// Whether the route has buses on the day, and just the same ones under that name in both versions.
-spec fn is_unchanged(route: Text, day: DayPair, was: Timetable, now: Timetable) -> Bool {
-  opaque
-  (any passing: Passing { was.passes(route, day.old_date, passing) }) and every passing: Passing {
-    was.passes(route, day.old_date, passing) == now.passes(route, day.new_date, passing)
-  }
-}
-
 fn has_same_buses(route: Text, day: DayPair, was: Timetable, now: Timetable) -> Bool {
   claim result == is_unchanged(route, day, was, now)
 
-  passings = was.passings_of(route, day.old_date)
-  not passings.is_empty() and passings == now.passings_of(route, day.new_date)
+  before = passings_of(was, route, day.old_date)
+  not before.is_empty() and before == passings_of(now, route, day.new_date)
+}
+
+fn running_routes(source: Timetable) -> Set<Text> {
+  claim every route: Text { result.has(route) == runs(source, route) }
+
+  var routes = Set<Text>()
+  for trip in source.trips {
+    if not routes.has(trip.line.route) and source.calendar.ever_runs(trip.service) {
+      routes.add(trip.line.route)
+    }
+  }
+
+  routes
 }
 
 // Those of the renames' names, old or new, whose route is unchanged on one of the days.
@@ -89,61 +94,20 @@ fn unchanged_routes(
   Set.of(names.keys().filter(route => days.any(day => has_same_buses(route, day, was, now))))
 }
 
-spec fn is_named(route: Text, renames: [Rename]) -> Bool {
-  any rename in renames { route == rename.old_name or route == rename.new_name }
-}
-
-// An old name that the new timetable still uses has to be another rename's new name.
-spec fn Rename.fits(
-  self,
-  renames: [Rename],
-  days: [DayPair],
-  old_timetable: Timetable,
-  new_timetable: Timetable,
-) -> Bool {
-  old_timetable.runs(@old_name)
-    and new_timetable.runs(@new_name)
-    and (every day in days {
-      not is_unchanged(@old_name, day, old_timetable, new_timetable)
-        and not is_unchanged(@new_name, day, old_timetable, new_timetable)
-    })
-    and ((every trip in new_timetable.trips { trip.line.route != @old_name })
-      or any other in renames { other.new_name == @old_name })
-}
-
-spec fn list_the_same(day: DayPair, was: Timetable, now: Timetable) -> Bool {
-  opaque
-  every visit: Visit {
-    was.lists(day.old_date, visit, Numbering.as_listed())
-      == now.lists(day.new_date, visit, Numbering.as_listed())
-  }
-}
-
-// Whether the trip has a name that a renamed route will get back, and runs on no compared day.
-spec fn is_leftover(trip: Trip, renames: [Rename], days: [DayPair], source: Timetable) -> Bool {
-  opaque
-  (any rename in renames { rename.old_name == trip.line.route })
-    and (every rename in renames { rename.new_name != trip.line.route })
-    and every day in days { not source.calendar.lists(trip.service, day.new_date) }
-}
-
 // A feed may still hold last season's 5 beside its 5A. Those trips go before `undo`, which would
 // otherwise have to refuse the rename, or join the two routes.
 pub fn drop_leftovers(renames: [Rename], days: [DayPair], edit new_timetable: Timetable) {
   spec given = old new_timetable
-  claim new_timetable.differs_only_in_trips(given)
+  claim differs_only_in_trips(new_timetable, given)
   claim new_timetable.trips
     == given.trips.filter(trip => not is_leftover(trip, renames, days, given))
 
   freed = Set.of(renames.map(rename => rename.old_name))
     .difference(Set.of(renames.map(rename => rename.new_name)))
-  dates = days.map(day => day.new_date)
-  prove every trip: Trip {
-    is_leftover(trip, renames, days, given)
-      == (freed.has(trip.line.route) and not given.runs_on_any(trip, dates))
-  }
-
-  new_timetable.keep_routes_only_on(dates, freed)
+  new_timetable.trips.retain(trip => {
+    not freed.has(trip.line.route)
+      or days.any(day => new_timetable.calendar.runs_on(trip.service, day.new_date))
+  })
 }
 
 // Gives each renamed route its old name back, so nothing that's compared can tell it had another.
@@ -157,7 +121,7 @@ pub fn undo(
 
   spec given = old new_timetable
   claim succeeds == every rename in renames { rename.fits(renames, days, old_timetable, given) }
-  claim new_timetable.differs_only_in_names(given)
+  claim differs_only_in_names(new_timetable, given)
 
   // Rule 10. An old name has just the trips of its new one, and other routes keep their names.
   claim if succeeds {
@@ -186,7 +150,7 @@ pub fn undo(
   if renames.is_empty() { return }
 
   old_names = Map.of(renames, rename => (rename.new_name, rename.old_name))
-  (old_routes, new_routes) = (old_timetable.running_routes(), new_timetable.running_routes())
+  (old_routes, new_routes) = (running_routes(old_timetable), running_routes(new_timetable))
   new_names = Set.of(new_timetable.trips.map(trip => trip.line.route))
   unchanged = unchanged_routes(renames, days, old_timetable, new_timetable)
 
@@ -206,39 +170,13 @@ pub fn undo(
     }
   }
 
-  new_timetable.rename_routes(old_names)
+  for edit trip in new_timetable.trips {
+    if old_names.get(trip.line.route) is some(name) { trip.line.route = name }
+  }
+
   prove every day in days {
     if list_the_same(day, old_timetable, given) { list_the_same(day, old_timetable, new_timetable) }
   } by {
     stay_the_same(day, old_timetable, given, new_timetable)
-  }
-}
-
-// Where two versions list the same buses, a route that isn't unchanged has none to rename.
-proof fn stay_the_same(day: DayPair, was: Timetable, given: Timetable, now: Timetable) {
-  require list_the_same(day, was, given), now.differs_only_in_names(given)
-  require every at, trip in given.trips {
-    now.trips[at].line.route == trip.line.route
-      or not is_unchanged(trip.line.route, day, was, given)
-  }
-
-  claim list_the_same(day, was, now)
-
-  prove every route: Text {
-    every passing: Passing {
-      was.passes(route, day.old_date, passing) == given.passes(route, day.new_date, passing)
-    }
-  } by {
-    timetable.passes_as_listed(was, route, day.old_date, passing)
-
-    // The same goes for the new timetable, so equal visits mean equal passings.
-    timetable.passes_as_listed(given, route, day.new_date, passing)
-  }
-
-  prove every visit: Visit {
-    given.lists(day.new_date, visit, Numbering.as_listed())
-      == now.lists(day.new_date, visit, Numbering.as_listed())
-  } by {
-    timetable.idle_routes_can_be_renamed(given, now, day.new_date, visit)
   }
 }

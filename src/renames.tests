@@ -77,6 +77,17 @@ test "each name needs a trip in its own timetable, and not just a row in routes.
   expect undone(["5A=5"], "5", "5A") fails Misfit { reason: :no_old_route, .. }
 }
 
+test "a route runs if it has a trip with stop times, on any date" {
+  var files = feed(["5 mon a=7:00 b=7:10", "9 tue", "5 tue a=7:00 b=7:10"])
+  expect running_routes(gtfs.parse(files)).keys() == ["5"]
+
+  files.calendar = files.calendar.replace("mon,1", "mon,0")
+  expect running_routes(gtfs.parse(files)).keys() == ["5"]
+
+  files.calendar = files.calendar.replace("tue,0,1", "tue,0,0")
+  expect running_routes(gtfs.parse(files)).is_empty()
+}
+
 test "a rename can't join two of the new timetable's routes" {
   expect undone(["5=5A"], "5", "5A 5") fails Misfit { reason: :old_name_in_use, .. }
   expect undone(["5=6", "6=7"], "5 6", "5 6 7") fails Misfit { reason: :old_name_in_use, .. }
