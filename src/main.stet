@@ -99,7 +99,6 @@ fn compare(options: Options, days: [DayPair], day_parts: [Part], renamed: [Renam
 
   old_timetable = read_timetable(options.old_feed)
   var new_timetable = read_timetable(options.new_feed)
-  renames.drop_leftovers(renamed, days, edit new_timetable)
   renames.undo(renamed, days, old_timetable, edit new_timetable) catch e {
     fail BadInput {
       message: "--renamed \"{e.rename.old_name}={e.rename.new_name}\": {e.message()}",

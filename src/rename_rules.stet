@@ -6,7 +6,7 @@ pub spec fn are_distinct(renames: [Rename]) -> Bool {
     and renames.all_distinct(rename => rename.new_name)
 }
 
-// An old name that the new timetable still uses has to be another rename's new name.
+// The new timetable may use the old name on a compared date only if it's another rename's new name.
 spec fn Rename.fits(
   self,
   renames: [Rename],
@@ -20,8 +20,9 @@ spec fn Rename.fits(
       not is_unchanged(@old_name, day, old_timetable, new_timetable)
         and not is_unchanged(@new_name, day, old_timetable, new_timetable)
     })
-    and ((every trip in new_timetable.trips { trip.line.route != @old_name })
-      or any other in renames { other.new_name == @old_name })
+    and ((every trip in new_timetable.trips {
+      trip.line.route != @old_name or is_idle(trip, days, new_timetable)
+    }) or any other in renames { other.new_name == @old_name })
 }
 
 // Whether the route has a trip on some date.
@@ -46,9 +47,20 @@ spec fn is_named(route: Text, renames: [Rename]) -> Bool {
 // Whether the trip has a name that a renamed route will get back, and runs on no compared day.
 spec fn is_leftover(trip: Trip, renames: [Rename], days: [DayPair], source: Timetable) -> Bool {
   opaque
-  (any rename in renames { rename.old_name == trip.line.route })
-    and (every rename in renames { rename.new_name != trip.line.route })
-    and every day in days { not source.calendar.lists(trip.service, day.new_date) }
+  is_freed(trip.line.route, renames) and is_idle(trip, days, source)
+}
+
+spec fn is_freed(route: Text, renames: [Rename]) -> Bool {
+  (any rename in renames { rename.old_name == route })
+    and every rename in renames { rename.new_name != route }
+}
+
+spec fn is_idle(trip: Trip, days: [DayPair], source: Timetable) -> Bool {
+  every day in days { not source.calendar.lists(trip.service, day.new_date) }
+}
+
+spec fn without_leftovers(renames: [Rename], days: [DayPair], source: Timetable) -> Timetable {
+  with_trips(source, source.trips.filter(trip => not is_leftover(trip, renames, days, source)))
 }
 
 spec fn list_the_same(day: DayPair, was: Timetable, now: Timetable) -> Bool {
@@ -65,16 +77,45 @@ spec fn with_trips(source: Timetable, trips: [Trip]) -> Timetable {
   changed
 }
 
-spec fn differs_only_in_trips(now: Timetable, given: Timetable) -> Bool {
-  identical(now, with_trips(given, now.trips))
-}
-
 spec fn differs_only_in_names(now: Timetable, given: Timetable) -> Bool {
-  differs_only_in_trips(now, given)
+  identical(now, with_trips(given, now.trips))
     and now.trips.size == given.trips.size
     and every at, trip in given.trips {
       now.trips[at] == Trip { ..trip, line: Line { ..trip.line, route: now.trips[at].line.route } }
     }
+}
+
+// A leftover runs on no compared day, so the day has the same buses without it.
+proof fn leftovers_change_no_day(
+  day: DayPair,
+  renames: [Rename],
+  days: [DayPair],
+  was: Timetable,
+  given: Timetable,
+) {
+  spec kept = without_leftovers(renames, days, given)
+
+  require days.has(day)
+
+  claim list_the_same(day, was, kept) == list_the_same(day, was, given)
+  claim every route: Text {
+    is_unchanged(route, day, was, kept) == is_unchanged(route, day, was, given)
+  }
+
+  prove every trip in given.trips {
+    if given.calendar.lists(trip.service, day.new_date) { kept.trips.has(trip) }
+  }
+
+  prove every visit: Visit {
+    kept.lists(day.new_date, visit, Numbering.as_listed())
+      == given.lists(day.new_date, visit, Numbering.as_listed())
+  }
+
+  prove every route: Text {
+    every passing: Passing {
+      passes(kept, route, day.new_date, passing) == passes(given, route, day.new_date, passing)
+    }
+  }
 }
 
 // Where two versions list the same buses, a route that isn't unchanged has none to rename.

@@ -3,7 +3,7 @@
 part rename_rules
 
 import time { Date }
-import ./calendar { DayPair }
+import ./calendar { Calendar, DayPair }
 import ./numbering { Numbering }
 import ./passings { Passing, passes, passings_of }
 import ./timetable { Line, Timetable, Trip, Visit }
@@ -58,24 +58,140 @@ pub fn Misfit.message(self) -> Text {
   }
 }
 
-fn has_same_buses(route: Text, day: DayPair, was: Timetable, now: Timetable) -> Bool {
-  claim result == is_unchanged(route, day, was, now)
+// Gives each renamed route its old name back, so nothing that's compared can tell it had another.
+// Fails with the first rename that doesn't fit.
+pub fn undo(
+  renames: [Rename],
+  days: [DayPair],
+  old_timetable: Timetable,
+  edit new_timetable: Timetable,
+) {
+  proved require are_distinct(renames)
 
-  before = passings_of(was, route, day.old_date)
-  not before.is_empty() and before == passings_of(now, route, day.new_date)
-}
+  spec given = old new_timetable
+  spec kept = without_leftovers(renames, days, given)
+  claim succeeds == every rename in renames { rename.fits(renames, days, old_timetable, given) }
+  claim if fails or renames.is_empty() { identical(new_timetable, given) }
+  claim if succeeds { differs_only_in_names(new_timetable, kept) }
 
-fn running_routes(source: Timetable) -> Set<Text> {
-  claim every route: Text { result.has(route) == runs(source, route) }
-
-  var routes = Set<Text>()
-  for trip in source.trips {
-    if not routes.has(trip.line.route) and source.calendar.ever_runs(trip.service) {
-      routes.add(trip.line.route)
+  // Rule 10. An old name has just the trips of its new one, and other routes keep their names.
+  claim if succeeds {
+    every at, trip in kept.trips {
+      (was, now) = (trip.line.route, new_timetable.trips[at].line.route)
+      (every rename in renames { (now == rename.old_name) == (was == rename.new_name) })
+        and (now == was or any rename in renames { was == rename.new_name })
     }
   }
 
-  routes
+  // No route is split, or joined to another whose buses could hide its cuts.
+  claim if succeeds {
+    every i, one in kept.trips {
+      every j, other in kept.trips {
+        (new_timetable.trips[i].line.route == new_timetable.trips[j].line.route)
+          == (one.line.route == other.line.route)
+      }
+    }
+  }
+
+  // Rule 2. On a day when both versions list the same buses, they still do.
+  claim every day in days {
+    if list_the_same(day, old_timetable, given) { list_the_same(day, old_timetable, new_timetable) }
+  }
+
+  if renames.is_empty() { return }
+
+  check_fit(renames, days, old_timetable, new_timetable)
+  drop_leftovers(renames, days, edit new_timetable)
+  restore_old_names(renames, edit new_timetable)
+  prove every day in days {
+    if list_the_same(day, old_timetable, given) { list_the_same(day, old_timetable, new_timetable) }
+  } by {
+    leftovers_change_no_day(day, renames, days, old_timetable, given)
+    stay_the_same(day, old_timetable, kept, new_timetable)
+  }
+}
+
+// A feed may still hold last season's 5 beside its 5A. Those trips would otherwise join the renamed
+// route.
+fn drop_leftovers(renames: [Rename], days: [DayPair], edit new_timetable: Timetable) {
+  spec given = old new_timetable
+  claim identical(new_timetable, without_leftovers(renames, days, given))
+
+  freed = freed_names(renames)
+  prove every trip: Trip {
+    is_leftover(trip, renames, days, given)
+      == (freed.has(trip.line.route) and not runs_on_a_new_date(trip, days, given.calendar))
+  }
+
+  new_timetable.trips.retain(trip => {
+    not freed.has(trip.line.route) or runs_on_a_new_date(trip, days, new_timetable.calendar)
+  })
+}
+
+// All the routes get their names at once, so two can trade them.
+fn restore_old_names(renames: [Rename], edit new_timetable: Timetable) {
+  proved require are_distinct(renames)
+
+  claim differs_only_in_names(new_timetable, old new_timetable)
+  claim every at, trip in (old new_timetable).trips {
+    (was, now) = (trip.line.route, new_timetable.trips[at].line.route)
+    (every rename in renames {
+      if was == rename.new_name { now == rename.old_name }
+    }) and (now == was or any rename in renames { was == rename.new_name })
+  }
+
+  old_names = Map.of(renames, rename => (rename.new_name, rename.old_name))
+  for edit trip in new_timetable.trips {
+    if old_names.get(trip.line.route) is some(name) { trip.line.route = name }
+  }
+}
+
+// The old names that no rename has as its new one.
+fn freed_names(renames: [Rename]) -> Set<Text> {
+  claim every route: Text { result.has(route) == is_freed(route, renames) }
+
+  Set.of(renames.map(rename => rename.old_name))
+    .difference(Set.of(renames.map(rename => rename.new_name)))
+}
+
+fn runs_on_a_new_date(trip: Trip, days: [DayPair], calendar: Calendar) -> Bool {
+  days.any(day => calendar.runs_on(trip.service, day.new_date))
+}
+
+fn check_fit(renames: [Rename], days: [DayPair], was: Timetable, now: Timetable) {
+  claim succeeds == every rename in renames { rename.fits(renames, days, was, now) }
+
+  unchanged = unchanged_routes(renames, days, was, now)
+  (old_routes, new_routes) = (running_routes(was), running_routes(now))
+  in_use = freed_names_in_use(renames, days, now)
+
+  for rename in renames {
+    Rename { old_name, new_name } = rename
+    if unchanged.has(old_name) { fail Misfit { rename, reason: :unchanged(old_name) } }
+    if unchanged.has(new_name) { fail Misfit { rename, reason: :unchanged(new_name) } }
+    if not old_routes.has(old_name) { fail Misfit { rename, reason: :no_old_route } }
+    if not new_routes.has(new_name) { fail Misfit { rename, reason: :no_new_route } }
+    if in_use.has(old_name) { fail Misfit { rename, reason: :old_name_in_use } }
+  }
+}
+
+// Those that the new timetable has a trip of, on a compared date.
+fn freed_names_in_use(renames: [Rename], days: [DayPair], now: Timetable) -> Set<Text> {
+  claim every route: Text {
+    result.has(route)
+      == (is_freed(route, renames)
+        and any trip in now.trips { trip.line.route == route and not is_idle(trip, days, now) })
+  }
+
+  freed = freed_names(renames)
+  var in_use = Set<Text>()
+  for trip in now.trips {
+    if freed.has(trip.line.route) and runs_on_a_new_date(trip, days, now.calendar) {
+      in_use.add(trip.line.route)
+    }
+  }
+
+  in_use
 }
 
 // Those of the renames' names, old or new, whose route is unchanged on one of the days.
@@ -94,89 +210,22 @@ fn unchanged_routes(
   Set.of(names.keys().filter(route => days.any(day => has_same_buses(route, day, was, now))))
 }
 
-// A feed may still hold last season's 5 beside its 5A. Those trips go before `undo`, which would
-// otherwise have to refuse the rename, or join the two routes.
-pub fn drop_leftovers(renames: [Rename], days: [DayPair], edit new_timetable: Timetable) {
-  spec given = old new_timetable
-  claim differs_only_in_trips(new_timetable, given)
-  claim new_timetable.trips
-    == given.trips.filter(trip => not is_leftover(trip, renames, days, given))
+fn has_same_buses(route: Text, day: DayPair, was: Timetable, now: Timetable) -> Bool {
+  claim result == is_unchanged(route, day, was, now)
 
-  freed = Set.of(renames.map(rename => rename.old_name))
-    .difference(Set.of(renames.map(rename => rename.new_name)))
-  new_timetable.trips.retain(trip => {
-    not freed.has(trip.line.route)
-      or days.any(day => new_timetable.calendar.runs_on(trip.service, day.new_date))
-  })
+  before = passings_of(was, route, day.old_date)
+  not before.is_empty() and before == passings_of(now, route, day.new_date)
 }
 
-// Gives each renamed route its old name back, so nothing that's compared can tell it had another.
-pub fn undo(
-  renames: [Rename],
-  days: [DayPair],
-  old_timetable: Timetable,
-  edit new_timetable: Timetable,
-) {
-  proved require are_distinct(renames)
+fn running_routes(source: Timetable) -> Set<Text> {
+  claim every route: Text { result.has(route) == runs(source, route) }
 
-  spec given = old new_timetable
-  claim succeeds == every rename in renames { rename.fits(renames, days, old_timetable, given) }
-  claim differs_only_in_names(new_timetable, given)
-
-  // Rule 10. An old name has just the trips of its new one, and other routes keep their names.
-  claim if succeeds {
-    every at, trip in given.trips {
-      (was, now) = (trip.line.route, new_timetable.trips[at].line.route)
-      (every rename in renames { (now == rename.old_name) == (was == rename.new_name) })
-        and (now == was or any rename in renames { was == rename.new_name })
+  var routes = Set<Text>()
+  for trip in source.trips {
+    if not routes.has(trip.line.route) and source.calendar.ever_runs(trip.service) {
+      routes.add(trip.line.route)
     }
   }
 
-  // No route is split, or joined to another whose buses could hide its cuts.
-  claim every i, one in given.trips {
-    every j, other in given.trips {
-      (new_timetable.trips[i].line.route == new_timetable.trips[j].line.route)
-        == (one.line.route == other.line.route)
-    }
-  }
-
-  // Rule 2. On a day when both versions list the same buses, they still do.
-  claim every day in days {
-    if list_the_same(day, old_timetable, given) { list_the_same(day, old_timetable, new_timetable) }
-  }
-
-  claim if renames.is_empty() { succeeds and identical(new_timetable, given) }
-
-  if renames.is_empty() { return }
-
-  old_names = Map.of(renames, rename => (rename.new_name, rename.old_name))
-  (old_routes, new_routes) = (running_routes(old_timetable), running_routes(new_timetable))
-  new_names = Set.of(new_timetable.trips.map(trip => trip.line.route))
-  unchanged = unchanged_routes(renames, days, old_timetable, new_timetable)
-
-  for rename in renames {
-    if unchanged.has(rename.old_name) {
-      fail Misfit { rename, reason: :unchanged(rename.old_name) }
-    }
-
-    if unchanged.has(rename.new_name) {
-      fail Misfit { rename, reason: :unchanged(rename.new_name) }
-    }
-
-    if not old_routes.has(rename.old_name) { fail Misfit { rename, reason: :no_old_route } }
-    if not new_routes.has(rename.new_name) { fail Misfit { rename, reason: :no_new_route } }
-    if new_names.has(rename.old_name) and not old_names.has(rename.old_name) {
-      fail Misfit { rename, reason: :old_name_in_use }
-    }
-  }
-
-  for edit trip in new_timetable.trips {
-    if old_names.get(trip.line.route) is some(name) { trip.line.route = name }
-  }
-
-  prove every day in days {
-    if list_the_same(day, old_timetable, given) { list_the_same(day, old_timetable, new_timetable) }
-  } by {
-    stay_the_same(day, old_timetable, given, new_timetable)
-  }
+  routes
 }

@@ -53,7 +53,6 @@ fn names_after(
 ) -> Text {
   var new_timetable = gtfs.parse(feed(new_trips))
   pairs = days.map(((was, now)) => DayPair { old_date: january(was), new_date: january(now) })
-  drop_leftovers(parse(texts), pairs, edit new_timetable)
   undo(parse(texts), pairs, gtfs.parse(feed(old_trips)), edit new_timetable)
   new_timetable.trips.map(trip => trip.line.route).join(" ")
 }
