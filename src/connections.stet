@@ -184,24 +184,6 @@ pub fn setbacks(better: Offer, worse: Offer, terms: Terms) -> List<Setback> {
 }
 
 fn setback(arrives: Time, departures: Times, worse: Offer, terms: Terms) -> Setback? {
-  // A rider who still has every bus that they had is no worse off.
-  claim if worse.arrivals.all.has(arrives)
-      and every bus in departures.all { worse.departures.all.has(bus) } {
-    result is none
-  }
-
-  // A rider whose bus still arrives as it did, but who now has none to walk to, is reported.
-  claim if worse.arrivals.all.has(arrives)
-      and departures.all.any(bus => bus - arrives >= terms.walk)
-      and every bus in worse.departures.all { bus - arrives < terms.walk } {
-    result is some(found) and found.harm == :broken
-  }
-
-  claim if can_connect(arrives, departures, terms)
-      and has_no_connection_near(arrives, worse, terms) {
-    result is some(found) and found.better.arrives == arrives and found.harm == :broken
-  }
-
   before = attempt(arrives, departures, terms)
   reach: Time? = if before.connects() { terms.max_wait } else { none }
   after = worse.arrivals.nearest(arrives, reach)

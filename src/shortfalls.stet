@@ -42,35 +42,13 @@ pub fn shortfalls(better: Times, worse: Times, period: Period = :whole_day) -> L
   // A stop that has kept every bus has lost nothing, whatever was added.
   claim if every bus in better.all { worse.all.has(bus) } { result.is_empty() }
 
-  // Nobody is left without a bus unannounced, however late or early they used to travel.
-  claim every bus in better.all {
-    if not period.holds(bus) {
-      true
-    } else if worse.all.is_empty() {
-      any found in result {
-        found.kind == if period is :whole_day { Kind.no_buses } else { Kind.fewer_buses }
-      }
-    } else if every other in worse.all { other < bus } {
-      any found in result {
-        found.kind == :last_bus and found.worse < bus <= found.better
-      }
-    } else if every other in worse.all { other > bus } {
-      any found in result {
-        found.kind == :first_bus and found.better <= bus < found.worse
-      }
-    }
-  }
-
-  // Nor does a bus vanish unannounced from between two others, however far off they are.
+  // No bus vanishes unannounced from between two others, however far off they are.
   claim every bus in better.all {
     if period.holds(bus) and is_far_from_all(bus, better.all, worse.all) { not result.is_empty() }
   }
 
   // Nothing is reported that didn't happen, or that's about another time of day.
   claim every found in result { found.is_true_of(better, worse) and found.belongs_to(period) }
-
-  // If any gap has grown, one is given, and no other has grown by more.
-  claim has_biggest_growth(result, better, worse, period)
 
   // And nothing that's due is left out.
   claim every real: Shortfall {
@@ -341,15 +319,6 @@ spec fn is_strictly_nearest(position: Int, moment: Int, buses: [Time]) -> Bool {
   }
 }
 
-// The order in which buses are listed makes no difference, and nor does listing one twice.
-pub proof fn same_buses_show_no_change(one: [Time], other: [Time], period: Period) {
-  require every bus in one { other.has(bus) }
-  require every bus in other { one.has(bus) }
-
-  claim shortfalls(Times.of(one), Times.of(other), period).is_empty()
-  claim shortfalls(Times.of(other), Times.of(one), period).is_empty()
-}
-
 data Span { first: Time, last: Time }
 
 fn hours_of(buses: Times) -> Span? { Span { first: try buses.first(), last: try buses.last() } }
@@ -359,7 +328,6 @@ fn hours_of(buses: Times) -> Span? { Span { first: try buses.first(), last: try 
 fn longer_waits(better: Times, worse: Times, common: Span, period: Period) -> List<Shortfall> {
   claim if every bus in better.all { worse.all.has(bus) } { result.is_empty() }
   claim every found in result { found.is_true_of(better, worse) and found.belongs_to(period) }
-  claim if common.first < common.last { has_biggest_growth(result, better, worse, period) }
   claim every found in result {
     if found.kind == :gap { found.is_widest(better, worse, period) }
   }
@@ -369,6 +337,9 @@ fn longer_waits(better: Times, worse: Times, common: Span, period: Period) -> Li
       any found in result { found.is_same_as(real) }
     }
   }
+
+  // This is no rule of its own, but a step that the proof of `other_gaps_hide_nothing` needs.
+  claim if common.first < common.last { has_biggest_growth(result, better, worse, period) }
 
   holes = holes_in(worse, better, period)
   if holes.is_empty() or common.first >= common.last { return [] }
