@@ -50,11 +50,13 @@ spec fn is_leftover(trip: Trip, renames: [Rename], days: [DayPair], source: Time
   is_freed(trip.line.route, renames) and is_idle(trip, days, source)
 }
 
+// Whether it's an old name that no rename has as its new one.
 spec fn is_freed(route: Text, renames: [Rename]) -> Bool {
   (any rename in renames { rename.old_name == route })
     and every rename in renames { rename.new_name != route }
 }
 
+// Whether the new timetable's trip runs on no compared day.
 spec fn is_idle(trip: Trip, days: [DayPair], source: Timetable) -> Bool {
   every day in days { not source.calendar.lists(trip.service, day.new_date) }
 }
@@ -102,10 +104,6 @@ proof fn leftovers_change_no_day(
     is_unchanged(route, day, was, kept) == is_unchanged(route, day, was, given)
   }
 
-  prove every trip in given.trips {
-    if given.calendar.lists(trip.service, day.new_date) { kept.trips.has(trip) }
-  }
-
   prove every visit: Visit {
     kept.lists(day.new_date, visit, Numbering.as_listed())
       == given.lists(day.new_date, visit, Numbering.as_listed())
@@ -133,6 +131,7 @@ proof fn stay_the_same(day: DayPair, was: Timetable, given: Timetable, now: Time
       passes(was, route, day.old_date, passing) == passes(given, route, day.new_date, passing)
     }
   } by {
+    // A route's passings are its visits, with their directions left out.
     passings.passes_as_listed(was, route, day.old_date, passing)
 
     // The same goes for the new timetable, so equal visits mean equal passings.
