@@ -15,35 +15,41 @@
 12. A trip that doesn't run on its timetable's compared date never changes that day's losses or gains.
 
 ## Other rules
+**Feeds and days**
 - A timetable's first and last dates are those that any service is listed for. feed_info.txt isn't read.
 - The two dates of a `--day` may be different weekdays, as for a holiday. The report names both.
-- Stops are matched by `stop_id`, and routes by the name that riders see. One that's given a new id or name shows as a loss and a gain, unless it's a route that `--renamed` names.
-- A route's name is its short name, or else its long name, or else its id. Routes of every mode are compared, so a transfer may be to a train.
-- A route is split by `direction_id` at each stop that it leaves both ways, counting the two versions together once their directions are matched, unless one of its departures there has none.
-- A hop counts in matching directions whether or not riders can get on or off at its stops.
-- In checking a transfer's direction, a new trip has the numbers that it's given on the compared days. If it runs on none of them, it's matched by the same rule, using the trips of all dates.
-- A change for all of a stop's routes together isn't repeated if one route alone shows the same. A gap is the same only if it's also at the same time of day. A part's "Fewer buses" for them together is left out if one route or direction there lost as many or more.
-- Nobody gets on at a trip's last stop or off at its first, or where `pickup_type` or `drop_off_type` is 1. Rides on demand (GTFS-Flex) are left out.
-- Only the gap that has grown most is shown for the same buses at a stop, in the day and in each part, and in a tie it's the earliest.
-- An average wait is shown by the gap that adds most waiting for the riders that it counts, and in a tie by the earliest.
-- Arrivals have no gaps or average waits. A route's "(arrivals)" changes are grouped only with each other, and its "(drop-off only)" ones with its departures.
-- Changes of the same size are listed with departures first, and then by route and `stop_id`, whichever mark an arrival has.
+- Stops are matched by `stop_id`, and routes by name, which is the short name, or else the long name, or else the id. One that's given a new id or name shows as a loss and a gain, unless it's a route that `--renamed` names.
+- Routes of every mode are compared, so a transfer may be to a train.
+- Only a `pickup_type` or `drop_off_type` of 1 keeps riders from getting on or off. Rides on demand (GTFS-Flex) are left out.
 - Stops without a time are spaced evenly between those that have one. Trips in frequencies.txt are taken to run exactly on their headway.
-- Two buses at the same second count as one.
-- A trip with no row in stop_times.txt isn't among a day's trips, and is counted in a warning, once, even if frequencies.txt repeats it. A ride on demand has rows, so it's in neither count.
-- For the warning about `direction_id`, a departure's next stop is the trip's next, whether or not riders can get off there. So a loop or a branch can set it off too.
 - Times run up to 999:59:59. A trip whose times go backward is refused, as are a repeated or unknown id and an empty required file.
-- A transfer uses only buses of the same service day, and its minutes are whole numbers. It's refused unless one version or the other has a bus to get off at its first stop, and likewise a bus to get on at its second, on some date. A trip that never runs has no say in any check of that file.
-- If two arrivals are equally near a rider's old one, they take the earlier.
-- A change of any size is reported, down to a second. Stops are ranked by its size, by the number of buses if all are gone, or in a part by how many fewer there are. Broken connections are ranked by their number, and those that strand a rider are listed first.
+- A hop counts in matching directions whether or not riders can get on or off at its stops.
+
+**The report**
+- A change of any size is reported, down to a second. Stops are ranked by its size, by the number of buses if all are gone, or in a part by how many fewer there are. Changes of the same size are listed with departures first, and then by route and `stop_id`, whichever mark an arrival has.
+- Broken connections are ranked by their number, and those that strand a rider are listed first.
+- A change for all of a stop's routes together isn't repeated if one route alone shows the same. A gap is the same only if it's also at the same time of day. A part's "Fewer buses" for them together is left out if one route or direction there lost as many or more.
+- An average wait is shown by the gap that adds most waiting for the riders that it counts, and in a tie by the earliest.
+- A route's "(arrivals)" changes are grouped only with each other, and its "(drop-off only)" ones with its departures.
 - A stop that's renamed goes by its old name in a loss, and by its new name in a gain.
-- A part's name is taken as it's written, so spaces and capitals count, both in whether it's empty and in whether it's repeated. Its times have no seconds.
+- A trip with no row in stop_times.txt isn't among a day's trips, and its warning counts it once, even if frequencies.txt repeats it. A ride on demand has rows, so it's in neither count.
+- For the warning about `direction_id`, a departure's next stop is the trip's next, whether or not riders can get off there. So a loop or a branch can set it off too.
+
+**Transfers**
+- A transfer's minutes are whole numbers.
+- If two arrivals are equally near a rider's old one, they take the earlier.
+- A trip that never runs has no say in any check of the file of transfers.
+- In checking a transfer's direction, a new trip has the numbers that it's given on the compared days. If it runs on none of them, it's matched by the same rule, using the trips of all dates.
+- A rename's NEW that's also another route's old name means that other route. The old name is suggested only if the renamed route calls at the stop, and the other doesn't, or only the renamed one lets riders on or off as the transfer needs.
+
+**Parts of the day**
+- A part's name is taken as it's written, so spaces and capitals count, both in whether it's empty and in whether it's repeated.
 - A part with an empty or repeated name, and an end that isn't after its start, is refused for its end.
 - The moments between an old last bus and a new one needn't be whole seconds. So a last bus that's now at 07:59:59, and was later, is repeated in 07:00-08:00.
 - A route that has left a stop for the whole day shows in a part only as "Fewer buses", and only if it had a departure in that part.
+
+**Renames**
 - Renames all apply at once, so two routes can trade names, and `5=6` with `6=7` doesn't make the 5 the 7.
 - A rename's NEW may be the name of another route in the old timetable. Unless that one is renamed too, it has no buses left.
-- A rename needs a trip on each side that has stop times and runs on at least one date. A route that's only in routes.txt, or has only rides on demand, has none.
-- The new timetable's own route called OLD, if it runs on no compared new date, has no say in checking the file of transfers.
-- In the file of transfers, a rename's NEW that's also another route's old name means that other route. The old name is suggested only if the renamed route calls at the stop, and the other doesn't, or only the renamed one lets riders on or off as the transfer needs.
+- The trip that a rename needs on each side has to have stop times. A route that's only in routes.txt, or has only rides on demand, has none.
 - Of several renames that don't fit, the first is the one that's reported. If it has an unchanged route, that's the reason given, whatever else is wrong with it.
